@@ -1,0 +1,122 @@
+// Learns how fast one salon uses one product family, and says when it should reorder.
+import time { Date }
+
+// Only this many purchases are learned from, so that old habits fade.
+pub const purchases_remembered = 13
+
+const min_purchases = 3
+const min_history_days = 28
+const min_grace_days = 14
+
+// A faster pace that lasts for this many reorders is the new normal, and not stocking up.
+const reorders_to_change_pace = 3
+
+// An amount of a family, in thousandths of its unit.
+pub type Amount = i128 where it > 0
+
+pub data Purchase { date: Date, amount: Amount }
+
+// The salon uses `amount` in `days` days. It's a fraction, so that no rounding moves a date.
+pub data Rate { amount: Amount, days: Days }
+pub type Days = Int where it > 0
+
+pub data Forecast {
+  rate: Rate,
+  usual_gap: Days,
+  last_bought: Date,
+  days_covered: i128,  // The reorder is expected this long after `last_bought`.
+}
+
+pub type Stage = on_track | stocked_up | due | lapsed
+
+// Returns none if there's too little history to learn from. The purchases are oldest first.
+pub fn from_purchases(purchases: [Purchase]) -> Forecast? {
+  recent = purchases.last_items(purchases_remembered)
+  last = try recent.last()
+  earlier = recent[..recent.size - 1]
+  dates = recent.map(purchase => purchase.date)
+  if recent.size < min_purchases or time.days_between(dates[0], last.date) < min_history_days {
+    return none
+  }
+
+  learn(earlier, last.date).after_buying(last)
+}
+
+// What was known just before the latest purchase. That purchase's size is left out on purpose: it
+// hasn't been used up yet, so it says nothing about the rate.
+data Habit { rate: Rate, usual_gap: Days, leftover: Stock }
+
+// What's on the shelf, as an Amount times `rate.days`, so that a day uses `rate.amount` of it.
+type Stock = i128 where it >= 0
+
+// The time from one purchase to the next, and what was bought at its start.
+data Cycle { amount: Amount, days: Days }
+
+fn learn(earlier: [Purchase], last_bought: Date) -> Habit {
+  var cycles = List<Cycle>()
+  for at, purchase in earlier {
+    next = earlier.get(at + 1)?.date else last_bought
+    cycles.push(Cycle { amount: purchase.amount, days: time.days_between(purchase.date, next) })
+  }
+
+  rate = usage_rate(cycles)
+  var leftover: Stock = 0
+  for cycle in cycles {
+    leftover = max(leftover + cycle.amount * rate.days - rate.amount * cycle.days, 0)
+  }
+
+  gaps = cycles.map(cycle => cycle.days).sorted()
+  Habit { rate, usual_gap: gaps[gaps.size / 2], leftover }
+}
+
+// Takes the median rate over every stretch of cycles. A mean would be thrown by one large purchase
+// or one long absence, and the median of single cycles by small top-ups between the main orders.
+fn usage_rate(cycles: [Cycle]) -> Rate {
+  var rates = List<Rate>()
+  for first in 0..cycles.size {
+    for end in first + 1..=cycles.size { rates.push(rate_over(cycles[first..end])) }
+  }
+
+  rates.sort_with(is_slower)
+  median = rates[(rates.size - 1) / 2]
+  if cycles.size < reorders_to_change_pace { return median }
+
+  var latest = cycles.last_items(reorders_to_change_pace).map(cycle => rate_over([cycle]))
+  latest.sort_with(is_slower)
+  if is_slower(median, latest[0]) { latest[0] } else { median }
+}
+
+fn rate_over(cycles: [Cycle]) -> Rate {
+  Rate { amount: cycles.sum(cycle => cycle.amount), days: cycles.sum(cycle => cycle.days) }
+}
+
+fn is_slower(a: Rate, b: Rate) -> Bool { a.amount * b.days < b.amount * a.days }
+
+// A small purchase may be a trial of something new, so it never brings the reorder forward from
+// the usual gap.
+fn Habit.after_buying(self, last: Purchase) -> Forecast {
+  days_of_stock = (@leftover + last.amount * @rate.days) / @rate.amount
+  Forecast {
+    rate: @rate,
+    usual_gap: @usual_gap,
+    last_bought: last.date,
+    days_covered: max(days_of_stock, @usual_gap),
+  }
+}
+
+// It's negative until the day that the reorder is expected.
+pub fn Forecast.days_late(self, today: Date) -> i128 {
+  time.days_between(@last_bought, today) - @days_covered
+}
+
+// Returns none if the stock lasts beyond the calendar's last year.
+pub fn Forecast.expected_reorder(self) -> Date? {
+  @last_bought.plus_days(try Int.of(@days_covered))
+}
+
+pub fn Forecast.stage(self, today: Date) -> Stage {
+  days_late = @days_late(today)
+  if days_late > max(@days_covered / 2, min_grace_days) { return :lapsed }
+  if days_late >= 0 { return :due }
+  if 2 * @days_covered >= 3 * @usual_gap { :stocked_up } else { :on_track }
+}

@@ -1,0 +1,107 @@
+import ./helpers { day }
+
+// Each purchase is a day and an amount.
+fn history(purchases: [(Int, Int)]) -> List<Purchase> {
+  purchases.map(((number, amount)) => Purchase { date: day(number), amount })
+}
+
+fn learned(purchases: [(Int, Int)]) -> Forecast {
+  from_purchases(history(purchases)) else panic("there's enough history")
+}
+
+test "it takes three purchases over four weeks to learn a habit" {
+  expect from_purchases([]) is none
+  expect from_purchases(history([(0, 10), (60, 10)])) is none
+  expect from_purchases(history([(0, 10), (14, 10), (27, 10)])) is none
+  expect from_purchases(history([(0, 10), (14, 10), (28, 10)])) is not none
+}
+
+test "a steady salon is on track, then due, then lapsed" {
+  steady = learned([(0, 10), (40, 10), (80, 10)])
+  expect steady.expected_reorder() == day(120)
+  expect steady.stage(day(119)) == :on_track
+  expect steady.stage(day(120)) == :due
+  expect steady.stage(day(140)) == :due
+  expect steady.stage(day(141)) == :lapsed
+}
+
+test "a weekly buyer gets two weeks of grace" {
+  weekly = learned([(0, 5), (7, 5), (14, 5), (21, 5), (28, 5)])
+  expect weekly.stage(day(49)) == :due
+  expect weekly.stage(day(50)) == :lapsed
+}
+
+test "four times the usual purchase lasts four times as long" {
+  stocked = learned([(0, 10), (30, 10), (60, 10), (90, 40)])
+  expect stocked.expected_reorder() == day(210)
+  expect stocked.stage(day(200)) == :stocked_up
+  expect stocked.stage(day(271)) == :lapsed
+}
+
+test "a top-up doesn't hide the large purchase before it" {
+  stocked = learned([(0, 10), (30, 10), (60, 10), (90, 60), (100, 1)])
+  expect stocked.expected_reorder() == day(273)
+}
+
+test "a large purchase that was used up leaves the rate as it was" {
+  expect learned([(0, 10), (30, 40), (150, 10), (180, 10)]).expected_reorder() == day(210)
+}
+
+test "a small purchase doesn't bring the reorder forward" {
+  expect learned([(0, 10), (30, 10), (60, 10), (90, 1)]).expected_reorder() == day(120)
+}
+
+test "top-ups between the main orders don't slow the rate" {
+  var purchases = List<(Int, Int)>()
+  for at in 0..=12 {
+    purchases.push((at * 10, if at % 3 == 0 { 100 } else { 10 }))
+  }
+
+  expect learned(purchases).expected_reorder() == day(145)
+}
+
+test "an absence long ago doesn't slow the rate" {
+  returned = learned([(0, 10), (300, 10), (330, 10), (360, 10), (390, 10)])
+  expect returned.expected_reorder() == day(420)
+}
+
+test "a salon that grew isn't taken to be stocking up" {
+  var purchases = List<(Int, Int)>()
+  for month in 0..=12 {
+    purchases.push((month * 30, if month < 9 { 10 } else { 20 }))
+  }
+
+  expect learned(purchases).expected_reorder() == day(390)
+}
+
+test "only the last 13 purchases are learned from" {
+  var purchases: List<(Int, Int)> = [(0, 1_000_000)]
+  for month in 1..=13 { purchases.push((month * 30, 10)) }
+  expect learned(purchases).expected_reorder() == day(420)
+}
+
+test "stock that outlasts the calendar has no date, and no lapse" {
+  hoard = learned([(0, 1), (300, 1), (600, Int.max_value())])
+  expect hoard.expected_reorder() is none
+  expect hoard.stage(day(1_000_000)) == :stocked_up
+}
+
+type Weeks = Int where 2 <= it <= 30
+
+test "a salon that buys as it runs out is expected on the very day" (
+  first: Weeks,
+  second: Weeks,
+  later: List<Weeks>,
+  last: Weeks,
+) {
+  var purchases = List<(Int, Int)>(), runs_out = 0
+  for weeks in [first, second] + later + [last] {
+    purchases.push((runs_out, weeks * 250))
+    runs_out += weeks * 7
+  }
+
+  exact = learned(purchases)
+  expect exact.days_covered == max(last * 7, exact.usual_gap)
+  expect exact.stage(day(runs_out + 14)) != :lapsed
+  expect exact.stage(day(runs_out + 365)) == :lapsed
+}
