@@ -29,17 +29,49 @@ pub data Forecast {
 
 pub type Stage = on_track | stocked_up | due | lapsed
 
-// Returns none if there's too little history to learn from. The purchases are oldest first.
+// Returns none if there's too little history to learn from.
 pub fn from_purchases(purchases: [Purchase]) -> Forecast? {
-  recent = purchases.last_items(purchases_remembered)
-  last = try recent.last()
-  earlier = recent[..recent.size - 1]
-  dates = recent.map(purchase => purchase.date)
-  if recent.size < min_purchases or time.days_between(dates[0], last.date) < min_history_days {
-    return none
+  require every at in 1..purchases.size { purchases[at - 1].date < purchases[at].date }
+
+  // The reorder is never expected while the latest purchase alone would still last.
+  claim if result is some(found) {
+    purchases.last() is some(bought)
+      and found.last_bought == bought.date
+      and found.days_covered >= bought.amount * found.rate.days / found.rate.amount
   }
 
+  recent = purchases.last_items(purchases_remembered)
+  last = try recent.last()
+  from_latest(recent[..recent.size - 1], last)
+}
+
+fn from_latest(earlier: [Purchase], last: Purchase) -> Forecast? {
+  if earlier.size + 1 < min_purchases { return none }
+  if time.days_between(earlier[0].date, last.date) < min_history_days { return none }
   learn(earlier, last.date).after_buying(last)
+}
+
+// Buying more never brings the reorder forward. Once a purchase outlasts the usual gap, each
+// further day's supply puts the reorder off by a day.
+pub proof fn buying_more_postpones_the_reorder(
+  earlier: [Purchase],
+  less: Purchase,
+  more: Purchase,
+) {
+  require less.date == more.date and less.amount <= more.amount
+
+  claim if from_latest(earlier, less) is some(sooner)
+      and from_latest(earlier, more) is some(later) {
+    is_postponed(sooner, later, more.amount - less.amount)
+  }
+}
+
+spec fn is_postponed(sooner: Forecast, later: Forecast, extra: Int) -> Bool {
+  extra_days = extra * sooner.rate.days / sooner.rate.amount
+  delay = later.days_covered - sooner.days_covered
+  extra_days >= 0
+    and delay >= 0
+    and (sooner.days_covered <= sooner.usual_gap or delay >= extra_days)
 }
 
 // What was known just before the latest purchase. That purchase's size is left out on purpose: it
@@ -115,6 +147,10 @@ pub fn Forecast.expected_reorder(self) -> Date? {
 }
 
 pub fn Forecast.stage(self, today: Date) -> Stage {
+  // A lapse is being late by over two weeks, and by over half of the time that the stock covered.
+  spec waited = today.day_number() - @last_bought.day_number()
+  claim (result == :lapsed) == (waited > @days_covered + 14 and 2 * waited > 3 * @days_covered)
+
   days_late = @days_late(today)
   if days_late > max(@days_covered / 2, min_grace_days) { return :lapsed }
   if days_late >= 0 { return :due }
