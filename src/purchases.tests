@@ -1,0 +1,90 @@
+import ./helpers { day }
+
+// The product "old" has been replaced.
+fn moved(number: Int, sku: Str, amount: Int, unit_price: F64 = 1.0) -> Movement {
+  Movement { date: day(number), sku, is_replaced: sku == "old", amount, unit_price }
+}
+
+// Returns each purchase's day and amount.
+fn kept_days(movements: [Movement]) -> List<(Int, Int)> {
+  found = kept(movements) else return []
+  found.purchases.map(each => (time.days_between(day(0), each.date), Int(each.amount)))
+}
+
+test "lines within three days are one purchase, in whatever order they come" {
+  expect kept_days([moved(3, "b", 2), moved(7, "a", 1), moved(0, "a", 10)]) == [(3, 12), (7, 1)]
+}
+
+test "a salon that orders daily still makes separate purchases" {
+  expect kept_days(List.filled_by(8, at => moved(at, "a", 1))) == [(3, 4), (7, 4)]
+}
+
+test "a return comes off the latest purchases of that product" {
+  bought = [moved(0, "a", 10), moved(30, "a", 10), moved(60, "b", 10)]
+  expect kept_days(bought + [moved(70, "a", -4)]) == [(0, 10), (30, 6), (60, 10)]
+  expect kept_days(bought + [moved(70, "a", -14)]) == [(0, 6), (60, 10)]
+}
+
+test "a return of singles comes off the box" {
+  expect kept_days([moved(0, "box", 12), moved(9, "single", -5)]) == [(0, 7)]
+}
+
+test "a return never comes off a later purchase" {
+  expect kept_days([moved(0, "a", -5), moved(9, "a", 12)]) == [(9, 12)]
+}
+
+test "returning old stock leaves its replacement alone" {
+  expect kept_days([moved(0, "old", 4), moved(30, "new", 10), moved(35, "old", -20)]) == [(30, 10)]
+}
+
+test "a canceled line, or one that's returned that day, is no purchase" {
+  expect kept([moved(0, "a", 0)]) is none
+  expect kept([moved(0, "a", -5), moved(0, "a", 5)]) is none
+}
+
+test "the price is the average for what was kept" {
+  found = kept([moved(0, "a", 30, 2.0), moved(9, "b", 20, 6.0), moved(12, "b", -10, 0.0)])
+  expect found?.unit_price == 3.0
+}
+
+test "the price forgets old purchases" {
+  movements = List.filled_by(14, at => moved(at * 7, "a", 1, if at == 0 { 100.0 } else { 2.0 }))
+  expect kept(movements)?.unit_price == 2.0
+}
+
+type Product = old | new | other
+type Day = Int where 0 <= it <= 20
+type Quantity = Int where -5 <= it <= 5
+
+test "what's kept matches a model that follows each single item" (
+  lines: List<(Day, Product, Quantity)>,
+) {
+  var shelf = List<(Int, Product)>()
+  for today in 0..=20 {
+    for product in Product.all.sorted_by(each => each.name) {
+      for (number, bought, quantity) in lines {
+        if number == today and bought == product {
+          shelf.grow_by(max(quantity, 0), (today, bought))
+        }
+      }
+    }
+
+    for product in Product.all.sorted_by(each => each.name) {
+      returns = lines.filter(line => line.0 == today and line.1 == product and line.2 < 0)
+      for _ in 0..returns.sum(line => -line.2) {
+        at = shelf.find_last_where(item => item.1 == product)
+          else shelf.find_last_where(_ => product != :old)
+          else break
+        _ = shelf.remove(at)
+      }
+    }
+  }
+
+  var expected = List<(Int, Int)>()
+  while shelf.last()?.0 is some(latest) {
+    expected.insert(0, (latest, shelf.count(item => item.0 >= latest - 3)))
+    shelf.retain(item => item.0 < latest - 3)
+  }
+
+  expect kept_days(lines.map(line => moved(line.0, line.1.name, line.2))) == expected
+}
