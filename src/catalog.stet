@@ -1,0 +1,109 @@
+// The products, their pack sizes, and which has replaced which.
+import bytes { Bytes }
+
+pub type Measure = Decimal(3)
+pub type PackSize = Measure where 0 < it <= 1_000_000, "must be above 0, and at most 1,000,000"
+
+pub data Product {
+  family: Text?,  // It's none for what isn't tracked, such as freight.
+  pack_size: PackSize,
+  unit: Text,
+  replaced_by: Text?,
+}
+
+// Products are never removed, since old order lines still name them.
+pub type Catalog { products: Map<Text, Product> = Map() }
+
+pub Catalog is Bytes
+
+pub type Problem =
+  | unknown_replacement(sku: Text, replacement: Text)
+  | replacement_loop(sku: Text)
+  | mixed_units(family: Text, first_sku: Text, second_sku: Text)
+
+pub fn Catalog.new() -> Catalog { Catalog {} }
+
+pub fn Catalog.size(self) -> Int { @products.size }
+
+pub fn Catalog.get(self, sku: Str) -> read Product? { @products.get(sku) }
+
+// Adds the products, in place of any with the same codes. If it fails, nothing changes.
+pub fn Catalog.update(edit self, products: Map<Text, Product>) {
+  var next = copy self
+  for sku, product in products { next.products[sku] = product }
+  next.check_replacements()
+  next.check_units()
+  @products = next.products
+}
+
+fn Catalog.check_replacements(self) {
+  for sku, product in @products {
+    if product.replaced_by is some(replacement) and not @products.has(replacement) {
+      fail Problem.unknown_replacement(sku, replacement)
+    }
+
+    if @newest(sku) is none { fail Problem.replacement_loop(sku) }
+  }
+}
+
+// A family's pack sizes are added up, so they have to measure the same thing.
+fn Catalog.check_units(self) {
+  var first_skus = Map<Text, Text>()
+  for sku, product in @products {
+    family = @family_of(sku) else continue
+    first = first_skus.get_or_insert(family, sku)
+    if @products[first].unit != product.unit { fail Problem.mixed_units(family, first, sku) }
+  }
+}
+
+// Returns the family that a purchase counts toward, which is that of the product's newest
+// replacement. Returns none if that isn't tracked.
+pub fn Catalog.family_of(self, sku: Str) -> Text? {
+  newest = @newest(sku) else panic("`update` refuses a loop of replacements")
+  @products[newest].family
+}
+
+// Follows the replacements to their end. Returns none if they go around in a loop.
+fn Catalog.newest(self, sku: Str) -> Text? {
+  claim if result is some(found) { found == @after(sku, @products.size) and @is_current(found) }
+
+  var current: Text = sku
+  for step in 0..=@products.size {
+    invariant @after(sku, @products.size) == @after(current, @products.size - step)
+
+    current = @products.get(current)?.replaced_by else return current
+  }
+
+  none
+}
+
+// The product that's reached by following at most this many replacements.
+spec fn Catalog.after(self, sku: Str, steps: Int) -> Str {
+  if steps > 0 and @products.get(sku)?.replaced_by is some(next) {
+    @after(next, steps - 1)
+  } else {
+    sku
+  }
+}
+
+spec fn Catalog.is_current(self, sku: Str) -> Bool { @products.get(sku)?.replaced_by is none }
+
+proof fn replacements_stay_ended(catalog: Catalog, sku: Str, steps: Int) {
+  require steps >= 0, catalog.is_current(catalog.after(sku, steps))
+
+  claim catalog.after(sku, steps + 1) == catalog.after(sku, steps)
+
+  if steps > 0 and catalog.products.get(sku)?.replaced_by is some(next) {
+    replacements_stay_ended(catalog, next, steps - 1)
+  }
+}
+
+// A product and its replacement always count toward the same family.
+pub fn replacement_continues_the_family(catalog: Catalog, sku: Str) -> Bool {
+  claim result
+
+  replacement = catalog.get(sku)?.replaced_by else return true
+  family = catalog.family_of(sku)
+  proof replacements_stay_ended(catalog, replacement, catalog.products.size - 1)
+  family == catalog.family_of(replacement)
+}
