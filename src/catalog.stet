@@ -21,6 +21,18 @@ pub type Problem =
   | replacement_loop(sku: Text)
   | mixed_units(family: Text, first_sku: Text, second_sku: Text)
 
+Problem is Shown {
+  fn text(self) -> LogLine {
+    match self {
+      :unknown_replacement(sku, replacement) =>
+        "product {sku} is replaced by {replacement}, which isn't in the catalog"
+      :replacement_loop(sku) => "the replacements of product {sku} go around in a loop"
+      :mixed_units(family, first, second) =>
+        "products {first} and {second} both count as {family}, so they need the same unit"
+    }
+  }
+}
+
 pub fn Catalog.new() -> Catalog { Catalog {} }
 
 pub fn Catalog.size(self) -> Int { @products.size }
