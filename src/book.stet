@@ -3,10 +3,39 @@ import bytes { Bytes }
 import error
 import io
 import ./catalog { Catalog }
+import ./orders { Line, LineId, Orders }
 
-pub data Book { catalog: Catalog = Catalog.new() }
+pub data Book { catalog: Catalog = Catalog.new(), orders: Orders = Orders.new() }
 
 pub Book is Bytes { is_saved = true }
+
+// How many of an export's lines were new, were known already, or took the place of earlier ones.
+pub data Tally { added: Int = 0, already_known: Int = 0, amended: Int = 0 }
+
+// A product that isn't in the catalog may be a replacement, and leaving out its lines would make
+// the switch look like a lapse. So the export is refused.
+pub fn Book.absorb(edit self, export: Map<LineId, Line>, may_amend: Bool) -> Tally {
+  unknown = Set.of(export.filter_map((_, line) => {
+    if @catalog.get(line.sku) is none { line.sku } else { none }
+  }))
+
+  if not unknown.is_empty() {
+    fail error.other(
+      "add these products to the catalog first: {unknown.keys().sorted().join(", ")}"
+    )
+  }
+
+  var tally = Tally {}
+  for id, line in export {
+    match @orders.absorb(id, line, may_amend) {
+      :added => tally.added += 1
+      :already_known => tally.already_known += 1
+      :amended => tally.amended += 1
+    }
+  }
+
+  tally
+}
 
 // Applies the change and saves the book, while other runs wait. If the change fails, nothing is
 // saved.

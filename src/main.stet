@@ -14,6 +14,16 @@ data Options {
 
 type Command =
   | products(file: cli.File)  // add or update products: sku, family, pack_size, unit, replaced_by
+  // absorb exports: order, line, date, salon, sku, quantity, price
+  | orders(files: Files, Importing)
+
+type Files = List<cli.File> where it.size > 0
+
+data Importing {
+  amend: Bool,  // let a line take the place of an earlier one that differs
+}
+
+Importing is cli.Cli
 
 Options is cli.Cli { folder as "--data FOLDER", command as "COMMAND" }
 
@@ -31,6 +41,7 @@ fn run(options: Options) -> Text {
   folder: Path = options.folder?.path() else "overdue-data"
   match options.command {
     :products(file) => import_products(folder, file)
+    :orders(files, importing) => import_orders(folder, files, importing.amend)
   }
 }
 
@@ -45,7 +56,26 @@ fn import_products(folder: Path, file: cli.File) -> Text {
   "Read {products.size.with_noun("product")}. The catalog has {total.with_commas()}.\n"
 }
 
+fn import_orders(folder: Path, files: [cli.File], may_amend: Bool) -> Text {
+  var output = ""
+  book.change(folder, (edit saved) => {
+    for file in files {
+      export = read_sheet(file, sheets.order_lines)
+      tally = saved.absorb(export, may_amend) catch e { fail in_file(file, "{e}") }
+      output.add("{file.text()}: {tally.added.with_noun("new line")}, ")
+      output.add("{tally.already_known.with_commas()} already known, ")
+      output.add("{tally.amended.with_commas()} amended.\n")
+    }
+  })
+
+  output
+}
+
 fn read_sheet<T: Owned, E: Shown>(file: cli.File, parse: fn(Str) -> T fails E) -> T {
   text = io.read_text(file.path())
-  parse(text) catch e { fail error.other(system.unquoted_line("{file.text()}: {e}")) }
+  parse(text) catch e { fail in_file(file, "{e}") }
+}
+
+fn in_file(file: cli.File, problem: Str) -> error.Error {
+  error.other(system.unquoted_line("{file.text()}: {problem}"))
 }

@@ -46,6 +46,48 @@ test "a bad products file is refused with the reason" with scenarios {
   })
 }
 
+fn write_orders(name: Str, rows: [Str]) {
+  write_file(name, "order,line,date,salon,sku,quantity,price\n{rows.join("\n")}\n")
+}
+
+test "overlapping exports count each line once" with scenarios {
+  with_tool(() => {
+    _ = output_of("products products.csv")
+    write_orders("a.csv", ["1,1,2026-01-05,S1,TUBE,5,6", "1,2,2026-01-05,S1,TUBE,5,6"])
+    write_orders("b.csv", ["1,2,2026-01-05,S1,TUBE,5,6", "2,1,2026-01-12,S1,BOX,1,60"])
+    expect output_of("orders a.csv b.csv") == """
+      a.csv: 2 new lines, 0 already known, 0 amended.
+      b.csv: 1 new line, 1 already known, 0 amended.
+
+      """
+    expect output_of("orders b.csv") == "b.csv: 0 new lines, 2 already known, 0 amended.\n"
+  })
+}
+
+test "a line that has changed needs --amend, and a refused import saves nothing" with scenarios {
+  with_tool(() => {
+    _ = output_of("products products.csv")
+    write_orders("a.csv", ["1,1,2026-01-05,S1,TUBE,5,6"])
+    write_orders("b.csv", ["2,1,2026-01-05,S1,BOX,1,60", "1,1,2026-01-05,S1,TUBE,4,6"])
+    expect run_command("orders a.csv b.csv") == refused(
+      "b.csv: order 1 line 1 differs from an earlier export. If the new one is right, use --amend"
+    )
+    expect output_of("orders a.csv b.csv --amend") == """
+      a.csv: 1 new line, 0 already known, 0 amended.
+      b.csv: 1 new line, 0 already known, 1 amended.
+
+      """
+  })
+}
+
+test "an export with products that aren't in the catalog is refused" with scenarios {
+  with_tool(() => {
+    write_orders("a.csv", ["1,1,2026-01-05,S1,Z,5,6", "1,2,2026-01-05,S1,Y,5,6"])
+    expect run_command("orders a.csv")
+      == refused(`a.csv: add these products to the catalog first: "Y, Z"`)
+  })
+}
+
 test "a damaged book is reported, and left as it is" with scenarios {
   with_tool(() => {
     write_file("overdue-data/book", "damaged")

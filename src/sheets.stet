@@ -1,17 +1,24 @@
 // Reads the wholesaler's CSV files.
 import csv
+import time { Date }
 import unicode
 import ./catalog { PackSize, Product }
+import ./orders { Line, LineId, Price, Quantity }
 
 pub type Code = Text where not it.is_empty(), "can't be blank"
 
-pub type Problem = missing_column(Text) | repeated(line: Int, what: Text)
+pub type Problem =
+  | missing_column(Text)
+  | repeated(line: Int, code: Text)
+  | repeated_order_line(line: Int, id: LineId)
 
 Problem is Shown {
   fn text(self) -> LogLine {
     match self {
       :missing_column(name) => "the header has no column called {name}"
-      :repeated(line, what) => "line {line}: {what} is also on an earlier line, with other details"
+      :repeated(line, code) => "code {code} is repeated with other details, on line {line}"
+      :repeated_order_line(line, id) =>
+        "order {id.order} line {id.line} is repeated with other details, on line {line}"
     }
   }
 }
@@ -34,6 +41,35 @@ pub fn products(text: Str) -> Map<Text, Product> {
   })
 
   found
+}
+
+data OrderRow {
+  order: Code,
+  line: Code,
+  date: Date,
+  salon: Code,
+  sku: Code,
+  quantity: Quantity,
+  price: Price,
+}
+
+OrderRow is csv.Csv
+
+pub fn order_lines(text: Str) -> Map<LineId, Line> {
+  var found = Map<LineId, Line>()
+  each_row<OrderRow>(text, (row, line_number) => {
+    id = LineId { order: without_padding(row.order), line: without_padding(row.line) }
+    OrderRow { date, salon, sku, quantity, price, .. } = row
+    line = Line { date, salon, sku, quantity, price }
+    if found.get_or_insert(id, line) != line { fail Problem.repeated_order_line(line_number, id) }
+  })
+
+  found
+}
+
+// A spreadsheet saves 000123 as 123, and that mustn't make it another order.
+fn without_padding(code: Str) -> Text {
+  if code.parse_digits(10) is some(number) { "{number}" } else { code }
 }
 
 // Passes on each row with its line number. Every column is required, even if its cells may be

@@ -23,3 +23,35 @@ test "a product may only be repeated exactly" {
   expect products("{product_header}A,color,60,ml,\nA,color,60,ml,\n").size == 1
   expect products("{product_header}A,color,60,ml,\nA,color,90,ml,\n") fails Problem.repeated(3, "A")
 }
+
+const order_header = "order,line,date,salon,sku,quantity,price\n"
+
+test "zeros before an order's number don't make it another order" {
+  lines = order_lines("{order_header}0012,01,2026-01-05,S,A,2,5\n12,1,2026-01-05,S,A,2,5.00\n")
+  expect lines.keys() == [LineId { order: "12", line: "1" }]
+}
+
+test "one file can't give a line two meanings" {
+  expect order_lines(
+    "{order_header}A7,1,2026-01-05,S,A,2,5\nA7,1,2026-01-05,S,A,-2,5\n"
+  ) fails Problem.repeated_order_line(3, LineId { order: "A7", line: "1" })
+}
+
+test "each cell of an order line is checked" {
+  (column, row) = each(
+    ("order", ",1,2026-01-05,S,A,2,5"),
+    ("date", "1,1,2026-02-30,S,A,2,5"),
+    ("date", "1,1,05/01/2026,S,A,2,5"),
+    ("salon", "1,1,2026-01-05, ,A,2,5"),
+    ("quantity", "1,1,2026-01-05,S,A,1.5,5"),
+    ("quantity", "1,1,2026-01-05,S,A,1000001,5"),
+    ("price", "1,1,2026-01-05,S,A,2,-5"),
+  )
+
+  _ = order_lines(order_header + row) catch csv.RecordError(e) {
+    expect (e.column, e.line) == (column, 2)
+    return
+  }
+
+  panic("the row was accepted")
+}
