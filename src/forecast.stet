@@ -136,6 +136,9 @@ fn Habit.after_buying(self, last: Purchase) -> Forecast {
   }
 }
 
+// The Amount that's used in 30 days.
+pub fn Rate.per_month(self) -> F64 { F64(@amount) * 30.0 / F64(@days) }
+
 // It's negative until the day that the reorder is expected.
 pub fn Forecast.days_late(self, today: Date) -> i128 {
   time.days_between(@last_bought, today) - @days_covered

@@ -1,6 +1,42 @@
 import time { Date }
+import ./book { Book }
+import ./sheets
 
 // Day 0 is Monday, 2026-01-05.
 pub fn day(number: Int) -> Date {
   Date.of(2026, 1, 5)?.plus_days(number) else panic("the day is in the calendar")
+}
+
+// TUBE and BOX are color. CLASSIC was replaced by VIVID, and that by NOVA, each in a new family.
+pub const products_file = """
+  sku,family,pack_size,unit,replaced_by
+  TUBE,Color,60,ml,
+  BOX,Color,720,ml,
+  CLASSIC,Classic bleach,500,g,VIVID
+  VIVID,Vivid bleach,250,g,NOVA
+  NOVA,Bleach,1000,g,
+  FREIGHT,,1,each,
+  """
+
+pub data Sale { day: Int, sku: Text, quantity: Int = 1, price: Int = 60, salon: Text = "S1" }
+
+// One sale every 30 days, from day 0 to day 90.
+pub fn monthly(sale: Sale) -> List<Sale> {
+  List.filled_by(4, month => Sale { ..sale, day: sale.day + month * 30 })
+}
+
+pub fn orders_file(sales: [Sale]) -> Text {
+  var text = "order,line,date,salon,sku,quantity,price\n"
+  for at, sale in sales {
+    text.add("{at},1,{day(sale.day)},{sale.salon},{sale.sku},{sale.quantity},{sale.price}\n")
+  }
+
+  text
+}
+
+pub fn book_of(sales: [Sale]) -> Book {
+  var made = Book {}
+  made.catalog.update(sheets.products(products_file))
+  _ = made.absorb(sheets.order_lines(orders_file(sales)), may_amend: false)
+  made
 }

@@ -1,14 +1,6 @@
 // These tests run the real main on a simulated machine.
 import server/scenarios { CommandResult, read_file, run_command, start_command, write_file }
-
-const products_file = """
-  sku,family,pack_size,unit,replaced_by
-  TUBE,Color,60,ml,
-  BOX,Color,720,ml,
-  CLASSIC,Classic bleach,500,g,NOVA
-  NOVA,Bleach,1000,g,
-  FREIGHT,,1,each,
-  """
+import ./helpers { products_file }
 
 fn with_tool(scene: fn()) {
   scenarios.run(main, autostart: false, files: [("products.csv", products_file)], scene)
@@ -28,8 +20,8 @@ fn refused(message: Str) -> CommandResult {
 test "products are remembered, in the folder that was asked for" with scenarios {
   with_tool(() => {
     write_file("more.csv", "sku,family,pack_size,unit,replaced_by\nFOIL,Foil,100,m,\n")
-    expect output_of("products products.csv") == "Read 5 products. The catalog has 5.\n"
-    expect output_of("products more.csv") == "Read 1 product. The catalog has 6.\n"
+    expect output_of("products products.csv") == "Read 6 products. The catalog has 6.\n"
+    expect output_of("products more.csv") == "Read 1 product. The catalog has 7.\n"
     expect output_of("products more.csv --data other") == "Read 1 product. The catalog has 1.\n"
   })
 }
