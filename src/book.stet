@@ -2,10 +2,17 @@
 import bytes { Bytes }
 import error
 import io
+import time { Date }
 import ./catalog { Catalog }
 import ./orders { Line, LineId, Orders }
+import ./salons { Salon }
+import ./supplies { Supply }
 
-pub data Book { catalog: Catalog = Catalog.new(), orders: Orders = Orders.new() }
+pub data Book {
+  catalog: Catalog = Catalog.new(),
+  orders: Orders = Orders.new(),
+  salons: Map<Text, Salon> = Map(),
+}
 
 pub Book is Bytes { is_saved = true }
 
@@ -35,6 +42,23 @@ pub fn Book.absorb(edit self, export: Map<LineId, Line>, may_amend: Bool) -> Tal
   }
 
   tally
+}
+
+// A salon may have orders before anyone has given its details.
+pub fn Book.salon(self, code: Str) -> Salon { @salons.get(code) else Salon {} }
+
+pub fn Book.check_salon(self, code: Str) {
+  if not @salons.has(code) and not @orders.lines.any((_, line) => line.salon == code) {
+    fail error.other("no salon has the code {code}")
+  }
+}
+
+pub fn Book.supplies_of(self, code: Str, today: Date) -> List<Supply> {
+  supplies.by_salon(@catalog, @orders, today, salon => salon == code).get(code) else []
+}
+
+pub fn open(folder: Path) -> Book {
+  load(folder) else fail error.other("nothing has been imported into {folder} yet")
 }
 
 // Applies the change and saves the book, while other runs wait. If the change fails, nothing is

@@ -3,19 +3,28 @@ import cli
 import error
 import io
 import system
+import time { Date }
+import zone
 import ./book
+import ./report
 import ./sheets
 
 // Finds the salons that have quietly stopped reordering, and lists who should call them.
 data Options {
   folder: cli.File?,  // where everything is remembered (default: overdue-data)
+  today: Date?,       // act as if it were this day, as in 2027-01-04
   command: Command,
 }
 
 type Command =
-  | products(file: cli.File)  // add or update products: sku, family, pack_size, unit, replaced_by
-  // absorb exports: order, line, date, salon, sku, quantity, price
+  // add or update products, from the columns sku, family, pack_size, unit and replaced_by
+  | products(file: cli.File)
+  // add or update salons, from the columns salon, name, rep and phone
+  | salons(file: cli.File)
+  // absorb exports, from the columns order, line, date, salon, sku, quantity and price
   | orders(files: Files, Importing)
+  // show what has been learned about one salon
+  | show(salon: Text)
 
 type Files = List<cli.File> where it.size > 0
 
@@ -25,7 +34,9 @@ data Importing {
 
 Importing is cli.Cli
 
-Options is cli.Cli { folder as "--data FOLDER", command as "COMMAND" }
+Options is cli.Cli {
+  folder as "--data FOLDER", today as "--today DATE", command as "COMMAND"
+}
 
 fn main() -> u8 {
   options = cli.read<Options>("overdue") catch e { return cli.report(e) }
@@ -41,8 +52,14 @@ fn run(options: Options) -> Text {
   folder: Path = options.folder?.path() else "overdue-data"
   match options.command {
     :products(file) => import_products(folder, file)
+    :salons(file) => import_salons(folder, file)
     :orders(files, importing) => import_orders(folder, files, importing.amend)
+    :show(salon) => show(folder, salon, options.date())
   }
+}
+
+fn Options.date(self) -> Date {
+  @today else zone.local(system.time_zone()).to_local(Clock.now()).date
 }
 
 fn import_products(folder: Path, file: cli.File) -> Text {
@@ -54,6 +71,17 @@ fn import_products(folder: Path, file: cli.File) -> Text {
   })
 
   "Read {products.size.with_noun("product")}. The catalog has {total.with_commas()}.\n"
+}
+
+fn import_salons(folder: Path, file: cli.File) -> Text {
+  salons = read_sheet(file, sheets.salon_details)
+  var total = 0
+  book.change(folder, (edit saved) => {
+    for code, salon in salons { saved.salons[code] = salon }
+    total = saved.salons.size
+  })
+
+  "Read {salons.size.with_noun("salon")}. The directory has {total.with_commas()}.\n"
 }
 
 fn import_orders(folder: Path, files: [cli.File], may_amend: Bool) -> Text {
@@ -69,6 +97,12 @@ fn import_orders(folder: Path, files: [cli.File], may_amend: Bool) -> Text {
   })
 
   output
+}
+
+fn show(folder: Path, salon: Str, today: Date) -> Text {
+  saved = book.open(folder)
+  saved.check_salon(salon)
+  report.salon(saved, salon, today)
 }
 
 fn read_sheet<T: Owned, E: Shown>(file: cli.File, parse: fn(Str) -> T fails E) -> T {

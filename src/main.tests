@@ -1,6 +1,6 @@
 // These tests run the real main on a simulated machine.
 import server/scenarios { CommandResult, read_file, run_command, start_command, write_file }
-import ./helpers { products_file }
+import ./helpers { Sale, monthly, orders_file, products_file }
 
 fn with_tool(scene: fn()) {
   scenarios.run(main, autostart: false, files: [("products.csv", products_file)], scene)
@@ -77,6 +77,50 @@ test "an export with products that aren't in the catalog is refused" with scenar
     write_orders("a.csv", ["1,1,2026-01-05,S1,Z,5,6", "1,2,2026-01-05,S1,Y,5,6"])
     expect run_command("orders a.csv")
       == refused(`a.csv: add these products to the catalog first: "Y, Z"`)
+  })
+}
+
+const salons_file = """
+  salon,name,rep,phone
+  S1,Bella Hair,Ana,555-0101
+  S2,Curl Up,ana,
+  S3,The Fringe,Ben,555-0103
+  """
+
+// Runs the scene once the products, the salons and these sales have been imported.
+fn with_sales(sales: [Sale], scene: fn()) {
+  with_tool(() => {
+    write_file("salons.csv", salons_file)
+    write_file("orders.csv", orders_file(sales))
+    _ = output_of("products products.csv")
+    expect output_of("salons salons.csv") == "Read 3 salons. The directory has 3.\n"
+    _ = output_of("orders orders.csv")
+    scene()
+  })
+}
+
+test "show gives a salon's habits" with scenarios {
+  sales = monthly(Sale { day: 0, sku: "BOX", quantity: 2 })
+    + monthly(Sale { day: 0, sku: "CLASSIC" })
+    + [Sale { day: 120, sku: "NOVA", quantity: 2 }, Sale { day: 9, sku: "TUBE", salon: "S9" }]
+  with_sales(sales, () => {
+    expect output_of("show S1 --today 2026-06-01") == """
+      Bella Hair (S1), 555-0101, rep: Ana
+      Family  Uses a month   Worth  Usual gap  Last bought  Expected    Status
+      bleach       500.0 g   45.00    30 days  2026-05-05   2026-09-02  stocked up
+      color     1,440.0 ml  120.00    30 days  2026-04-05   2026-05-05  lapsed, 27 days late
+
+      """
+    expect output_of("show S9 --today 2026-06-01") == """
+      S9, rep: unassigned
+      Family  Uses a month  Worth  Usual gap  Last bought  Expected  Status
+      color              -      -          -  2026-01-14   -         too little history
+
+      """
+    expect output_of("show S2")
+      == "Curl Up (S2), rep: ana\nIt hasn't bought anything that's tracked.\n"
+    expect run_command("show S4") == refused("no salon has the code S4")
+    expect run_command("show S1 --data typo") == refused("nothing has been imported into typo yet")
   })
 }
 

@@ -4,6 +4,7 @@ import time { Date }
 import unicode
 import ./catalog { PackSize, Product }
 import ./orders { Line, LineId, Price, Quantity }
+import ./salons { Salon }
 
 pub type Code = Text where not it.is_empty(), "can't be blank"
 
@@ -38,6 +39,20 @@ pub fn products(text: Str) -> Map<Text, Product> {
     }
 
     if found.get_or_insert(row.sku, product) != product { fail Problem.repeated(line, row.sku) }
+  })
+
+  found
+}
+
+data SalonRow { salon: Code, name: Text, rep: Text?, phone: Text }
+SalonRow is csv.Csv
+
+// Returns the salons by their codes.
+pub fn salon_details(text: Str) -> Map<Text, Salon> {
+  var found = Map<Text, Salon>()
+  each_row<SalonRow>(text, (row, line) => {
+    salon = Salon { name: row.name, rep: row.rep else salons.unassigned, phone: row.phone }
+    if found.get_or_insert(row.salon, salon) != salon { fail Problem.repeated(line, row.salon) }
   })
 
   found

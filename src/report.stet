@@ -1,0 +1,66 @@
+// The text that people read. Names and notes come from outside, so control characters are replaced.
+import printf
+import time { Date }
+import unicode
+import ./book { Book }
+import ./forecast { Forecast }
+import ./supplies { Supply }
+
+// Everything that's known about one salon.
+pub fn salon(book: Book, code: Str, today: Date) -> Text {
+  var text = line("{contact(book, code)}, rep: {book.salon(code).rep}")
+  bought = book.supplies_of(code, today)
+  if bought.is_empty() {
+    text.add("It hasn't bought anything that's tracked.\n")
+  } else {
+    text.add(supply_table(bought, today))
+  }
+
+  text
+}
+
+fn supply_table(bought: [Supply], today: Date) -> Text {
+  header: List<Text> = [
+    "Family", "Uses a month", "Worth", "Usual gap", "Last bought", "Expected", "Status",
+  ]
+  rows = bought.map(supply => supply_row(supply, today))
+  unicode.format_table([header] + rows, [:left, :right, :right, :right])
+}
+
+fn supply_row(supply: Supply, today: Date) -> List<Text> {
+  learned = supply.forecast
+    else return [supply.family, "-", "-", "-", "{supply.last_bought}", "-", "too little history"]
+
+  [
+    supply.family,
+    "{(learned.rate.per_month() / 1000.0).to_fixed(1).with_commas()} {supply.unit}",
+    money(supply.monthly_sales()),
+    learned.usual_gap.with_noun("day"),
+    "{supply.last_bought}",
+    expected(learned),
+    status(learned, today),
+  ]
+}
+
+fn expected(learned: Forecast) -> Text {
+  if learned.expected_reorder() is some(date) { "{date}" } else { "after 9999" }
+}
+
+fn status(learned: Forecast, today: Date) -> Text {
+  match learned.stage(today) {
+    :on_track => "on track"
+    :stocked_up => "stocked up"
+    :due => "due"
+    :lapsed => "lapsed, {learned.days_late(today)} days late"
+  }
+}
+
+fn contact(book: Book, code: Str) -> Text {
+  details = book.salon(code)
+  name = if details.name.is_empty() { "{code}" } else { "{details.name} ({code})" }
+  if details.phone.is_empty() { name } else { "{name}, {details.phone}" }
+}
+
+fn money(amount: F64) -> Text { amount.to_fixed(2).with_commas() }
+
+fn line(text: Str) -> Text { "{printf.replace_control_chars(text)}\n" }
