@@ -4,6 +4,7 @@ import error
 import io
 import time { Date }
 import ./catalog { Catalog }
+import ./leads { Lead }
 import ./orders { Line, LineId, Orders }
 import ./salons { Salon }
 import ./supplies { Supply }
@@ -55,6 +56,15 @@ pub fn Book.check_salon(self, code: Str) {
 
 pub fn Book.supplies_of(self, code: Str, today: Date) -> List<Supply> {
   supplies.by_salon(@catalog, @orders, today, salon => salon == code).get(code) else []
+}
+
+pub fn Book.leads(self, today: Date) -> List<Lead> {
+  leads.ranked(supplies.by_salon(@catalog, @orders, today, _ => true), today)
+}
+
+// Returns the date of the newest order line, up to today.
+pub fn Book.orders_known_until(self, today: Date) -> Date? {
+  @orders.lines.filter_map((_, line) => if line.date <= today { line.date } else { none }).max()
 }
 
 pub fn open(folder: Path) -> Book {

@@ -5,9 +5,11 @@ import io
 import system
 import time { Date }
 import zone
-import ./book
+import ./book { Book }
 import ./report
 import ./sheets
+
+const stale_orders_days = 7
 
 // Finds the salons that have quietly stopped reordering, and lists who should call them.
 data Options {
@@ -23,6 +25,8 @@ type Command =
   | salons(file: cli.File)
   // absorb exports, from the columns order, line, date, salon, sku, quantity and price
   | orders(files: Files, Importing)
+  // rank the salons that need a call by their likely lost sales, without saving anything
+  | lapsed
   // show what has been learned about one salon
   | show(salon: Text)
 
@@ -54,6 +58,7 @@ fn run(options: Options) -> Text {
     :products(file) => import_products(folder, file)
     :salons(file) => import_salons(folder, file)
     :orders(files, importing) => import_orders(folder, files, importing.amend)
+    :lapsed => lapsed(folder, options.date())
     :show(salon) => show(folder, salon, options.date())
   }
 }
@@ -97,6 +102,20 @@ fn import_orders(folder: Path, files: [cli.File], may_amend: Bool) -> Text {
   })
 
   output
+}
+
+fn lapsed(folder: Path, today: Date) -> Text {
+  saved = book.open(folder)
+  warn_if_stale(saved, today)
+  report.ranking(saved, saved.leads(today))
+}
+
+// If the exports stop coming, every salon soon looks as if it has lapsed.
+fn warn_if_stale(saved: Book, today: Date) {
+  if saved.orders_known_until(today) is some(newest)
+      and time.days_between(newest, today) > stale_orders_days {
+    Log.line("overdue: warning: the newest order is from {newest}, so is an export missing?")
+  }
 }
 
 fn show(folder: Path, salon: Str, today: Date) -> Text {

@@ -124,6 +124,31 @@ test "show gives a salon's habits" with scenarios {
   })
 }
 
+// S1, S2 and S3 stop buying color after 2026-04-05. A freight line each week keeps the orders
+// fresh.
+fn three_lapses() -> List<Sale> {
+  monthly(Sale { day: 0, sku: "BOX", price: 100, salon: "S1" })
+    + monthly(Sale { day: 0, sku: "BOX", price: 300, salon: "S2" })
+    + monthly(Sale { day: 0, sku: "BOX", price: 200, salon: "S3" })
+    + List.filled_by(40, week => Sale { day: week * 7, sku: "FREIGHT" })
+}
+
+test "lapsed ranks the salons, and warns if the orders are out of date" with scenarios {
+  with_sales(three_lapses(), () => {
+    expect output_of("lapsed --today 2026-05-20") == "No salon needs a call.\n"
+    expect output_of("lapsed --today 2026-06-04") == """
+      #  Loss a month  Salon  Name        Rep  Stopped buying
+      1        150.00  S2     Curl Up     ana  color
+      2        100.00  S3     The Fringe  Ben  color
+      3         50.00  S1     Bella Hair  Ana  color
+
+      """
+    _ = output_of("lapsed --today 2026-10-12")
+    expect run_command("lapsed --today 2026-10-13").stderr
+      == "overdue: warning: the newest order is from 2026-10-05, so is an export missing?\n"
+  })
+}
+
 test "a damaged book is reported, and left as it is" with scenarios {
   with_tool(() => {
     write_file("overdue-data/book", "damaged")

@@ -4,7 +4,27 @@ import time { Date }
 import unicode
 import ./book { Book }
 import ./forecast { Forecast }
+import ./leads { Lead }
 import ./supplies { Supply }
+
+pub fn ranking(book: Book, ranked: [Lead]) -> Text {
+  if ranked.is_empty() { return "No salon needs a call.\n" }
+  var rows: List<List<Text>> = [["#", "Loss a month", "Salon", "Name", "Rep", "Stopped buying"]]
+  for at, lead in ranked {
+    details = book.salon(lead.salon)
+    families = lead.lapses.map(lapse => lapse.family).join(", ")
+    rows.push([
+      "{at + 1}",
+      money(lead.likely_loss()),
+      lead.salon,
+      details.name,
+      details.rep,
+      families,
+    ])
+  }
+
+  unicode.format_table(rows, [:right, :right])
+}
 
 // Everything that's known about one salon.
 pub fn salon(book: Book, code: Str, today: Date) -> Text {
