@@ -3,6 +3,7 @@ import bytes { Bytes }
 import error
 import io
 import time { Date }
+import ./call_lists { CallLists }
 import ./catalog { Catalog }
 import ./leads { Lead }
 import ./orders { Line, LineId, Orders }
@@ -13,6 +14,7 @@ pub data Book {
   catalog: Catalog = Catalog.new(),
   orders: Orders = Orders.new(),
   salons: Map<Text, Salon> = Map(),
+  call_lists: CallLists = CallLists.new(),
 }
 
 pub Book is Bytes { is_saved = true }
@@ -67,8 +69,16 @@ pub fn Book.orders_known_until(self, today: Date) -> Date? {
   @orders.lines.filter_map((_, line) => if line.date <= today { line.date } else { none }).max()
 }
 
-pub fn open(folder: Path) -> Book {
-  load(folder) else fail error.other("nothing has been imported into {folder} yet")
+pub fn open(folder: Path) -> Book { load(folder) else fail nothing_imported(folder) }
+
+// Like `change`, but a mistyped folder is refused, and doesn't start a new book.
+pub fn change_existing<E>(folder: Path, apply: fn(edit Book) fails E) {
+  if not io.exists("{folder}/book") { fail nothing_imported(folder) }
+  change(folder, apply)
+}
+
+fn nothing_imported(folder: Path) -> error.Error {
+  error.other("nothing has been imported into {folder} yet")
 }
 
 // Applies the change and saves the book, while other runs wait. If the change fails, nothing is

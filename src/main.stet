@@ -6,6 +6,7 @@ import system
 import time { Date }
 import zone
 import ./book { Book }
+import ./calls
 import ./report
 import ./sheets
 
@@ -25,6 +26,8 @@ type Command =
   | salons(file: cli.File)
   // absorb exports, from the columns order, line, date, salon, sku, quantity and price
   | orders(files: Files, Importing)
+  // print this week's call lists, and remember who is on them
+  | calls(Calling)
   // rank the salons that need a call by their likely lost sales, without saving anything
   | lapsed
   // show what has been learned about one salon
@@ -37,6 +40,15 @@ data Importing {
 }
 
 Importing is cli.Cli
+
+data Calling {
+  rep: Text?,           // only this representative's list
+  size: ListSize = 10,  // how many salons a list may have
+}
+
+type ListSize = Int where it >= 1
+
+Calling is cli.Cli { rep as "--rep NAME" }
 
 Options is cli.Cli {
   folder as "--data FOLDER", today as "--today DATE", command as "COMMAND"
@@ -58,6 +70,7 @@ fn run(options: Options) -> Text {
     :products(file) => import_products(folder, file)
     :salons(file) => import_salons(folder, file)
     :orders(files, importing) => import_orders(folder, files, importing.amend)
+    :calls(calling) => issue_calls(folder, calling, options.date())
     :lapsed => lapsed(folder, options.date())
     :show(salon) => show(folder, salon, options.date())
   }
@@ -99,6 +112,18 @@ fn import_orders(folder: Path, files: [cli.File], may_amend: Bool) -> Text {
       output.add("{tally.already_known.with_commas()} already known, ")
       output.add("{tally.amended.with_commas()} amended.\n")
     }
+  })
+
+  output
+}
+
+// The lists are saved before anyone sees them, so a crash can't put a salon on a second one.
+fn issue_calls(folder: Path, calling: Calling, today: Date) -> Text {
+  var output = ""
+  book.change_existing(folder, (edit saved) => {
+    lists = calls.issue(edit saved, calling.rep, calling.size, today)
+    warn_if_stale(saved, today)
+    output = report.call_lists(saved, lists, today)
   })
 
   output

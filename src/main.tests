@@ -149,6 +149,63 @@ test "lapsed ranks the salons, and warns if the orders are out of date" with sce
   })
 }
 
+test "each representative gets a list" with scenarios {
+  with_sales(three_lapses() + monthly(Sale { day: 0, sku: "NOVA", salon: "S9" }), () => {
+    expect output_of("calls --today 2026-06-04") == """
+      Calls for Ana, week of 2026-06-01
+      1. Curl Up (S2)
+         Likely loss: 150.00 a month
+         color: 30 days late, last bought 2026-04-05, usually every 30 days, worth 300.00 a month
+      2. Bella Hair (S1), 555-0101
+         Likely loss: 50.00 a month
+         color: 30 days late, last bought 2026-04-05, usually every 30 days, worth 100.00 a month
+
+      Calls for Ben, week of 2026-06-01
+      1. The Fringe (S3), 555-0103
+         Likely loss: 100.00 a month
+         color: 30 days late, last bought 2026-04-05, usually every 30 days, worth 200.00 a month
+
+      Calls for unassigned, week of 2026-06-01
+      1. S9
+         Likely loss: 30.00 a month
+         bleach: 30 days late, last bought 2026-04-05, usually every 30 days, worth 60.00 a month
+
+      """
+  })
+}
+
+// Returns the codes of the salons that `calls` prints.
+fn listed(options: Str) -> Text {
+  lines = output_of("calls {options}").lines().map(line => "{line}")
+  lines.filter_map(line => line.cut('(').1?.cut(')').0).join(" ")
+}
+
+test "a list stays the same all week, even if its salons move or reorder" with scenarios {
+  with_sales(three_lapses(), () => {
+    expect listed("--today 2026-06-01 --rep ANA --size 1") == "S2"
+    write_file("moved.csv", "salon,name,rep,phone\nS2,Curl Up,Ben,\n")
+    _ = output_of("salons moved.csv")
+    expect listed("--today 2026-06-02 --rep ben") == "S3"
+    expect listed("--today 2026-06-02 --rep ana") == "S2 S1"
+
+    write_orders("new.csv", ["N1,1,2026-06-03,S1,BOX,1,100"])
+    _ = output_of("orders new.csv")
+    expect output_of("calls --today 2026-06-04 --rep ana")
+      .ends_with("2. Bella Hair (S1), 555-0101\n   No call is needed now.\n")
+    expect output_of("calls --today 2026-06-09 --rep ana")
+      == "Calls for Ana, week of 2026-06-08\nNobody to call.\n"
+    expect listed("--today 2026-06-09 --rep ben") == "S2 S3"
+  })
+}
+
+test "calls refuses a mistyped representative, folder or size" with scenarios {
+  with_sales(three_lapses(), () => {
+    expect run_command("calls --rep Anna") == refused("no salon has the representative Anna")
+    expect run_command("calls --data typo") == refused("nothing has been imported into typo yet")
+    expect run_command("calls --size 0").exit_code == 2
+  })
+}
+
 test "a damaged book is reported, and left as it is" with scenarios {
   with_tool(() => {
     write_file("overdue-data/book", "damaged")

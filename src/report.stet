@@ -3,9 +3,38 @@ import printf
 import time { Date }
 import unicode
 import ./book { Book }
+import ./calls { CallList, Entry }
 import ./forecast { Forecast }
-import ./leads { Lead }
+import ./leads { Lapse, Lead }
 import ./supplies { Supply }
+
+pub fn call_lists(book: Book, lists: [CallList], today: Date) -> Text {
+  if lists.is_empty() { return "No salon needs a call.\n" }
+  lists.map(list => call_list(book, list, today)).join("\n")
+}
+
+fn call_list(book: Book, list: CallList, today: Date) -> Text {
+  var text = line("Calls for {list.rep}, week of {today.monday()}")
+  if list.entries.is_empty() { text.add("Nobody to call.\n") }
+  for at, entry in list.entries {
+    text.add(line("{at + 1}. {contact(book, entry.salon)}"))
+    for detail in entry_details(entry, today) { text.add(line("   {detail}")) }
+  }
+
+  text
+}
+
+fn entry_details(entry: Entry, today: Date) -> List<Text> {
+  lead = entry.lead else return ["No call is needed now."]
+  ["Likely loss: {money(lead.likely_loss())} a month"]
+    + lead.lapses.map(lapse => reason(lapse, today))
+}
+
+fn reason(lapse: Lapse, today: Date) -> Text {
+  learned = lapse.forecast
+  "{lapse.family}: {learned.days_late(today)} days late, last bought {learned.last_bought}, "
+    + "usually every {learned.usual_gap} days, worth {money(lapse.monthly_sales)} a month"
+}
 
 pub fn ranking(book: Book, ranked: [Lead]) -> Text {
   if ranked.is_empty() { return "No salon needs a call.\n" }

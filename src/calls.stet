@@ -1,0 +1,46 @@
+// Makes the week's call lists from the ranking.
+import error
+import time { Date }
+import unicode
+import ./book { Book }
+import ./leads { Lead }
+import ./salons
+
+pub data CallList { rep: Text, entries: List<Entry> }
+
+// A salon stays on its list all week, and has no lead once there's nothing left to call about.
+pub data Entry { salon: Text, lead: Lead? }
+
+// Fills this week's list for one representative, or for all of them, and returns those lists.
+pub fn issue(edit book: Book, only_rep: Text?, size: Int, today: Date) -> List<CallList> {
+  ranked = book.leads(today)
+  var reps = known_reps(book, ranked, today)
+  if only_rep is some(wanted) {
+    reps.retain(rep => salons.is_same_rep(rep, wanted))
+    if reps.is_empty() { fail error.other("no salon has the representative {wanted}") }
+  }
+
+  var lists = List<CallList>()
+  for rep in reps {
+    candidates =
+      ranked.map(lead => lead.salon).filter(salon => salons.is_same_rep(book.salon(salon).rep, rep))
+    book.call_lists.fill(rep, candidates, size, today)
+    entries = book.call_lists.this_week(rep, today).map(salon => {
+      Entry { salon, lead: ranked.first_where(lead => lead.salon == salon) }
+    })
+
+    lists.push(CallList { rep, entries })
+  }
+
+  lists
+}
+
+// Includes those who have only a lead without details, or only a list from earlier in the week.
+fn known_reps(book: Book, ranked: [Lead], today: Date) -> List<Text> {
+  var reps = book.salons.map((_, salon) => salon.rep)
+    + ranked.map(lead => book.salon(lead.salon).rep)
+    + book.call_lists.reps_this_week(today)
+  reps.sort_by(rep => unicode.name_key(rep))
+  reps.dedup_by(rep => unicode.name_key(rep))
+  reps
+}
