@@ -8,6 +8,7 @@ import ./purchases { Movement }
 // One family that a salon buys.
 pub data Supply {
   family: Text,
+  skus: List<Text>,  // the products of it that the salon has bought
   unit: Text,
   last_bought: Date,
   unit_price: F64,
@@ -39,6 +40,7 @@ fn of_salon(catalog: Catalog, lines: [Line]) -> List<Supply> {
     kept = purchases.kept(family_lines.map(line => movement(catalog, line))) else continue
     found.push(Supply {
       family,
+      skus: Set.of(family_lines.map(line => line.sku)).keys(),
       unit: product(catalog, family_lines[0]).unit,
       last_bought: kept.purchases[kept.purchases.size - 1].date,
       unit_price: kept.unit_price,

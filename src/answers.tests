@@ -1,0 +1,84 @@
+import ./helpers { day }
+
+fn said(number: Int, outcome: Outcome, family: Text? = none, until: Date? = none) -> Answer {
+  Answer {
+    date: day(number),
+    outcome,
+    topic: family.map(name => Topic { family: name, skus: ["{name} 1"] }),
+    until: end_date(outcome, day(number), until),
+    note: "",
+  }
+}
+
+fn color(last_bought: Int = 0) -> Supply {
+  Supply {
+    family: "color",
+    skus: ["color 1"],
+    unit: "ml",
+    last_bought: day(last_bought),
+    unit_price: 1.0,
+    forecast: none,
+  }
+}
+
+// Returns the first day from day 100 on which the salon may be called, if there's one by day 999.
+fn next_call(recorded: [Answer], supply: Supply = color()) -> Int? {
+  var answers = Answers.new()
+  for answer in recorded { answers.record("S", answer) }
+  for number in 100..1000 {
+    if not is_settled(answers.of_salon("S"), supply, day(number)) { return number }
+  }
+
+  none
+}
+
+test "each outcome has its own quiet time" {
+  expect next_call([said(100, each(:no_answer, :call_again))]) == 100
+  expect next_call([said(100, :will_order)]) == 114
+  expect next_call([said(100, :stocked)]) == 156
+  expect next_call([said(100, :switched)]) == 280
+  expect next_call([said(100, each(:stopped, :do_not_call))]) is none
+}
+
+test "a salon can name the day" {
+  expect next_call([said(100, each(:will_order, :switched, :do_not_call), until: day(130))]) == 130
+  expect end_date(:stocked, day(100), day(100)) fails :early_until
+  expect end_date(:no_answer, day(100), day(130)) fails :needless_until
+}
+
+test "buying again ends every answer but do-not-call" {
+  expect next_call([said(50, each(:switched, :stopped))], color(last_bought: 50)) == 100
+  expect next_call([said(50, :do_not_call)], color(last_bought: 60)) is none
+}
+
+test "an answer about one family says nothing of another" {
+  expect next_call([said(100, :stopped, "bleach")]) == 100
+  expect next_call([said(90, :stopped), said(100, :call_again, "bleach")]) is none
+}
+
+test "an answer follows its products into their replacement's family" {
+  expect next_call([said(100, :stopped, "color")], Supply { ..color(), family: "nova" }) is none
+}
+
+test "the newer answer wins, in whichever order they're recorded" {
+  expect next_call([said(90, :switched), said(100, :will_order)]) == 114
+  expect next_call([said(100, :will_order, "color"), said(90, :switched)]) == 114
+}
+
+test "a missed call, or a general answer, doesn't undo what was said about a family" {
+  expect next_call([said(90, :stopped, "color"), said(100, each(:no_answer, :will_order))]) is none
+}
+
+test "only call-again lifts do-not-call" {
+  expect next_call([said(90, :do_not_call), said(100, :will_order, "color")]) is none
+  expect next_call([said(90, :do_not_call), said(120, :call_again)]) == 120
+}
+
+test "an answer that's recorded twice is one call" {
+  var answers = Answers.new()
+  for outcome in [Outcome.stopped, :stopped, :call_again, :stopped] {
+    answers.record("S", said(1, outcome))
+  }
+
+  expect answers.of_salon("S").map(answer => answer.outcome) == [:stopped, :call_again, :stopped]
+}
