@@ -3,6 +3,7 @@ import bytes { Bytes }
 import error
 import io
 import time { Date }
+import ./answers { Answers }
 import ./call_lists { CallLists }
 import ./catalog { Catalog }
 import ./leads { Lead }
@@ -15,6 +16,7 @@ pub data Book {
   orders: Orders = Orders.new(),
   salons: Map<Text, Salon> = Map(),
   call_lists: CallLists = CallLists.new(),
+  answers: Answers = Answers.new(),
 }
 
 pub Book is Bytes { is_saved = true }
@@ -61,7 +63,7 @@ pub fn Book.supplies_of(self, code: Str, today: Date) -> List<Supply> {
 }
 
 pub fn Book.leads(self, today: Date) -> List<Lead> {
-  leads.ranked(supplies.by_salon(@catalog, @orders, today, _ => true), today)
+  leads.ranked(supplies.by_salon(@catalog, @orders, today, _ => true), @answers, today)
 }
 
 // Returns the date of the newest order line, up to today.

@@ -1,7 +1,9 @@
-// Makes the week's call lists from the ranking.
+// Makes the week's call lists from the ranking, and records what was said.
+import cli
 import error
 import time { Date }
 import unicode
+import ./answers { Answer, Outcome, Topic }
 import ./book { Book }
 import ./leads { Lead }
 import ./salons
@@ -43,4 +45,40 @@ fn known_reps(book: Book, ranked: [Lead], today: Date) -> List<Text> {
   reps.sort_by(rep => unicode.name_key(rep))
   reps.dedup_by(rep => unicode.name_key(rep))
   reps
+}
+
+// What a representative may add to a call's outcome.
+pub data Details {
+  family: Text?,    // the family that the answer is about (default: all that the salon buys)
+  until: Date?,     // the first day on which the salon may be listed again
+  note: Text = "",  // anything worth knowing on the next call
+}
+
+pub Details is cli.Cli { family as "--family NAME", until as "--until DATE" }
+
+pub fn record(
+  edit book: Book,
+  salon: Str,
+  outcome: Outcome,
+  details: Details,
+  today: Date,
+) -> Answer {
+  book.check_salon(salon)
+  answer = Answer {
+    date: today,
+    outcome,
+    topic: if details.family is some(family) { topic(book, salon, family, today) } else { none },
+    until: answers.end_date(outcome, today, details.until),
+    note: details.note,
+  }
+
+  book.answers.record(salon, answer)
+  answer
+}
+
+fn topic(book: Book, salon: Str, family: Str, today: Date) -> Topic {
+  bought = book.supplies_of(salon, today)
+  supply = bought.first_where(each => each.family == unicode.name_key(family))
+    else fail error.other("salon {salon} hasn't bought the family {family}")
+  Topic { family: supply.family, skus: supply.skus }
 }

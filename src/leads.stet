@@ -1,5 +1,6 @@
 // Finds the salons that have lapsed, and ranks them by the sales that are likely being lost.
 import time { Date }
+import ./answers { Answer, Answers }
 import ./forecast { Forecast }
 import ./supplies { Supply }
 
@@ -18,9 +19,11 @@ pub data Lead { salon: Text, lapses: List<Lapse> }
 
 pub fn Lead.likely_loss(self) -> F64 { @lapses.sum(lapse => lapse.likely_loss) }
 
-// Returns the salons that have a lapse, with the largest likely loss first.
-pub fn ranked(by_salon: Map<Text, List<Supply>>, today: Date) -> List<Lead> {
-  var found = by_salon.filter_map((salon, bought) => lead(salon, bought, today))
+// Returns the salons that have a lapse which no answer has settled, with the largest likely loss
+// first.
+pub fn ranked(by_salon: Map<Text, List<Supply>>, recorded: Answers, today: Date) -> List<Lead> {
+  var found =
+    by_salon.filter_map((salon, bought) => lead(salon, bought, recorded.of_salon(salon), today))
   found.sort_by(each => {
     (-each.likely_loss(), -each.lapses.sum(lapse => lapse.monthly_sales), each.salon[..])
   })
@@ -28,15 +31,15 @@ pub fn ranked(by_salon: Map<Text, List<Supply>>, today: Date) -> List<Lead> {
   found
 }
 
-fn lead(salon: Str, bought: [Supply], today: Date) -> Lead? {
-  var lapses = bought.filter_map(supply => lapse(supply, today))
+fn lead(salon: Str, bought: [Supply], history: [Answer], today: Date) -> Lead? {
+  var lapses = bought.filter_map(supply => lapse(supply, history, today))
   if lapses.is_empty() { return none }
   lapses.sort_by(each => (-each.likely_loss, -each.monthly_sales))
   Lead { salon, lapses }
 }
 
-fn lapse(supply: Supply, today: Date) -> Lapse? {
-  if not supply.is_lapsed(today) { return none }
+fn lapse(supply: Supply, history: [Answer], today: Date) -> Lapse? {
+  if not supply.is_lapsed(today) or answers.is_settled(history, supply, today) { return none }
   learned = try supply.forecast
   monthly_sales = supply.monthly_sales()
   Lapse {

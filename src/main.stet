@@ -5,6 +5,7 @@ import io
 import system
 import time { Date }
 import zone
+import ./answers { Outcome }
 import ./book { Book }
 import ./calls
 import ./report
@@ -28,6 +29,8 @@ type Command =
   | orders(files: Files, Importing)
   // print this week's call lists, and remember who is on them
   | calls(Calling)
+  // record a call: no-answer, will-order, stocked, switched, stopped, do-not-call or call-again
+  | answer(salon: Text, outcome: Outcome, calls.Details)
   // rank the salons that need a call by their likely lost sales, without saving anything
   | lapsed
   // show what has been learned about one salon
@@ -71,6 +74,8 @@ fn run(options: Options) -> Text {
     :salons(file) => import_salons(folder, file)
     :orders(files, importing) => import_orders(folder, files, importing.amend)
     :calls(calling) => issue_calls(folder, calling, options.date())
+    :answer(salon, outcome, details) =>
+      record_answer(folder, salon, outcome, details, options.date())
     :lapsed => lapsed(folder, options.date())
     :show(salon) => show(folder, salon, options.date())
   }
@@ -124,6 +129,22 @@ fn issue_calls(folder: Path, calling: Calling, today: Date) -> Text {
     lists = calls.issue(edit saved, calling.rep, calling.size, today)
     warn_if_stale(saved, today)
     output = report.call_lists(saved, lists, today)
+  })
+
+  output
+}
+
+fn record_answer(
+  folder: Path,
+  salon: Str,
+  outcome: Outcome,
+  details: calls.Details,
+  today: Date,
+) -> Text {
+  var output = ""
+  book.change_existing(folder, (edit saved) => {
+    answer = calls.record(edit saved, salon, outcome, details, today)
+    output = report.recorded(saved, salon, answer)
   })
 
   output

@@ -206,6 +206,56 @@ test "calls refuses a mistyped representative, folder or size" with scenarios {
   })
 }
 
+test "an answer keeps a salon off the lists until it ends, and is shown then" with scenarios {
+  with_sales(three_lapses(), () => {
+    expect listed("--today 2026-06-01 --rep ana --size 1") == "S2"
+    expect output_of("answer S2 will-order --note 'ask for Jo' --today 2026-06-01")
+      == "Recorded for Curl Up (S2): 2026-06-01 will-order, quiet until 2026-06-15, \"ask for Jo\"\n"
+    expect listed("--today 2026-06-08 --rep ana") == "S1"
+    expect output_of("calls --today 2026-06-15 --rep ana --size 1") == """
+      Calls for Ana, week of 2026-06-15
+      1. Curl Up (S2)
+         Likely loss: 173.24 a month
+         color: 41 days late, last bought 2026-04-05, usually every 30 days, worth 300.00 a month
+         Last call: 2026-06-01 will-order, quiet until 2026-06-15, "ask for Jo"
+
+      """
+  })
+}
+
+test "an answer about one family leaves the others to call about" with scenarios {
+  with_sales(three_lapses() + monthly(Sale { day: 0, sku: "NOVA", salon: "S3" }), () => {
+    _ = output_of("calls --today 2026-06-01")
+    _ = output_of("answer S3 switched --family Color --until 2026-09-01 --today 2026-06-02")
+    expect output_of("lapsed --today 2026-06-04")
+      .ends_with("30.00  S3     The Fringe  Ben  bleach\n")
+    expect output_of("show S3 --today 2026-06-04").ends_with("""
+      lapsed, 30 days late, answered
+      Listed: 2026-06-01 for Ben
+      Call: 2026-06-02 switched (color), quiet until 2026-09-01
+
+      """)
+  })
+}
+
+test "a mistyped answer is refused" with scenarios {
+  with_sales(three_lapses(), () => {
+    expect run_command("answer S4 stopped") == refused("no salon has the code S4")
+    expect run_command("answer S1 stopped --family foil --today 2026-06-01")
+      == refused("salon S1 hasn't bought the family foil")
+    expect run_command("answer S1 stocked --until 2026-05-01 --today 2026-06-01")
+      == refused("--until has to be after the day of the call")
+    expect run_command("answer S1 maybe").exit_code == 2
+  })
+}
+
+test "a note can't control the terminal" with scenarios {
+  with_sales([], () => {
+    expect output_of("answer S1 no-answer --note 'a\u{1b}[2J\nb'")
+      .ends_with("\"a\u{fffd}[2J\u{fffd}b\"\n")
+  })
+}
+
 test "a damaged book is reported, and left as it is" with scenarios {
   with_tool(() => {
     write_file("overdue-data/book", "damaged")

@@ -2,6 +2,7 @@
 import printf
 import time { Date }
 import unicode
+import ./answers { Answer }
 import ./book { Book }
 import ./calls { CallList, Entry }
 import ./forecast { Forecast }
@@ -19,6 +20,9 @@ fn call_list(book: Book, list: CallList, today: Date) -> Text {
   for at, entry in list.entries {
     text.add(line("{at + 1}. {contact(book, entry.salon)}"))
     for detail in entry_details(entry, today) { text.add(line("   {detail}")) }
+    if book.answers.of_salon(entry.salon).last_where(answer => answer.date <= today) is some(last) {
+      text.add(line("   Last call: {describe(last)}"))
+    }
   }
 
   text
@@ -34,6 +38,18 @@ fn reason(lapse: Lapse, today: Date) -> Text {
   learned = lapse.forecast
   "{lapse.family}: {learned.days_late(today)} days late, last bought {learned.last_bought}, "
     + "usually every {learned.usual_gap} days, worth {money(lapse.monthly_sales)} a month"
+}
+
+pub fn recorded(book: Book, code: Str, answer: Answer) -> Text {
+  line("Recorded for {contact(book, code)}: {describe(answer)}")
+}
+
+fn describe(answer: Answer) -> Text {
+  var text = "{answer.date} {answer.outcome.word}"
+  if answer.topic is some(topic) { text.add(" ({topic.family})") }
+  if answer.until is some(until) { text.add(", quiet until {until}") }
+  if not answer.note.is_empty() { text.add(", \"{answer.note}\"") }
+  text
 }
 
 pub fn ranking(book: Book, ranked: [Lead]) -> Text {
@@ -59,24 +75,30 @@ pub fn ranking(book: Book, ranked: [Lead]) -> Text {
 pub fn salon(book: Book, code: Str, today: Date) -> Text {
   var text = line("{contact(book, code)}, rep: {book.salon(code).rep}")
   bought = book.supplies_of(code, today)
+  history = book.answers.of_salon(code)
   if bought.is_empty() {
     text.add("It hasn't bought anything that's tracked.\n")
   } else {
-    text.add(supply_table(bought, today))
+    text.add(supply_table(bought, history, today))
   }
 
+  for listing in book.call_lists.listings(code) {
+    text.add(line("Listed: {listing.date} for {listing.rep}"))
+  }
+
+  for answer in history { text.add(line("Call: {describe(answer)}")) }
   text
 }
 
-fn supply_table(bought: [Supply], today: Date) -> Text {
+fn supply_table(bought: [Supply], history: [Answer], today: Date) -> Text {
   header: List<Text> = [
     "Family", "Uses a month", "Worth", "Usual gap", "Last bought", "Expected", "Status",
   ]
-  rows = bought.map(supply => supply_row(supply, today))
+  rows = bought.map(supply => supply_row(supply, answers.is_settled(history, supply, today), today))
   unicode.format_table([header] + rows, [:left, :right, :right, :right])
 }
 
-fn supply_row(supply: Supply, today: Date) -> List<Text> {
+fn supply_row(supply: Supply, is_answered: Bool, today: Date) -> List<Text> {
   learned = supply.forecast
     else return [supply.family, "-", "-", "-", "{supply.last_bought}", "-", "too little history"]
 
@@ -87,7 +109,7 @@ fn supply_row(supply: Supply, today: Date) -> List<Text> {
     learned.usual_gap.with_noun("day"),
     "{supply.last_bought}",
     expected(learned),
-    status(learned, today),
+    status(learned, today) + if is_answered { ", answered" } else { "" },
   ]
 }
 
