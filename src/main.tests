@@ -1,5 +1,8 @@
 // These tests run the real main on a simulated machine.
-import server/scenarios { CommandResult, read_file, run_command, start_command, write_file }
+import server/scenarios {
+  CommandResult, check_all_or_nothing, check_concurrent, read_file, read_file_bytes, run_command,
+  start_command, write_file,
+}
 import ./helpers { Sale, monthly, orders_file, products_file }
 
 fn with_tool(scene: fn()) {
@@ -253,6 +256,87 @@ test "a note can't control the terminal" with scenarios {
   with_sales([], () => {
     expect output_of("answer S1 no-answer --note 'a\u{1b}[2J\nb'")
       .ends_with("\"a\u{fffd}[2J\u{fffd}b\"\n")
+  })
+}
+
+table Run         | arguments: Str {
+  import_products | "products new-products.csv"
+  move_salon      | "salons moved.csv"
+  import_orders   | "orders new.csv newer.csv"
+  call_ana        | "calls --rep ana --today 2026-06-01"
+  call_ben        | "calls --rep ben --today 2026-06-01"
+  answer          | "answer S2 switched --today 2026-06-01"
+  rank            | "lapsed --today 2026-06-01"
+}
+
+const state_reports: List<Text> = ["show S1 --today 2026-06-01", "show S2 --today 2026-06-01"]
+
+fn with_files_for_runs(scene: fn()) {
+  with_sales(three_lapses(), () => {
+    write_file("new-products.csv", "sku,family,pack_size,unit,replaced_by\nBOX,Color,900,ml,\n")
+    write_file("moved.csv", "salon,name,rep,phone\nS2,Curl Up,Ben,\n")
+    write_orders("new.csv", ["N1,1,2026-05-29,S1,BOX,1,100"])
+    write_orders("newer.csv", ["N2,1,2026-05-30,S2,BOX,1,300"])
+    scene()
+  })
+}
+
+test "two commands at once act as if one ran after the other" (first: Run, second: Run)
+    with scenarios {
+  set_time_limit(120s)
+  with_files_for_runs(
+    () => check_concurrent(first.arguments, second.arguments, reads: state_reports)
+  )
+}
+
+test "whatever fails, the book is the old one or the new one" with scenarios {
+  set_time_limit(120s)
+  command = each(Run.import_orders, :call_ana, :answer).arguments
+  with_files_for_runs(() => check_all_or_nothing(command, reads: state_reports))
+}
+
+// Changes one byte of an export, or cuts it off there.
+test "a damaged export is absorbed or refused, and never crashes the tool" (
+  position: u16,
+  new_byte: u8?,
+) with scenarios {
+  var export = orders_file(
+    monthly(Sale { day: 0, sku: "BOX" }) + [Sale { day: 95, sku: "TUBE", quantity: -1 }]
+  ).into_bytes()
+  at = Int(position) % export.size
+  if new_byte is some(byte) { export[at] = byte } else { export.truncate(at) }
+  with_tool(() => {
+    write_file("export.csv", export)
+    _ = output_of("products products.csv")
+    before = read_file_bytes("overdue-data/book")
+    imported = run_command("orders export.csv")
+    if imported.exit_code != 0 {
+      expect imported.exit_code == 1
+      expect read_file_bytes("overdue-data/book") == before
+    }
+
+    expect run_command("calls --today 2026-09-01").exit_code == 0
+  })
+}
+
+test "the largest amounts over the whole calendar don't overflow" with scenarios {
+  with_tool(() => {
+    write_file(
+      "sizes.csv",
+      "sku,family,pack_size,unit,replaced_by\nBIG,A,1000000,g,\nTINY,A,0.001,g,\n",
+    )
+    _ = output_of("products sizes.csv")
+    (usual, last) = each(("BIG,1000000", "TINY,1"), ("TINY,1", "BIG,1000000"))
+    write_orders("a.csv", [
+      "1,1,0000-01-01,S,{usual},1000000000",
+      "2,1,0000-02-01,S,{usual},1000000000",
+      "3,1,{each("0000-03-01", "9999-12-31")},S,{last},1000000000",
+    ])
+
+    _ = output_of("orders a.csv")
+    for command in ["show S", "lapsed", "calls", "answer S stopped"] {
+      expect run_command("{command} --today {each("0000-01-01", "9999-12-31")}").exit_code == 0
+    }
   })
 }
 
