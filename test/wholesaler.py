@@ -1,0 +1,111 @@
+#!/usr/bin/env python3
+"""Runs the built program on a made-up wholesaler with 1.5 million order lines.
+
+Each salon reorders, a little early or late, as its shelves run out. The script knows which salons
+stopped, and checks that those are the ones that the program finds.
+"""
+import os
+import random
+import re
+import subprocess
+import time
+from datetime import date, timedelta
+
+SALONS = 4000
+REPS = 20
+FAMILIES = ["color", "bleach", "shampoo", "developer"]
+HISTORY_DAYS = 3 * 365
+TODAY = date(2027, 1, 4)
+STORIES = ["steady", "stocks up", "switches", "returns", "stops", "returns everything"]
+LAPSING_STORIES = {"stops", "returns everything"}
+
+rng = random.Random(1)
+
+
+def overdue(*arguments, today=TODAY):
+    started = time.time()
+    command = [os.environ["PROGRAM"], *arguments, "--today", str(today)]
+    output = subprocess.run(command, check=True, stdout=subprocess.PIPE, text=True).stdout
+    print(f"{arguments[0]}: {time.time() - started:.1f} s")
+    return output
+
+
+def write_csv(name, header, rows):
+    with open(name, "w") as file:
+        file.writelines(f"{row}\n" for row in [header, *rows])
+
+
+def purchases(family, story):
+    """Yields the days before today, the product and the quantity of each line."""
+    gap = rng.choice([14, 21, 28, 42])
+    days_ago = HISTORY_DAYS - rng.randrange(gap)
+    while days_ago >= 0:
+        is_recent = days_ago < 150
+        if is_recent and story == "stops":
+            return
+        if is_recent and story in ("stocks up", "returns everything"):
+            yield days_ago, f"{family}-box", 20
+            if story == "returns everything":
+                yield days_ago - 10, f"{family}-box", -20
+            return
+
+        packs = rng.randint(10, 14)
+        if is_recent and story == "switches":
+            yield days_ago, f"{family}-new", packs * 2
+        else:
+            yield days_ago, f"{family}-light", packs // 2
+            yield days_ago, f"{family}-dark", packs - packs // 2
+        if story == "returns" and days_ago > 5 and rng.random() < 0.3:
+            yield days_ago - 5, f"{family}-dark", -2
+            packs -= 2
+        days_ago -= round(gap * packs / 12 * rng.uniform(0.85, 1.15))
+
+
+def salon_codes(text):
+    return re.findall(r"\bS\d+\b", text)
+
+
+products = []
+for family in FAMILIES:
+    for kind, size in [("light", 60), ("dark", 60), ("box", 720)]:
+        products.append(f"{family}-{kind},{family},{size},ml,{family}-new")
+    products.append(f"{family}-new,new {family},30,ml,")
+write_csv("products.csv", "sku,family,pack_size,unit,replaced_by", products)
+
+stories = {f"S{number}": rng.choice(STORIES) for number in range(SALONS)}
+salons = [f"{code},Salon,Rep {at % REPS}," for at, code in enumerate(stories)]
+write_csv("salons.csv", "salon,name,rep,phone", salons)
+
+lines = []
+for code, story in stories.items():
+    for family in FAMILIES:
+        for days_ago, sku, quantity in purchases(family, story if family == "color" else "steady"):
+            day = TODAY - timedelta(days_ago)
+            lines.append(f"{len(lines)},1,{day},{code},{sku},{quantity},6.50")
+rng.shuffle(lines)
+third = len(lines) // 3
+header = "order,line,date,salon,sku,quantity,price"
+write_csv("first.csv", header, lines[: 2 * third])
+write_csv("second.csv", header, lines[third:])
+
+overdue("products", "products.csv")
+overdue("salons", "salons.csv")
+overdue("orders", "first.csv")
+imported = overdue("orders", "second.csv")
+assert f"{len(lines) - 2 * third:,} new lines, {third:,} already known" in imported, imported
+
+ranking = salon_codes(overdue("lapsed"))
+lapsed = {code for code, story in stories.items() if story in LAPSING_STORIES}
+mistakes = {code: stories[code] for code in lapsed ^ set(ranking)}
+assert not mistakes, mistakes
+
+listed = salon_codes(overdue("calls"))
+assert len(listed) == len(set(listed)) == REPS * 10
+assert ranking[0] in listed
+assert salon_codes(overdue("calls", today=TODAY + timedelta(4))) == listed
+
+overdue("answer", ranking[0], "switched")
+assert "answered" in overdue("show", ranking[0])
+next_week = salon_codes(overdue("calls", today=TODAY + timedelta(7)))
+assert ranking[0] not in next_week and len(next_week) == REPS * 10
+print(f"{len(lines):,} lines, and all {len(lapsed):,} lapses were found with no false alarm")
