@@ -8,8 +8,10 @@ const min_purchases = 3
 const min_history_days = 28
 const min_grace_days = 14
 
-// A faster pace that lasts for this many reorders is the new normal, and not stocking up.
+// A faster pace is the new normal, and not stocking up, once it has lasted for this many reorders
+// and this many usual gaps.
 const reorders_to_change_pace = 3
+const gaps_to_change_pace = 2
 
 // An amount of a family, in thousandths of its unit.
 pub type Amount = i128 where it > 0
@@ -91,31 +93,44 @@ fn learn(earlier: [Purchase], last_bought: Date) -> Habit {
     cycles.push(Cycle { amount: purchase.amount, days: time.days_between(purchase.date, next) })
   }
 
-  rate = usage_rate(cycles)
+  gaps = cycles.map(cycle => cycle.days).sorted()
+  usual_gap = gaps[gaps.size / 2]
+  rate = usage_rate(cycles, usual_gap)
   var leftover: Stock = 0
   for cycle in cycles {
     leftover = max(leftover + cycle.amount * rate.days - rate.amount * cycle.days, 0)
   }
 
-  gaps = cycles.map(cycle => cycle.days).sorted()
-  Habit { rate, usual_gap: gaps[gaps.size / 2], leftover }
+  Habit { rate, usual_gap, leftover }
 }
 
-// Takes the median rate over every stretch of cycles. A mean would be thrown by one large purchase
-// or one long absence, and the median of single cycles by small top-ups between the main orders.
-fn usage_rate(cycles: [Cycle]) -> Rate {
+fn usage_rate(cycles: [Cycle], usual_gap: Days) -> Rate {
+  median = median_rate(cycles)
+  recent = sustained_rate(cycles, usual_gap) else return median
+  if is_slower(median, recent) { recent } else { median }
+}
+
+// Takes the median over every stretch of cycles. A mean would be thrown by one large purchase or
+// one long absence, and the median of single cycles by small top-ups between the main orders.
+fn median_rate(cycles: [Cycle]) -> Rate {
   var rates = List<Rate>()
   for first in 0..cycles.size {
     for end in first + 1..=cycles.size { rates.push(rate_over(cycles[first..end])) }
   }
 
   rates.sort_with(is_slower)
-  median = rates[(rates.size - 1) / 2]
-  if cycles.size < reorders_to_change_pace { return median }
+  rates[(rates.size - 1) / 2]
+}
 
-  var latest = cycles.last_items(reorders_to_change_pace).map(cycle => rate_over([cycle]))
-  latest.sort_with(is_slower)
-  if is_slower(median, latest[0]) { latest[0] } else { median }
+// Returns the rate that all of the latest cycles reached, or none if they're too few or too short.
+fn sustained_rate(cycles: [Cycle], usual_gap: Days) -> Rate? {
+  latest = cycles.last_items(reorders_to_change_pace)
+  if latest.size < reorders_to_change_pace { return none }
+  if rate_over(latest).days < gaps_to_change_pace * usual_gap { return none }
+
+  var rates = latest.map(cycle => rate_over([cycle]))
+  rates.sort_with(is_slower)
+  rates[0]
 }
 
 fn rate_over(cycles: [Cycle]) -> Rate {

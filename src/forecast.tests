@@ -74,6 +74,13 @@ test "a salon that grew isn't taken to be stocking up" {
   expect learned(purchases).expected_reorder() == day(390)
 }
 
+test "stocking up over four weeks of a promotion isn't taken for growth" {
+  var purchases = List<(Int, Int)>()
+  for month in 0..9 { purchases.push((month * 30, 10)) }
+  for week in 0..4 { purchases.push((270 + week * 7, 40)) }
+  expect learned(purchases).expected_reorder() == day(270 + 16 * 30)
+}
+
 test "only the last 13 purchases are learned from" {
   var purchases: List<(Int, Int)> = [(0, 1_000_000)]
   for month in 1..=13 { purchases.push((month * 30, 10)) }
