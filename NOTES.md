@@ -17,3 +17,29 @@
 5. What a salon told us is respected: it isn't listed for something while its answer stands.
 6. A salon that has really stopped is noticed.
 7. A run that's refused or interrupted loses nothing, and never saves half of its work.
+
+## Other rules
+- A family is only forecast after three purchases that span at least 28 days.
+- Lines up to three days before a purchase are part of it.
+- A faster pace replaces the median rate once it has held for three reorders and two usual gaps.
+- A return comes off the latest earlier purchases of that product, and then off the rest of its
+  family, unless the product has been replaced. What can't be matched is ignored.
+- A line with a quantity of 0 counts for nothing, so `--amend` with 0 cancels a line.
+- A lapse that's over 365 days late adds nothing to the likely loss, so such salons come last.
+- Order lines and answers that are dated after today don't count until that day.
+- `calls` and `lapsed` warn if the newest order is over seven days old, and still go on.
+- Weeks start on Monday. A salon stays on its list all week, even if it answers, reorders or moves
+  to another representative. If it's still lapsed and unanswered, it can be listed the next week.
+- A salon with no representative goes on a list for `unassigned`.
+- A newer answer takes the place of an older one, except that `no-answer` replaces nothing, and
+  only `call-again` replaces `do-not-call` or lets a whole-salon answer undo one about a family.
+- The same answer twice in a row on one day is one call.
+- Importing products or salons adds and updates them, and never removes one. A changed pack size or
+  family applies to past orders too, so a new size needs a new `sku`.
+- Only the products that have a `replaced_by` move to their replacement's family. When a whole range
+  is replaced, each of its products needs one.
+- Families, units and representatives are matched in any case. Codes are matched exactly, except
+  that zeros before an all-digit order or line number are ignored.
+- One file may repeat a row only exactly, even with `--amend`.
+- A quantity or a pack size is at most 1,000,000, and a price at most 1,000,000,000. A pack size has
+  up to three decimal places and a price up to four, after a point. All prices are in one currency.

@@ -18,9 +18,24 @@ expect_text() {
   grep -qF -- "$2" "$1" || { echo "expected '$2' in $1, but got: $(cat "$1")"; exit 1; }
 }
 
-printf 'sku,family,pack_size,unit,replaced_by\nTUBE,Color,60,ml,\n' > products.csv
-expect_exit 0 "$PROGRAM" products products.csv
-expect_text out 'The catalog has 1.'
+# These are the examples in README.md.
+samples=$(dirname "$0")/../samples
+for kind in products salons orders; do
+  expect_exit 0 "$PROGRAM" $kind "$samples/$kind.csv"
+done
+
+expect_exit 0 "$PROGRAM" calls --rep Ana --today 2027-01-04
+sed -n '/^```text$/,/^```$/p' "$samples/../README.md" | grep -v '^```' | diff - out
+
+expect_exit 0 "$PROGRAM" answer S1 switched --family color --note "cheaper elsewhere" --today 2027-01-04
+expect_text out 'quiet until 2027-07-03'
+
+expect_exit 0 "$PROGRAM" show S2 --today 2027-01-04
+expect_text out 'stocked up'
+
+# Bella Hair has answered, and The Fringe only switched to a replacement.
+expect_exit 0 "$PROGRAM" lapsed --today 2027-01-04
+[ "$(grep -o 'S[0-9]' out | tr '\n' ' ')" = 'S4 S2 ' ]
 
 expect_exit 1 "$PROGRAM" products missing
 expect_text err 'no such file or folder'
