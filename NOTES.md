@@ -31,8 +31,9 @@
 - Weeks start on Monday. A salon stays on its list all week, even if it answers, reorders or moves
   to another representative. If it's still lapsed and unanswered, it can be listed the next week.
 - A salon with no representative goes on a list for `unassigned`.
-- A newer answer takes the place of an older one, except that `no-answer` replaces nothing, and
-  only `call-again` replaces `do-not-call` or lets a whole-salon answer undo one about a family.
+- A newer answer takes the place of an older one, with three exceptions. `no-answer` replaces
+  nothing. Only `call-again` replaces `do-not-call`. Any other answer about the whole salon leaves
+  an older one about a single family as it was.
 - The same answer twice in a row on one day is one call.
 - Importing products or salons adds and updates them, and never removes one. A changed pack size or
   family applies to past orders too, so a new size needs a new `sku`.

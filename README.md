@@ -80,8 +80,8 @@ family again ends every answer for that family, apart from `do-not-call`.
 
 Proved:
 - Making the latest purchase larger never brings the expected reorder forward. Once that's later
-  than the usual gap, each further day's supply puts it off by a day. The reorder is never expected
-  before the latest purchase would run out at the learned rate.
+  than the usual gap, each further day's supply puts it off by at least a day. The reorder is never
+  expected before the day that the latest purchase would run out at the learned rate.
 - A forecast is called lapsed exactly when it's as late as described above.
 - A product and its replacement always count toward the same family. That switching then leaves
   the forecast as it was is only tested.
