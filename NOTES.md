@@ -44,3 +44,4 @@
 - One file may repeat a row only exactly, even with `--amend`.
 - A quantity or a pack size is at most 1,000,000, and a price at most 1,000,000,000. A pack size has
   up to three decimal places and a price up to four, after a point. All prices are in one currency.
+- A damaged book is refused and left as it is, so that it can be restored from a backup.

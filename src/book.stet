@@ -1,5 +1,6 @@
 // All that's remembered between runs. It's one file, so a run saves all of its work or none.
 import bytes { Bytes }
+import crc
 import error
 import io
 import time { Date }
@@ -90,12 +91,27 @@ pub fn change<E>(folder: Path, apply: fn(edit Book) fails E) {
   _lock = io.lock("{folder}/")
   var book = load(folder) else Book {}
   apply(edit book)
-  io.save("{folder}/book", bytes.encode(book))
+  io.save("{folder}/book", encode(book))
 }
 
 // Returns none if nothing has been saved yet.
 fn load(folder: Path) -> Book? {
   contents = io.read("{folder}/book") catch io.Error { reason: :missing, .. } { return none }
-  bytes.try_decode<Book>(contents)
+  decode(contents)
     else fail error.other("the book in {folder} is damaged, or is from a newer version")
+}
+
+// A damaged book may still decode, and give wrong lists, so it ends with a checksum.
+fn encode(book: Book) -> List<u8> {
+  var contents = bytes.encode(book)
+  checksum = crc.crc32(0, contents)
+  contents.put_be32(checksum)
+  contents
+}
+
+fn decode(contents: [u8]) -> Book? {
+  checksum = try contents.be32(contents.size - 4)
+  encoded = contents[..contents.size - 4]
+  if checksum != crc.crc32(0, encoded) { return none }
+  bytes.try_decode<Book>(encoded)
 }
