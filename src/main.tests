@@ -3,7 +3,7 @@ import server/scenarios {
   CommandResult, check_all_or_nothing, check_concurrent, read_file, read_file_bytes, run_command,
   start_command, write_file,
 }
-import ./helpers { Sale, monthly, orders_file, products_file }
+import ./helpers { Sale, day, monthly, orders_file, products_file }
 
 fn with_tool(scene: fn()) {
   scenarios.run(main, autostart: false, files: [("products.csv", products_file)], scene)
@@ -172,6 +172,64 @@ test "each representative gets a list" with scenarios {
       1. S9
          Likely loss: 30.00 a month
          bleach: 30 days late, last bought 2026-04-05, usually every 30 days, worth 60.00 a month
+
+      """
+  })
+}
+
+// All four buy 12 tubes every 28 days. S4 then stops, and the others take 72 on 2026-06-22 and
+// top up. S2 is a newer customer, and S3 tops up every week.
+fn three_stock_ups_and_a_lapse() -> List<Text> {
+  usual: List<(Int, Int)> = List.filled_by(6, at => (at * 28, 12))
+  tubes("S1", usual + [(168, 72), (182, 1), (196, 2), (210, 1), (224, 2)])
+    + tubes("S2", [(112, 12), (140, 12), (168, 72), (175, 1), (182, 2)])
+    + tubes("S3", usual + [(168, 72)] + List.filled_by(15, week => (175 + week * 7, 1)))
+    + tubes("S4", usual)
+}
+
+// Returns an export's row for each purchase, which is a day and a quantity.
+fn tubes(salon: Str, bought: [(Int, Int)]) -> List<Text> {
+  bought.map(((number, quantity)) => "{salon},{number},{day(number)},{salon},TUBE,{quantity},6.50")
+}
+
+test "a salon that stocked up and tops up isn't chased until its stock has run out" with scenarios {
+  with_tool(() => {
+    rows = three_stock_ups_and_a_lapse()
+    write_orders("orders.csv", rows.map(row => row[..]))
+    _ = output_of("products products.csv")
+    expect output_of("orders orders.csv")
+      == "orders.csv: 44 new lines, 0 already known, 0 amended.\n"
+    for (salon, last_bought, expected) in [
+      ("S1", "2026-08-17", "2026-12-21"),
+      ("S2", "2026-07-06", "2026-12-14"),
+      ("S3", "2026-10-05", "2027-01-11"),
+    ] {
+      expect output_of("show {salon} --today 2026-11-30") == """
+        {salon}, rep: unassigned
+        Family  Uses a month  Worth  Usual gap  Last bought  Expected    Status
+        color       771.4 ml  83.57    28 days  {last_bought}   {expected}  stocked up
+
+        """
+    }
+
+    expect run_command("lapsed --today 2026-11-30").stdout == """
+      #  Loss a month  Salon  Name  Rep         Stopped buying
+      1         71.19  S4           unassigned  color
+
+      """
+    expect run_command("calls --today 2026-11-30").stdout == """
+      Calls for unassigned, week of 2026-11-30
+      1. S4
+         Likely loss: 71.19 a month
+         color: 161 days late, last bought 2026-05-25, usually every 28 days, worth 83.57 a month
+
+      """
+    expect run_command("lapsed --today 2027-03-08").stdout == """
+      #  Loss a month  Salon  Name  Rep         Stopped buying
+      1         75.42  S4           unassigned  color
+      2         31.70  S1           unassigned  color
+      3         30.39  S3           unassigned  color
+      4         28.65  S2           unassigned  color
 
       """
   })
