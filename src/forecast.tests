@@ -112,3 +112,88 @@ test "a salon that buys as it runs out is expected on the very day" (
   expect exact.stage(day(runs_out + 14)) != :lapsed
   expect exact.stage(day(runs_out + 365)) == :lapsed
 }
+
+type Gap = Int where 14 <= it <= 60
+type Percent = Int where 80 <= it <= 120
+type Multiple = Int where 3 <= it <= 12
+type Wait = Int where 4 <= it <= 30
+type Share = Int where 1 <= it <= 50
+
+// A salon that buys about 1,200 about every `gap` days, and then `multiple` times that.
+data Story {
+  gap: Gap,
+  first_orders: [(Percent, Percent); 3],  // how much each is of 1,200, and lasts of the gap
+  more_orders: List<(Percent, Percent)>,
+  multiple: Multiple,
+  top_ups: List<(Wait, Share)>,
+}
+
+fn Story.until_stock_up(self) -> List<(Int, Int)> {
+  var purchases = List<(Int, Int)>(), today = 0
+  for (size, length) in (copy @first_orders[..]) + @more_orders {
+    purchases.push((today, size * 12))
+    today += @gap * length / 100
+  }
+
+  purchases + [(today, @multiple * 1200)]
+}
+
+// The top-ups repeat for as long as there's stock. Each is a share, of up to half, of what has been
+// used since the purchase before it, or of an ordinary order if that's less.
+fn Story.while_stocked(self) -> List<(Int, Int)> {
+  stocked = learned(@until_stock_up())
+  start = time.days_between(day(0), stocked.last_bought)
+  var purchases = List<(Int, Int)>(), waited = 0, added = 0
+  while not @top_ups.is_empty() {
+    (wait, share) = @top_ups[purchases.size % @top_ups.size]
+    waited += wait
+    if waited >= stocked.days_covered + stocked.days_in(added) { break }
+    amount = min(Int(wait * stocked.rate.amount / stocked.rate.days), 1200) * share / 100 + 1
+    purchases.push((start + waited, amount))
+    added += amount
+  }
+
+  purchases
+}
+
+fn Forecast.days_in(self, amount: Int) -> i128 { amount * @rate.days / @rate.amount }
+
+test "top-ups only add their own supply to a stock-up, and then a lapse is noticed" (story: Story) {
+  var purchases = story.until_stock_up(), added = 0
+  stocked = learned(purchases)
+  var before = stocked
+  for (number, amount) in story.while_stocked() {
+    purchases.push((number, amount))
+    added += amount
+    after = learned(purchases)
+    expect after.days_late(day(number)) <= before.days_late(day(number))
+    expect after.rate.amount * stocked.rate.days == stocked.rate.amount * after.rate.days
+    expect after.usual_gap == stocked.usual_gap
+    expect after.last_bought == day(number)
+
+    // Two parts of a day may add up to one more.
+    days_left = stocked.days_in(added) - stocked.days_late(day(number))
+    expect [days_left, days_left + 1].any(days => after.days_covered == max(days, after.usual_gap))
+    expect after.stage(day(number + 2 * Int(after.days_covered) + 15)) == :lapsed
+    before = after
+  }
+}
+
+test "a salon can go back to ordinary orders at any time after a stock-up" (
+  story: Story,
+  days_early: u8,
+) {
+  stocked = learned(story.until_stock_up())
+  start = time.days_between(day(0), stocked.last_bought)
+  top_ups = story.while_stocked()
+  runs_out = start + stocked.days_covered + stocked.days_in(top_ups.sum(each => each.1))
+  var today = max(Int(runs_out) - days_early, start + 1)
+  var purchases = story.until_stock_up() + top_ups.filter(each => each.0 < today)
+  for _ in 0..2 * purchases_remembered {
+    expect learned(purchases).stage(day(today)) != :lapsed
+    purchases.push((today, 1200))
+    today += story.gap
+  }
+
+  expect learned(purchases).stage(day(today + 365)) == :lapsed
+}
