@@ -1,13 +1,7 @@
 # Notes
 
 ## Open questions
-- **What is "per week"?** It could be a calendar week or any seven days. The program keeps both:
-  the lists that a salon is on are at least seven days apart. So a salon that was listed on a
-  Friday isn't on the next Monday's list, unless that is asked for again from Friday on.
-- **What if two exports disagree about a line?** It could be a correction, or an order number that
-  was used again. The import is refused, unless the user says that the new one is right.
-- **Is buying less a lapse?** The spec speaks of salons that have stopped, so a salon that still
-  orders on time, but less than before, isn't listed.
+None.
 
 ## Rules that must always hold
 1. A salon that stocked up isn't chased: a larger purchase pushes its expected reorder later.
@@ -17,11 +11,19 @@
 5. What a salon told us is respected: it isn't listed for something while its answer stands.
 6. A salon that has really stopped is noticed.
 7. A run that's refused or interrupted loses nothing, and never saves half of its work.
+8. A top-up that's bought while a stock-up would still last never brings the expected reorder
+   forward.
+9. A salon that stocks up, tops up and then really stops is still listed, once its stock and its
+   grace have run out.
 
 ## Other rules
+- "Per week" means any seven days. So a salon that was listed on a Friday isn't on the next Monday's
+  list, unless that is asked for again from Friday on.
+- A salon that still orders on time, but less than before, hasn't lapsed.
 - A family is only forecast after three purchases that span at least 28 days.
 - Lines up to three days before a purchase are part of it.
 - A faster pace replaces the median rate once it has held for three reorders and two usual gaps.
+- What a family is worth goes by the average price of its last 13 purchases, top-ups included.
 - A return comes off the latest earlier purchases of that product, and then off the rest of its
   family, unless the product has been replaced. What can't be matched is ignored.
 - A line with a quantity of 0 counts for nothing, so `--amend` with 0 cancels a line.

@@ -71,10 +71,31 @@ family again ends every answer for that family, apart from `do-not-call`.
   two of the last 13 purchases, so one large order doesn't distort it.
 - **Expected reorder.** That's when the last purchase and what was left on the shelf run out, but
   never sooner than the salon's usual gap between purchases.
+- **Stock-up.** That's a purchase of at least twice the usual order. Until the shelf is empty, the
+  rate and the usual gap stay as they were on that day, and every purchase just adds its own supply.
+  A purchase in that time of up to two thirds of the usual order is a **top-up**. Afterward it's
+  learned from as part of the order before it, and isn't one of the 13. The *usual order* is the
+  largest in the salon's last 13 weeks of orders, or the median one if that's more. It goes by the
+  12 purchases before, and leaves out stock-ups.
 - **Lapse.** The reorder is late by over 14 days, and by over half of the time that the stock was
   expected to last.
 - **Likely loss.** The family's usual sales in 30 days, times the share of the time since the last
   purchase that the salon has gone without. It's an estimate for ranking, not a probability.
+
+The orders can't always tell a stock-up from an ordinary order, so the rule has limits:
+- A purchase isn't a stock-up if it's under twice the usual order, or comes before there's enough
+  history for a forecast. So a salon that always buys in bulk has none. Small orders that
+  follow such a purchase count as use, and can bring the reorder forward.
+- Growth can look like a stock-up at first, and a salon that stops then is listed late. So a stock-up
+  ends early when the salon plainly isn't living off it. From the next purchase on, however small,
+  the rate is learned again and the reorder can come forward. That happens when:
+  - a third or later large order comes six weeks or more after the first (or one and a half usual
+    gaps, if that's sooner), while half as much is still on the shelf,
+  - its smaller purchases have kept up with its use, and add up to all that was on the shelf after
+    the latest large order, or
+  - it has placed 12 ordinary orders since then.
+- Shades aren't told apart, and top-ups keep a stock-up going. A salon that moves its main orders
+  elsewhere and still tops up here isn't listed.
 
 ## What's proved, and what's tested
 

@@ -1,7 +1,9 @@
 // Learns how fast one salon uses one product family, and says when it should reorder.
+part history
+
 import time { Date }
 
-// Only this many purchases are learned from, so that old habits fade.
+// Only this many purchases are learned from, so that old habits fade. Top-ups don't count.
 pub const purchases_remembered = 13
 
 const min_purchases = 3
@@ -42,15 +44,12 @@ pub fn from_purchases(purchases: [Purchase]) -> Forecast? {
       and found.days_covered >= bought.amount * found.rate.days / found.rate.amount
   }
 
-  recent = purchases.last_items(purchases_remembered)
-  last = try recent.last()
-  from_latest(recent[..recent.size - 1], last)
+  last = try purchases.last()
+  from_latest(purchases[..purchases.size - 1], last)
 }
 
 fn from_latest(earlier: [Purchase], last: Purchase) -> Forecast? {
-  if earlier.size + 1 < min_purchases { return none }
-  if time.days_between(earlier[0].date, last.date) < min_history_days { return none }
-  learn(earlier, last.date).after_buying(last)
+  history_of(earlier).forecast_after(last)
 }
 
 // Buying more never brings the reorder forward. Once a purchase outlasts the usual gap, each
@@ -83,14 +82,18 @@ data Habit { rate: Rate, usual_gap: Days, leftover: Stock }
 // What's on the shelf, as an Amount times `rate.days`, so that a day uses `rate.amount` of it.
 type Stock = i128 where it >= 0
 
-// The time from one purchase to the next, and what was bought at its start.
+// The time from one order to the next, and what was bought at its start.
 data Cycle { amount: Amount, days: Days }
 
-fn learn(earlier: [Purchase], last_bought: Date) -> Habit {
+// Returns none if there's too little history to learn from.
+fn learn(earlier: [Order], last_bought: Date) -> Habit? {
+  if earlier.size + 1 < min_purchases { return none }
+  if time.days_between(earlier[0].date, last_bought) < min_history_days { return none }
+
   var cycles = List<Cycle>()
-  for at, purchase in earlier {
+  for at, order in earlier {
     next = earlier.get(at + 1)?.date else last_bought
-    cycles.push(Cycle { amount: purchase.amount, days: time.days_between(purchase.date, next) })
+    cycles.push(Cycle { amount: order.amount, days: time.days_between(order.date, next) })
   }
 
   gaps = cycles.map(cycle => cycle.days).sorted()
@@ -139,10 +142,14 @@ fn rate_over(cycles: [Cycle]) -> Rate {
 
 fn is_slower(a: Rate, b: Rate) -> Bool { a.amount * b.days < b.amount * a.days }
 
+fn Habit.stock_of(self, amount: Amount) -> Stock { amount * @rate.days }
+
+fn Habit.shelf_after(self, purchase: Purchase) -> Stock { @leftover + @stock_of(purchase.amount) }
+
 // A small purchase may be a trial of something new, so it never brings the reorder forward from
 // the usual gap.
 fn Habit.after_buying(self, last: Purchase) -> Forecast {
-  days_of_stock = (@leftover + last.amount * @rate.days) / @rate.amount
+  days_of_stock = @shelf_after(last) / @rate.amount
   Forecast {
     rate: @rate,
     usual_gap: @usual_gap,

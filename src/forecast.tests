@@ -113,11 +113,102 @@ test "a salon that buys as it runs out is expected on the very day" (
   expect exact.stage(day(runs_out + 365)) == :lapsed
 }
 
+// Returns `count` purchases of the amount, which are `gap` days apart.
+fn repeated(first_day: Int, count: Int, amount: Int, gap: Int = 28) -> List<(Int, Int)> {
+  List.filled_by(count, at => (first_day + at * gap, amount))
+}
+
+// The next order is due on day 168.
+const half_a_year = repeated(0, 6, 12)
+
+// Returns what's used in 28 days, the usual gap and the day of the expected reorder.
+fn outlook(purchases: [(Int, Int)]) -> (i128, Int, i128) {
+  found = learned(purchases)
+  (28 * found.rate.amount / found.rate.days, found.usual_gap, -found.days_late(day(0)))
+}
+
+test "a stock-up is at least twice the usual order" {
+  top_ups = repeated(175, 6, 1, gap: 7)
+  expect outlook(half_a_year + [(168, 24)] + top_ups) == (12, 28, 238)
+  expect outlook(half_a_year + [(168, 23)] + top_ups).0 > 12
+}
+
+test "a stock-up is found after a change of pace, or after only small orders" {
+  quicker: List<(Int, Int)> = [(0, 80), (31, 80), (62, 80), (93, 107), (115, 107), (137, 107)]
+  expect outlook(quicker + [(159, 300), (163, 1)]).1 == 31
+  small = repeated(0, 8, 12) + repeated(224, 4, 1)
+  expect outlook(small + [(336, 72)] + repeated(343, 8, 2, gap: 7)).1 == 28
+}
+
+test "top-ups extend a stock-up, and don't push it out of what's remembered" {
+  stocked = repeated(112, 2, 12) + [(168, 72)] + repeated(175, 35, 1, gap: 7)
+  expect outlook(stocked) == (12, 28, 441)
+}
+
+test "top-ups may add up to more than the stock-up" {
+  expect outlook(half_a_year + [(168, 36)] + repeated(175, 22, 2, gap: 7)) == (12, 28, 354)
+}
+
+test "back on ordinary orders, the stock-up and its top-ups count as one order" {
+  stocked = repeated(112, 2, 12) + [(168, 72)] + repeated(175, 15, 1, gap: 7)
+  count = each(1..=15)
+  expect outlook(stocked + repeated(371, count, 12)) == (12, 28, 371 + count * 28)
+}
+
+test "ordinary orders during a stock-up don't end it" {
+  stocked = repeated(112, 2, 12) + [(168, 72), (196, 12), (224, 12)]
+  expect outlook(stocked + repeated(231, 6, 1, gap: 7)) == (12, 28, 406)
+}
+
+test "a promotion's deliveries are one stock-up" {
+  stocked = half_a_year + repeated(168, 6, 24, gap: 7)
+  expect outlook(stocked + repeated(240, 6, 1, gap: 7)) == (12, 28, 518)
+}
+
+test "a large opening order or an earlier stock-up doesn't hide a stock-up" {
+  top_ups = repeated(175, 6, 1, gap: 7)
+  opening: List<(Int, Int)> = [(0, 48), (112, 12), (140, 12)]
+  expect outlook(opening + [(168, 72)] + top_ups) == (12, 28, 350)
+  expect outlook(repeated(0, 3, 12) + [(84, 36), (168, 36)] + top_ups) == (12, 28, 266)
+}
+
+test "stocking up again whenever the shelf is low isn't growth" {
+  var purchases = half_a_year
+  for number in [168, 340, 510] {
+    purchases += [(number, 72)] + repeated(number + 7, 6, 1, gap: 7)
+  }
+
+  expect outlook(purchases) == (12, 28, 168 + 3 * 182)
+}
+
+test "growth is learned after three reorders, whatever its size" {
+  amount = each(18, 24, 36, 120)
+  earlier = each(half_a_year, repeated(112, 2, 12), repeated(0, 2, 12))
+  expect outlook(earlier + repeated(168, 4, amount)).0 == amount
+}
+
+test "growth is learned even if it follows a stock-up, or comes in small orders" {
+  stocked = half_a_year + [(168, 72)]
+  expect outlook(stocked + repeated(196, 4, 24)).0 == 24
+  expect outlook(stocked + repeated(196, 17, 18)) == (18, 28, 672)
+  expect outlook(stocked + repeated(175, 32, 4, gap: 7)) == (16, 7, 399)
+}
+
+test "regular top-ups count as use, before a stock-up and after it" {
+  regular = (half_a_year + repeated(14, 6, 2)).sorted()
+  expect outlook(regular + [(168, 12)]) == (14, 14, 192)
+  expect outlook(regular + [(168, 70)] + repeated(182, 7, 2, gap: 14)) == (14, 14, 336)
+}
+
+test "a huge purchase is forgotten after 13 ordinary ones" {
+  expect outlook(half_a_year + [(168, 1_000_000)] + repeated(196, 13, 12)) == (12, 28, 560)
+}
+
 type Gap = Int where 14 <= it <= 60
 type Percent = Int where 80 <= it <= 120
 type Multiple = Int where 3 <= it <= 12
 type Wait = Int where 4 <= it <= 30
-type Share = Int where 1 <= it <= 50
+type Share = Int where 1 <= it <= 80
 
 // A salon that buys about 1,200 about every `gap` days, and then `multiple` times that.
 data Story {
@@ -138,8 +229,8 @@ fn Story.until_stock_up(self) -> List<(Int, Int)> {
   purchases + [(today, @multiple * 1200)]
 }
 
-// The top-ups repeat for as long as there's stock. Each is a share, of up to half, of what has been
-// used since the purchase before it, or of an ordinary order if that's less.
+// The top-ups repeat for as long as there's stock. Each is a percentage of what has been used since
+// the purchase before it, up to half of an ordinary order.
 fn Story.while_stocked(self) -> List<(Int, Int)> {
   stocked = learned(@until_stock_up())
   start = time.days_between(day(0), stocked.last_bought)
@@ -148,7 +239,7 @@ fn Story.while_stocked(self) -> List<(Int, Int)> {
     (wait, share) = @top_ups[purchases.size % @top_ups.size]
     waited += wait
     if waited >= stocked.days_covered + stocked.days_in(added) { break }
-    amount = min(Int(wait * stocked.rate.amount / stocked.rate.days), 1200) * share / 100 + 1
+    amount = min(Int(wait * stocked.rate.amount / stocked.rate.days) * share / 100 + 1, 600)
     purchases.push((start + waited, amount))
     added += amount
   }

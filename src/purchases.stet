@@ -16,7 +16,7 @@ pub data Movement {
 
 pub data Kept {
   purchases: List<Purchase>,  // These are oldest first.
-  unit_price: F64,            // The average over the purchases that a forecast learns from.
+  unit_price: F64,            // The average over the latest purchases.
 }
 
 // Returns none if the salon kept nothing. The movements may be in any order.

@@ -1,0 +1,131 @@
+// Goes through a salon's purchases in order, and tells its stock-ups and their top-ups from its
+// ordinary orders. README.md gives the rule and its limits.
+part of forecast
+
+// The usual order is looked for over this long, which spans a main order and its top-ups.
+const usual_order_days = 91
+
+// A promotion's deliveries come within this long, and within one and a half usual gaps.
+const promotion_days = 42
+
+// A purchase, with any top-ups that followed it while a stock-up lasted.
+data Order { date: Date, amount: Amount, is_stock_up: Bool }
+
+data History { orders: List<Order> = [], stock_up: StockUp? = none }
+
+// A stock-up that the salon was living off at its latest purchase.
+data StockUp {
+  began: Date,
+  rate: Rate,  // This and the next two stay as they were on the day that it began.
+  usual_gap: Days,
+  usual_order: Amount,
+  large_orders: Int,    // the stock-up itself, and any more while it lasted
+  full_shelf: Stock,    // just after the latest of those
+  bought_since: Stock,  // in smaller purchases
+  last_bought: Date,
+  shelf: Stock,  // just after `last_bought`
+}
+
+fn history_of(purchases: [Purchase]) -> History {
+  var history = History {}
+  for purchase in purchases { history.add(purchase) }
+  history
+}
+
+// The habit goes by the purchase's date alone, so that a larger one is never expected sooner.
+fn History.forecast_after(self, last: Purchase) -> Forecast? {
+  habit = try (@stock_up?.habit_on(last.date) else learn(@remembered(), last.date))
+  habit.after_buying(last)
+}
+
+// The orders that the next purchase's habit is learned from.
+fn History.remembered(self) -> [Order] { @orders.last_items(purchases_remembered - 1) }
+
+// Returns none once the stock has run out. Until then, the time between purchases says nothing
+// about how fast the salon uses the family.
+fn StockUp.habit_on(self, date: Date) -> Habit? {
+  leftover = @shelf - @rate.amount * time.days_between(@last_bought, date)
+  if leftover <= 0 { return none }
+  Habit { rate: @rate, usual_gap: @usual_gap, leftover }
+}
+
+fn History.add(edit self, purchase: Purchase) {
+  if @stock_up is some(lasting) and lasting.habit_on(purchase.date) is some(habit) {
+    @stock_up = lasting.after(purchase, habit)
+    if is_top_up(purchase, lasting.usual_order) {
+      @orders[@orders.size - 1].amount += purchase.amount
+    } else {
+      @push(purchase, @stock_up is not none and is_large(purchase, lasting.usual_order))
+      if not @remembered().any(order => order.is_stock_up) { @stock_up = none }
+    }
+  } else {
+    @stock_up = @stock_up_begun_by(purchase)
+    @push(purchase, @stock_up is not none)
+  }
+}
+
+fn History.push(edit self, purchase: Purchase, is_stock_up: Bool) {
+  @orders.push(Order { date: purchase.date, amount: purchase.amount, is_stock_up })
+}
+
+fn is_large(purchase: Purchase, usual_order: Amount) -> Bool { purchase.amount >= 2 * usual_order }
+
+fn is_top_up(purchase: Purchase, usual_order: Amount) -> Bool {
+  3 * purchase.amount <= 2 * usual_order
+}
+
+fn History.stock_up_begun_by(self, purchase: Purchase) -> StockUp? {
+  // This rules out most purchases quickly, since the usual order is at least the last ordinary one.
+  previous = try @orders.last()
+  if not previous.is_stock_up and not is_large(purchase, previous.amount) { return none }
+
+  usual_order = try @usual_order()
+  if not is_large(purchase, usual_order) { return none }
+
+  habit = try learn(@remembered(), purchase.date)
+  StockUp {
+    began: purchase.date,
+    rate: habit.rate,
+    usual_gap: habit.usual_gap,
+    usual_order,
+    large_orders: 1,
+    full_shelf: habit.shelf_after(purchase),
+    bought_since: 0,
+    last_bought: purchase.date,
+    shelf: habit.shelf_after(purchase),
+  }
+}
+
+// It's the largest recent order, or the median one if the recent ones were all small. Stock-ups are
+// left out, so that one doesn't hide the next.
+fn History.usual_order(self) -> Amount? {
+  ordinary = @remembered().filter(order => not order.is_stock_up)
+  latest = try ordinary.last()
+  var usual = ordinary.map(order => order.amount).sorted()[ordinary.size / 2]
+  for order in ordinary {
+    if time.days_between(order.date, latest.date) <= usual_order_days {
+      usual = max(usual, order.amount)
+    }
+  }
+
+  usual
+}
+
+// Returns none if the purchase shows that the salon isn't living off its stock.
+fn StockUp.after(self, purchase: Purchase, habit: Habit) -> StockUp? {
+  bought = habit.stock_of(purchase.amount)
+  next = StockUp { ..self, last_bought: purchase.date, shelf: habit.shelf_after(purchase) }
+  if not is_large(purchase, @usual_order) {
+    bought_since = @bought_since + bought
+    if bought_since >= @full_shelf and next.shelf >= @full_shelf { return none }
+    return StockUp { ..next, bought_since }
+  }
+
+  // Large orders that keep coming are growth. But several in quick succession are one promotion,
+  // and one that comes when little is left is just the next stock-up.
+  is_growth = @large_orders + 1 >= reorders_to_change_pace
+    and time.days_between(@began, purchase.date) >= min(3 * @usual_gap / 2, promotion_days)
+    and 2 * habit.leftover >= bought
+  if is_growth { return none }
+  StockUp { ..next, large_orders: @large_orders + 1, full_shelf: next.shelf, bought_since: 0 }
+}
