@@ -103,6 +103,9 @@ Proved:
 - Making the latest purchase larger never brings the expected reorder forward. Once that's later
   than the usual gap, each further day's supply puts it off by at least a day. The reorder is never
   expected before the day that the latest purchase would run out at the learned rate.
+- While a stock-up lasts, the next purchase leaves the rate and the usual gap as they were, and never
+  brings the expected reorder forward. If the stock outlasted the usual gap, it puts the reorder off
+  by at least its own supply. Telling when a stock-up begins, and when it ends early, is only tested.
 - A forecast is called lapsed exactly when it's as late as described above.
 - A product and its replacement always count toward the same family. That switching then leaves
   the forecast as it was is only tested.
@@ -114,8 +117,9 @@ Proved:
   until a `call-again`. It never honors an answer that has run out, nor any but `do-not-call` once
   the salon has bought again. That the lists use this check is only tested.
 
-Only tested: the learned rate, pack sizes and returns, the ranking, the other answers, and reading
-and printing. So is that a crash, a power cut or two runs at once never lose or half-save anything.
+Only tested: the learned rate, going back to ordinary orders after a stock-up, pack sizes and
+returns, the ranking, the other answers, and reading and printing. So is that a crash, a power cut
+or two runs at once never lose or half-save anything.
 One test plants lapses among 4,000 made-up salons with 1.5 million order lines, and expects exactly
 those to be found. At that size a command takes up to about two seconds and 600 MB. The rules
 haven't been tried on a real wholesaler's orders.

@@ -49,7 +49,7 @@ pub fn from_purchases(purchases: [Purchase]) -> Forecast? {
 }
 
 fn from_latest(earlier: [Purchase], last: Purchase) -> Forecast? {
-  history_of(earlier).forecast_after(last)
+  history_of(earlier).habit_on(last.date)?.after_buying(last)
 }
 
 // Buying more never brings the reorder forward. Once a purchase outlasts the usual gap, each
@@ -65,6 +65,14 @@ pub proof fn buying_more_postpones_the_reorder(
       and from_latest(earlier, more) is some(later) {
     is_postponed(sooner, later, more.amount - less.amount)
   }
+
+  if history_of(earlier).habit_on(less.date) is some(habit) { buying_more_of(habit, less, more) }
+}
+
+proof fn buying_more_of(habit: Habit, less: Purchase, more: Purchase) {
+  require less.amount <= more.amount
+
+  claim is_postponed(habit.after_buying(less), habit.after_buying(more), more.amount - less.amount)
 }
 
 spec fn is_postponed(sooner: Forecast, later: Forecast, extra: Int) -> Bool {

@@ -15,16 +15,16 @@ data History { orders: List<Order> = [], stock_up: StockUp? = none }
 
 // A stock-up that the salon was living off at its latest purchase.
 data StockUp {
+  latest: Purchase,
+  habit: Habit,  // just before `latest`, with the rate and the usual gap of the day that it began
   began: Date,
-  rate: Rate,  // This and the next two stay as they were on the day that it began.
-  usual_gap: Days,
   usual_order: Amount,
   large_orders: Int,    // the stock-up itself, and any more while it lasted
   full_shelf: Stock,    // just after the latest of those
   bought_since: Stock,  // in smaller purchases
-  last_bought: Date,
-  shelf: Stock,  // just after `last_bought`
 }
+
+fn StockUp.shelf(self) -> Stock { @habit.shelf_after(@latest) }
 
 fn history_of(purchases: [Purchase]) -> History {
   var history = History {}
@@ -32,10 +32,9 @@ fn history_of(purchases: [Purchase]) -> History {
   history
 }
 
-// The habit goes by the purchase's date alone, so that a larger one is never expected sooner.
-fn History.forecast_after(self, last: Purchase) -> Forecast? {
-  habit = try (@stock_up?.habit_on(last.date) else learn(@remembered(), last.date))
-  habit.after_buying(last)
+// It goes by the next purchase's date and not its size, so a larger one is never expected sooner.
+fn History.habit_on(self, date: Date) -> Habit? {
+  @stock_up?.habit_on(date) else learn(@remembered(), date)
 }
 
 // The orders that the next purchase's habit is learned from.
@@ -44,12 +43,17 @@ fn History.remembered(self) -> [Order] { @orders.last_items(purchases_remembered
 // Returns none once the stock has run out. Until then, the time between purchases says nothing
 // about how fast the salon uses the family.
 fn StockUp.habit_on(self, date: Date) -> Habit? {
-  leftover = @shelf - @rate.amount * time.days_between(@last_bought, date)
+  leftover = @shelf() - @habit.rate.amount * time.days_between(@latest.date, date)
   if leftover <= 0 { return none }
-  Habit { rate: @rate, usual_gap: @usual_gap, leftover }
+  Habit { ..@habit, leftover }
 }
 
 fn History.add(edit self, purchase: Purchase) {
+  // A stock-up carries on from the very forecast that the purchase was given.
+  claim if @stock_up is some(lasting) {
+    lasting.latest == purchase and (old self).habit_on(purchase.date) == lasting.habit
+  }
+
   if @stock_up is some(lasting) and lasting.habit_on(purchase.date) is some(habit) {
     @stock_up = lasting.after(purchase, habit)
     if is_top_up(purchase, lasting.usual_order) {
@@ -84,15 +88,13 @@ fn History.stock_up_begun_by(self, purchase: Purchase) -> StockUp? {
 
   habit = try learn(@remembered(), purchase.date)
   StockUp {
+    latest: purchase,
+    habit,
     began: purchase.date,
-    rate: habit.rate,
-    usual_gap: habit.usual_gap,
     usual_order,
     large_orders: 1,
     full_shelf: habit.shelf_after(purchase),
     bought_since: 0,
-    last_bought: purchase.date,
-    shelf: habit.shelf_after(purchase),
   }
 }
 
@@ -114,18 +116,72 @@ fn History.usual_order(self) -> Amount? {
 // Returns none if the purchase shows that the salon isn't living off its stock.
 fn StockUp.after(self, purchase: Purchase, habit: Habit) -> StockUp? {
   bought = habit.stock_of(purchase.amount)
-  next = StockUp { ..self, last_bought: purchase.date, shelf: habit.shelf_after(purchase) }
+  next = StockUp { ..self, latest: purchase, habit }
   if not is_large(purchase, @usual_order) {
     bought_since = @bought_since + bought
-    if bought_since >= @full_shelf and next.shelf >= @full_shelf { return none }
+    if bought_since >= @full_shelf and next.shelf() >= @full_shelf { return none }
     return StockUp { ..next, bought_since }
   }
 
   // Large orders that keep coming are growth. But several in quick succession are one promotion,
   // and one that comes when little is left is just the next stock-up.
   is_growth = @large_orders + 1 >= reorders_to_change_pace
-    and time.days_between(@began, purchase.date) >= min(3 * @usual_gap / 2, promotion_days)
+    and time.days_between(@began, purchase.date) >= min(3 * habit.usual_gap / 2, promotion_days)
     and 2 * habit.leftover >= bought
   if is_growth { return none }
-  StockUp { ..next, large_orders: @large_orders + 1, full_shelf: next.shelf, bought_since: 0 }
+  StockUp { ..next, large_orders: @large_orders + 1, full_shelf: next.shelf(), bought_since: 0 }
+}
+
+// While a stock-up lasts, a purchase leaves the rate and the usual gap as they were, and never
+// brings the reorder forward. Unless the stock is nearly gone, it puts it off by its own supply.
+pub proof fn top_ups_only_postpone_the_reorder(earlier: [Purchase], top_up: Purchase) {
+  claim if from_latest(earlier, top_up) returns after
+      and history_of(earlier).stock_up is some(lasting)
+      and lasts_until(lasting, top_up.date) {
+    after is some(later)
+      and is_topped_up(lasting.habit.after_buying(lasting.latest), later, top_up.amount)
+  }
+
+  if history_of(earlier).stock_up is some(lasting) and lasts_until(lasting, top_up.date) {
+    topping_up(lasting, top_up)
+  }
+}
+
+proof fn topping_up(lasting: StockUp, top_up: Purchase) {
+  require lasts_until(lasting, top_up.date)
+
+  claim lasting.habit_on(top_up.date) is some(habit)
+    and is_topped_up(
+      lasting.habit.after_buying(lasting.latest),
+      habit.after_buying(top_up),
+      top_up.amount,
+    )
+
+  spec waited = top_up.date.day_number() - lasting.latest.date.day_number()
+  spec rate = lasting.habit.rate
+  days_add_up(lasting.shelf(), top_up.amount * rate.days, waited, rate.amount)
+}
+
+proof fn days_add_up(shelf: Int, bought: Int, waited: Int, daily: Int) {
+  require daily > 0 and bought >= 0 and waited > 0 and waited * daily < shelf
+
+  claim waited + (shelf - daily * waited + bought) / daily >= shelf / daily + bought / daily
+  claim bought / daily >= 0
+}
+
+spec fn lasts_until(lasting: StockUp, date: Date) -> Bool {
+  waited = date.day_number() - lasting.latest.date.day_number()
+  habit = lasting.habit
+  waited > 0
+    and waited * habit.rate.amount < habit.leftover + lasting.latest.amount * habit.rate.days
+}
+
+spec fn is_topped_up(sooner: Forecast, later: Forecast, amount: Int) -> Bool {
+  supply = amount * sooner.rate.days / sooner.rate.amount
+  waited = later.last_bought.day_number() - sooner.last_bought.day_number()
+  delay = waited + later.days_covered - sooner.days_covered
+  later.rate == sooner.rate
+    and later.usual_gap == sooner.usual_gap
+    and delay >= 0
+    and (sooner.days_covered == sooner.usual_gap or delay >= supply)
 }
