@@ -101,7 +101,8 @@ fn learn(earlier: [Order], last_bought: Date) -> Habit? {
   var cycles = List<Cycle>()
   for at, order in earlier {
     next = earlier.get(at + 1)?.date else last_bought
-    cycles.push(Cycle { amount: order.amount, days: time.days_between(order.date, next) })
+    days = time.days_between(order.date, next)
+    cycles.push(Cycle { amount: order.amount + order.top_ups, days })
   }
 
   gaps = cycles.map(cycle => cycle.days).sorted()

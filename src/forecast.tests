@@ -172,6 +172,11 @@ test "a large opening order or an earlier stock-up doesn't hide a stock-up" {
   expect outlook(repeated(0, 3, 12) + [(84, 36), (168, 36)] + top_ups) == (12, 28, 266)
 }
 
+test "top-ups don't make an ordinary order look large enough to hide the next stock-up" {
+  first = half_a_year + [(168, 72), (196, 12)] + repeated(203, 30, 1, gap: 7)
+  expect outlook(first + [(434, 72)] + repeated(441, 9, 1, gap: 7)) == (12, 28, 623)
+}
+
 test "stocking up again whenever the shelf is low isn't growth" {
   var purchases = half_a_year
   for number in [168, 340, 510] {

@@ -9,7 +9,7 @@ const usual_order_days = 91
 const promotion_days = 42
 
 // A purchase, with any top-ups that followed it while a stock-up lasted.
-data Order { date: Date, amount: Amount, is_stock_up: Bool }
+data Order { date: Date, amount: Amount, is_stock_up: Bool, top_ups: i128 = 0 }
 
 data History { orders: List<Order> = [], stock_up: StockUp? = none }
 
@@ -57,7 +57,7 @@ fn History.add(edit self, purchase: Purchase) {
   if @stock_up is some(lasting) and lasting.habit_on(purchase.date) is some(habit) {
     @stock_up = lasting.after(purchase, habit)
     if is_top_up(purchase, lasting.usual_order) {
-      @orders[@orders.size - 1].amount += purchase.amount
+      @orders[@orders.size - 1].top_ups += purchase.amount
     } else {
       @push(purchase, @stock_up is not none and is_large(purchase, lasting.usual_order))
       if not @remembered().any(order => order.is_stock_up) { @stock_up = none }
