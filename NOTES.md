@@ -1,7 +1,10 @@
 # Notes
 
 ## Open questions
-None.
+- **Is a shade that's bought within three days of a stock-up a top-up?** It's taken as part of the
+  stock-up, like any line that close. With lines on days 0, 3 and 5, the last one regroups them, and
+  the reorder can come forward from where the second had put it. Grouping lines from the first one
+  on would stop that, but would change the forecasts of salons that never stock up.
 
 ## Rules that must always hold
 1. A salon that stocked up isn't chased: a larger purchase pushes its expected reorder later.
@@ -12,7 +15,7 @@ None.
 6. A salon that has really stopped is noticed.
 7. A run that's refused or interrupted loses nothing, and never saves half of its work.
 8. A top-up that's bought while a stock-up would still last never brings the expected reorder
-   forward.
+   forward. README.md says what counts as a stock-up, and when it ends.
 9. A salon that stocks up, tops up and then really stops is still listed, once its stock and its
    grace have run out.
 

@@ -94,6 +94,9 @@ The orders can't always tell a stock-up from an ordinary order, so the rule has 
   - its smaller purchases have kept up with its use, and add up to all that was on the shelf after
     the latest large order, or
   - it has placed 12 ordinary orders since then.
+- Lines within three days are one purchase, so a shade that's bought that soon is part of the
+  stock-up, and moves its day. If another follows within three days of that one, those two become a
+  top-up, and the reorder can move back toward the date that the stock-up had alone.
 - Shades aren't told apart, and top-ups keep a stock-up going. A salon that moves its main orders
   elsewhere and still tops up here isn't listed.
 

@@ -58,3 +58,16 @@ test "switching to a replacement gives the forecast that staying would have" (
   expect supplies_on(300, switched).map(supply => (supply.family, supply.forecast))
     == supplies_on(300, stayed).map(supply => (supply.family, supply.forecast))
 }
+
+type Wait = Int where 1 <= it <= 9
+
+// Lines that are days apart are joined into purchases, and a new line can join them differently.
+test "however close top-ups come, the reorder is later than the stock-up's" (waits: [Wait; 8]) {
+  var sales = tubes + [Sale { day: 120, sku: "BOX", quantity: 3 }], today = 120
+  for wait in waits {
+    today += wait
+    sales.push(Sale { day: today, sku: "TUBE" })
+    expect supplies_on(today, sales)[0].forecast?.expected_reorder() is some(expected)
+      and expected > day(300)
+  }
+}

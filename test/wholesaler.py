@@ -16,7 +16,7 @@ REPS = 20
 FAMILIES = ["color", "bleach", "shampoo", "developer"]
 HISTORY_DAYS = 3 * 365
 TODAY = date(2027, 1, 4)
-STORIES = ["steady", "stocks up", "switches", "returns", "stops", "returns everything"]
+STORIES = ["steady", "stocks up", "tops up", "switches", "returns", "stops", "returns everything"]
 LAPSING_STORIES = {"stops", "returns everything"}
 
 rng = random.Random(1)
@@ -43,8 +43,11 @@ def purchases(family, story):
         is_recent = days_ago < 150
         if is_recent and story == "stops":
             return
-        if is_recent and story in ("stocks up", "returns everything"):
+        if is_recent and story in ("stocks up", "tops up", "returns everything"):
             yield days_ago, f"{family}-box", 20
+            if story == "tops up":
+                for week in range(1, rng.randint(3, 9)):
+                    yield days_ago - 7 * week, f"{family}-dark", rng.randint(1, 2)
             if story == "returns everything":
                 yield days_ago - 10, f"{family}-box", -20
             return
