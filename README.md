@@ -86,9 +86,9 @@ The orders can't always tell a stock-up from an ordinary order, so the rule has 
 - A purchase isn't a stock-up if it's under twice the usual order, or comes before there's enough
   history for a forecast. So a salon that always buys in bulk has none. Small orders that
   follow such a purchase count as use, and can bring the reorder forward.
-- Growth can look like a stock-up at first, and a salon that stops then is listed late. So a stock-up
-  ends early when the salon plainly isn't living off it. From the next purchase on, however small,
-  the rate is learned again and the reorder can come forward. That happens when:
+- Growth can look like a stock-up at first, and a salon that stops then is listed late. So a
+  stock-up ends early when the salon plainly isn't living off it. From the next purchase on, however
+  small, the rate is learned again and the reorder can come forward. That happens when:
   - a third or later large order comes six weeks or more after the first (or one and a half usual
     gaps, if that's sooner), while half as much is still on the shelf,
   - its smaller purchases have kept up with its use, and add up to all that was on the shelf after
@@ -106,9 +106,10 @@ Proved:
 - Making the latest purchase larger never brings the expected reorder forward. Once that's later
   than the usual gap, each further day's supply puts it off by at least a day. The reorder is never
   expected before the day that the latest purchase would run out at the learned rate.
-- While a stock-up lasts, the next purchase leaves the rate and the usual gap as they were, and never
-  brings the expected reorder forward. If the stock outlasted the usual gap, it puts the reorder off
-  by at least its own supply. Telling when a stock-up begins, and when it ends early, is only tested.
+- While a stock-up lasts, the next purchase leaves the rate and the usual gap as they were, and
+  never brings the expected reorder forward. If the stock outlasted the usual gap, it puts the
+  reorder off by at least its own supply. Finding the stock-up among the order lines, and telling
+  when it ends early, are only tested.
 - A forecast is called lapsed exactly when it's as late as described above.
 - A product and its replacement always count toward the same family. That switching then leaves
   the forecast as it was is only tested.
