@@ -117,12 +117,16 @@ Proved:
   and it never disturbs another line. Reading those numbers from an export is only tested.
 - The saved lists never have a salon twice within seven days, even for different representatives.
   Printing the lists from them is only tested.
-- The check for answers always honors a `do-not-call` for the whole salon that has no end date,
-  until a `call-again`. It never honors an answer that has run out, nor any but `do-not-call` once
-  the salon has bought again. That the lists use this check is only tested.
+- The check for answers says that one stands exactly when the rules here and in NOTES.md do. So a
+  `do-not-call`, for the salon or for one family, is honored until its end date or a `call-again`
+  that covers the family. The last thing that a salon said about a family is honored until it runs
+  out or the salon buys again. No answer is honored after its end, or for a family that it isn't
+  about. That the lists use this check is only tested.
+- An answer is stored with the end that the table gives it, in order of date, and no other answer
+  is lost.
 
 Only tested: the learned rate, going back to ordinary orders after a stock-up, pack sizes and
-returns, the ranking, the other answers, and reading and printing. So is that a crash, a power cut
+returns, the ranking, and reading and printing. So is that a crash, a power cut
 or two runs at once never lose or half-save anything.
 One test plants lapses among 4,000 made-up salons with 1.5 million order lines, and expects exactly
 those to be found. At that size a command takes up to about two seconds and 600 MB. The rules

@@ -26,6 +26,12 @@ pub data Answer {
 pub data Topic { family: Text, skus: List<Text> }
 
 pub type Answers { by_salon: Map<Text, List<Answer>> = Map() }
+  // Each salon's answers are oldest first, so a later one in the list is a newer one.
+  claim every _, history in @by_salon {
+    every later in 0..history.size {
+      every earlier in 0..later { history[earlier].date <= history[later].date }
+    }
+  }
 
 pub Answers is Bytes
 
@@ -41,6 +47,24 @@ Problem is Shown {
 
 // Returns the day on which an answer ends, which is the one that the salon asked for if it did.
 pub fn end_date(outcome: Outcome, date: Date, asked_for: Date?) -> Date? {
+  claim if succeeds and asked_for is some(until) { result == until and date < until }
+  claim if succeeds and asked_for is none {
+    match outcome {
+      :will_order => is_days_after(result, date, 14)
+      :stocked => is_days_after(result, date, 56)
+      :switched => is_days_after(result, date, 180)
+      :stopped | :do_not_call | :no_answer | :call_again => result is none
+    }
+  }
+
+  claim if fails {
+    if asked_for is some(until) {
+      until <= date or outcome is :no_answer | :call_again
+    } else {
+      date.year == 9999
+    }
+  }
+
   until = asked_for else {
     return date.plus_days(try outcome.quiet_days) else fail Problem.too_late
   }
@@ -50,12 +74,33 @@ pub fn end_date(outcome: Outcome, date: Date, asked_for: Date?) -> Date? {
   until
 }
 
+spec fn is_days_after(end: Date?, date: Date, days: Int) -> Bool {
+  end is some(until) and until.day_number() == date.day_number() + days
+}
+
 pub fn Answers.new() -> Answers { Answers {} }
 
 // These are oldest first, and in the order that they were recorded within a day.
 pub fn Answers.of_salon(self, salon: Str) -> [Answer] { @by_salon.get(salon) else [] }
 
 pub fn Answers.record(edit self, salon: Str, take answer: Answer) {
+  // It goes after the answers up to its day, unless it repeats the last of those. None is lost.
+  spec before = (old self).of_salon(salon)
+  claim any at in 0..=before.size {
+    (every earlier in 0..at { before[earlier].date <= answer.date })
+      and (every later in at..before.size { answer.date < before[later].date })
+      and @of_salon(salon)
+        == if at > 0 and before[at - 1] == answer {
+          before
+        } else {
+          before[..at] + [answer] + before[at..]
+        }
+  }
+
+  claim every other: Text {
+    other == salon or @of_salon(other) == (old self).of_salon(other)
+  }
+
   edit history = @by_salon.get_or_insert(salon, [])
 
   // Running the command again, as after a crash, doesn't make it two calls.
@@ -65,11 +110,29 @@ pub fn Answers.record(edit self, salon: Str, take answer: Answer) {
 
 // Returns true if one of a salon's answers says not to call about this supply today.
 pub fn is_settled(history: [Answer], supply: Supply, today: Date) -> Bool {
+  claim result == any at in 0..history.size { stands(history, at, supply, today) }
+
   // A salon that asked not to be called is left alone, whatever else it says or buys.
   claim every at in 0..history.size {
-    if history[at] is Answer { outcome: :do_not_call, topic: none, until: none, .. }
-        and history[at].date <= today
-        and every later in at + 1..history.size { history[later].outcome != :call_again } {
+    if history[at].outcome == :do_not_call
+        and is_about(history[at], supply, today)
+        and not has_run_out(history[at], today)
+        and every later in at + 1..history.size {
+          history[later].outcome != :call_again or not is_about(history[later], supply, today)
+        } {
+      result
+    }
+  }
+
+  // The last thing that a salon said about a family is honored, however many calls it then misses.
+  claim every at in 0..history.size {
+    if history[at].outcome is not :no_answer | :call_again
+        and is_about(history[at], supply, today)
+        and not has_run_out(history[at], today)
+        and supply.last_bought < history[at].date
+        and every later in at + 1..history.size {
+          history[later].outcome == :no_answer or not is_about(history[later], supply, today)
+        } {
       result
     }
   }
@@ -78,8 +141,8 @@ pub fn is_settled(history: [Answer], supply: Supply, today: Date) -> Bool {
   claim if result {
     any answer in history {
       answer.outcome is not :no_answer | :call_again
-        and answer.date <= today
-        and (if answer.until is some(until) { today < until } else { true })
+        and is_about(answer, supply, today)
+        and not has_run_out(answer, today)
         and (answer.outcome == :do_not_call or supply.last_bought < answer.date)
     }
   }
@@ -115,4 +178,36 @@ fn Answer.overrides(self, earlier: Answer) -> Bool {
   @outcome.gives_quiet
     and earlier.outcome != :do_not_call
     and (@topic is not none or earlier.topic is none)
+}
+
+// The rules for answers, as README.md and NOTES.md give them. They share no code with the check.
+spec fn stands(history: [Answer], at: Int, supply: Supply, today: Date) -> Bool {
+  answer = history.get(at) else return false
+  answer.outcome is not :no_answer | :call_again
+    and is_about(answer, supply, today)
+    and not has_run_out(answer, today)
+    and (answer.outcome == :do_not_call or supply.last_bought < answer.date)
+    and every later in at + 1..history.size {
+      not is_about(history[later], supply, today) or not replaces(history[later], answer)
+    }
+}
+
+// The answer has been given by today, and is about the whole salon, this family or a product of it.
+spec fn is_about(answer: Answer, supply: Supply, today: Date) -> Bool {
+  answer.date <= today and match answer.topic {
+    none => true
+    some(topic) => topic.family == supply.family or any sku in topic.skus { supply.skus.has(sku) }
+  }
+}
+
+spec fn has_run_out(answer: Answer, today: Date) -> Bool {
+  answer.until is some(until) and until <= today
+}
+
+spec fn replaces(newer: Answer, older: Answer) -> Bool {
+  match newer.outcome {
+    :no_answer => false
+    :call_again => true
+    else => older.outcome != :do_not_call and not (newer.topic is none and older.topic is not none)
+  }
 }

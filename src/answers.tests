@@ -74,6 +74,25 @@ test "only call-again lifts do-not-call" {
   expect next_call([said(90, :do_not_call), said(120, :call_again)]) == 120
 }
 
+test "do-not-call for one family, or with an end, outlasts other answers and purchases" {
+  bought_again = color(last_bought: 95)
+  expect next_call([said(90, :do_not_call, "color"), said(99, :call_again, "bleach")], bought_again)
+    is none
+  expect next_call([said(90, :do_not_call, "color"), said(120, :call_again)], bought_again) == 120
+  expect next_call([said(90, :do_not_call, until: day(200)), said(99, :will_order)], bought_again)
+    == 200
+}
+
+test "of two answers on one day, the one that was recorded last wins" {
+  expect next_call([said(100, :switched), said(100, :will_order)]) == 114
+  expect next_call([said(100, :will_order), said(100, :switched)]) == 280
+}
+
+test "an answer counts only from its own day" {
+  expect next_call([said(101, :do_not_call)]) == 100
+  expect next_call([said(90, :stopped), said(500, :call_again)]) == 500
+}
+
 test "an answer that's recorded twice is one call" {
   var answers = Answers.new()
   for outcome in [Outcome.stopped, :stopped, :call_again, :stopped] {

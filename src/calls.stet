@@ -63,6 +63,15 @@ pub fn record(
   details: Details,
   today: Date,
 ) -> Answer {
+  // What's stored for the salon is what it said, with the end that its outcome has.
+  claim if succeeds {
+    book.answers.of_salon(salon).has(result)
+      and result.date == today
+      and result.outcome == outcome
+      and result.until == answers.end_date(outcome, today, details.until)
+      and result.topic?.family == details.family.map(family => unicode.name_key(family))
+  }
+
   book.check_salon(salon)
   answer = Answer {
     date: today,
