@@ -124,9 +124,11 @@ Proved:
   about. That the lists use this check is only tested.
 - An answer is stored with the end that the table gives it, in order of date, and no other answer
   is lost.
+- The ranking has exactly the salons with a lapsed family that no answer has settled, and names
+  exactly those families.
 
 Only tested: the learned rate, going back to ordinary orders after a stock-up, pack sizes and
-returns, the ranking, and reading and printing. So is that a crash, a power cut
+returns, the order of the ranking, and reading and printing. So is that a crash, a power cut
 or two runs at once never lose or half-save anything.
 One test plants lapses among 4,000 made-up salons with 1.5 million order lines, and expects exactly
 those to be found. At that size a command takes up to about two seconds and 600 MB. The rules

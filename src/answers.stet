@@ -110,7 +110,7 @@ pub fn Answers.record(edit self, salon: Str, take answer: Answer) {
 
 // Returns true if one of a salon's answers says not to call about this supply today.
 pub fn is_settled(history: [Answer], supply: Supply, today: Date) -> Bool {
-  claim result == any at in 0..history.size { stands(history, at, supply, today) }
+  claim result == is_answered(history, supply, today)
 
   // A salon that asked not to be called is left alone, whatever else it says or buys.
   claim every at in 0..history.size {
@@ -181,6 +181,10 @@ fn Answer.overrides(self, earlier: Answer) -> Bool {
 }
 
 // The rules for answers, as README.md and NOTES.md give them. They share no code with the check.
+pub spec fn is_answered(history: [Answer], supply: Supply, today: Date) -> Bool {
+  any at in 0..history.size { stands(history, at, supply, today) }
+}
+
 spec fn stands(history: [Answer], at: Int, supply: Supply, today: Date) -> Bool {
   answer = history.get(at) else return false
   answer.outcome is not :no_answer | :call_again

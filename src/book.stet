@@ -63,8 +63,14 @@ pub fn Book.supplies_of(self, code: Str, today: Date) -> List<Supply> {
   supplies.by_salon(@catalog, @orders, today, salon => salon == code).get(code) else []
 }
 
+pub fn Book.supplies(self, today: Date) -> Map<Text, List<Supply>> {
+  supplies.by_salon(@catalog, @orders, today, _ => true)
+}
+
 pub fn Book.leads(self, today: Date) -> List<Lead> {
-  leads.ranked(supplies.by_salon(@catalog, @orders, today, _ => true), @answers, today)
+  claim leads.is_ranking_of(result, @supplies(today), @answers, today)
+
+  leads.ranked(@supplies(today), @answers, today)
 }
 
 // Returns the date of the newest order line, up to today.

@@ -181,12 +181,16 @@ pub fn Forecast.expected_reorder(self) -> Date? {
 }
 
 pub fn Forecast.stage(self, today: Date) -> Stage {
-  // A lapse is being late by over two weeks, and by over half of the time that the stock covered.
-  spec waited = today.day_number() - @last_bought.day_number()
-  claim (result == :lapsed) == (waited > @days_covered + 14 and 2 * waited > 3 * @days_covered)
+  claim (result == :lapsed) == has_lapsed(self, today)
 
   days_late = @days_late(today)
   if days_late > max(@days_covered / 2, min_grace_days) { return :lapsed }
   if days_late >= 0 { return :due }
   if 2 * @days_covered >= 3 * @usual_gap { :stocked_up } else { :on_track }
+}
+
+// A lapse is being late by over two weeks, and by over half of the time that the stock covered.
+pub spec fn has_lapsed(learned: Forecast, today: Date) -> Bool {
+  waited = today.day_number() - learned.last_bought.day_number()
+  waited > learned.days_covered + 14 and 2 * waited > 3 * learned.days_covered
 }

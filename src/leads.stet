@@ -22,6 +22,8 @@ pub fn Lead.likely_loss(self) -> F64 { @lapses.sum(lapse => lapse.likely_loss) }
 // Returns the salons that have a lapse which no answer has settled, with the largest likely loss
 // first.
 pub fn ranked(by_salon: Map<Text, List<Supply>>, recorded: Answers, today: Date) -> List<Lead> {
+  claim is_ranking_of(result, by_salon, recorded, today)
+
   var found =
     by_salon.filter_map((salon, bought) => lead(salon, bought, recorded.of_salon(salon), today))
   found.sort_by(each => {
@@ -32,6 +34,11 @@ pub fn ranked(by_salon: Map<Text, List<Supply>>, recorded: Answers, today: Date)
 }
 
 fn lead(salon: Str, bought: [Supply], history: [Answer], today: Date) -> Lead? {
+  claim match result {
+    some(found) => found.salon == salon and is_lead_for(found, bought, history, today)
+    none => every supply in bought { not needs_call(supply, history, today) }
+  }
+
   var lapses = bought.filter_map(supply => lapse(supply, history, today))
   if lapses.is_empty() { return none }
   lapses.sort_by(each => (-each.likely_loss, -each.monthly_sales))
@@ -39,6 +46,9 @@ fn lead(salon: Str, bought: [Supply], history: [Answer], today: Date) -> Lead? {
 }
 
 fn lapse(supply: Supply, history: [Answer], today: Date) -> Lapse? {
+  claim (result is not none) == needs_call(supply, history, today)
+  claim if result is some(found) { is_lapse_of(found, supply) }
+
   if not supply.is_lapsed(today) or answers.is_settled(history, supply, today) { return none }
   learned = try supply.forecast
   monthly_sales = supply.monthly_sales()
@@ -56,4 +66,47 @@ fn weight(learned: Forecast, today: Date) -> F64 {
   days_late = learned.days_late(today)
   if days_late > old_lapse_days { return 0.0 }
   F64(days_late) / F64(days_late + learned.days_covered)
+}
+
+// Every salon that needs a call has a lead, and nobody else has.
+pub spec fn is_ranking_of(
+  ranking: [Lead],
+  by_salon: Map<Text, List<Supply>>,
+  recorded: Answers,
+  today: Date,
+) -> Bool {
+  (every found in ranking {
+    by_salon.get(found.salon) is some(bought)
+      and is_lead_for(found, bought, recorded.of_salon(found.salon), today)
+  })
+    and every salon, bought in by_salon {
+      if any supply in bought { needs_call(supply, recorded.of_salon(salon), today) } {
+        any found in ranking { found.salon == salon }
+      }
+    }
+}
+
+// The lead has a lapse for each of these supplies that needs a call, and no others.
+pub spec fn is_lead_for(found: Lead, bought: [Supply], history: [Answer], today: Date) -> Bool {
+  not found.lapses.is_empty()
+    and (every each in found.lapses {
+      any supply in bought {
+        is_lapse_of(each, supply) and needs_call(supply, history, today)
+      }
+    })
+    and every supply in bought {
+      if needs_call(supply, history, today) {
+        any each in found.lapses { is_lapse_of(each, supply) }
+      }
+    }
+}
+
+pub spec fn needs_call(supply: Supply, history: [Answer], today: Date) -> Bool {
+  supply.forecast is some(learned)
+    and forecast.has_lapsed(learned, today)
+    and not answers.is_answered(history, supply, today)
+}
+
+spec fn is_lapse_of(found: Lapse, supply: Supply) -> Bool {
+  found.family == supply.family and found.forecast == supply.forecast
 }
