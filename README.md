@@ -117,6 +117,8 @@ Proved:
   and it never disturbs another line. Reading those numbers from an export is only tested.
 - The saved lists never have a salon twice within seven days, even for different representatives.
   Printing the lists from them is only tested.
+- Filling a list adds only its candidates, never overfills it, and passes one over only if the list
+  is full or the salon is on another within seven days.
 - The check for answers says that one stands exactly when the rules here and in NOTES.md do. So a
   `do-not-call`, for the salon or for one family, is honored until its end date or a `call-again`
   that covers the family. The last thing that a salon said about a family is honored until it runs

@@ -25,9 +25,24 @@ pub fn CallLists.listings(self, salon: Str) -> [Listing] { @by_salon.get(salon) 
 
 // Returns the salons on a representative's list for this week, which starts on Monday.
 pub fn CallLists.this_week(self, rep: Str, today: Date) -> List<Text> {
+  claim result.size == @places_taken(rep, today)
+  claim every salon: Text { result.has(salon) == @is_on_list(salon, rep, today) }
+
   var places = List<(Int, Text)>()
   for salon, listings in @by_salon {
-    for listing in listings {
+    invariant every other: Text {
+      places.any(place => place.1 == other)
+        == (not _rest.has(other) and @is_on_list(other, rep, today))
+    }
+
+    spec earlier = places
+    for at, listing in listings {
+      invariant every other: Text {
+        places.any(place => place.1 == other)
+          == (earlier.any(place => place.1 == other)
+            or (other == salon and any seen in 0..at { is_on_list_of(listings[seen], rep, today) }))
+      }
+
       if listing.is_in_week_of(today) and salons.is_same_rep(listing.rep, rep) {
         places.push((listing.place, salon))
       }
@@ -44,13 +59,29 @@ pub fn CallLists.reps_this_week(self, today: Date) -> List<Text> {
 }
 
 fn Listing.is_in_week_of(self, today: Date) -> Bool {
+  claim result == is_same_week(@date, today)
+
   1 <= today.weekday() + time.days_between(today, @date) <= 7
 }
 
 // Adds the first candidates that may be listed to this week's list, until it has `size` salons.
 pub fn CallLists.fill(edit self, rep: Str, candidates: [Text], size: Int, today: Date) {
+  // Only candidates are added, and no listing is lost.
+  claim every salon: Text {
+    @listings(salon) == (old self).listings(salon)
+      or (candidates.has(salon) and @was_added(old self, salon, rep, today))
+  }
+
+  // A candidate is only passed over if the list is full, or it's on another within seven days.
+  claim @places_taken(rep, today) >= size
+    or every salon in candidates { @is_listed_near(salon, today) }
+  claim @places_taken(rep, today) <= max(size, (old self).places_taken(rep, today))
+
   var taken = @this_week(rep, today).size
-  for salon in candidates {
+  for at, salon in candidates {
+    invariant taken == @places_taken(rep, today)
+    invariant every seen in 0..at { @is_listed_near(candidates[seen], today) }
+
     if taken >= size { break }
     if @add(salon, Listing { date: today, rep, place: taken + 1 }) { taken += 1 }
   }
@@ -69,6 +100,12 @@ fn CallLists.add(edit self, salon: Str, listing: Listing) -> Bool {
     other == salon or @listings(other) == (old self).listings(other)
   }
 
+  claim every rep: Text {
+    @places_taken(rep, listing.date)
+      == (old self).places_taken(rep, listing.date)
+        + if result and salons.is_same_rep(listing.rep, rep) { 1 } else { 0 }
+  }
+
   is_too_close = @listings(salon).any(other => {
     time.days_between(other.date, listing.date).abs() < min_days_between_lists
   })
@@ -76,4 +113,38 @@ fn CallLists.add(edit self, salon: Str, listing: Listing) -> Bool {
   if is_too_close { return false }
   @by_salon.get_or_insert(salon, []).push(listing)
   true
+}
+
+pub spec fn CallLists.was_added(
+  self,
+  before: CallLists,
+  salon: Str,
+  rep: Str,
+  today: Date,
+) -> Bool {
+  @listings(salon).last() is some(added)
+    and added.date == today
+    and added.rep == rep
+    and @listings(salon) == before.listings(salon) + [added]
+}
+
+pub spec fn CallLists.is_listed_near(self, salon: Str, today: Date) -> Bool {
+  any listing in @listings(salon) { (today.day_number() - listing.date.day_number()).abs() < 7 }
+}
+
+pub spec fn CallLists.is_on_list(self, salon: Str, rep: Str, today: Date) -> Bool {
+  any listing in @listings(salon) { is_on_list_of(listing, rep, today) }
+}
+
+pub spec fn CallLists.places_taken(self, rep: Str, today: Date) -> Int {
+  @by_salon.values().sum(listings => listings.count(listing => is_on_list_of(listing, rep, today)))
+}
+
+spec fn is_on_list_of(listing: Listing, rep: Str, today: Date) -> Bool {
+  is_same_week(listing.date, today) and salons.is_same_rep(listing.rep, rep)
+}
+
+// Day 4 was a Monday.
+spec fn is_same_week(a: Date, b: Date) -> Bool {
+  (a.day_number() - 4).floor_div(7) == (b.day_number() - 4).floor_div(7)
 }
