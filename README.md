@@ -117,13 +117,14 @@ Proved:
   and it never disturbs another line. Reading those numbers from an export is only tested.
 - The saved lists never have a salon twice within seven days, even for different representatives.
   Printing the lists from them is only tested.
-- Filling a list adds only its candidates, never overfills it, and passes one over only if the list
-  is full or the salon is on another within seven days.
+- Only a salon in the ranking is added to a call list, and a list's reasons to call it are exactly
+  its lapsed families that no answer has settled. A ranked salon is passed over only if its
+  representative's list is full, or it's on another list within seven days.
 - The check for answers says that one stands exactly when the rules here and in NOTES.md do. So a
   `do-not-call`, for the salon or for one family, is honored until its end date or a `call-again`
   that covers the family. The last thing that a salon said about a family is honored until it runs
   out or the salon buys again. No answer is honored after its end, or for a family that it isn't
-  about. That the lists use this check is only tested.
+  about.
 - An answer is stored with the end that the table gives it, in order of date, and no other answer
   is lost.
 - The ranking has exactly the salons with a lapsed family that no answer has settled, and names

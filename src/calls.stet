@@ -15,6 +15,59 @@ pub data Entry { salon: Text, lead: Lead? }
 
 // Fills this week's list for one representative, or for all of them, and returns those lists.
 pub fn issue(edit book: Book, only_rep: Text?, size: Int, today: Date) -> List<CallList> {
+  spec bought = (old book).supplies(today)
+
+  // A list gives reasons to call a salon exactly when it has lapses that no answer has settled.
+  claim if succeeds {
+    every list in result {
+      every entry in list.entries {
+        match entry.lead {
+          some(lead) =>
+            lead.salon == entry.salon and leads.is_due(lead, bought, book.answers, today)
+          none => not leads.salon_needs_call(entry.salon, bought, book.answers, today)
+        }
+      }
+    }
+  }
+
+  // Only such a salon is added to a list, and that list is returned.
+  claim if succeeds {
+    every salon: Text {
+      book.call_lists.listings(salon) == (old book).call_lists.listings(salon)
+        or (leads.salon_needs_call(salon, bought, book.answers, today)
+          and any list in result { lists_salon(list, salon) })
+    }
+  }
+
+  // Unless its representative's list is full, such a salon is on a list within seven days of today.
+  claim if succeeds {
+    every list in result {
+      every salon: Text {
+        if leads.salon_needs_call(salon, bought, book.answers, today) {
+          is_served(salon, list, book, size, today)
+        }
+      }
+    }
+  }
+
+  // No representative with such a salon is left out, unless only one was asked for.
+  claim if succeeds and only_rep is none {
+    every salon: Text {
+      if leads.salon_needs_call(salon, bought, book.answers, today) {
+        any list in result {
+          unicode.name_key(book.salon(salon).rep) == unicode.name_key(list.rep)
+        }
+      }
+    }
+  }
+
+  claim if succeeds and only_rep is some(wanted) {
+    not result.is_empty() and every list in result { salons.is_same_rep(list.rep, wanted) }
+  }
+
+  claim if fails { only_rep is not none and identical(book, old book) }
+  claim identical(book, Book { ..old book, call_lists: book.call_lists })
+
   ranked = book.leads(today)
   var reps = known_reps(book, ranked, today)
   if only_rep is some(wanted) {
@@ -23,27 +76,105 @@ pub fn issue(edit book: Book, only_rep: Text?, size: Int, today: Date) -> List<C
   }
 
   var lists = List<CallList>()
-  for rep in reps {
-    candidates =
-      ranked.map(lead => lead.salon).filter(salon => salons.is_same_rep(book.salon(salon).rep, rep))
-    book.call_lists.fill(rep, candidates, size, today)
-    entries = book.call_lists.this_week(rep, today).map(salon => {
-      Entry { salon, lead: ranked.first_where(lead => lead.salon == salon) }
-    })
+  for at, rep in reps {
+    invariant identical(book, Book { ..old book, call_lists: book.call_lists })
+    invariant lists.size == at and every seen in 0..at { lists[seen].rep == reps[seen] }
+    invariant every list in lists { has_leads_from(list, ranked) }
+    invariant every salon: Text {
+      book.call_lists.listings(salon) == (old book).call_lists.listings(salon)
+        or (ranked.any(lead => lead.salon == salon)
+          and any list in lists { lists_salon(list, salon) })
+    }
 
-    lists.push(CallList { rep, entries })
+    invariant every list in lists {
+      every lead in ranked { is_served(lead.salon, list, book, size, today) }
+    }
+
+    lists.push(fill_list(edit book, rep, ranked, size, today))
   }
 
   lists
 }
 
+fn fill_list(edit book: Book, rep: Str, ranked: [Lead], size: Int, today: Date) -> CallList {
+  claim identical(book, Book { ..old book, call_lists: book.call_lists })
+  claim result.rep == rep and has_leads_from(result, ranked)
+  claim every lead in ranked { is_served(lead.salon, result, book, size, today) }
+
+  // What's returned is what's saved, so the rule of one list a week covers it.
+  claim every salon: Text {
+    lists_salon(result, salon) == book.call_lists.is_on_list(salon, rep, today)
+  }
+
+  claim every salon: Text {
+    book.call_lists.listings(salon) == (old book).call_lists.listings(salon)
+      or (ranked.any(lead => lead.salon == salon)
+        and salons.is_same_rep(book.salon(salon).rep, rep)
+        and lists_salon(result, salon)
+        and book.call_lists.is_listed_near(salon, today))
+  }
+
+  candidates =
+    ranked.map(lead => lead.salon).filter(salon => salons.is_same_rep(book.salon(salon).rep, rep))
+  book.call_lists.fill(rep, candidates, size, today)
+  entries = book.call_lists.this_week(rep, today).map(salon => {
+    Entry { salon, lead: ranked.first_where(lead => lead.salon == salon) }
+  })
+
+  CallList { rep, entries }
+}
+
+spec fn lists_salon(list: CallList, salon: Str) -> Bool {
+  any entry in list.entries { entry.salon == salon }
+}
+
+// The list has nothing more to do for this salon.
+spec fn is_served(salon: Str, list: CallList, book: Book, size: Int, today: Date) -> Bool {
+  not salons.is_same_rep(book.salon(salon).rep, list.rep)
+    or list.entries.size >= size
+    or book.call_lists.is_listed_near(salon, today)
+}
+
+spec fn has_leads_from(list: CallList, ranked: [Lead]) -> Bool {
+  every entry in list.entries {
+    match entry.lead {
+      some(lead) => lead.salon == entry.salon and any found in ranked { identical(found, lead) }
+      none => every found in ranked { found.salon != entry.salon }
+    }
+  }
+}
+
 // Includes those who have only a lead without details, or only a list from earlier in the week.
 fn known_reps(book: Book, ranked: [Lead], today: Date) -> List<Text> {
-  var reps = book.salons.map((_, salon) => salon.rep)
+  claim every lead in ranked {
+    any rep in result {
+      unicode.name_key(book.salon(lead.salon).rep) == unicode.name_key(rep)
+    }
+  }
+
+  named = book.salons.map((_, salon) => salon.rep)
     + ranked.map(lead => book.salon(lead.salon).rep)
     + book.call_lists.reps_this_week(today)
-  reps.sort_by(rep => unicode.name_key(rep))
-  reps.dedup_by(rep => unicode.name_key(rep))
+  prove every lead in ranked { named.has(book.salon(lead.salon).rep) }
+  var by_key = Map<Text, Text>()
+  for at, rep in named {
+    invariant every seen in 0..at { by_key.has(unicode.name_key(named[seen])) }
+    invariant every key, first in by_key { unicode.name_key(first) == key }
+
+    _ = by_key.get_or_insert(unicode.name_key(rep), rep)
+  }
+
+  reps = by_key.values().sorted_by(rep => unicode.name_key(rep))
+  prove every key, _ in by_key { by_key.values().has(by_key[key]) }
+  prove every key, _ in by_key { reps.has(by_key[key]) }
+  prove every each in named {
+    any rep in reps { unicode.name_key(each) == unicode.name_key(rep) }
+  } by {
+    prove by_key.has(unicode.name_key(each))
+    prove reps.has(by_key[unicode.name_key(each)])
+    prove unicode.name_key(each) == unicode.name_key(by_key[unicode.name_key(each)])
+  }
+
   reps
 }
 

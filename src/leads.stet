@@ -75,20 +75,36 @@ pub spec fn is_ranking_of(
   recorded: Answers,
   today: Date,
 ) -> Bool {
-  (every found in ranking {
-    by_salon.get(found.salon) is some(bought)
-      and is_lead_for(found, bought, recorded.of_salon(found.salon), today)
-  })
-    and every salon, bought in by_salon {
-      if any supply in bought { needs_call(supply, recorded.of_salon(salon), today) } {
-        any found in ranking { found.salon == salon }
-      }
+  (every found in ranking { is_due(found, by_salon, recorded, today) }) and every salon: Text {
+    if salon_needs_call(salon, by_salon, recorded, today) {
+      any found in ranking { found.salon == salon }
     }
+  }
+}
+
+pub spec fn salon_needs_call(
+  salon: Str,
+  by_salon: Map<Text, List<Supply>>,
+  recorded: Answers,
+  today: Date,
+) -> Bool {
+  by_salon.get(salon) is some(bought)
+    and any supply in bought { needs_call(supply, recorded.of_salon(salon), today) }
+}
+
+pub spec fn is_due(
+  found: Lead,
+  by_salon: Map<Text, List<Supply>>,
+  recorded: Answers,
+  today: Date,
+) -> Bool {
+  by_salon.get(found.salon) is some(bought)
+    and is_lead_for(found, bought, recorded.of_salon(found.salon), today)
 }
 
 // The lead has a lapse for each of these supplies that needs a call, and no others.
 pub spec fn is_lead_for(found: Lead, bought: [Supply], history: [Answer], today: Date) -> Bool {
-  not found.lapses.is_empty()
+  (any supply in bought { needs_call(supply, history, today) })
     and (every each in found.lapses {
       any supply in bought {
         is_lapse_of(each, supply) and needs_call(supply, history, today)

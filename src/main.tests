@@ -238,7 +238,8 @@ test "a salon that stocked up and tops up isn't chased until its stock has run o
 // Returns the codes of the salons that `calls` prints.
 fn listed(options: Str) -> Text {
   lines = output_of("calls {options}").lines().map(line => "{line}")
-  lines.filter_map(line => line.cut('(').1?.cut(')').0).join(" ")
+  entries = lines.filter(line => not line.starts_with(" "))
+  entries.filter_map(line => line.cut('(').1?.cut(')').0).join(" ")
 }
 
 test "a list stays the same all week, even if its salons move or reorder" with scenarios {
@@ -296,6 +297,23 @@ test "an answer about one family leaves the others to call about" with scenarios
       Call: 2026-06-02 switched (color), quiet until 2026-09-01
 
       """)
+  })
+}
+
+test "a salon that says do-not-call keeps its place that week, with no reason to call"
+    with scenarios {
+  with_sales(three_lapses(), () => {
+    expect listed("--today 2026-06-01 --rep ben") == "S3"
+    _ = output_of("answer S3 do-not-call --family color --until 2026-06-16 --today 2026-06-01")
+    expect output_of("calls --today 2026-06-02 --rep ben") == """
+      Calls for Ben, week of 2026-06-01
+      1. The Fringe (S3), 555-0103
+         No call is needed now.
+         Last call: 2026-06-01 do-not-call (color), quiet until 2026-06-16
+
+      """
+    expect listed("--today 2026-06-15 --rep ben") == ""
+    expect listed("--today 2026-06-16 --rep ben") == "S3"
   })
 }
 
