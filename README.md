@@ -103,9 +103,11 @@ The orders can't always tell a stock-up from an ordinary order, so the rule has 
 ## What's proved, and what's tested
 
 Proved:
-- Making the latest purchase larger never brings the expected reorder forward. Once that's later
-  than the usual gap, each further day's supply puts it off by at least a day. The reorder is never
-  expected before the day that the latest purchase would run out at the learned rate.
+- A family has a forecast exactly when it has three purchases that span 28 days.
+- Making the latest purchase larger never gains or loses a forecast, and never brings the expected
+  reorder forward. Once that's later than the usual gap, each further day's supply puts it off by at
+  least a day. The reorder is never expected before the day that the latest purchase would run out
+  at the learned rate.
 - While a stock-up lasts, the next purchase leaves the rate and the usual gap as they were, and
   never brings the expected reorder forward. If the stock outlasted the usual gap, it puts the
   reorder off by at least its own supply. Finding the stock-up among the order lines, and telling

@@ -37,6 +37,9 @@ pub type Stage = on_track | stocked_up | due | lapsed
 pub fn from_purchases(purchases: [Purchase]) -> Forecast? {
   require every at in 1..purchases.size { purchases[at - 1].date < purchases[at].date }
 
+  // Three purchases over four weeks are enough, whatever their sizes, and fewer aren't.
+  claim if are_apart(purchases) { (result is not none) == has_enough_history(purchases) }
+
   // The reorder is never expected while the latest purchase alone would still last.
   claim if result is some(found) {
     purchases.last() is some(bought)
@@ -48,29 +51,46 @@ pub fn from_purchases(purchases: [Purchase]) -> Forecast? {
   from_latest(purchases[..purchases.size - 1], last)
 }
 
+// Lines within three days are one purchase, so a salon's purchases are always this far apart.
+pub spec fn are_apart(purchases: [Purchase]) -> Bool {
+  every at in 1..purchases.size {
+    purchases[at].date.day_number() - purchases[at - 1].date.day_number() > 3
+  }
+}
+
+pub spec fn has_enough_history(purchases: [Purchase]) -> Bool {
+  purchases.size >= 3
+    and purchases[purchases.size - 1].date.day_number() - purchases[0].date.day_number() >= 28
+}
+
 fn from_latest(earlier: [Purchase], last: Purchase) -> Forecast? {
   history_of(earlier).habit_on(last.date)?.after_buying(last)
 }
 
-// Buying more never brings the reorder forward. Once a purchase outlasts the usual gap, each
-// further day's supply puts the reorder off by a day.
-pub proof fn buying_more_postpones_the_reorder(
-  earlier: [Purchase],
-  less: Purchase,
-  more: Purchase,
-) {
-  require less.date == more.date and less.amount <= more.amount
+// Buying more never gains or loses a forecast, and never brings the reorder forward. Once a
+// purchase outlasts the usual gap, each further day's supply puts the reorder off by a day.
+pub proof fn buying_more_postpones_the_reorder(less: [Purchase], more: [Purchase]) {
+  spec last = less.size - 1
 
-  claim if from_latest(earlier, less) is some(sooner)
-      and from_latest(earlier, more) is some(later) {
-    is_postponed(sooner, later, more.amount - less.amount)
+  require last >= 0 and more.size == less.size and less[..last] == more[..last]
+  require less[last].date == more[last].date and less[last].amount <= more[last].amount
+  require every at in 1..less.size { less[at - 1].date < less[at].date }
+
+  claim if from_purchases(less) returns before and from_purchases(more) returns after {
+    match before {
+      some(sooner) =>
+        after is some(later) and is_postponed(sooner, later, more[last].amount - less[last].amount)
+      none => after is none
+    }
   }
 
-  if history_of(earlier).habit_on(less.date) is some(habit) { buying_more_of(habit, less, more) }
+  if history_of(less[..last]).habit_on(less[last].date) is some(habit) {
+    buying_more_of(habit, less[last], more[last])
+  }
 }
 
 proof fn buying_more_of(habit: Habit, less: Purchase, more: Purchase) {
-  require less.amount <= more.amount
+  require less.date == more.date and less.amount <= more.amount
 
   claim is_postponed(habit.after_buying(less), habit.after_buying(more), more.amount - less.amount)
 }
@@ -78,7 +98,8 @@ proof fn buying_more_of(habit: Habit, less: Purchase, more: Purchase) {
 spec fn is_postponed(sooner: Forecast, later: Forecast, extra: Int) -> Bool {
   extra_days = extra * sooner.rate.days / sooner.rate.amount
   delay = later.days_covered - sooner.days_covered
-  extra_days >= 0
+  later.last_bought == sooner.last_bought
+    and extra_days >= 0
     and delay >= 0
     and (sooner.days_covered <= sooner.usual_gap or delay >= extra_days)
 }
@@ -95,6 +116,8 @@ data Cycle { amount: Amount, days: Days }
 
 // Returns none if there's too little history to learn from.
 fn learn(earlier: [Order], last_bought: Date) -> Habit? {
+  claim (result is not none) == can_learn(earlier, last_bought)
+
   if earlier.size + 1 < min_purchases { return none }
   if time.days_between(earlier[0].date, last_bought) < min_history_days { return none }
 
@@ -114,6 +137,10 @@ fn learn(earlier: [Order], last_bought: Date) -> Habit? {
   }
 
   Habit { rate, usual_gap, leftover }
+}
+
+spec fn can_learn(earlier: [Order], last_bought: Date) -> Bool {
+  earlier.size >= 2 and last_bought.day_number() - earlier[0].date.day_number() >= 28
 }
 
 fn usage_rate(cycles: [Cycle], usual_gap: Days) -> Rate {

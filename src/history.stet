@@ -27,9 +27,35 @@ data StockUp {
 fn StockUp.shelf(self) -> Stock { @habit.shelf_after(@latest) }
 
 fn history_of(purchases: [Purchase]) -> History {
+  claim if are_apart(purchases) { result.covers(purchases) }
+
   var history = History {}
-  for purchase in purchases { history.add(purchase) }
+  for at, purchase in purchases {
+    invariant if are_apart(purchases) { history.covers(purchases[..at]) }
+
+    history.add(purchase)
+  }
+
   history
+}
+
+// The orders start with the first purchase, and only a stock-up's top-ups are missing from them.
+spec fn History.covers(self, purchases: [Purchase]) -> Bool {
+  last = purchases.last() else return @orders.is_empty() and @stock_up is none
+  1 <= @orders.size <= purchases.size
+    and @orders[0].date == purchases[0].date
+    and @orders[@orders.size - 1].date.day_number() <= last.date.day_number()
+    and (every later in 0..@orders.size {
+      every earlier in 0..later {
+        @orders[later].date.day_number() - @orders[earlier].date.day_number()
+          >= 4 * (later - earlier)
+      }
+    })
+    and if @orders.size < purchases.size or @stock_up is not none {
+      @orders.size >= 3 and has_enough_history(purchases)
+    } else {
+      true
+    }
 }
 
 // It goes by the next purchase's date and not its size, so a larger one is never expected sooner.
@@ -52,6 +78,14 @@ fn History.add(edit self, purchase: Purchase) {
   // A stock-up carries on from the very forecast that the purchase was given.
   claim if @stock_up is some(lasting) {
     lasting.latest == purchase and (old self).habit_on(purchase.date) == lasting.habit
+  }
+
+  // Only a purchase during a stock-up isn't an order of its own.
+  spec dates = (old @orders).map(order => order.date)
+  claim @orders.map(order => order.date) == dates + [purchase.date]
+    or (old @stock_up is not none and @orders.map(order => order.date) == dates)
+  claim if old @stock_up is none and @stock_up is not none {
+    can_learn((old self).remembered(), purchase.date)
   }
 
   if @stock_up is some(lasting) and lasting.habit_on(purchase.date) is some(habit) {

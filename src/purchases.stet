@@ -21,6 +21,8 @@ pub data Kept {
 
 // Returns none if the salon kept nothing. The movements may be in any order.
 pub fn kept(movements: [Movement]) -> Kept? {
+  claim if result is some(found) { forecast.are_apart(found.purchases) }
+
   var purchases = List<Purchase>(), spent = 0.0, amount_priced = 0.0
   for lot in reverse net_of_returns(movements) {
     if edit purchases.last() is some(later)
