@@ -108,10 +108,11 @@ Proved:
   reorder forward. Once that's later than the usual gap, each further day's supply puts it off by at
   least a day. The reorder is never expected before the day that the latest purchase would run out
   at the learned rate.
+- A stock-up begins exactly when "How it decides" says, and ends only when its stock runs out or in
+  one of the three early ways, each of which does end it. Top-ups count toward the order before them.
 - While a stock-up lasts, the next purchase leaves the rate and the usual gap as they were, and
   never brings the expected reorder forward. If the stock outlasted the usual gap, it puts the
-  reorder off by at least its own supply. Finding the stock-up among the order lines, and telling
-  when it ends early, are only tested.
+  reorder off by at least its own supply.
 - A forecast is called lapsed exactly when it's as late as described above.
 - A product and its replacement always count toward the same family. That switching then leaves
   the forecast as it was is only tested.

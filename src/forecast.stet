@@ -1,5 +1,5 @@
 // Learns how fast one salon uses one product family, and says when it should reorder.
-part history
+part history, stock_up_rules
 
 import time { Date }
 

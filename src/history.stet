@@ -84,8 +84,34 @@ fn History.add(edit self, purchase: Purchase) {
   spec dates = (old @orders).map(order => order.date)
   claim @orders.map(order => order.date) == dates + [purchase.date]
     or (old @stock_up is not none and @orders.map(order => order.date) == dates)
-  claim if old @stock_up is none and @stock_up is not none {
-    can_learn((old self).remembered(), purchase.date)
+
+  // With no stock left, a purchase begins a stock-up exactly when it's twice the usual order, and
+  // there's enough history. Otherwise the stock-up goes on, unless it ends in one of three ways.
+  claim if old @stock_up is some(lasting) and has_stock_on(lasting, purchase.date) {
+    match @stock_up {
+      some(next) =>
+        carries_on(lasting, purchase, next) and not ends_early(lasting, purchase, @orders)
+      none => ends_early(lasting, purchase, @orders)
+    }
+  } else {
+    begins_rightly(old self, purchase, @stock_up)
+  }
+
+  // Its top-ups are added to the order before them, and its large orders are marked.
+  spec earlier = old @orders
+  claim if old @stock_up is some(lasting) and has_stock_on(lasting, purchase.date) {
+    if 3 * purchase.amount <= 2 * lasting.usual_order {
+      is_topped_up_by(earlier, purchase, @orders)
+    } else {
+      is_followed_by(
+        earlier,
+        purchase,
+        @stock_up is not none and purchase.amount >= 2 * lasting.usual_order,
+        @orders,
+      )
+    }
+  } else {
+    is_followed_by(earlier, purchase, @stock_up is not none, @orders)
   }
 
   if @stock_up is some(lasting) and lasting.habit_on(purchase.date) is some(habit) {
@@ -113,6 +139,8 @@ fn is_top_up(purchase: Purchase, usual_order: Amount) -> Bool {
 }
 
 fn History.stock_up_begun_by(self, purchase: Purchase) -> StockUp? {
+  claim begins_rightly(self, purchase, result)
+
   // This rules out most purchases quickly, since the usual order is at least the last ordinary one.
   previous = try @orders.last()
   if not previous.is_stock_up and not is_large(purchase, previous.amount) { return none }
@@ -135,10 +163,15 @@ fn History.stock_up_begun_by(self, purchase: Purchase) -> StockUp? {
 // It's the largest recent order, or the median one if the recent ones were all small. Stock-ups are
 // left out, so that one doesn't hide the next.
 fn History.usual_order(self) -> Amount? {
+  claim result == usual_order_of(@orders)
+
   ordinary = @remembered().filter(order => not order.is_stock_up)
   latest = try ordinary.last()
   var usual = ordinary.map(order => order.amount).sorted()[ordinary.size / 2]
-  for order in ordinary {
+  spec median = usual
+  for at, order in ordinary {
+    invariant usual == largest_recent(ordinary[..at], latest.date, median)
+
     if time.days_between(order.date, latest.date) <= usual_order_days {
       usual = max(usual, order.amount)
     }
