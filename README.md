@@ -112,7 +112,8 @@ Proved:
   one of the three early ways, each of which does end it. Top-ups count toward the order before them.
 - While a stock-up lasts, the next purchase leaves the rate and the usual gap as they were, and
   never brings the expected reorder forward. If the stock outlasted the usual gap, it puts the
-  reorder off by at least its own supply.
+  reorder off by at least its own supply. It never puts it off by over a day more than that, unless
+  the usual gap from that purchase ends later.
 - A forecast is called lapsed exactly when it's as late as described above.
 - A product and its replacement always count toward the same family. That switching then leaves
   the forecast as it was is only tested.

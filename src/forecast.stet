@@ -1,5 +1,5 @@
 // Learns how fast one salon uses one product family, and says when it should reorder.
-part history, stock_up_rules
+part history, stock_up_rules, stock_up_proofs
 
 import time { Date }
 

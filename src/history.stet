@@ -85,34 +85,7 @@ fn History.add(edit self, purchase: Purchase) {
   claim @orders.map(order => order.date) == dates + [purchase.date]
     or (old @stock_up is not none and @orders.map(order => order.date) == dates)
 
-  // With no stock left, a purchase begins a stock-up exactly when it's twice the usual order, and
-  // there's enough history. Otherwise the stock-up goes on, unless it ends in one of three ways.
-  claim if old @stock_up is some(lasting) and has_stock_on(lasting, purchase.date) {
-    match @stock_up {
-      some(next) =>
-        carries_on(lasting, purchase, next) and not ends_early(lasting, purchase, @orders)
-      none => ends_early(lasting, purchase, @orders)
-    }
-  } else {
-    begins_rightly(old self, purchase, @stock_up)
-  }
-
-  // Its top-ups are added to the order before them, and its large orders are marked.
-  spec earlier = old @orders
-  claim if old @stock_up is some(lasting) and has_stock_on(lasting, purchase.date) {
-    if 3 * purchase.amount <= 2 * lasting.usual_order {
-      is_topped_up_by(earlier, purchase, @orders)
-    } else {
-      is_followed_by(
-        earlier,
-        purchase,
-        @stock_up is not none and purchase.amount >= 2 * lasting.usual_order,
-        @orders,
-      )
-    }
-  } else {
-    is_followed_by(earlier, purchase, @stock_up is not none, @orders)
-  }
+  claim follows_the_rules(old self, purchase, self)
 
   if @stock_up is some(lasting) and lasting.habit_on(purchase.date) is some(habit) {
     @stock_up = lasting.after(purchase, habit)
@@ -197,58 +170,4 @@ fn StockUp.after(self, purchase: Purchase, habit: Habit) -> StockUp? {
     and 2 * habit.leftover >= bought
   if is_growth { return none }
   StockUp { ..next, large_orders: @large_orders + 1, full_shelf: next.shelf(), bought_since: 0 }
-}
-
-// While a stock-up lasts, a purchase leaves the rate and the usual gap as they were, and never
-// brings the reorder forward. Unless the stock is nearly gone, it puts it off by its own supply.
-pub proof fn top_ups_only_postpone_the_reorder(earlier: [Purchase], top_up: Purchase) {
-  claim if from_latest(earlier, top_up) returns after
-      and history_of(earlier).stock_up is some(lasting)
-      and lasts_until(lasting, top_up.date) {
-    after is some(later)
-      and is_topped_up(lasting.habit.after_buying(lasting.latest), later, top_up.amount)
-  }
-
-  if history_of(earlier).stock_up is some(lasting) and lasts_until(lasting, top_up.date) {
-    topping_up(lasting, top_up)
-  }
-}
-
-proof fn topping_up(lasting: StockUp, top_up: Purchase) {
-  require lasts_until(lasting, top_up.date)
-
-  claim lasting.habit_on(top_up.date) is some(habit)
-    and is_topped_up(
-      lasting.habit.after_buying(lasting.latest),
-      habit.after_buying(top_up),
-      top_up.amount,
-    )
-
-  spec waited = top_up.date.day_number() - lasting.latest.date.day_number()
-  spec rate = lasting.habit.rate
-  days_add_up(lasting.shelf(), top_up.amount * rate.days, waited, rate.amount)
-}
-
-proof fn days_add_up(shelf: Int, bought: Int, waited: Int, daily: Int) {
-  require daily > 0 and bought >= 0 and waited > 0 and waited * daily < shelf
-
-  claim waited + (shelf - daily * waited + bought) / daily >= shelf / daily + bought / daily
-  claim bought / daily >= 0
-}
-
-spec fn lasts_until(lasting: StockUp, date: Date) -> Bool {
-  waited = date.day_number() - lasting.latest.date.day_number()
-  habit = lasting.habit
-  waited > 0
-    and waited * habit.rate.amount < habit.leftover + lasting.latest.amount * habit.rate.days
-}
-
-spec fn is_topped_up(sooner: Forecast, later: Forecast, amount: Int) -> Bool {
-  supply = amount * sooner.rate.days / sooner.rate.amount
-  waited = later.last_bought.day_number() - sooner.last_bought.day_number()
-  delay = waited + later.days_covered - sooner.days_covered
-  later.rate == sooner.rate
-    and later.usual_gap == sooner.usual_gap
-    and delay >= 0
-    and (sooner.days_covered == sooner.usual_gap or delay >= supply)
 }

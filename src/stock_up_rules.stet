@@ -2,6 +2,28 @@
 // these terms, so they repeat its numbers, and call none of its code.
 part of forecast
 
+// With no stock left, a purchase begins a stock-up exactly when it's twice the usual order, and
+// there's enough history. Otherwise the stock-up goes on, unless it ends in one of three ways.
+spec fn follows_the_rules(before: History, purchase: Purchase, after: History) -> Bool {
+  if before.stock_up is some(lasting) and has_stock_on(lasting, purchase.date) {
+    is_marked = after.stock_up is not none and purchase.amount >= 2 * lasting.usual_order
+    has_orders = if 3 * purchase.amount <= 2 * lasting.usual_order {
+      is_topped_up_by(before.orders, purchase, after.orders)
+    } else {
+      is_followed_by(before.orders, purchase, is_marked, after.orders)
+    }
+
+    return has_orders and match after.stock_up {
+      some(next) =>
+        carries_on(lasting, purchase, next) and not ends_early(lasting, purchase, after.orders)
+      none => ends_early(lasting, purchase, after.orders)
+    }
+  }
+
+  begins_rightly(before, purchase, after.stock_up)
+    and is_followed_by(before.orders, purchase, after.stock_up is not none, after.orders)
+}
+
 spec fn usual_order_of(orders: [Order]) -> Int? {
   ordinary = orders.last_items(12).filter(order => not order.is_stock_up)
   latest = try ordinary.last()
