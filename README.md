@@ -114,6 +114,10 @@ Proved:
   never brings the expected reorder forward. If the stock outlasted the usual gap, it puts the
   reorder off by at least its own supply. It never puts it off by over a day more than that, unless
   the usual gap from that purchase ends later.
+- Take a salon that has never doubled an order, then buys twice its largest, and then only tops up
+  with less than it bought or less than it uses. However often it tops up while it has stock, it's
+  never expected before the stock-up alone would have been. If it then stops, it lapses once its
+  stock and its grace have run out.
 - A forecast is called lapsed exactly when it's as late as described above.
 - A product and its replacement always count toward the same family. That switching then leaves
   the forecast as it was is only tested.
