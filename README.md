@@ -119,8 +119,9 @@ Proved:
   never expected before the stock-up alone would have been. If it then stops, it lapses once its
   stock and its grace have run out.
 - A forecast is called lapsed exactly when it's as late as described above.
-- A product and its replacement always count toward the same family. That switching then leaves
-  the forecast as it was is only tested.
+- A product and its replacement always count toward the same family. Returning a replaced product
+  never takes anything off a delivery of another, and a return never passes for a purchase. That
+  switching leaves the forecast as it was is only tested, with returns of the newest stock too.
 - An order line is stored once for its order and line number. Absorbing it again changes nothing,
   and it never disturbs another line. Reading those numbers from an export is only tested.
 - The saved lists never have a salon twice within seven days, even for different representatives.

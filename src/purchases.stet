@@ -23,8 +23,34 @@ pub data Kept {
 pub fn kept(movements: [Movement]) -> Kept? {
   claim if result is some(found) { forecast.are_apart(found.purchases) }
 
+  // Sending old stock back never cancels a delivery of its replacement.
+  claim every delivery in movements {
+    if is_kept_whole(delivery, movements) {
+      result is some(found) and any purchase in found.purchases { includes(purchase, delivery) }
+    }
+  }
+
+  // A return or a canceled line never passes for a purchase, which could hide a lapse.
+  claim if result is some(found) {
+    every purchase in found.purchases { is_delivery_day(purchase.date, movements) }
+  }
+
   var purchases = List<Purchase>(), spent = 0.0, amount_priced = 0.0
-  for lot in reverse net_of_returns(movements) {
+  lots = net_of_returns(movements)
+  for at, lot in reverse lots {
+    invariant every each in 1..purchases.size {
+      purchases[each - 1].date.day_number() - purchases[each].date.day_number() > 3
+    }
+
+    invariant every purchase in purchases { is_delivery_day(purchase.date, movements) }
+    invariant every purchase in purchases {
+      every left in 0..at { lots[left].date.day_number() <= purchase.date.day_number() }
+    }
+
+    invariant every done in at..lots.size {
+      any purchase in purchases { includes(purchase, lots[done]) }
+    }
+
     if edit purchases.last() is some(later)
         and time.days_between(lot.date, later.date) <= same_purchase_days {
       later.amount += lot.amount
@@ -45,8 +71,35 @@ pub fn kept(movements: [Movement]) -> Kept? {
 // Returns what's left of each delivery, oldest first, as if what was returned had never been
 // bought.
 fn net_of_returns(movements: [Movement]) -> List<Movement> {
+  claim is_oldest_first(result)
+  claim every lot in result { lot.amount > 0 and is_delivery_day(lot.date, movements) }
+  claim every delivery in movements {
+    if is_kept_whole(delivery, movements) {
+      any lot in result { is_all_of(lot, delivery) }
+    }
+  }
+
+  in_order = movements.sorted_by(each => (each.date, each.amount < 0, each.sku[..]))
+  prove is_oldest_first(in_order)
   var lots = List<Movement>()
-  for movement in movements.sorted_by(each => (each.date, each.amount < 0, each.sku[..])) {
+  for at, movement in in_order {
+    invariant is_oldest_first(lots)
+    invariant every lot in lots {
+      every later in at..in_order.size {
+        lot.date.day_number() <= in_order[later].date.day_number()
+      }
+    }
+
+    invariant every lot in lots {
+      lot.amount == 0 or (lot.amount > 0 and is_delivery_day(lot.date, movements))
+    }
+
+    invariant every done in 0..at {
+      if is_kept_whole(in_order[done], movements) {
+        any lot in lots { is_all_of(lot, in_order[done]) }
+      }
+    }
+
     if movement.amount >= 0 {
       lots.push(movement)
       continue
@@ -64,6 +117,15 @@ fn net_of_returns(movements: [Movement]) -> List<Movement> {
 
 // Takes the amount off the matching lots, newest first, and returns what they couldn't cover.
 fn take_back(edit lots: List<Movement>, amount: i128, matches: fn(Movement) -> Bool) -> i128 {
+  proved require amount >= 0 and every lot in lots { lot.amount >= 0 }
+  claim result >= 0 and lots.size == (old lots).size
+  claim every at in 0..lots.size {
+    lots[at].date == (old lots)[at].date
+      and lots[at].sku == (old lots)[at].sku
+      and 0 <= lots[at].amount <= (old lots)[at].amount
+      and (lots[at].amount == (old lots)[at].amount or matches((old lots)[at]))
+  }
+
   var left = amount
   for at in reverse 0..lots.size {
     if left == 0 { break }
@@ -74,4 +136,34 @@ fn take_back(edit lots: List<Movement>, amount: i128, matches: fn(Movement) -> B
   }
 
   left
+}
+
+// All that's returned from the day of this delivery on is other products, which have been replaced.
+spec fn is_kept_whole(delivery: Movement, movements: [Movement]) -> Bool {
+  delivery.amount > 0 and every other in movements {
+    other.amount >= 0
+      or other.date.day_number() < delivery.date.day_number()
+      or (other.is_replaced and other.sku != delivery.sku)
+  }
+}
+
+spec fn includes(purchase: Purchase, delivery: Movement) -> Bool {
+  0 <= purchase.date.day_number() - delivery.date.day_number() <= 3
+    and purchase.amount >= delivery.amount
+}
+
+spec fn is_all_of(lot: Movement, delivery: Movement) -> Bool {
+  lot.date == delivery.date and lot.sku == delivery.sku and lot.amount == delivery.amount
+}
+
+spec fn is_delivery_day(date: Date, movements: [Movement]) -> Bool {
+  any movement in movements { movement.date == date and movement.amount > 0 }
+}
+
+spec fn is_oldest_first(movements: [Movement]) -> Bool {
+  every later in 0..movements.size {
+    every earlier in 0..later {
+      movements[earlier].date.day_number() <= movements[later].date.day_number()
+    }
+  }
 }

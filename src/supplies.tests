@@ -59,6 +59,66 @@ test "switching to a replacement gives the forecast that staying would have" (
     == supplies_on(300, stayed).map(supply => (supply.family, supply.forecast))
 }
 
+type Pause = Int where 1 <= it <= 60
+type Dealing = buy(Kilos, Bleach) | send_back(Kilos)
+
+// The salon sends back its newest stock, as whichever products that was bought.
+test "with returns too, switching gives the forecast that staying would have" (
+  dealings: List<(Pause, Dealing)>,
+) {
+  var stayed = monthly(Sale { day: -90, sku: "CLASSIC", quantity: 8 })
+  var switched = copy stayed, each_kilo = List.filled(16, Bleach.classic), today = 0
+  for (pause, dealing) in dealings {
+    today += pause
+    match dealing {
+      :buy(kilos, bleach) => {
+        each_kilo.grow_by(kilos, bleach)
+        stayed.push(kilos_of(:classic, kilos, today))
+        switched.push(kilos_of(bleach, kilos, today))
+      }
+      :send_back(kilos) => for _ in 0..kilos {
+        bleach = each_kilo.pop() else break
+        stayed.push(kilos_of(:classic, -1, today))
+        switched.push(kilos_of(bleach, -1, today))
+      }
+    }
+  }
+
+  expect supplies_on(today, switched).map(supply => (supply.family, supply.forecast))
+    == supplies_on(today, stayed).map(supply => (supply.family, supply.forecast))
+}
+
+fn kilos_of(bleach: Bleach, kilos: Int, number: Int) -> Sale {
+  Sale { day: number, sku: bleach.sku, quantity: kilos * bleach.packs_per_kilo }
+}
+
+type Month = Int where 1 <= it <= 8
+
+// The old stock may go back at any time from the switch on, and be more than was ever bought.
+test "a salon that switches and returns old stock only lapses if it stops" (
+  switch_month: Month,
+  new_kilos: Kilos,
+  returns: List<(u8, Kilos)>,
+) {
+  old_stock = List.filled_by(switch_month, month => kilos_of(:classic, 4, month * 30))
+  new_stock = List.filled_by(12, month => {
+    kilos_of(if month < 6 { :vivid } else { :nova }, new_kilos, (switch_month + month) * 30)
+  })
+
+  sent_back = returns.map(((wait, kilos)) => kilos_of(:classic, -kilos, switch_month * 30 + wait))
+  book = book_of(old_stock + new_stock + sent_back)
+  last_day = (switch_month + 11) * 30
+  for number in 0..=last_day + 40 by 5 { expect book.leads(day(number)).is_empty() }
+  expect book.leads(day(last_day + 365)).map(lead => lead.lapses[0].family) == ["bleach"]
+}
+
+test "a return of old stock comes off the old purchases, and leaves the reorder where it was" {
+  stocked = monthly(kilos_of(:classic, 2, 0)) + [kilos_of(:classic, 12, 120)]
+  exchanged = stocked + [kilos_of(:nova, 8, 150), kilos_of(:classic, -8, each(150, 152, 170))]
+  expect expected_reorders(stocked) == [("bleach", day(300))]
+  expect expected_reorders(exchanged) == [("bleach", day(300))]
+}
+
 type Wait = Int where 1 <= it <= 9
 
 // Lines that are days apart are joined into purchases, and a new line can join them differently.
