@@ -103,6 +103,9 @@ The orders can't always tell a stock-up from an ordinary order, so the rule has 
 ## What's proved, and what's tested
 
 Proved:
+- What's learned about a salon and a family comes from all of its order lines for that family up to
+  today, each taken once. Buying any product of the family starts the wait for a reorder again,
+  however much is later returned of other products that have been replaced.
 - A family has a forecast exactly when it has three purchases that span 28 days.
 - Making the latest purchase larger never gains or loses a forecast, and never brings the expected
   reorder forward. Once that's later than the usual gap, each further day's supply puts it off by at

@@ -139,7 +139,7 @@ fn take_back(edit lots: List<Movement>, amount: i128, matches: fn(Movement) -> B
 }
 
 // All that's returned from the day of this delivery on is other products, which have been replaced.
-spec fn is_kept_whole(delivery: Movement, movements: [Movement]) -> Bool {
+pub spec fn is_kept_whole(delivery: Movement, movements: [Movement]) -> Bool {
   delivery.amount > 0 and every other in movements {
     other.amount >= 0
       or other.date.day_number() < delivery.date.day_number()

@@ -23,8 +23,29 @@ pub fn by_salon(
   today: Date,
   is_wanted: fn(Str) -> Bool,
 ) -> Map<Text, List<Supply>> {
+  // A salon's supplies come from all of its own lines up to today, each taken once.
+  claim every salon: Text {
+    result.has(salon)
+      == (is_wanted(salon) and not lines_of(orders.lines.values(), salon, today).is_empty())
+  }
+
+  claim every salon, bought in result {
+    if of_salon(catalog, lines_of(orders.lines.values(), salon, today)) returns found {
+      identical(bought, found)
+    }
+  }
+
   var lines_by_salon = Map<Text, List<Line>>()
   for _, line in orders.lines {
+    invariant every salon, lines in lines_by_salon { is_wanted(salon) and not lines.is_empty() }
+    invariant every salon: Text {
+      if is_wanted(salon) {
+        (lines_by_salon.get(salon) else [])
+            + lines_of(_rest.entry_list().map(entry => entry.value), salon, today)
+          == lines_of(orders.lines.values(), salon, today)
+      }
+    }
+
     if line.date <= today and is_wanted(line.salon) {
       lines_by_salon.get_or_insert(line.salon, []).push(line)
     }
@@ -33,22 +54,103 @@ pub fn by_salon(
   Map.of_pairs(lines_by_salon.map((salon, lines) => (salon, of_salon(catalog, lines))))
 }
 
+spec fn lines_of(lines: [Line], salon: Str, today: Date) -> [Line] {
+  lines.filter(line => line.salon == salon and line.date <= today)
+}
+
 fn of_salon(catalog: Catalog, lines: [Line]) -> List<Supply> {
+  // Each supply comes from all the lines that count toward its family, and no family is left out.
+  claim every supply in result {
+    if of_family(catalog, supply.family, lines_in(catalog, supply.family, lines)) returns made {
+      identical(made, some(supply))
+    }
+  }
+
+  claim every line in lines {
+    if catalog.family_of(line.sku) is some(family)
+        and of_family(catalog, family, lines_in(catalog, family, lines)) returns some(_) {
+      any supply in result { supply.family == family }
+    }
+  }
+
   var found = List<Supply>()
-  for tracked, family_lines in lines.group_by(line => catalog.family_of(line.sku)) {
+  groups = lines.group_by(line => catalog.family_of(line.sku))
+  for tracked, family_lines in groups {
+    invariant every key, group in groups {
+      if not _rest.has(key)
+          and key is some(done)
+          and of_family(catalog, done, group) returns some(_) {
+        any supply in found { supply.family == done }
+      }
+    }
+
     family = tracked else continue
-    kept = purchases.kept(family_lines.map(line => movement(catalog, line))) else continue
-    found.push(Supply {
-      family,
-      skus: Set.of(family_lines.map(line => line.sku)).keys(),
-      unit: product(catalog, family_lines[0]).unit,
-      last_bought: kept.purchases[kept.purchases.size - 1].date,
-      unit_price: kept.unit_price,
-      forecast: forecast.from_purchases(kept.purchases),
-    })
+    found.push(of_family(catalog, family, family_lines) else continue)
   }
 
   found.sorted_by(supply => supply.family[..])
+}
+
+spec fn lines_in(catalog: Catalog, family: Str, lines: [Line]) -> [Line] {
+  lines.filter(line => catalog.family_of(line.sku) == family)
+}
+
+// Returns none if the salon kept nothing.
+fn of_family(catalog: Catalog, family: Str, lines: [Line]) -> Supply? {
+  claim if result is some(supply) {
+    supply.family == family
+      and (every line in lines { supply.skus.has(line.sku) })
+      and (any line in lines { line.quantity > 0 and line.date == supply.last_bought })
+      and (supply.forecast is none or supply.forecast?.last_bought == supply.last_bought)
+  }
+
+  // The wait for a reorder starts again with any product of the family, whatever old stock is
+  // returned. So a switch to a replacement isn't a lapse.
+  claim every line in lines {
+    if outlasts_returns(line, lines, catalog) {
+      result is some(supply) and line.date.day_number() <= supply.last_bought.day_number()
+    }
+  }
+
+  movements = lines.map(line => movement(catalog, line))
+  prove every at in 0..lines.size {
+    movements[at].date == lines[at].date
+      and movements[at].sku == lines[at].sku
+      and (movements[at].amount > 0) == (lines[at].quantity > 0)
+      and (movements[at].amount < 0) == (lines[at].quantity < 0)
+      and movements[at].is_replaced == (catalog.get(lines[at].sku)?.replaced_by is not none)
+  }
+
+  prove every at in 0..lines.size {
+    if outlasts_returns(lines[at], lines, catalog) {
+      purchases.is_kept_whole(movements[at], movements)
+    }
+  }
+
+  kept = try purchases.kept(movements)
+  prove every at in 0..kept.purchases.size {
+    kept.purchases[at].date.day_number()
+      <= kept.purchases[kept.purchases.size - 1].date.day_number()
+  } by {
+    forecast.last_is_latest(kept.purchases)
+  }
+
+  Supply {
+    family,
+    skus: Set.of(lines.map(line => line.sku)).keys(),
+    unit: product(catalog, lines[0]).unit,
+    last_bought: kept.purchases[kept.purchases.size - 1].date,
+    unit_price: kept.unit_price,
+    forecast: forecast.from_purchases(kept.purchases),
+  }
+}
+
+spec fn outlasts_returns(bought: Line, lines: [Line], catalog: Catalog) -> Bool {
+  bought.quantity > 0 and every other in lines {
+    other.quantity >= 0
+      or other.date.day_number() < bought.date.day_number()
+      or (other.sku != bought.sku and catalog.get(other.sku)?.replaced_by is not none)
+  }
 }
 
 fn product(catalog: Catalog, line: Line) -> read Product {
