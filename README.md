@@ -126,7 +126,8 @@ Proved:
   never takes anything off a delivery of another, and a return never passes for a purchase. That
   switching leaves the forecast as it was is only tested, with returns of the newest stock too.
 - An order line is stored once for its order and line number. Absorbing it again changes nothing,
-  and it never disturbs another line. Reading those numbers from an export is only tested.
+  and it never disturbs another line. Zeros before an all-digit number are dropped, however long it
+  is. Reading those numbers from an export is only tested.
 - The saved lists never have a salon twice within seven days, even for different representatives.
   Printing the lists from them is only tested.
 - Only a salon in the ranking is added to a call list, and a list's reasons to call it are exactly

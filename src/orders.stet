@@ -9,6 +9,24 @@ pub type Quantity = Int where -1_000_000 <= it <= 1_000_000
 // What makes a line the same line in another export.
 pub data LineId { order: Text, line: Text }
 
+pub fn LineId.of(order: Str, line: Str) -> LineId {
+  LineId { order: without_padding(order), line: without_padding(line) }
+}
+
+// A spreadsheet saves 000123 as 123, and that mustn't make it another order. The number may be too
+// long for an Int.
+fn without_padding(code: Str) -> Str {
+  claim code.ends_with(result) and every at in 0..code.size - result.size { code[at] == '0' }
+  claim if every byte in code.bytes { '0' <= byte <= '9' } {
+    result.size == min(code.size, 1) or (result.size > 1 and result[0] != '0')
+  } else {
+    result == code
+  }
+
+  if not code.starts_with("0") or not code.bytes.all(byte => byte.is_digit()) { return code }
+  code[min(code.skip(0, "0"), code.size - 1)..]
+}
+
 pub data Line {
   date: Date,
   salon: Text,
@@ -19,7 +37,23 @@ pub data Line {
 
 pub type Orders { pub readonly lines: Map<LineId, Line> = Map() }
 
-pub Orders is Bytes
+pub Orders is Bytes {
+  version = 2
+
+  // If a line was stored both with its zeros and without, the later one is kept.
+  fn upgrade(take old: OrdersV1) -> Orders {
+    is_padded = old.lines.any((id, _) => id != LineId.of(id.order, id.line))
+    if not is_padded { return Orders { lines: old.lines } }
+    Orders {
+      lines: Map.of_pairs(old.lines.map((id, line) => (LineId.of(id.order, id.line), line))),
+    }
+  }
+}
+
+// This kept the zeros before a number that was too long for an Int.
+data OrdersV1 { lines: Map<LineId, Line> = Map() }
+
+pub OrdersV1 is Bytes
 
 pub type Absorbed = added | already_known | amended
 

@@ -73,18 +73,13 @@ OrderRow is csv.Csv
 pub fn order_lines(text: Str) -> Map<LineId, Line> {
   var found = Map<LineId, Line>()
   each_row<OrderRow>(text, (row, line_number) => {
-    id = LineId { order: without_padding(row.order), line: without_padding(row.line) }
+    id = LineId.of(row.order, row.line)
     OrderRow { date, salon, sku, quantity, price, .. } = row
     line = Line { date, salon, sku, quantity, price }
     if found.get_or_insert(id, line) != line { fail Problem.repeated_order_line(line_number, id) }
   })
 
   found
-}
-
-// A spreadsheet saves 000123 as 123, and that mustn't make it another order.
-fn without_padding(code: Str) -> Text {
-  if code.parse_digits(10) is some(number) { "{number}" } else { code }
 }
 
 // Passes on each row with its line number. Every column is required, even if its cells may be

@@ -31,6 +31,19 @@ test "zeros before an order's number don't make it another order" {
   expect lines.keys() == [LineId { order: "12", line: "1" }]
 }
 
+test "nor do zeros before a number of any length, but those before other codes do" {
+  (written, stored) = each(
+    ("0020270107000000000001", "20270107000000000001"),
+    ("000", "0"),
+    ("100", "100"),
+    ("007A", "007A"),
+    ("-007", "-007"),
+  )
+
+  expect order_lines("{order_header}{written},{written},2026-01-05,S,A,2,5\n").keys()
+    == [LineId { order: stored, line: stored }]
+}
+
 test "one file can't give a line two meanings" {
   expect order_lines(
     "{order_header}A7,1,2026-01-05,S,A,2,5\nA7,1,2026-01-05,S,A,-2,5\n"
