@@ -125,7 +125,7 @@ Proved:
 - A product and its replacement always count toward the same family. Returning a replaced product
   never takes anything off a delivery of another, and a return never passes for a purchase. That
   switching leaves the forecast as it was is only tested, with returns of the newest stock too.
-- An order line is stored once for its order and line number. Absorbing it again changes nothing,
+- Each line of an accepted export is stored, once for its order and line number. Absorbing it again changes nothing,
   and it never disturbs another line. Zeros before an all-digit number are dropped, however long it
   is. Reading those numbers from an export is only tested.
 - The saved lists never have a salon twice within seven days, even for different representatives.
@@ -142,6 +142,8 @@ Proved:
   is lost.
 - The ranking has exactly the salons with a lapsed family that no answer has settled, and names
   exactly those families.
+- A run saves the book at most once, after taking the lock and reading it, and writes no other file.
+  A command that's refused saves nothing.
 
 Only tested: the learned rate, going back to ordinary orders after a stock-up, pack sizes and
 returns, the order of the ranking, and reading and printing. So is that a crash, a power cut

@@ -28,6 +28,13 @@ pub data Tally { added: Int = 0, already_known: Int = 0, amended: Int = 0 }
 // A product that isn't in the catalog may be a replacement, and leaving out its lines would make
 // the switch look like a lapse. So the export is refused.
 pub fn Book.absorb(edit self, export: Map<LineId, Line>, may_amend: Bool) -> Tally {
+  // Each line of the export is stored under its own id, and all the others stay as they were.
+  claim if succeeds {
+    every id: LineId {
+      @orders.lines.get(id) == (export.get(id) else (old @orders).lines.get(id))
+    }
+  }
+
   unknown = Set.of(export.filter_map((_, line) => {
     if @catalog.get(line.sku) is none { line.sku } else { none }
   }))
@@ -93,6 +100,11 @@ fn nothing_imported(folder: Path) -> error.Error {
 // Applies the change and saves the book, while other runs wait. If the change fails, nothing is
 // saved.
 pub fn change<E>(folder: Path, apply: fn(edit Book) fails E) {
+  // A book that can't be read is never replaced, and a failed save is never passed over.
+  claim before load(_) { io.lock returned _ }
+  claim before io.save(_, _) { load returned _ }
+  claim if succeeds { io.save returned _ }
+
   io.make_folders(folder)
   _lock = io.lock("{folder}/")
   var book = load(folder) else Book {}

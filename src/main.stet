@@ -13,6 +13,12 @@ import ./sheets
 
 const stale_orders_days = 7
 
+// A run saves once at most, so it can't save half of its work, and it changes files in no other
+// way.
+claim before io.save(_, _) { not io.save called }
+claim never uses files except [files.read, io.make_folders, io.lock, io.save]
+claim never uses io.save except [book.change]
+
 // Finds the salons that have quietly stopped reordering, and lists who should call them.
 data Options {
   folder: cli.File?,  // where everything is remembered (default: overdue-data)
@@ -68,6 +74,9 @@ fn main() -> u8 {
 }
 
 fn run(options: Options) -> Text {
+  // A command that's refused saves nothing. If the save itself fails, it may have happened.
+  claim if fails { io.save never called or io.save failed }
+
   folder: Path = options.folder?.path() else "overdue-data"
   match options.command {
     :products(file) => import_products(folder, file)
