@@ -80,7 +80,6 @@ fn net_of_returns(movements: [Movement]) -> List<Movement> {
   }
 
   in_order = movements.sorted_by(each => (each.date, each.amount < 0, each.sku[..]))
-  prove is_oldest_first(in_order)
   var lots = List<Movement>()
   for at, movement in in_order {
     invariant is_oldest_first(lots)

@@ -81,10 +81,8 @@ proof fn history_grows(purchases: [Purchase]) {
   }
 
   prove history_of.given(purchases).reaches(last + 1)
-  prove history_of.given(purchases).reaches(last)
   starts_alike(purchases[..last], purchases, last)
   prove history_of(purchases[..last]) == history_of.given(purchases).after(last).history
-  prove history_of(purchases) == history_of.given(purchases).after(last + 1).history
 }
 
 proof fn starts_alike(fewer: [Purchase], more: [Purchase], count: Int) {
@@ -117,10 +115,8 @@ pub proof fn a_stock_up_outlasts_its_top_ups_and_then_lapses(purchases: [Purchas
   spec last = purchases.size - 1
   if last > at and history_of(purchases[..last]) returns history {
     prefix_returns(purchases[..last], at + 1)
-    prove purchases[..last][..at + 1] == purchases[..at + 1]
     first_stock_up_is_found(purchases, at)
     history_grows(purchases[..at + 1])
-    prove purchases[..at + 1][..at] == purchases[..at]
     if history_of(purchases[..at + 1]).stock_up is some(first)
         and only_tops_up(purchases, at, first.habit.rate) {
       top_ups_keep_it_going(purchases, at, first, last)
@@ -249,7 +245,6 @@ proof fn first_stock_up_is_found(purchases: [Purchase], at: Int) {
     and first.usual_order >= purchases[at - 1].amount
 
   history_grows(purchases[..at + 1])
-  prove purchases[..at + 1][..at] == purchases[..at]
   steady_orders_are_ordinary(purchases[..at])
   spec orders = history_of(purchases[..at]).orders
   usual_is_an_ordinary_order(orders)
@@ -276,10 +271,8 @@ proof fn top_ups_keep_it_going(purchases: [Purchase], at: Int, first: StockUp, c
 
   if count > at + 1 {
     history_grows(purchases[..count])
-    prove purchases[..count][..count - 1] == purchases[..count - 1]
     top_ups_keep_it_going(purchases, at, first, count - 1)
     spec earlier = total(purchases[at + 1..count - 1])
-    prove total(purchases[at + 1..count]) == earlier + purchases[count - 1].amount
     one_more_top_up(
       purchases[at - 1],
       first,
