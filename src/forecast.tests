@@ -113,6 +113,78 @@ test "a salon that buys as it runs out is expected on the very day" (
   expect exact.stage(day(runs_out + 365)) == :lapsed
 }
 
+test "what's left over from several purchases adds up" {
+  ahead = learned(repeated(0, 10, 10, gap: 30) + [(300, 15), (330, 15), (360, 10)])
+  expect ahead.expected_reorder() == day(420)
+}
+
+test "a faster pace counts once it has held for two usual gaps" {
+  steady = repeated(0, 10, 12, gap: 30)
+  expect outlook(steady + [(290, 12), (310, 12), (330, 12)]).0 == 16
+  expect outlook(steady + [(290, 12), (310, 12), (329, 12)]).0 == 11
+}
+
+test "a salon is shown as stocked up from one and a half usual gaps" {
+  expect learned([(0, 30), (30, 30), (60, 45)]).stage(day(60)) == :stocked_up
+  expect learned([(0, 30), (30, 30), (60, 44)]).stage(day(60)) == :on_track
+}
+
+// No order is twice another, so none is a stock-up.
+type Ordinary = Int where 10 <= it <= 19
+type Lasts = Int where 14 <= it <= 45
+
+// A plain version of the rules in README.md and NOTES.md. A pace is an amount and its days.
+test "ordinary orders give the forecast that a plain model does" (
+  first: [(Ordinary, Lasts); 2],
+  more: List<(Ordinary, Lasts)>,
+  last: Ordinary,
+) {
+  orders = (copy first[..]) + more
+  var purchases = List<(Int, Int)>(), today = 0
+  for (amount, days) in orders {
+    purchases.push((today, amount))
+    today += days
+  }
+
+  recent = orders.last_items(12)
+  gap = recent.map(order => order.1).sorted()[recent.size / 2]
+  var paces = List<(Int, Int)>()
+  for from in 0..recent.size {
+    for end in from + 1..=recent.size {
+      paces.push((recent[from..end].sum(each => each.0), recent[from..end].sum(each => each.1)))
+    }
+  }
+
+  var pace = paces.sorted_by(per_day)[(paces.size - 1) / 2]
+  newest = recent.last_items(3)
+  if newest.size == 3
+      and newest.sum(order => order.1) >= 2 * gap
+      and newest.all(order => per_day(order) > per_day(pace)) {
+    pace = newest.map(order => (Int(order.0), Int(order.1))).sorted_by(per_day)[0]
+  }
+
+  // The shelf is followed a day at a time, in parts of a unit that a day uses a whole number of.
+  (used, parts) = pace
+  var shelf = 0, days_of_stock = 0
+  for (amount, days) in recent {
+    shelf += amount * parts
+    for _ in 0..days { shelf = max(shelf - used, 0) }
+  }
+
+  shelf += last * parts
+  while shelf >= used {
+    shelf -= used
+    days_of_stock += 1
+  }
+
+  found = learned(purchases + [(today, last)])
+  expect found.rate.amount * parts == used * found.rate.days
+  expect found.usual_gap == gap
+  expect found.expected_reorder() == day(today + max(days_of_stock, gap))
+}
+
+fn per_day(pace: (Int, Int)) -> F64 { F64(pace.0) / F64(pace.1) }
+
 // Returns `count` purchases of the amount, which are `gap` days apart.
 fn repeated(first_day: Int, count: Int, amount: Int, gap: Int = 28) -> List<(Int, Int)> {
   List.filled_by(count, at => (first_day + at * gap, amount))
