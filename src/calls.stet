@@ -217,6 +217,13 @@ pub fn record(
 }
 
 fn topic(book: Book, salon: Str, family: Str, today: Date) -> Topic {
+  // It keeps the family's products, so that the answer follows them if they're replaced.
+  claim if succeeds {
+    any each in book.supplies_of(salon, today) {
+      each.family == result.family and each.skus == result.skus
+    }
+  }
+
   bought = book.supplies_of(salon, today)
   supply = bought.first_where(each => each.family == unicode.name_key(family))
     else fail error.other("salon {salon} hasn't bought the family {family}")

@@ -28,6 +28,11 @@ test "a lapse from over a year ago comes last, however large it was" {
     == ["C 5", "B 0", "A 0"]
 }
 
+test "a lapse counts until it's over 365 days late" {
+  expect ranking(120 + 365, boxes("A", 100)) == ["A 92"]
+  expect ranking(120 + 366, boxes("A", 100)) == ["A 0"]
+}
+
 test "a salon that stocked up isn't a lead, and one that stopped is" {
   stock = [Sale { day: 120, sku: "BOX", quantity: 6, salon: "A" }]
   expect ranking(300, boxes("A", 60) + stock + boxes("B", 70)) == ["B 60"]

@@ -317,6 +317,69 @@ test "a salon that says do-not-call keeps its place that week, with no reason to
   })
 }
 
+test "an answer about a family still stands once its products are replaced" with scenarios {
+  with_sales(three_lapses(), () => {
+    _ = output_of("answer S2 do-not-call --family color --today 2026-06-01")
+    write_file(
+      "new.csv",
+      """
+        sku,family,pack_size,unit,replaced_by
+        BOX,Color,720,ml,GLOSS
+        GLOSS,Gloss,100,ml,
+        """,
+    )
+    _ = output_of("products new.csv")
+    expect output_of("lapsed --today 2026-06-04") == """
+      #  Loss a month  Salon  Name        Rep  Stopped buying
+      1        100.00  S3     The Fringe  Ben  gloss
+      2         50.00  S1     Bella Hair  Ana  gloss
+
+      """
+  })
+}
+
+test "each lapse is printed, the costliest first, with the last call up to today" with scenarios {
+  with_sales(three_lapses() + monthly(Sale { day: 0, sku: "NOVA", salon: "S3" }), () => {
+    for date in ["2026-05-28", "2026-06-02", "2026-06-05"] {
+      _ = output_of("answer S3 no-answer --today {date}")
+    }
+
+    expect output_of("calls --rep ben --today 2026-06-04") == """
+      Calls for Ben, week of 2026-06-01
+      1. The Fringe (S3), 555-0103
+         Likely loss: 130.00 a month
+         color: 30 days late, last bought 2026-04-05, usually every 30 days, worth 200.00 a month
+         bleach: 30 days late, last bought 2026-04-05, usually every 30 days, worth 60.00 a month
+         Last call: 2026-06-02 no-answer
+
+      """
+    expect output_of("lapsed --today 2026-06-04").contains("The Fringe  Ben  color, bleach\n")
+  })
+}
+
+test "a list is still printed after its representative's last salon has moved" with scenarios {
+  with_sales(three_lapses(), () => {
+    expect listed("--today 2026-06-01 --rep ben") == "S3"
+    write_file("moved.csv", "salon,name,rep,phone\nS3,The Fringe,Ana,\n")
+    _ = output_of("salons moved.csv")
+    expect listed("--today 2026-06-02") == "S2 S1 S3"
+  })
+}
+
+test "calls warns of old orders, even if a line is dated in the future" with scenarios {
+  with_sales(three_lapses() + [Sale { day: 9000, sku: "FREIGHT" }], () => {
+    expect run_command("calls --today 2026-10-13").stderr
+      == "overdue: warning: the newest order is from 2026-10-05, so is an export missing?\n"
+  })
+}
+
+// The simulated clock starts on this day.
+test "without --today, it's the clock's day" with scenarios {
+  with_sales([], () => {
+    expect output_of("answer S2 no-answer") == "Recorded for Curl Up (S2): 2027-03-01 no-answer\n"
+  })
+}
+
 test "a mistyped answer is refused" with scenarios {
   with_sales(three_lapses(), () => {
     expect run_command("answer S4 stopped") == refused("no salon has the code S4")
