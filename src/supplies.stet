@@ -104,6 +104,11 @@ fn of_family(catalog: Catalog, family: Str, lines: [Line]) -> Supply? {
       and (supply.forecast is none or supply.forecast?.last_bought == supply.last_bought)
   }
 
+  // The forecast is the one for all that was kept.
+  claim if purchases.kept(lines.map(line => movement(catalog, line))) is some(kept) {
+    result is some(supply) and supply.forecast == forecast.from_purchases(kept.purchases)
+  }
+
   // The wait for a reorder starts again with any product of the family, whatever old stock is
   // returned. So a switch to a replacement isn't a lapse.
   claim every line in lines {
