@@ -102,52 +102,68 @@ The orders can't always tell a stock-up from an ordinary order, so the rule has 
 
 ## What's proved, and what's tested
 
-Proved:
-- What's learned about a salon and a family comes from all of its order lines for that family up to
-  today, each taken once. Buying any product of the family starts the wait for a reorder again,
-  however much is later returned of other products that have been replaced.
+The proofs cover any run that doesn't crash. They stop at the text: reading the files and the
+command line, and printing the results, are only tested.
+
+**Order lines**
+- Each line of an accepted export is stored, once for its order and line number. Absorbing it again
+  changes nothing, and it never disturbs another line. Zeros before an all-digit number are dropped,
+  however long it is.
+- A family's forecast is made from all of the salon's lines for it up to today, each taken once. A
+  return or a canceled line never passes for a purchase. The amounts that pack sizes and returns
+  come to are only tested.
+
+**Replacements**
+- A product and its replacement always count toward the same family.
+- Buying any product of a family starts the wait for a reorder again. Sending back other products
+  that have been replaced never takes anything off that purchase.
+- That switching leaves the forecast as it was is only tested, with returns of the newest stock too.
+  Older stock that's sent back comes off its own purchases, so it can give another forecast.
+
+**Forecasts.** These take the learned rate, the usual gap and the stock left from ordinary orders as
+given. Those three are only tested, against a plain model.
 - A family has a forecast exactly when it has three purchases that span 28 days.
 - Making the latest purchase larger never gains or loses a forecast, and never brings the expected
   reorder forward. Once that's later than the usual gap, each further day's supply puts it off by at
-  least a day. The reorder is never expected before the day that the latest purchase would run out
-  at the learned rate.
-- A stock-up begins exactly when "How it decides" says, and ends only when its stock runs out or in
-  one of the three early ways, each of which does end it. Top-ups count toward the order before them.
-- While a stock-up lasts, the next purchase leaves the rate and the usual gap as they were, and
-  never brings the expected reorder forward. If the stock outlasted the usual gap, it puts the
-  reorder off by at least its own supply. It never puts it off by over a day more than that, unless
-  the usual gap from that purchase ends later.
-- Take a salon that has never doubled an order, then buys twice its largest, and then only tops up
-  with less than it bought or less than it uses. However often it tops up while it has stock, it's
-  never expected before the stock-up alone would have been. If it then stops, it lapses once its
-  stock and its grace have run out.
+  least a day. The reorder is never expected before the day that the latest purchase would run out.
 - A forecast is called lapsed exactly when it's as late as described above.
-- A product and its replacement always count toward the same family. Returning a replaced product
-  never takes anything off a delivery of another, and a return never passes for a purchase. That
-  switching leaves the forecast as it was is only tested, with returns of the newest stock too.
-- Each line of an accepted export is stored, once for its order and line number. Absorbing it again changes nothing,
-  and it never disturbs another line. Zeros before an all-digit number are dropped, however long it
-  is. Reading those numbers from an export is only tested.
-- The saved lists never have a salon twice within seven days, even for different representatives.
-  Printing the lists from them is only tested.
-- Only a salon in the ranking is added to a call list, and a list's reasons to call it are exactly
-  its lapsed families that no answer has settled. A ranked salon is passed over only if its
-  representative's list is full, or it's on another list within seven days.
-- The check for answers says that one stands exactly when the rules here and in NOTES.md do. So a
-  `do-not-call`, for the salon or for one family, is honored until its end date or a `call-again`
-  that covers the family. The last thing that a salon said about a family is honored until it runs
-  out or the salon buys again. No answer is honored after its end, or for a family that it isn't
-  about.
-- An answer is stored with the end that the table gives it, in order of date, and no other answer
-  is lost.
-- The ranking has exactly the salons with a lapsed family that no answer has settled, and names
-  exactly those families.
-- A run saves the book at most once, after taking the lock and reading it, and writes no other file.
-  A command that's refused saves nothing.
 
-Only tested: the learned rate, going back to ordinary orders after a stock-up, pack sizes and
-returns, the order of the ranking, and reading and printing. So is that a crash, a power cut
-or two runs at once never lose or half-save anything.
+**Stock-ups**
+- A stock-up begins exactly when "How it decides" says. It ends exactly when its stock runs out, or
+  in one of the three early ways. What's learned after it has ended is only tested.
+- While it lasts, the next purchase leaves the rate and the usual gap as they were, and never brings
+  the expected reorder forward. If the stock outlasted the usual gap, it puts the reorder off by at
+  least its own supply. It adds at most a day more than that, unless the usual gap from that
+  purchase ends later.
+- One case is proved from start to end. A salon has never doubled an order, and then buys twice its
+  largest, with enough history for a forecast. While that lasts, it only tops up, each time with at
+  most two thirds of its last ordinary order, and in all with less than the stock-up or less than it
+  has used. However often it does so, it's never expected before the stock-up alone would have been.
+  If it then stops, it lapses once its stock and its grace have run out, to within two days.
+
+**Answers**
+- An answer is stored with the end that the table or `--until` gives it, and no other is lost.
+- An answer stands exactly when the rules here and in NOTES.md say. So a `do-not-call`, for the
+  salon or for one family, is honored until its end date or a `call-again` that covers the family.
+  The last thing that a salon said about a family is honored until it runs out or the salon buys
+  again. No answer is honored after its end, or for a family that it isn't about.
+
+**The ranking and the lists**
+- The ranking has exactly the salons with a lapsed family that no answer has settled, and names
+  exactly those families. Their likely loss and their order are only tested.
+- Only such a salon is added to a call list, and a list's reasons to call it are exactly those
+  families. When its representative's list is made, it's passed over only if that's full, or it's on
+  another list within seven days.
+- The saved lists never have a salon twice within seven days, even for different representatives.
+
+**Saving**
+- A run saves one file at most once, after it has taken the lock and read the book. A command that's
+  refused saves nothing. That a crash, a power cut or two runs at once never lose or half-save
+  anything is only tested, and so is reading a book from an earlier release.
+
+Checked at run time: the book's checksum, and that its lists and answers keep their rules of dates
+when it's read.
+
 One test plants lapses among 4,000 made-up salons with 1.5 million order lines, and expects exactly
 those to be found. At that size a command takes up to about two seconds and 600 MB. The rules
 haven't been tried on a real wholesaler's orders.
