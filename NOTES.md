@@ -40,7 +40,7 @@
   nothing. Only `call-again` replaces `do-not-call`. Any other answer about the whole salon leaves
   an older one about a single family as it was.
 - A `call-again` for one family lifts an answer about the whole salon for that family alone.
-- A purchase on the day of an answer counts as buying again, so it ends that answer.
+- A purchase on the day of an answer counts as buying again.
 - An answer about a family follows the products that the salon had bought into any new family.
 - The same answer twice in a row on one day is one call.
 - Importing products or salons adds and updates them, and never removes one. A changed pack size or

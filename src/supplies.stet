@@ -76,6 +76,13 @@ fn of_salon(catalog: Catalog, lines: [Line]) -> List<Supply> {
   var found = List<Supply>()
   groups = lines.group_by(line => catalog.family_of(line.sku))
   for tracked, family_lines in groups {
+    // This makes the proof quicker and steadier.
+    invariant every supply in found {
+      if of_family(catalog, supply.family, lines_in(catalog, supply.family, lines)) returns made {
+        identical(made, some(supply))
+      }
+    }
+
     invariant every key, group in groups {
       if not _rest.has(key)
           and key is some(done)
@@ -85,6 +92,7 @@ fn of_salon(catalog: Catalog, lines: [Line]) -> List<Supply> {
     }
 
     family = tracked else continue
+    prove identical(family_lines, lines_in(catalog, family, lines))
     found.push(of_family(catalog, family, family_lines) else continue)
   }
 
