@@ -58,14 +58,6 @@ pub spec fn are_apart(purchases: [Purchase]) -> Bool {
   }
 }
 
-pub proof fn last_is_latest(purchases: [Purchase]) {
-  require are_apart(purchases)
-
-  claim every each in purchases {
-    each.date.day_number() <= purchases[purchases.size - 1].date.day_number()
-  }
-}
-
 pub spec fn has_enough_history(purchases: [Purchase]) -> Bool {
   purchases.size >= 3
     and purchases[purchases.size - 1].date.day_number() - purchases[0].date.day_number() >= 28

@@ -144,8 +144,6 @@ fn of_family(catalog: Catalog, family: Str, lines: [Line]) -> Supply? {
   prove every at in 0..kept.purchases.size {
     kept.purchases[at].date.day_number()
       <= kept.purchases[kept.purchases.size - 1].date.day_number()
-  } by {
-    forecast.last_is_latest(kept.purchases)
   }
 
   Supply {
