@@ -338,6 +338,18 @@ test "an answer about a family still stands once its products are replaced" with
   })
 }
 
+test "a product that changes family doesn't lift a do-not-call for the one that it joins"
+    with scenarios {
+  with_sales(three_lapses() + monthly(Sale { day: 0, sku: "NOVA", salon: "S3" }), () => {
+    _ = output_of("answer S3 do-not-call {each("--family bleach ", "")}--today 2026-06-01")
+    _ = output_of("answer S3 call-again --family color --today 2026-06-02")
+    expect output_of("lapsed --today 2026-06-04").contains("The Fringe  Ben  color\n")
+    write_file("new.csv", "sku,family,pack_size,unit,replaced_by\nBOX,Color,720,g,NOVA\n")
+    _ = output_of("products new.csv")
+    expect listed("--today 2026-06-04 --rep ben") == ""
+  })
+}
+
 test "each lapse is printed, the costliest first, with the last call up to today" with scenarios {
   with_sales(three_lapses() + monthly(Sale { day: 0, sku: "NOVA", salon: "S3" }), () => {
     for date in ["2026-05-28", "2026-06-02", "2026-06-05"] {
