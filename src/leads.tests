@@ -1,4 +1,7 @@
+import ./book { Book }
+import ./calls
 import ./helpers { Sale, book_of, day, monthly }
+import ./sheets
 
 // Returns each lead's salon and likely loss.
 fn ranking(number: Int, sales: [Sale]) -> List<Text> {
@@ -40,4 +43,62 @@ test "a salon that stocked up isn't a lead, and one that stopped is" {
 
 test "buying another family doesn't hide a lapse" {
   expect ranking(150, boxes("A", 100) + [Sale { day: 149, sku: "NOVA", salon: "A" }]) == ["A 50"]
+}
+
+type Sku = tube | box | vivid | nova
+type Family = color | bleach | gloss
+
+type Event = said(answers.Outcome, about: Family?) | moved(Sku, to: Family)
+
+fn lapsed_families(book: Book, today: Date) -> List<Text> {
+  book.leads(today).flat_map(each => each.lapses.map(lapse => lapse.family))
+}
+
+// The salon stopped buying everything long ago. Answers are 10 days apart, so some run out.
+test "a family that a salon has settled stays settled, whatever products join it" (
+  events: List<Event>,
+) {
+  var book = Book {}, today = 200
+  book.catalog.update(sheets.products("""
+    sku,family,pack_size,unit,replaced_by
+    tube,color,1,ml,
+    box,color,1,ml,
+    vivid,bleach,1,ml,
+    nova,bleach,1,ml,
+    """))
+  sales = Sku.all.flat_map(sku => monthly(Sale { day: 0, sku: sku.name }))
+  _ = book.absorb(sheets.order_lines(helpers.orders_file(sales)), may_amend: false)
+  for event in events {
+    bought = book.supplies_of("S1", day(today)).map(supply => supply.family)
+    match event {
+      :said(outcome, about) => {
+        family = about.map(each => "{each.name}")
+        if family is some(name) and not bought.has(name) { continue }
+        _ = calls.record(
+          edit book,
+          "S1",
+          outcome,
+          calls.Details { family, until: none },
+          day(today),
+        )
+
+        // Whatever has moved, the salon can always ask to be called again.
+        if outcome == :call_again {
+          expect bought.all(each => {
+            (family is not none and family != each) or lapsed_families(book, day(today)).has(each)
+          })
+        }
+
+        today += 10
+      }
+      :moved(sku, to) => {
+        was_settled = bought.has(to.name) and not lapsed_families(book, day(today)).has(to.name)
+        book.catalog.update(
+          sheets.products("sku,family,pack_size,unit,replaced_by\n{sku.name},{to.name},1,ml,")
+        )
+
+        if was_settled { expect not lapsed_families(book, day(today)).has(to.name) }
+      }
+    }
+  }
 }
