@@ -41,7 +41,9 @@
   an older one about a single family as it was.
 - A `call-again` for one family lifts an answer about the whole salon for that family alone.
 - A purchase on the day of an answer counts as buying again.
-- An answer about a family follows the products that the salon had bought into any new family.
+- An answer about a family follows the products that the salon had bought by then into any other
+  family. There it doesn't replace an older answer about products that the salon had already bought
+  outside its own family.
 - The same answer twice in a row on one day is one call.
 - Importing products or salons adds and updates them, and never removes one. A changed pack size or
   family applies to past orders too, so a new size needs a new `sku`.

@@ -124,6 +124,25 @@ pub fn is_settled(history: [Answer], supply: Supply, today: Date) -> Bool {
     }
   }
 
+  // Agreeing to calls about other families never lifts that, wherever their products move to.
+  claim every sku, first_bought in supply.skus {
+    every at in 0..history.size {
+      if history[at].outcome == :do_not_call
+          and first_bought <= history[at].date <= today
+          and (history[at].topic is none or history[at].topic is some(own) and own.skus.has(sku))
+          and not has_run_out(history[at], today)
+          and every later in at + 1..history.size {
+            history[later].outcome != :call_again
+              or (history[later].date >= history[at].date
+                and history[later].topic is some(other)
+                and other.family != supply.family
+                and not other.skus.has(sku))
+          } {
+        result
+      }
+    }
+  }
+
   // The last thing that a salon said about a family is honored, however many calls it then misses.
   claim every at in 0..history.size {
     if history[at].outcome is not :no_answer | :call_again
@@ -151,7 +170,7 @@ pub fn is_settled(history: [Answer], supply: Supply, today: Date) -> Bool {
     if answer.applies(supply, today)
         and answer.is_running(supply, today)
         and not history[at + 1..].any(
-          later => later.applies(supply, today) and later.overrides(answer)
+          later => later.applies(supply, today) and later.overrides(answer, supply)
         ) {
       return true
     }
@@ -173,11 +192,25 @@ fn Answer.is_running(self, supply: Supply, today: Date) -> Bool {
 }
 
 // An answer about the whole salon leaves one about a single family as it was.
-fn Answer.overrides(self, earlier: Answer) -> Bool {
+fn Answer.overrides(self, earlier: Answer, supply: Supply) -> Bool {
+  if not @covers(earlier, supply) { return false }
   if @outcome == :call_again { return true }
   @outcome.gives_quiet
     and earlier.outcome != :do_not_call
     and (@topic is not none or earlier.topic is none)
+}
+
+// Products that move can bring two families' answers together. So this one has to be about all of
+// the supply that the earlier one is, apart from products that the salon has taken up since.
+fn Answer.covers(self, earlier: Answer, supply: Supply) -> Bool {
+  supply.skus.all((sku, first_bought) => {
+    first_bought > @date or @includes(sku, supply) or not earlier.includes(sku, supply)
+  })
+}
+
+fn Answer.includes(self, sku: Str, supply: Supply) -> Bool {
+  topic = @topic else return true
+  topic.family == supply.family or topic.skus.has(sku)
 }
 
 // The rules for answers, as README.md and NOTES.md give them. They share no code with the check.
@@ -192,7 +225,9 @@ spec fn stands(history: [Answer], at: Int, supply: Supply, today: Date) -> Bool 
     and not has_run_out(answer, today)
     and (answer.outcome == :do_not_call or supply.last_bought < answer.date)
     and every later in at + 1..history.size {
-      not is_about(history[later], supply, today) or not replaces(history[later], answer)
+      not is_about(history[later], supply, today)
+        or not replaces(history[later], answer)
+        or leaves_out_a_product(history[later], answer, supply)
     }
 }
 
@@ -201,6 +236,17 @@ spec fn is_about(answer: Answer, supply: Supply, today: Date) -> Bool {
   answer.date <= today and match answer.topic {
     none => true
     some(topic) => topic.family == supply.family or any sku in topic.skus { supply.skus.has(sku) }
+  }
+}
+
+// The newer answer was about another family, and a product that the older one is about wasn't in
+// it.
+spec fn leaves_out_a_product(newer: Answer, older: Answer, supply: Supply) -> Bool {
+  newer.topic is some(other) and other.family != supply.family and any sku, first in supply.skus {
+    first <= newer.date and not other.skus.has(sku) and match older.topic {
+      none => true
+      some(topic) => topic.family == supply.family or topic.skus.has(sku)
+    }
   }
 }
 

@@ -13,7 +13,7 @@ fn said(number: Int, outcome: Outcome, family: Text? = none, until: Date? = none
 fn color(last_bought: Int = 0) -> Supply {
   Supply {
     family: "color",
-    skus: ["color 1"],
+    skus: Map.of_pairs([("color 1", day(0))]),
     unit: "ml",
     last_bought: day(last_bought),
     unit_price: 1.0,
@@ -58,6 +58,20 @@ test "an answer about one family says nothing of another" {
 
 test "an answer follows its products into their replacement's family" {
   expect next_call([said(100, :stopped, "color")], Supply { ..color(), family: "nova" }) is none
+}
+
+test "call-again follows a family into its replacement, but not into one that was bought already" {
+  lifted = [said(90, :do_not_call), said(95, :call_again, "color")]
+  for (first_bought, expected) in [(96, some(100)), (95, none)] {
+    skus: Map<Text, Date> = Map.of_pairs([("color 1", day(0)), ("nova 1", day(first_bought))])
+    expect next_call(lifted, Supply { ..color(), family: "nova", skus }) == expected
+  }
+}
+
+test "an answer that was lifted stays lifted when its products join another family" {
+  skus: Map<Text, Date> = Map.of_pairs([("color 1", day(0)), ("nova 1", day(0))])
+  lifted = [said(90, :do_not_call, "color"), said(95, :call_again, "color")]
+  expect next_call(lifted, Supply { ..color(), family: "nova", skus }) == 100
 }
 
 test "the newer answer wins, in whichever order they're recorded" {

@@ -220,12 +220,12 @@ fn topic(book: Book, salon: Str, family: Str, today: Date) -> Topic {
   // It keeps the family's products, so that the answer follows them if they're replaced.
   claim if succeeds {
     any each in book.supplies_of(salon, today) {
-      each.family == result.family and each.skus == result.skus
+      each.family == result.family and each.skus.keys() == result.skus
     }
   }
 
   bought = book.supplies_of(salon, today)
   supply = bought.first_where(each => each.family == unicode.name_key(family))
     else fail error.other("salon {salon} hasn't bought the family {family}")
-  Topic { family: supply.family, skus: supply.skus }
+  Topic { family: supply.family, skus: supply.skus.keys() }
 }

@@ -8,7 +8,7 @@ import ./purchases { Movement }
 // One family that a salon buys.
 pub data Supply {
   family: Text,
-  skus: List<Text>,  // the products of it that the salon has bought
+  skus: Map<Text, Date>,  // the products of it that the salon has bought, and when it first did
   unit: Text,
   last_bought: Date,
   unit_price: F64,
@@ -148,12 +148,28 @@ fn of_family(catalog: Catalog, family: Str, lines: [Line]) -> Supply? {
 
   Supply {
     family,
-    skus: Set.of(lines.map(line => line.sku)).keys(),
+    skus: first_purchases(lines),
     unit: product(catalog, lines[0]).unit,
     last_bought: kept.purchases[kept.purchases.size - 1].date,
     unit_price: kept.unit_price,
     forecast: forecast.from_purchases(kept.purchases),
   }
+}
+
+fn first_purchases(lines: [Line]) -> Map<Text, Date> {
+  claim every line in lines { result.get(line.sku) is some(first) and first <= line.date }
+
+  var firsts = Map<Text, Date>()
+  for at, line in lines {
+    invariant every seen in 0..at {
+      firsts.get(lines[seen].sku) is some(first) and first <= lines[seen].date
+    }
+
+    edit first = firsts.get_or_insert(line.sku, line.date)
+    if line.date < first { first = line.date }
+  }
+
+  firsts
 }
 
 spec fn outlasts_returns(bought: Line, lines: [Line], catalog: Catalog) -> Bool {
