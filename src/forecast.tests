@@ -365,3 +365,14 @@ test "a salon can go back to ordinary orders at any time after a stock-up" (
 
   expect learned(purchases).stage(day(today + 365)) == :lapsed
 }
+
+test "a salon that cuts its orders and then stops isn't taken to be stocked up" {
+  cut_back = learned(repeated(0, 12, 12) + repeated(336, 10, each(4, 1)))
+  expect cut_back.expected_reorder() == day(616)
+  expect cut_back.stage(day(631)) == :lapsed
+}
+
+test "many small orders after a bulk buyer's usual order don't make it last for years" {
+  topped_up = learned(repeated(0, 4, 72, gap: 168) + repeated(511, 10, 1, gap: 7))
+  expect -topped_up.days_late(day(0)) == 691
+}
