@@ -376,3 +376,40 @@ test "many small orders after a bulk buyer's usual order don't make it last for 
   topped_up = learned(repeated(0, 4, 72, gap: 168) + repeated(511, 10, 1, gap: 7))
   expect -topped_up.days_late(day(0)) == 691
 }
+
+type Count = Int where 1 <= it <= 16
+type Cut = Int where 1 <= it <= 100
+type Stretch = Int where 1 <= it <= 4
+
+// It orders less, or less often, or both. It never buys ahead, so it can't have much on its shelf.
+test "a salon that only slows down is expected within two of its gaps" (
+  gap: Gap,
+  before: Count,
+  amount: Cut,
+  stretch: Stretch,
+  after: Count,
+) {
+  slower_gap = gap * stretch
+  purchases =
+    repeated(0, before + 2, 100, gap) + repeated((before + 2) * gap, after, amount, slower_gap)
+  expect learned(purchases).days_covered <= 2 * slower_gap
+}
+
+type Small = Int where 1 <= it <= 30
+
+// The usual order is at least 560, and lasts four gaps.
+test "small orders never make the usual order before them last twice as long" (
+  gap: Gap,
+  before: Count,
+  small_orders: [(Wait, Small); 14],
+) {
+  var purchases = repeated(0, before + 2, 40 * gap, 4 * gap)
+  var waited = 0, added = 0
+  for (wait, amount) in small_orders {
+    waited += wait
+    added += amount
+    purchases.push(((before + 1) * 4 * gap + waited, amount))
+    found = learned(purchases)
+    expect found.days_covered <= max(8 * gap - waited, found.usual_gap) + found.days_in(added)
+  }
+}
