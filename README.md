@@ -70,7 +70,8 @@ family again ends every answer for that family, apart from `do-not-call`.
   product counts toward its replacement's family. The rate is the median of the rates between any
   two of the last 13 purchases, so one large order doesn't distort it.
 - **Expected reorder.** That's when the last purchase and what was left on the shelf run out, but
-  never sooner than the salon's usual gap between purchases.
+  never sooner than the salon's usual gap between purchases. If the salon's rate was over a quarter
+  higher when it placed an earlier order, that order runs out at the old rate.
 - **Stock-up.** That's a purchase of at least twice the usual order. Until the shelf is empty, the
   rate and the usual gap stay as they were on that day, and every purchase just adds its own supply.
   A purchase in that time of up to two thirds of the usual order is a **top-up**. Afterward it's

@@ -5,6 +5,7 @@ import time { Date }
 
 // Only this many purchases are learned from, so that old habits fade. Top-ups don't count.
 pub const purchases_remembered = 13
+const cycles_remembered = purchases_remembered - 1
 
 const min_purchases = 3
 const min_history_days = 28
@@ -115,37 +116,69 @@ type Stock = i128 where it >= 0
 data Cycle { amount: Amount, days: Days }
 
 // Returns none if there's too little history to learn from.
-fn learn(earlier: [Order], last_bought: Date) -> Habit? {
-  claim (result is not none) == can_learn(earlier, last_bought)
+fn learn(orders: [Order], last_bought: Date) -> Habit? {
+  claim (result is not none) == can_learn(orders.last_items(12), last_bought)
 
+  earlier = orders.last_items(cycles_remembered)
   if earlier.size + 1 < min_purchases { return none }
   if time.days_between(earlier[0].date, last_bought) < min_history_days { return none }
 
+  // The older half is only for the pace at which the newer half was bought.
+  cycles = cycles_of(orders.last_items(2 * cycles_remembered), last_bought)
+  first = cycles.size - earlier.size
+  rate = usage_rate(cycles[first..])
+  var leftover: Stock = 0
+  for at in first..cycles.size {
+    bought = supply_of(cycles[at].amount, pace_before(cycles, at), rate)
+    leftover = max(leftover + bought - rate.amount * cycles[at].days, 0)
+  }
+
+  Habit { rate, usual_gap: median_gap(cycles[first..]), leftover }
+}
+
+fn cycles_of(orders: [Order], last_bought: Date) -> List<Cycle> {
   var cycles = List<Cycle>()
-  for at, order in earlier {
-    next = earlier.get(at + 1)?.date else last_bought
+  for at, order in orders {
+    next = orders.get(at + 1)?.date else last_bought
     days = time.days_between(order.date, next)
     cycles.push(Cycle { amount: order.amount + order.top_ups, days })
   }
 
-  gaps = cycles.map(cycle => cycle.days).sorted()
-  usual_gap = gaps[gaps.size / 2]
-  rate = usage_rate(cycles, usual_gap)
-  var leftover: Stock = 0
-  for cycle in cycles {
-    leftover = max(leftover + cycle.amount * rate.days - rate.amount * cycle.days, 0)
+  cycles
+}
+
+// The rate that the salon had when a cycle began. The first two have no history, so it's the slower
+// of theirs.
+fn pace_before(cycles: [Cycle], at: Int) -> Rate {
+  if at >= 2 {
+    return usage_rate(cycles[..at].last_items(cycles_remembered))
   }
 
-  Habit { rate, usual_gap, leftover }
+  (first, second) = (rate_over(cycles[..1]), rate_over(cycles[1..2]))
+  if is_slower(first, second) { first } else { second }
 }
+
+// What an order adds to the shelf. If the salon's pace was over a quarter faster then, the order
+// lasts as long as it would have at that pace. At the new rate, orders that were used up long ago
+// would look like a stock-up.
+fn supply_of(amount: Amount, old_pace: Rate, rate: Rate) -> Stock {
+  has_slowed = 4 * old_pace.amount * rate.days > 5 * rate.amount * old_pace.days
+  if has_slowed {
+    amount * old_pace.days / old_pace.amount * rate.amount
+  } else {
+    amount * rate.days
+  }
+}
+
+fn median_gap(cycles: [Cycle]) -> Days { cycles.map(cycle => cycle.days).sorted()[cycles.size / 2] }
 
 spec fn can_learn(earlier: [Order], last_bought: Date) -> Bool {
   earlier.size >= 2 and last_bought.day_number() - earlier[0].date.day_number() >= 28
 }
 
-fn usage_rate(cycles: [Cycle], usual_gap: Days) -> Rate {
+fn usage_rate(cycles: [Cycle]) -> Rate {
   median = median_rate(cycles)
-  recent = sustained_rate(cycles, usual_gap) else return median
+  recent = sustained_rate(cycles) else return median
   if is_slower(median, recent) { recent } else { median }
 }
 
@@ -162,10 +195,10 @@ fn median_rate(cycles: [Cycle]) -> Rate {
 }
 
 // Returns the rate that all of the latest cycles reached, or none if they're too few or too short.
-fn sustained_rate(cycles: [Cycle], usual_gap: Days) -> Rate? {
+fn sustained_rate(cycles: [Cycle]) -> Rate? {
   latest = cycles.last_items(reorders_to_change_pace)
   if latest.size < reorders_to_change_pace { return none }
-  if rate_over(latest).days < gaps_to_change_pace * usual_gap { return none }
+  if rate_over(latest).days < gaps_to_change_pace * median_gap(cycles) { return none }
 
   var rates = latest.map(cycle => rate_over([cycle]))
   rates.sort_with(is_slower)

@@ -139,7 +139,7 @@ test "ordinary orders give the forecast that a plain model does" (
   more: List<(Ordinary, Lasts)>,
   last: Ordinary,
 ) {
-  orders = (copy first[..]) + more
+  orders = ((copy first[..]) + more).map(order => (Int(order.0), Int(order.1)))
   var purchases = List<(Int, Int)>(), today = 0
   for (amount, days) in orders {
     purchases.push((today, amount))
@@ -147,27 +147,21 @@ test "ordinary orders give the forecast that a plain model does" (
   }
 
   recent = orders.last_items(12)
-  gap = recent.map(order => order.1).sorted()[recent.size / 2]
-  var paces = List<(Int, Int)>()
-  for from in 0..recent.size {
-    for end in from + 1..=recent.size {
-      paces.push((recent[from..end].sum(each => each.0), recent[from..end].sum(each => each.1)))
-    }
-  }
-
-  var pace = paces.sorted_by(per_day)[(paces.size - 1) / 2]
-  newest = recent.last_items(3)
-  if newest.size == 3
-      and newest.sum(order => order.1) >= 2 * gap
-      and newest.all(order => per_day(order) > per_day(pace)) {
-    pace = newest.map(order => (Int(order.0), Int(order.1))).sorted_by(per_day)[0]
-  }
+  gap = plain_gap(recent)
 
   // The shelf is followed a day at a time, in parts of a unit that a day uses a whole number of.
-  (used, parts) = pace
+  (used, parts) = plain_pace(recent)
   var shelf = 0, days_of_stock = 0
-  for (amount, days) in recent {
-    shelf += amount * parts
+  for at in orders.size - recent.size..orders.size {
+    (amount, days) = orders[at]
+    (used_then, parts_then) = if at < 2 {
+      orders[..2].sorted_by(per_day)[0]
+    } else {
+      plain_pace(orders[..at].last_items(12))
+    }
+
+    has_slowed = 4 * used_then * parts > 5 * used * parts_then
+    shelf += if has_slowed { amount * parts_then / used_then * used } else { amount * parts }
     for _ in 0..days { shelf = max(shelf - used, 0) }
   }
 
@@ -181,6 +175,24 @@ test "ordinary orders give the forecast that a plain model does" (
   expect found.rate.amount * parts == used * found.rate.days
   expect found.usual_gap == gap
   expect found.expected_reorder() == day(today + max(days_of_stock, gap))
+}
+
+fn plain_gap(recent: [(Int, Int)]) -> Int { recent.map(order => order.1).sorted()[recent.size / 2] }
+
+fn plain_pace(recent: [(Int, Int)]) -> (Int, Int) {
+  var paces = List<(Int, Int)>()
+  for from in 0..recent.size {
+    for end in from + 1..=recent.size {
+      paces.push((recent[from..end].sum(each => each.0), recent[from..end].sum(each => each.1)))
+    }
+  }
+
+  median = paces.sorted_by(per_day)[(paces.size - 1) / 2]
+  newest = recent.last_items(3)
+  is_faster = newest.size == 3
+    and newest.sum(order => order.1) >= 2 * plain_gap(recent)
+    and newest.all(order => per_day(order) > per_day(median))
+  if is_faster { newest.sorted_by(per_day)[0] } else { median }
 }
 
 fn per_day(pace: (Int, Int)) -> F64 { F64(pace.0) / F64(pace.1) }

@@ -60,11 +60,11 @@ spec fn History.covers(self, purchases: [Purchase]) -> Bool {
 
 // It goes by the next purchase's date and not its size, so a larger one is never expected sooner.
 fn History.habit_on(self, date: Date) -> Habit? {
-  @stock_up?.habit_on(date) else learn(@remembered(), date)
+  @stock_up?.habit_on(date) else learn(@orders, date)
 }
 
 // The orders that the next purchase's habit is learned from.
-fn History.remembered(self) -> [Order] { @orders.last_items(purchases_remembered - 1) }
+fn History.remembered(self) -> [Order] { @orders.last_items(cycles_remembered) }
 
 // Returns none once the stock has run out. Until then, the time between purchases says nothing
 // about how fast the salon uses the family.
@@ -121,7 +121,7 @@ fn History.stock_up_begun_by(self, purchase: Purchase) -> StockUp? {
   usual_order = try @usual_order()
   if not is_large(purchase, usual_order) { return none }
 
-  habit = try learn(@remembered(), purchase.date)
+  habit = try learn(@orders, purchase.date)
   StockUp {
     latest: purchase,
     habit,
