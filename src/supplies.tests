@@ -1,4 +1,5 @@
 import ./helpers { Sale, book_of, day, monthly }
+import ./sheets
 
 fn supplies_on(number: Int, sales: [Sale]) -> List<Supply> {
   book = book_of(sales)
@@ -130,4 +131,19 @@ test "however close top-ups come, the reorder is later than the stock-up's" (wai
     expect supplies_on(today, sales)[0].forecast?.expected_reorder() is some(expected)
       and expected > day(300)
   }
+}
+
+// Returns the forecasts once the products have been updated with these rows.
+fn forecasts_after(rows: Str, sales: [Sale]) -> List<Forecast?> {
+  var book = book_of(sales)
+  book.catalog.update(sheets.products("sku,family,pack_size,unit,replaced_by\n{rows}"))
+  book.supplies_of("S1", day(1000)).map(supply => supply.forecast)
+}
+
+const color_replaced = "TUBE,Color,60,ml,NEW\nBOX,Color,720,ml,NEW\nNEW,Gloss,60,ml,"
+
+test "tubes that are sent back come off their boxes, even once both have been replaced" {
+  sales = monthly(Sale { day: 0, sku: "BOX" })
+    + [Sale { day: 120, sku: "BOX", quantity: 6 }, Sale { day: 127, sku: "TUBE", quantity: -60 }]
+  expect forecasts_after(each("", color_replaced), sales)[0]?.expected_reorder() == day(150)
 }
