@@ -147,3 +147,18 @@ test "tubes that are sent back come off their boxes, even once both have been re
     + [Sale { day: 120, sku: "BOX", quantity: 6 }, Sale { day: 127, sku: "TUBE", quantity: -60 }]
   expect forecasts_after(each("", color_replaced), sales)[0]?.expected_reorder() == day(150)
 }
+
+type Pack = tube | box
+type Packs = Int where -15 <= it <= 15
+
+test "replacing a range changes no forecast of a salon that has bought only that range" (
+  dealings: List<(u8, Pack, Packs)>,
+) {
+  sales = monthly(Sale { day: -90, sku: "BOX" }) + dealings.map(((number, pack, quantity)) => {
+    Sale { day: number, sku: pack.name.upper_ascii(), quantity }
+  })
+
+  in_the_same_family = "TUBE,Color,60,ml,T2\nBOX,Color,720,ml,B2\nT2,Color,50,ml,\nB2,Color,600,ml,"
+  expect forecasts_after(each(color_replaced, in_the_same_family), sales)
+    == forecasts_after("", sales)
+}
