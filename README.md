@@ -116,8 +116,9 @@ command line, and printing the results, are only tested.
 
 **Replacements**
 - A product and its replacement always count toward the same family.
-- Buying any product of a family starts the wait for a reorder again. Sending back other products
-  that have been replaced never takes anything off that purchase.
+- Buying any product of a family starts the wait for a reorder again, if nothing is sent back. If
+  it's a replacement or a current product, sending back other products that have been replaced never
+  takes anything off that purchase.
 - That switching leaves the forecast as it was is only tested, with returns of the newest stock too.
   Older stock that's sent back comes off its own purchases, so it can give another forecast.
 

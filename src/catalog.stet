@@ -39,6 +39,15 @@ pub fn Catalog.size(self) -> Int { @products.size }
 
 pub fn Catalog.get(self, sku: Str) -> read Product? { @products.get(sku) }
 
+// Returns the products that have taken another's place.
+pub fn Catalog.replacements(self) -> Set<Text> {
+  claim every sku: Text {
+    result.has(sku) == any _, product in @products { product.replaced_by == sku }
+  }
+
+  Set.of(@products.filter_map((_, product) => product.replaced_by))
+}
+
 // Adds the products, in place of any with the same codes. If it fails, nothing changes.
 pub fn Catalog.update(edit self, products: Map<Text, Product>) {
   var next = copy self

@@ -10,6 +10,7 @@ pub data Movement {
   date: Date,
   sku: Text,
   is_replaced: Bool,
+  is_replacement: Bool,
   amount: i128,     // It's negative for a return.
   unit_price: F64,  // The price of an `amount` of 1.
 }
@@ -106,9 +107,11 @@ fn net_of_returns(movements: [Movement]) -> List<Movement> {
 
     unmatched = take_back(edit lots, -movement.amount, lot => lot.sku == movement.sku)
 
-    // The rest may be singles out of a box. But old stock that's sent back must not cancel the
-    // purchase of its replacement, or the switch would look like a lapse.
-    if not movement.is_replaced { _ = take_back(edit lots, unmatched, _ => true) }
+    // The rest may be singles out of a box. But old stock that's sent back only comes off other old
+    // stock, and never off a replacement, or the switch would look like a lapse.
+    _ = take_back(edit lots, unmatched, lot => {
+      not movement.is_replaced or (lot.is_replaced and not lot.is_replacement)
+    })
   }
 
   lots.filter(lot => lot.amount > 0)
@@ -121,6 +124,8 @@ fn take_back(edit lots: List<Movement>, amount: i128, matches: fn(Movement) -> B
   claim every at in 0..lots.size {
     lots[at].date == (old lots)[at].date
       and lots[at].sku == (old lots)[at].sku
+      and lots[at].is_replaced == (old lots)[at].is_replaced
+      and lots[at].is_replacement == (old lots)[at].is_replacement
       and 0 <= lots[at].amount <= (old lots)[at].amount
       and (lots[at].amount == (old lots)[at].amount or matches((old lots)[at]))
   }
@@ -137,12 +142,15 @@ fn take_back(edit lots: List<Movement>, amount: i128, matches: fn(Movement) -> B
   left
 }
 
-// All that's returned from the day of this delivery on is other products, which have been replaced.
+// Nothing is returned from the day of this delivery on, or else it's of a current product or a
+// replacement, and all that's returned is other products, which have been replaced.
 pub spec fn is_kept_whole(delivery: Movement, movements: [Movement]) -> Bool {
   delivery.amount > 0 and every other in movements {
     other.amount >= 0
       or other.date.day_number() < delivery.date.day_number()
-      or (other.is_replaced and other.sku != delivery.sku)
+      or (other.is_replaced
+        and other.sku != delivery.sku
+        and (delivery.is_replacement or not delivery.is_replaced))
   }
 }
 
@@ -152,7 +160,11 @@ spec fn includes(purchase: Purchase, delivery: Movement) -> Bool {
 }
 
 spec fn is_all_of(lot: Movement, delivery: Movement) -> Bool {
-  lot.date == delivery.date and lot.sku == delivery.sku and lot.amount == delivery.amount
+  lot.date == delivery.date
+    and lot.sku == delivery.sku
+    and lot.amount == delivery.amount
+    and lot.is_replaced == delivery.is_replaced
+    and lot.is_replacement == delivery.is_replacement
 }
 
 spec fn is_delivery_day(date: Date, movements: [Movement]) -> Bool {

@@ -1,8 +1,15 @@
 import ./helpers { day }
 
-// The product "old" has been replaced.
+// "old" was replaced by "next", and that by "new". So was "old_box".
 fn moved(number: Int, sku: Str, amount: Int, unit_price: F64 = 1.0) -> Movement {
-  Movement { date: day(number), sku, is_replaced: sku == "old", amount, unit_price }
+  Movement {
+    date: day(number),
+    sku,
+    is_replaced: sku is "old" | "old_box" | "next",
+    is_replacement: sku is "next" | "new",
+    amount,
+    unit_price,
+  }
 }
 
 // Returns each purchase's day and amount.
@@ -52,7 +59,7 @@ test "the price forgets old purchases" {
   expect kept(movements)?.unit_price == 2.0
 }
 
-type Product = old | new | other
+type Product = old | old_box | next | new | other
 type Day = Int where 0 <= it <= 20
 type Quantity = Int where -5 <= it <= 5
 
@@ -73,7 +80,7 @@ test "what's kept matches a model that follows each single item" (
       returns = lines.filter(line => line.0 == today and line.1 == product and line.2 < 0)
       for _ in 0..returns.sum(line => -line.2) {
         at = shelf.find_last_where(item => item.1 == product)
-          else shelf.find_last_where(_ => product != :old)
+          else shelf.find_last_where(item => product is :new | :other or item.1 is :old | :old_box)
           else break
         _ = shelf.remove(at)
       }

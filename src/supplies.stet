@@ -30,7 +30,11 @@ pub fn by_salon(
   }
 
   claim every salon, bought in result {
-    if of_salon(catalog, lines_of(orders.lines.values(), salon, today)) returns found {
+    if of_salon(
+      catalog,
+      catalog.replacements(),
+      lines_of(orders.lines.values(), salon, today),
+    ) returns found {
       identical(bought, found)
     }
   }
@@ -51,24 +55,34 @@ pub fn by_salon(
     }
   }
 
-  Map.of_pairs(lines_by_salon.map((salon, lines) => (salon, of_salon(catalog, lines))))
+  replacements = catalog.replacements()
+  Map.of_pairs(
+    lines_by_salon.map((salon, lines) => (salon, of_salon(catalog, replacements, lines)))
+  )
 }
 
 spec fn lines_of(lines: [Line], salon: Str, today: Date) -> [Line] {
   lines.filter(line => line.salon == salon and line.date <= today)
 }
 
-fn of_salon(catalog: Catalog, lines: [Line]) -> List<Supply> {
+fn of_salon(catalog: Catalog, replacements: Set<Text>, lines: [Line]) -> List<Supply> {
   // Each supply comes from all the lines that count toward its family, and no family is left out.
   claim every supply in result {
-    if of_family(catalog, supply.family, lines_in(catalog, supply.family, lines)) returns made {
+    if of_family(
+      catalog,
+      replacements,
+      supply.family,
+      lines_in(catalog, supply.family, lines),
+    ) returns made {
       identical(made, some(supply))
     }
   }
 
   claim every line in lines {
     if catalog.family_of(line.sku) is some(family)
-        and of_family(catalog, family, lines_in(catalog, family, lines)) returns some(_) {
+        and of_family(catalog, replacements, family, lines_in(catalog, family, lines)) returns some(
+          _
+        ) {
       any supply in result { supply.family == family }
     }
   }
@@ -78,7 +92,12 @@ fn of_salon(catalog: Catalog, lines: [Line]) -> List<Supply> {
   for tracked, family_lines in groups {
     // This makes the proof quicker and steadier.
     invariant every supply in found {
-      if of_family(catalog, supply.family, lines_in(catalog, supply.family, lines)) returns made {
+      if of_family(
+        catalog,
+        replacements,
+        supply.family,
+        lines_in(catalog, supply.family, lines),
+      ) returns made {
         identical(made, some(supply))
       }
     }
@@ -86,14 +105,14 @@ fn of_salon(catalog: Catalog, lines: [Line]) -> List<Supply> {
     invariant every key, group in groups {
       if not _rest.has(key)
           and key is some(done)
-          and of_family(catalog, done, group) returns some(_) {
+          and of_family(catalog, replacements, done, group) returns some(_) {
         any supply in found { supply.family == done }
       }
     }
 
     family = tracked else continue
     prove identical(family_lines, lines_in(catalog, family, lines))
-    found.push(of_family(catalog, family, family_lines) else continue)
+    found.push(of_family(catalog, replacements, family, family_lines) else continue)
   }
 
   found.sorted_by(supply => supply.family[..])
@@ -104,7 +123,7 @@ spec fn lines_in(catalog: Catalog, family: Str, lines: [Line]) -> [Line] {
 }
 
 // Returns none if the salon kept nothing.
-fn of_family(catalog: Catalog, family: Str, lines: [Line]) -> Supply? {
+fn of_family(catalog: Catalog, replacements: Set<Text>, family: Str, lines: [Line]) -> Supply? {
   claim if result is some(supply) {
     supply.family == family
       and (every line in lines { supply.skus.has(line.sku) })
@@ -113,29 +132,30 @@ fn of_family(catalog: Catalog, family: Str, lines: [Line]) -> Supply? {
   }
 
   // The forecast is the one for all that was kept.
-  claim if purchases.kept(lines.map(line => movement(catalog, line))) is some(kept) {
+  claim if purchases.kept(lines.map(line => movement(catalog, replacements, line))) is some(kept) {
     result is some(supply) and supply.forecast == forecast.from_purchases(kept.purchases)
   }
 
-  // The wait for a reorder starts again with any product of the family, whatever old stock is
-  // returned. So a switch to a replacement isn't a lapse.
+  // The wait for a reorder starts again with any current product or replacement, whatever old
+  // stock is returned. So a switch to a replacement isn't a lapse.
   claim every line in lines {
-    if outlasts_returns(line, lines, catalog) {
+    if outlasts_returns(line, lines, catalog, replacements) {
       result is some(supply) and line.date.day_number() <= supply.last_bought.day_number()
     }
   }
 
-  movements = lines.map(line => movement(catalog, line))
+  movements = lines.map(line => movement(catalog, replacements, line))
   prove every at in 0..lines.size {
     movements[at].date == lines[at].date
       and movements[at].sku == lines[at].sku
       and (movements[at].amount > 0) == (lines[at].quantity > 0)
       and (movements[at].amount < 0) == (lines[at].quantity < 0)
       and movements[at].is_replaced == (catalog.get(lines[at].sku)?.replaced_by is not none)
+      and movements[at].is_replacement == replacements.has(lines[at].sku)
   }
 
   prove every at in 0..lines.size {
-    if outlasts_returns(lines[at], lines, catalog) {
+    if outlasts_returns(lines[at], lines, catalog, replacements) {
       purchases.is_kept_whole(movements[at], movements)
     }
   }
@@ -172,11 +192,18 @@ fn first_purchases(lines: [Line]) -> Map<Text, Date> {
   firsts
 }
 
-spec fn outlasts_returns(bought: Line, lines: [Line], catalog: Catalog) -> Bool {
+spec fn outlasts_returns(
+  bought: Line,
+  lines: [Line],
+  catalog: Catalog,
+  replacements: Set<Text>,
+) -> Bool {
   bought.quantity > 0 and every other in lines {
     other.quantity >= 0
       or other.date.day_number() < bought.date.day_number()
-      or (other.sku != bought.sku and catalog.get(other.sku)?.replaced_by is not none)
+      or (other.sku != bought.sku
+        and catalog.get(other.sku)?.replaced_by is not none
+        and (replacements.has(bought.sku) or catalog.get(bought.sku)?.replaced_by is none))
   }
 }
 
@@ -184,12 +211,13 @@ fn product(catalog: Catalog, line: Line) -> read Product {
   catalog.get(line.sku) else panic("an import refuses products that aren't in the catalog")
 }
 
-fn movement(catalog: Catalog, line: Line) -> Movement {
+fn movement(catalog: Catalog, replacements: Set<Text>, line: Line) -> Movement {
   bought = product(catalog, line)
   Movement {
     date: line.date,
     sku: line.sku,
     is_replaced: bought.replaced_by is not none,
+    is_replacement: replacements.has(line.sku),
     amount: line.quantity * bought.pack_size.units,
     unit_price: F64(line.price) / F64(bought.pack_size.units),
   }
