@@ -102,3 +102,10 @@ test "a family that a salon has settled stays settled, whatever products join it
     }
   }
 }
+
+test "a free line beside a paid one gives the same loss, whichever was exported first" {
+  paid = Sale { day: 120, sku: "BOX", price: 100, salon: "A" }
+  both = each([paid, Sale { ..paid, price: 0 }], [Sale { ..paid, price: 0 }, paid])
+  sent_back = Sale { ..paid, day: 125, quantity: -1 }
+  expect ranking(180, boxes("A", 100) + both + [sent_back]) == ["A 40"]
+}
