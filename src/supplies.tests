@@ -162,3 +162,16 @@ test "replacing a range changes no forecast of a salon that has bought only that
   expect forecasts_after(each(color_replaced, in_the_same_family), sales)
     == forecasts_after("", sales)
 }
+
+type Week = Int where 0 <= it <= 5
+data Row { week: Week, pack: Pack, quantity: Packs, price: u8 }
+
+fn Row.sale(self) -> Sale {
+  Sale { day: 7 * @week, sku: @pack.name.upper_ascii(), quantity: @quantity, price: @price }
+}
+
+// Each row has its place in another import of the same lines.
+test "the order in which lines are imported changes nothing" (rows: List<(Row, u8)>) {
+  expect supplies_on(100, rows.map(row => row.0.sale()))
+    == supplies_on(100, rows.sorted_by(row => row.1).map(row => row.0.sale()))
+}
