@@ -29,7 +29,8 @@
 - What a family is worth goes by the average price of its last 13 purchases, top-ups included.
 - A return comes off the latest earlier purchases of that product, and then off the rest of its
   family. If the product has been replaced, that's only the other replaced products which replace
-  nothing themselves. What can't be matched is ignored.
+  nothing themselves. What can't be matched is ignored. Among one day's lines of a product, it comes
+  off the dearest first.
 - A line with a quantity of 0 counts for nothing, so `--amend` with 0 cancels a line.
 - A lapse that's over 365 days late adds nothing to the likely loss, so such salons come last.
 - Order lines and answers that are dated after today don't count until that day.

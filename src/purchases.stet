@@ -80,7 +80,12 @@ fn net_of_returns(movements: [Movement]) -> List<Movement> {
     }
   }
 
-  in_order = movements.sorted_by(each => (each.date, each.amount < 0, each.sku[..]))
+  // Every tie is settled, so that it doesn't matter which line was imported first. No price is
+  // negative, so prices sort as their bits do, and the proof needn't rule out a NaN.
+  in_order = movements.sorted_by(each => {
+    (each.date, each.amount < 0, each.sku[..], each.unit_price.bits(), each.amount)
+  })
+
   var lots = List<Movement>()
   for at, movement in in_order {
     invariant is_oldest_first(lots)
