@@ -350,6 +350,19 @@ test "a product that changes family doesn't lift a do-not-call for the one that 
   })
 }
 
+test "a canceled line doesn't carry an answer into another family" with scenarios {
+  canceled = Sale { day: 0, sku: "TUBE", quantity: 0, salon: "S3" }
+  with_sales(
+    three_lapses() + monthly(Sale { day: 0, sku: "NOVA", salon: "S3" }) + [canceled],
+    () => {
+      _ = output_of("answer S3 do-not-call --family color --today 2026-06-01")
+      write_file("new.csv", "sku,family,pack_size,unit,replaced_by\nTUBE,Bleach,60,g,\n")
+      _ = output_of("products new.csv")
+      expect output_of("lapsed --today 2026-06-04").contains("The Fringe  Ben  bleach\n")
+    },
+  )
+}
+
 test "each lapse is printed, the costliest first, with the last call up to today" with scenarios {
   with_sales(three_lapses() + monthly(Sale { day: 0, sku: "NOVA", salon: "S3" }), () => {
     for date in ["2026-05-28", "2026-06-02", "2026-06-05"] {
