@@ -175,3 +175,9 @@ test "the order in which lines are imported changes nothing" (rows: List<(Row, u
   expect supplies_on(100, rows.map(row => row.0.sale()))
     == supplies_on(100, rows.sorted_by(row => row.1).map(row => row.0.sale()))
 }
+
+test "canceled lines change nothing" (rows: List<Row>, canceled: List<Row>) {
+  sales = rows.map(row => row.sale())
+  expect supplies_on(100, canceled.map(row => Sale { ..row.sale(), quantity: 0 }) + sales)
+    == supplies_on(100, sales)
+}
