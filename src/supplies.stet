@@ -126,7 +126,7 @@ spec fn lines_in(catalog: Catalog, family: Str, lines: [Line]) -> [Line] {
 fn of_family(catalog: Catalog, replacements: Set<Text>, family: Str, lines: [Line]) -> Supply? {
   claim if result is some(supply) {
     supply.family == family
-      and (every line in lines { supply.skus.has(line.sku) })
+      and (every line in lines { line.quantity == 0 or supply.skus.has(line.sku) })
       and (any line in lines { line.quantity > 0 and line.date == supply.last_bought })
       and (supply.forecast is none or supply.forecast?.last_bought == supply.last_bought)
   }
@@ -168,7 +168,7 @@ fn of_family(catalog: Catalog, replacements: Set<Text>, family: Str, lines: [Lin
 
   Supply {
     family,
-    skus: first_purchases(lines),
+    skus: first_purchases(lines.filter(line => line.quantity != 0)),
     unit: product(catalog, lines[0]).unit,
     last_bought: kept.purchases[kept.purchases.size - 1].date,
     unit_price: kept.unit_price,
