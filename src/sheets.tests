@@ -68,3 +68,12 @@ test "each cell of an order line is checked" {
 
   panic("the row was accepted")
 }
+
+test "two ignored columns may have the same heading, but two that are read may not" {
+  row = "\n1,1,2026-01-05,S,A,2,5,Bella Hair,Red"
+  expect order_lines("{order_header.trim()},Name,Name{row}").size == 1
+  expect order_lines("{order_header.trim()},Name,Date{row}") fails csv.ParseError {
+    kind: :duplicate_column,
+    ..,
+  }
+}
