@@ -77,3 +77,26 @@ test "two ignored columns may have the same heading, but two that are read may n
     ..,
   }
 }
+
+table Extra | heading: Str {
+  plain     | "name"
+  capital   | "Name"
+  spaced    | "unit price"
+  joined    | "unit_price"
+  quoted    | "\"a, b\""
+  blank     | " "
+  empty     | ""
+}
+
+test "other columns are ignored, whatever they're called and wherever they are" (
+  before: List<Extra>,
+  after: List<Extra>,
+) {
+  row = "1,1,2026-01-05,S,A,2,5"
+  header = before.map(extra => "{extra.heading},").join("")
+    + order_header.trim()
+    + after.map(extra => ",{extra.heading}").join("")
+  cells = "x,".repeat(before.size) + row + ",y".repeat(after.size)
+  expect order_lines("{each("", "\u{feff}", "\n")}{header}\n{cells}\n")
+    == order_lines(order_header + row)
+}
