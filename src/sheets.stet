@@ -85,8 +85,10 @@ pub fn order_lines(text: Str) -> Map<LineId, Line> {
 // Passes on each row with its line number. Every column is required, even if its cells may be
 // blank, so that a misspelled heading can't erase what an earlier file said.
 fn each_row<Row: csv.Csv + Owned>(text: Str, handle: fn(Row, Int) fails Problem) {
-  var reader = csv.named_reader(text, csv.guess_separator(text))
-  reader.rename_columns(name => name.trim().lower_ascii().replace(" ", "_"))
+  separator = csv.guess_separator(text)
+  tidied = without_repeated_headings(text, separator, csv.column_names<Row>())
+  var reader = csv.named_reader(tidied, separator)
+  reader.rename_columns(column_name)
   for name in csv.column_names<Row>() {
     if not reader.names.has(name) { fail Problem.missing_column(name) }
   }
@@ -94,5 +96,26 @@ fn each_row<Row: csv.Csv + Owned>(text: Str, handle: fn(Row, Int) fails Problem)
   while reader.next() {
     if reader.row.all(cell => cell.is_blank()) { continue }
     handle(reader.decode<Row>(csv.RecordOptions { trim_cells: true }), reader.line)
+  }
+}
+
+fn column_name(heading: Str) -> Text { heading.trim().lower_ascii().replace(" ", "_") }
+
+// The reader refuses any repeated heading, so this blanks the repeats of those that aren't wanted.
+fn without_repeated_headings(text: Str, separator: csv.Separator, wanted: [Text]) -> Text {
+  var header = csv.reader(text, separator)
+  if not header.next() { return text }
+
+  var seen = Set<Text>(), changes = List<csv.Change>()
+  for column, heading in header.row {
+    name = column_name(heading)
+    if not seen.add(name) and not wanted.has(name) {
+      changes.push(:set(header.row_number, column, ""))
+    }
+  }
+
+  if changes.is_empty() { return text }
+  csv.with_changes(text, csv.Writer.for_programs(separator), changes) catch csv.MissingRow(_) {
+    panic("the header was just read")
   }
 }
