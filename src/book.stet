@@ -35,6 +35,8 @@ pub fn Book.absorb(edit self, export: Map<LineId, Line>, may_amend: Bool) -> Tal
     }
   }
 
+  claim identical(self, Book { ..old self, orders: @orders })
+
   unknown = Set.of(export.filter_map((_, line) => {
     if @catalog.get(line.sku) is none { line.sku } else { none }
   }))

@@ -203,6 +203,13 @@ pub fn record(
       and result.topic?.family == details.family.map(family => unicode.name_key(family))
   }
 
+  // No other answer is lost, and the rest of the book stays as it was.
+  claim every code: Text {
+    every earlier in (old book).answers.of_salon(code) { book.answers.of_salon(code).has(earlier) }
+  }
+
+  claim identical(book, Book { ..old book, answers: book.answers })
+
   book.check_salon(salon)
   answer = Answer {
     date: today,

@@ -445,6 +445,18 @@ fn with_files_for_runs(scene: fn()) {
   })
 }
 
+test "no command forgets a salon's orders, lists or answers" with scenarios {
+  with_files_for_runs(() => {
+    _ = output_of("calls --rep ben --today 2026-05-25")
+    _ = output_of("answer S3 do-not-call --today 2026-05-25")
+    before = output_of("show S3 --today 2026-06-01")
+    expect before.ends_with("Listed: 2026-05-25 for Ben\nCall: 2026-05-25 do-not-call\n")
+    write_file("new-products.csv", "sku,family,pack_size,unit,replaced_by\nFOIL,Foil,100,m,\n")
+    _ = output_of(each(Run.all).arguments)
+    expect output_of("show S3 --today 2026-06-01") == before
+  })
+}
+
 test "two commands at once act as if one ran after the other" (first: Run, second: Run)
     with scenarios {
   set_time_limit(120s)
