@@ -3,8 +3,32 @@
 ## Open questions
 - **Is a shade that's bought within three days of a stock-up a top-up?** It's taken as part of the
   stock-up, like any line that close. With lines on days 0, 3 and 5, the last one regroups them, and
-  the reorder can come forward from where the second had put it. Grouping lines from the first one
-  on would stop that, but would change the forecasts of salons that never stock up.
+  the reorder can come forward from where the second had put it. It can even undo the stock-up: a
+  salon that orders 12 buys 22 on day 0, 22 on day 3 and 1 on day 6, tops up weekly, and is listed
+  about four weeks before it runs out. Grouping lines from the first one on would stop that, but
+  would change the forecasts of salons that never stock up.
+- **Should small orders after an ordinary order be top-ups too?** They count as use, so a salon can
+  be listed while it has stock. That happens to one whose second order ever is its stock-up, and to
+  one that orders in bulk and adds shades in between. In a simulation, 7% of those that reorder
+  every 6 to 12 weeks were listed too soon at least once. Treating them as top-ups would list
+  salons that have cut back later.
+- **Has a salon lapsed if it only buys a token amount?** Any purchase starts the wait again, even
+  one tube a month in place of 12, or a free sample, which also ends an answer such as `stopped`.
+  Lines with a price of 0 could be left out, and a large drop in the rate could count as a lapse.
+- **When part of a family is replaced into another, should the rest go with it?** It stays. So a
+  salon that went from shade B to shade A, and then to A's replacement, is listed for B's family.
+  Joining the two families would stop that, but would be wrong where both are still sold.
+- **Should an answer follow products that were first bought after it?** It doesn't. If only those
+  move to another family, a `do-not-call` for the old one doesn't cover them. To cover them, each
+  import of products would have to update the saved answers.
+- **May a tracked product be replaced by one with a blank family?** It may, and its history and its
+  lapses then go untracked, with no warning. The catalog could refuse that.
+- **Which box did a returned single come out of?** The catalog doesn't say. So once a range has been
+  replaced twice, a return of the middle range's singles doesn't come off its boxes, in case they
+  were the salon's switch. Nor does a replaced single's come off a box that's still sold. Such a
+  salon looks stocked for too long. A column that links a box to its singles would settle it.
+- **Are salon codes 0042 and 42 the same?** They aren't, so if a spreadsheet drops the zeros from a
+  later export, 0042 seems to have lapsed. They could be matched as order numbers are.
 
 ## Rules that must always hold
 1. A salon that stocked up isn't chased: a larger purchase pushes its expected reorder later.
@@ -56,4 +80,5 @@
 - One file may repeat a row only exactly, even with `--amend`.
 - A quantity or a pack size is at most 1,000,000, and a price at most 1,000,000,000. A pack size has
   up to three decimal places and a price up to four, after a point. All prices are in one currency.
+  Between semicolons, a number such as 1.125 is refused, since it may mean 1125. Write 1.1250.
 - A damaged book is refused and left as it is, so that it can be restored from a backup.

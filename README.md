@@ -31,7 +31,8 @@ salon, or see the whole ranking:
 
 In real use, leave out `--today`, and run `orders` on the latest export and then `calls` each week.
 Everything is kept in the folder `overdue-data`, or the one that `--data` names. The exit code is 1
-if a command is refused or fails, 2 for a wrong command line, and 3 if the output was lost.
+if a command is refused or fails, 2 for a wrong command line, and 3 if the output was lost, or 141 if
+that was to a closed pipe.
 
 ## The files
 
@@ -97,7 +98,8 @@ The orders can't always tell a stock-up from an ordinary order, so the rule has 
   - it has placed 12 ordinary orders since then.
 - Lines within three days are one purchase, so a shade that's bought that soon is part of the
   stock-up, and moves its day. If another follows within three days of that one, those two become a
-  top-up, and the reorder can move back toward the date that the stock-up had alone.
+  top-up, and the reorder can move back toward the date that the stock-up had alone. If the stock-up
+  came in two deliveries, that can split it into two ordinary orders.
 - Shades aren't told apart, and top-ups keep a stock-up going. A salon that moves its main orders
   elsewhere and still tops up here isn't listed.
 
@@ -108,11 +110,11 @@ command line, and printing the results, are only tested.
 
 **Order lines**
 - Each line of an accepted export is stored, once for its order and line number. Absorbing it again
-  changes nothing, and it never disturbs another line. Zeros before an all-digit number are dropped,
-  however long it is.
+  changes nothing, and it never disturbs another line, a list or an answer. Zeros before an
+  all-digit number are dropped, however long it is.
 - A family's forecast is made from all of the salon's lines for it up to today, each taken once. A
   return or a canceled line never passes for a purchase. The amounts that pack sizes and returns
-  come to are only tested.
+  come to are only tested, and so is that the order of the lines doesn't matter.
 
 **Replacements**
 - A product and its replacement always count toward the same family.
@@ -158,6 +160,7 @@ given. Those three are only tested, against a plain model.
   families. When its representative's list is made, it's passed over only if that's full, or it's on
   another list within seven days.
 - The saved lists never have a salon twice within seven days, even for different representatives.
+  That importing products or salons keeps the lists and the answers is only tested.
 
 **Saving**
 - A run saves one file at most once, after it has taken the lock and read the book. A command that's
