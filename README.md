@@ -149,7 +149,8 @@ given. Those three are only tested, against a plain model.
 - An answer is stored with the end that the table or `--until` gives it, and no other is lost.
 - An answer stands exactly when the rules here and in NOTES.md say. So a `do-not-call`, for the
   salon or for one family, is honored until its end date or a `call-again` that covers the family.
-  A `call-again` for another family doesn't lift it, even if that one's products move into it.
+  A `call-again` for another family doesn't lift it from what the salon had already bought, even if
+  that family's products move in. Which products it had bought by then is only tested.
   The last thing that a salon said about a family is honored until it runs out or the salon buys
   again. No answer is honored after its end, or for a family that it isn't about.
 

@@ -32,6 +32,12 @@ test "untracked products and later lines are left out" {
   expect found.map(supply => (supply.family, supply.last_bought)) == [("color", day(60))]
 }
 
+test "a supply says when each of its products was first bought" {
+  sales = [Sale { day: 50, sku: "BOX" }, Sale { day: 40, sku: "BOX" }] + tubes
+  skus = supplies_on(100, sales)[0].skus
+  expect (skus.size, skus["BOX"], skus["TUBE"]) == (2, day(40), day(0))
+}
+
 test "trying a small pack of the replacement, and returning the old stock, isn't a lapse" {
   sales = monthly(Sale { day: 0, sku: "CLASSIC", quantity: 4 })
     + [Sale { day: 120, sku: "VIVID" }, Sale { day: 121, sku: "CLASSIC", quantity: -2 }]
