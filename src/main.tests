@@ -41,6 +41,41 @@ test "a bad products file is refused with the reason" with scenarios {
   })
 }
 
+fn write_products(name: Str, rows: [Str]) {
+  write_file(name, "sku,family,pack_size,unit,replaced_by\n{rows.join("\n")}\n")
+}
+
+const shades: List<Str> = [
+  "A,Classic,60,ml,", "B,Classic,60,ml,", "C,Classic,60,ml,", "N,Nova,60,ml,",
+]
+
+test "a family can't be replaced into another in part, but it can as a whole" with scenarios {
+  with_tool(() => {
+    write_products("shades.csv", shades)
+    _ = output_of("products shades.csv")
+    before = read_file_bytes("overdue-data/book")
+    write_products("part.csv", ["A,Classic,60,ml,N"])
+    expect run_command("products part.csv") == refused(
+      "the family classic would be split, with A (replaced by N) in nova, and B, C in classic. "
+        + "Replace the rest too, or correct the families"
+    )
+
+    expect read_file_bytes("overdue-data/book") == before
+    write_products("whole.csv", ["A,Classic,60,ml,N", "B,Classic,60,ml,N", "C,Classic,60,ml,A"])
+    expect output_of("products whole.csv") == "Read 3 products. The catalog has 4.\n"
+  })
+}
+
+test "a tracked product can't be replaced by one with no family" with scenarios {
+  with_tool(() => {
+    write_products("blank.csv", ["TUBE,Color,60,ml,NEW", "BOX,Color,720,ml,TUBE", "NEW,,60,ml,"])
+    expect run_command("products blank.csv") == refused(
+      "the family color wouldn't be tracked, with TUBE (replaced by NEW), BOX (replaced by NEW) "
+        + "in no family. Give the replacement a family, or correct the families"
+    )
+  })
+}
+
 fn write_orders(name: Str, rows: [Str]) {
   write_file(name, "order,line,date,salon,sku,quantity,price\n{rows.join("\n")}\n")
 }
