@@ -50,6 +50,16 @@ pub fn Catalog.replacements(self) -> Set<Text> {
 
 // Adds the products, in place of any with the same codes. If it fails, nothing changes.
 pub fn Catalog.update(edit self, products: Map<Text, Product>) {
+  // Whatever has been replaced, a family is still tracked, and its products still count together.
+  claim if succeeds {
+    every sku, product in @products {
+      product.family is none
+        or (@family_of(sku) is not none and every other_sku, other in @products {
+          other.family != product.family or @family_of(other_sku) == @family_of(sku)
+        })
+    }
+  }
+
   var next = copy self
   for sku, product in products { next.products[sku] = product }
   next.check_replacements()

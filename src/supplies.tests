@@ -1,4 +1,4 @@
-import ./helpers { Sale, book_of, day, monthly }
+import ./helpers { Sale, book_of, day, monthly, orders_file }
 import ./sheets
 
 fn supplies_on(number: Int, sales: [Sale]) -> List<Supply> {
@@ -186,4 +186,41 @@ test "canceled lines change nothing" (rows: List<Row>, canceled: List<Row>) {
   sales = rows.map(row => row.sale())
   expect supplies_on(100, canceled.map(row => Sale { ..row.sale(), quantity: 0 }) + sales)
     == supplies_on(100, sales)
+}
+
+type Shade = Int where 0 <= it <= 4
+type Range = classic | vivid | nova
+data Listed { range: Range?, replaced_by: Shade? }
+
+// Each month the salon goes on to the replacement of its last shade, or to any shade of its family.
+test "under any catalog that's accepted, a salon that switches lapses only when it stops" (
+  shades: [Listed; 5],
+  switches: [Shade?; 8],
+) {
+  var rows = "sku,family,pack_size,unit,replaced_by\n"
+  for at, shade in shades {
+    // Only a later shade can replace it, so that fewer catalogs are refused for a loop.
+    next = if shade.replaced_by is some(later) and later > at { "{later}" } else { "" }
+    rows.add("{at},{shade.range?.name else ""},60,ml,{next}\n")
+  }
+
+  var book = book_of([])
+  book.catalog.update(sheets.products(rows)) catch _ { return }
+  var current = shades.find_where(shade => shade.range is not none) else return
+  var sales = monthly(Sale { day: -90, sku: "{current}" })
+  for month, switch in switches {
+    if switch is some(other) {
+      if shades[other].range is not none and shades[other].range == shades[current].range {
+        current = other
+      }
+    } else if shades[current].replaced_by is some(later) and later > current {
+      current = later
+    }
+
+    sales.push(Sale { day: 30 * (month + 1), sku: "{current}" })
+  }
+
+  _ = book.absorb(sheets.order_lines(orders_file(sales)), may_amend: false)
+  expect book.leads(day(270)).is_empty()
+  expect book.leads(day(300)).map(lead => lead.lapses.size) == [1]
 }
