@@ -15,14 +15,9 @@
 - **Has a salon lapsed if it only buys a token amount?** Any purchase starts the wait again, even
   one tube a month in place of 12, or a free sample, which also ends an answer such as `stopped`.
   Lines with a price of 0 could be left out, and a large drop in the rate could count as a lapse.
-- **When part of a family is replaced into another, should the rest go with it?** It stays. So a
-  salon that went from shade B to shade A, and then to A's replacement, is listed for B's family.
-  Joining the two families would stop that, but would be wrong where both are still sold.
 - **Should an answer follow products that were first bought after it?** It doesn't. If only those
   move to another family, a `do-not-call` for the old one doesn't cover them. To cover them, each
   import of products would have to update the saved answers.
-- **May a tracked product be replaced by one with a blank family?** It may, and its history and its
-  lapses then go untracked, with no warning. The catalog could refuse that.
 - **Which box did a returned single come out of?** The catalog doesn't say. So once a range has been
   replaced twice, a return of the middle range's singles doesn't come off its boxes, in case they
   were the salon's switch. Nor does a replaced single's come off a box that's still sold. Such a
@@ -32,7 +27,8 @@
 
 ## Rules that must always hold
 1. A salon that stocked up isn't chased: a larger purchase pushes its expected reorder later.
-2. Switching to a replacement product never counts as a lapse.
+2. Switching to a replacement product never counts as a lapse, and marking a product as replaced
+   never stops it being tracked.
 3. An order line counts once, however many exports it's in.
 4. A salon is on at most one call list a week.
 5. What a salon told us is respected: it isn't listed for something while its answer stands.
@@ -73,8 +69,8 @@
 - The same answer twice in a row on one day is one call.
 - Importing products or salons adds and updates them, and never removes one. A changed pack size or
   family applies to past orders too, so a new size needs a new `sku`.
-- Only the products that have a `replaced_by` move to their replacement's family. When a whole range
-  is replaced, each of its products needs one.
+- A book from an earlier release may have a family that's split or untracked by a replacement. It
+  works as it did, but its next import of products is refused unless that puts every family right.
 - Families, units and representatives are matched in any case. Codes are matched exactly, except
   that zeros before an all-digit order or line number are ignored.
 - One file may repeat a row only exactly, even with `--amend`.

@@ -47,6 +47,12 @@ They are UTF-8 CSV with a header. All of these columns have to be there, and oth
 Exports may overlap, and come in any order. One is refused if it names a product that isn't in the
 catalog, or if it changes a known line and you haven't passed `--amend`.
 
+A whole family may be replaced into another, by giving each of its products a `replaced_by`. An
+import of products is refused if a family's products would then count toward different families, or
+toward none. That doesn't stop you moving one product by changing its own `family`. It takes its
+history along, so a salon that had switched to it may be listed for the family that it left, and a
+blank family stops its tracking.
+
 ## Calls and answers
 
 A representative has one list a week, of up to 10 salons or `--size N`. Running `calls` again that
@@ -118,6 +124,8 @@ command line, and printing the results, are only tested.
 
 **Replacements**
 - A product and its replacement always count toward the same family.
+- After an import of products, all those with the same family count toward one family, and never
+  toward none. That check refuses no other catalog. What a refusal names is only tested.
 - Buying any product of a family starts the wait for a reorder again, if nothing is sent back. If
   it's a replacement or a current product, sending back other products that have been replaced never
   takes anything off that purchase.

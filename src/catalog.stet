@@ -1,5 +1,6 @@
 // The products, their pack sizes, and which has replaced which.
 import bytes { Bytes }
+import system
 
 pub type Measure = Decimal(3)
 pub type PackSize = Measure where 0 < it <= 1_000_000, "must be above 0, and at most 1,000,000"
@@ -20,6 +21,8 @@ pub type Problem =
   | unknown_replacement(sku: Text, replacement: Text)
   | replacement_loop(sku: Text)
   | mixed_units(family: Text, first_sku: Text, second_sku: Text)
+  | split_family(family: Text, whereabouts: LogLine)
+  | untracked_family(family: Text, whereabouts: LogLine)
 
 Problem is Shown {
   fn text(self) -> LogLine {
@@ -29,6 +32,8 @@ Problem is Shown {
       :replacement_loop(sku) => "the replacements of product {sku} go around in a loop"
       :mixed_units(family, first, second) =>
         "products {first} and {second} both count as {family}, so they need the same unit"
+      :split_family(family, whereabouts) => "the family {family} would be split, with {whereabouts}. Replace the rest too, or correct the families"
+      :untracked_family(family, whereabouts) => "the family {family} wouldn't be tracked, with {whereabouts}. Give the replacement a family, or correct the families"
     }
   }
 }
@@ -50,20 +55,13 @@ pub fn Catalog.replacements(self) -> Set<Text> {
 
 // Adds the products, in place of any with the same codes. If it fails, nothing changes.
 pub fn Catalog.update(edit self, products: Map<Text, Product>) {
-  // Whatever has been replaced, a family is still tracked, and its products still count together.
-  claim if succeeds {
-    every sku, product in @products {
-      product.family is none
-        or (@family_of(sku) is not none and every other_sku, other in @products {
-          other.family != product.family or @family_of(other_sku) == @family_of(sku)
-        })
-    }
-  }
+  claim if succeeds { @keeps_families_whole() }
 
   var next = copy self
   for sku, product in products { next.products[sku] = product }
   next.check_replacements()
   next.check_units()
+  next.check_families()
   @products = next.products
 }
 
@@ -84,6 +82,58 @@ fn Catalog.check_units(self) {
     family = @family_of(sku) else continue
     first = first_skus.get_or_insert(family, sku)
     if @products[first].unit != product.unit { fail Problem.mixed_units(family, first, sku) }
+  }
+}
+
+// A salon that moves between the two parts of a split family would seem to have lapsed. A book from
+// an earlier release may have one, so this is checked on an import, and isn't a rule of the type.
+fn Catalog.check_families(self) {
+  claim succeeds == @keeps_families_whole()
+
+  var counted_as = Map<Text, Text>()
+  for sku, product in @products {
+    invariant every seen, each in @products {
+      if not _rest.has(seen) and each.family is some(own) {
+        counted_as.has(own) and counted_as.get(own) == @family_of(seen)
+      }
+    }
+
+    invariant every own, toward in counted_as {
+      any seen, each in @products { each.family == own and @family_of(seen) == toward }
+    }
+
+    family = product.family else continue
+    counted = @family_of(sku) else fail @problem_with(family)
+    if counted_as.get_or_insert(family, counted) != counted { fail @problem_with(family) }
+  }
+}
+
+// Says where each product of a family that's split or untracked would go.
+fn Catalog.problem_with(self, family: Str) -> Problem {
+  skus = @products.keys().filter(sku => @products[sku].family == family)
+  sides = skus.group_by(sku => @family_of(sku)).map((counted, side) => {
+    "{side.map(sku => @with_replacement(sku)).join(", ")} in {counted else "no family"}"
+  })
+
+  whereabouts = system.unquoted_line(sides.join(", and "))
+  if sides.size > 1 {
+    :split_family(family, whereabouts)
+  } else {
+    :untracked_family(family, whereabouts)
+  }
+}
+
+fn Catalog.with_replacement(self, sku: Str) -> Text {
+  if @newest(sku) is some(newest) and newest != sku { "{sku} (replaced by {newest})" } else { sku }
+}
+
+// Whatever has been replaced, each family is still tracked, and its products count together.
+spec fn Catalog.keeps_families_whole(self) -> Bool {
+  every sku, product in @products {
+    product.family is none
+      or (@family_of(sku) is not none and every other_sku, other in @products {
+        other.family != product.family or @family_of(other_sku) == @family_of(sku)
+      })
   }
 }
 

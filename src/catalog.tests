@@ -45,3 +45,30 @@ test "a replacement is measured in the same unit as what it replaces" {
     ("b", product("nova", unit: "tubes")),
   ]) fails :mixed_units("nova", "a", "b")
 }
+
+test "a family is split if a later replacement takes part of it away" {
+  var catalog = catalog_of([
+    ("a", product("classic", "v")),
+    ("b", product("classic", "w")),
+    ("v", product("vivid")),
+    ("w", product("vivid")),
+  ])
+
+  expect catalog.update(Map.of_pairs([("w", product("nova"))])) fails :split_family(
+    "classic",
+    "a (replaced by v) in vivid, and b (replaced by w) in nova",
+  )
+}
+
+test "products with no family may be replaced by anything, or pass a replacement on" {
+  catalog = catalog_of([
+    ("a", product("color", "sample")),
+    ("sample", product(none, "b")),
+    ("b", product("color")),
+    ("post", product(none, "freight")),
+    ("freight", product(none)),
+  ])
+
+  expect catalog.family_of(each("a", "sample")) == "color"
+  expect catalog.family_of("post") is none
+}

@@ -76,6 +76,30 @@ test "a tracked product can't be replaced by one with no family" with scenarios 
   })
 }
 
+// An earlier release saved this. A is replaced by N but B isn't, and FOIL by WRAP, which has no
+// family. S1 has bought B, A and FOIL.
+const split_family_book: [u8] = embed "golden/split_family.book"
+
+test "an older book's split family works as before, until products are imported" with scenarios {
+  with_tool(() => {
+    write_file("overdue-data/book", split_family_book)
+    write_orders("a.csv", ["4,1,2026-03-02,S1,N,12,6.50"])
+    _ = output_of("orders a.csv")
+    expect output_of("show S1 --today 2026-03-02") == """
+      S1, rep: unassigned
+      Family   Uses a month  Worth  Usual gap  Last bought  Expected  Status
+      classic             -      -          -  2026-01-05   -         too little history
+      nova                -      -          -  2026-03-02   -         too little history
+
+      """
+    expect run_command("products products.csv").stderr.contains("classic would be split")
+    write_products("half.csv", ["B,Classic,60,ml,N"])
+    expect run_command("products half.csv").stderr.contains("foil wouldn't be tracked")
+    write_products("all.csv", ["B,Classic,60,ml,N", "WRAP,Foil,100,m,"])
+    expect output_of("products all.csv") == "Read 2 products. The catalog has 5.\n"
+  })
+}
+
 fn write_orders(name: Str, rows: [Str]) {
   write_file(name, "order,line,date,salon,sku,quantity,price\n{rows.join("\n")}\n")
 }
@@ -360,6 +384,7 @@ test "an answer about a family still stands once its products are replaced" with
       """
         sku,family,pack_size,unit,replaced_by
         BOX,Color,720,ml,GLOSS
+        TUBE,Color,60,ml,GLOSS
         GLOSS,Gloss,100,ml,
         """,
     )
@@ -379,7 +404,7 @@ test "a product that changes family doesn't lift a do-not-call for the one that 
     _ = output_of("answer S3 do-not-call {each("--family bleach ", "")}--today 2026-06-01")
     _ = output_of("answer S3 call-again --family color --today 2026-06-02")
     expect output_of("lapsed --today 2026-06-04").contains("The Fringe  Ben  color\n")
-    write_file("new.csv", "sku,family,pack_size,unit,replaced_by\nBOX,Color,720,g,NOVA\n")
+    write_file("new.csv", "sku,family,pack_size,unit,replaced_by\nBOX,Bleach,720,g,\n")
     _ = output_of("products new.csv")
     expect listed("--today 2026-06-04 --rep ben") == ""
   })
