@@ -599,3 +599,23 @@ test "a reader that goes away ends the tool with 141" with scenarios {
     expect process.wait_for_exit(1m) == 141
   })
 }
+
+// Salon 0042 buys 12 tubes every 28 days, and its later orders have lost their zeros.
+test "a salon whose code loses its zeros is still one salon" with scenarios {
+  with_tool(() => {
+    rows = List.filled_by(9, at => "{at},1,{day(at * 28)},0042,TUBE,12,6.50")
+    dropped = rows.map(row => row.replace("0042", "42"))
+    write_orders("first.csv", rows[..6].map(row => row[..]))
+    write_orders("later.csv", dropped[5..].map(row => row[..]))
+    _ = output_of("products products.csv")
+    _ = output_of("orders first.csv")
+    expect output_of("orders later.csv") == "later.csv: 3 new lines, 1 already known, 0 amended.\n"
+    expect output_of("lapsed --today 2026-08-23") == "No salon needs a call.\n"
+    expect output_of("show {each("42", "042", "0042")} --today 2026-08-23") == """
+      0042, rep: unassigned
+      Family  Uses a month  Worth  Usual gap  Last bought  Expected    Status
+      color       771.4 ml  83.57    28 days  2026-08-17   2026-09-14  on track
+
+      """
+  })
+}
