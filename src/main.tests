@@ -619,3 +619,71 @@ test "a salon whose code loses its zeros is still one salon" with scenarios {
       """
   })
 }
+
+type Zeros = Int where 0 <= it <= 2
+type Stem = forty_two | four_twenty | zero
+data Spelling { stem: Stem, zeros: Zeros }
+
+fn Spelling.code(self) -> Text {
+  "0".repeat(@zeros) + match @stem {
+    :forty_two => "42"
+    :four_twenty => "420"
+    :zero => "0"
+  }
+}
+
+type Month = Int where 0 <= it <= 3
+type Week = Int where 0 <= it <= 1
+type Rep = ana | ben
+
+type Step =
+  | orders(first: Spelling, again: Spelling, last_month: Month)
+  | details(first: Spelling, again: Spelling, Rep)
+  | answer(Spelling)
+  | show(Spelling)
+  | calls(Week)
+
+// Each file gives its rows twice, and `code` says how a salon is written.
+fn Step.run(self, folder: Str, code: fn(Spelling) -> Text) -> CommandResult {
+  arguments = match self {
+    :orders(first, again, last_month) => {
+      rows = [first, again].flat_map(salon => {
+        List.filled_by(
+          last_month + 1,
+          at => "{salon.stem},{at},{day(at * 30)},{code(salon)},BOX,1,60",
+        )
+      })
+
+      write_orders("step.csv", rows.map(row => row[..]))
+      "orders step.csv"
+    }
+    :details(first, again, rep) => {
+      write_file("step.csv", "salon,name,rep,phone\n{code(first)},,{rep},\n{code(again)},,{rep},\n")
+      "salons step.csv"
+    }
+    :answer(salon) => "answer {code(salon)} do-not-call --today 2026-06-01"
+    :show(salon) => "show {code(salon)} --today 2026-06-01"
+    :calls(week) => "calls --today {day(147 + 7 * week)}"
+  }
+
+  run_command("{arguments} --data {folder}")
+}
+
+test "however its zeros vary, a salon is treated as if it were always written as it first was" (
+  steps: [Step; 6],
+) with scenarios {
+  with_tool(() => {
+    for folder in ["varied", "steady"] { _ = output_of("products products.csv --data {folder}") }
+    var firsts = Map<Stem, Text>()
+    for step in steps {
+      if step is :orders(first, again, _) | :details(first, again, _) {
+        for salon in [first, again] { _ = firsts.get_or_insert(salon.stem, salon.code()) }
+      }
+
+      expect step.run("varied", salon => salon.code())
+        == step.run("steady", salon => firsts.get(salon.stem) else salon.code())
+    }
+
+    expect read_file_bytes("varied/book") == read_file_bytes("steady/book")
+  })
+}
