@@ -22,8 +22,6 @@
   replaced twice, a return of the middle range's singles doesn't come off its boxes, in case they
   were the salon's switch. Nor does a replaced single's come off a box that's still sold. Such a
   salon looks stocked for too long. A column that links a box to its singles would settle it.
-- **Are salon codes 0042 and 42 the same?** They aren't, so if a spreadsheet drops the zeros from a
-  later export, 0042 seems to have lapsed. They could be matched as order numbers are.
 
 ## Rules that must always hold
 1. A salon that stocked up isn't chased: a larger purchase pushes its expected reorder later.
@@ -38,6 +36,7 @@
    forward. README.md says what counts as a stock-up, and when it ends.
 9. A salon that stocks up, tops up and then really stops is still listed, once its stock and its
    grace have run out.
+10. Leading zeros never split a salon, lose its answers, or get it onto two lists in a week.
 
 ## Other rules
 - "Per week" means any seven days. So a salon that was listed on a Friday isn't on the next Monday's
@@ -72,8 +71,12 @@
 - A book from an earlier release may have a family that's split or untracked by a replacement. It
   works as it did, but its next import of products is refused unless that puts every family right.
 - Families, units and representatives are matched in any case. Codes are matched exactly, except
-  that zeros before an all-digit order or line number are ignored.
-- One file may repeat a row only exactly, even with `--amend`.
+  that zeros before an all-digit order number, line number or salon code are ignored.
+- One file may repeat a row only exactly, apart from those zeros, even with `--amend`.
+- A book from an earlier release may have two spellings of one salon code. They stay two salons,
+  each matched exactly, and any other spelling is refused.
+- The book has a spelling for as long as an order line, the salon's details, a list or an answer has
+  it. So one that was only on lines that have all been amended away is forgotten.
 - A quantity or a pack size is at most 1,000,000, and a price at most 1,000,000,000. A pack size has
   up to three decimal places and a price up to four, after a point. All prices are in one currency.
   Between semicolons, a number such as 1.125 is refused, since it may mean 1125. Write 1.1250.

@@ -47,6 +47,9 @@ They are UTF-8 CSV with a header. All of these columns have to be there, and oth
 Exports may overlap, and come in any order. One is refused if it names a product that isn't in the
 catalog, or if it changes a known line and you haven't passed `--amend`.
 
+All-digit salon codes that differ only in leading zeros, such as 0042 and 42, are one salon, in the
+files and on the command line. It's printed as it was first imported.
+
 A whole family may be replaced into another, by giving each of its products a `replaced_by`. An
 import of products is refused if a family's products would then count toward different families, or
 toward none. That doesn't stop you moving one product by changing its own `family`. It takes its
@@ -121,6 +124,12 @@ command line, and printing the results, are only tested.
 - A family's forecast is made from all of the salon's lines for it up to today, each taken once. A
   return or a canceled line never passes for a purchase. The amounts that pack sizes and returns
   come to are only tested, and so is that the order of the lines doesn't matter.
+
+**Salon codes**
+- Looking up a code never gives another number, or a second spelling of a salon that has lines,
+  details, lists or answers. A code that's in use means itself. One is refused exactly when it
+  matches several in an older book, and none exactly. That every file and command looks its codes up
+  is only tested.
 
 **Replacements**
 - A product and its replacement always count toward the same family.

@@ -80,6 +80,8 @@ spec fn is_days_after(end: Date?, date: Date, days: Int) -> Bool {
 
 pub fn Answers.new() -> Answers { Answers {} }
 
+pub fn Answers.salons(self) -> List<Text> { @by_salon.keys() }
+
 // These are oldest first, and in the order that they were recorded within a day.
 pub fn Answers.of_salon(self, salon: Str) -> [Answer] { @by_salon.get(salon) else [] }
 

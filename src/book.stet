@@ -9,6 +9,7 @@ import ./call_lists { CallLists }
 import ./catalog { Catalog }
 import ./leads { Lead }
 import ./orders { Line, LineId, Orders }
+import ./salon_codes { SalonCodes }
 import ./salons { Salon }
 import ./supplies { Supply }
 
@@ -61,6 +62,23 @@ pub fn Book.absorb(edit self, export: Map<LineId, Line>, may_amend: Bool) -> Tal
 
 // A salon may have orders before anyone has given its details.
 pub fn Book.salon(self, code: Str) -> Salon { @salons.get(code) else Salon {} }
+
+// A salon keeps its lists and answers, and so its code, even if all of its lines are amended away.
+pub fn Book.salon_codes(self) -> SalonCodes {
+  claim every _, line in @orders.lines { result.has(line.salon) }
+  claim every code in @salons.keys() + @call_lists.salons() + @answers.salons() { result.has(code) }
+
+  var codes = SalonCodes.new()
+  for _, line in @orders.lines { codes.add_existing(line.salon) }
+  for code in @salons.keys() + @call_lists.salons() + @answers.salons() { codes.add_existing(code) }
+  codes
+}
+
+// Returns the book's own spelling of a code from the command line.
+pub fn Book.code_of(self, written: Str) -> Text {
+  var codes = @salon_codes()
+  codes.resolve(written)
+}
 
 pub fn Book.check_salon(self, code: Str) {
   if not @salons.has(code) and not @orders.lines.any((_, line) => line.salon == code) {

@@ -21,6 +21,8 @@ pub CallLists is Bytes
 
 pub fn CallLists.new() -> CallLists { CallLists {} }
 
+pub fn CallLists.salons(self) -> List<Text> { @by_salon.keys() }
+
 pub fn CallLists.listings(self, salon: Str) -> [Listing] { @by_salon.get(salon) else [] }
 
 // Returns the salons on a representative's list for this week, which starts on Monday.

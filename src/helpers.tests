@@ -1,5 +1,7 @@
 import time { Date }
 import ./book { Book }
+import ./orders { Line, LineId }
+import ./salon_codes { SalonCodes }
 import ./sheets
 
 // Day 0 is Monday, 2026-01-05.
@@ -34,9 +36,15 @@ pub fn orders_file(sales: [Sale]) -> Text {
   text
 }
 
+// Reads an export as a new book would.
+pub fn read_export(text: Str) -> Map<LineId, Line> {
+  var codes = SalonCodes.new()
+  sheets.order_lines(text, edit codes)
+}
+
 pub fn book_of(sales: [Sale]) -> Book {
   var made = Book {}
   made.catalog.update(sheets.products(products_file))
-  _ = made.absorb(sheets.order_lines(orders_file(sales)), may_amend: false)
+  _ = made.absorb(read_export(orders_file(sales)), may_amend: false)
   made
 }

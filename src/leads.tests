@@ -67,7 +67,7 @@ test "a family that a salon has settled stays settled, whatever products join it
     nova,bleach,1,ml,
     """))
   sales = Sku.all.flat_map(sku => monthly(Sale { day: 0, sku: sku.name }))
-  _ = book.absorb(sheets.order_lines(helpers.orders_file(sales)), may_amend: false)
+  _ = book.absorb(helpers.read_export(helpers.orders_file(sales)), may_amend: false)
   for event in events {
     bought = book.supplies_of("S1", day(today)).map(supply => supply.family)
     match event {

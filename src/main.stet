@@ -106,21 +106,24 @@ fn import_products(folder: Path, file: cli.File) -> Text {
 }
 
 fn import_salons(folder: Path, file: cli.File) -> Text {
-  salons = read_sheet(file, sheets.salon_details)
-  var total = 0
+  var count = 0, total = 0
   book.change(folder, (edit saved) => {
+    var codes = saved.salon_codes()
+    salons = read_sheet(file, text => sheets.salon_details(text, edit codes))
     for code, salon in salons { saved.salons[code] = salon }
+    count = salons.size
     total = saved.salons.size
   })
 
-  "Read {salons.size.with_noun("salon")}. The directory has {total.with_commas()}.\n"
+  "Read {count.with_noun("salon")}. The directory has {total.with_commas()}.\n"
 }
 
 fn import_orders(folder: Path, files: [cli.File], may_amend: Bool) -> Text {
   var output = ""
   book.change(folder, (edit saved) => {
+    var codes = saved.salon_codes()
     for file in files {
-      export = read_sheet(file, sheets.order_lines)
+      export = read_sheet(file, text => sheets.order_lines(text, edit codes))
       tally = saved.absorb(export, may_amend) catch e { fail in_file(file, "{e}") }
       output.add("{file.text()}: {tally.added.with_noun("new line")}, ")
       output.add("{tally.already_known.with_commas()} already known, ")
@@ -152,8 +155,9 @@ fn record_answer(
 ) -> Text {
   var output = ""
   book.change_existing(folder, (edit saved) => {
-    answer = calls.record(edit saved, salon, outcome, details, today)
-    output = report.recorded(saved, salon, answer)
+    code = saved.code_of(salon)
+    answer = calls.record(edit saved, code, outcome, details, today)
+    output = report.recorded(saved, code, answer)
   })
 
   output
@@ -175,8 +179,9 @@ fn warn_if_stale(saved: Book, today: Date) {
 
 fn show(folder: Path, salon: Str, today: Date) -> Text {
   saved = book.open(folder)
-  saved.check_salon(salon)
-  report.salon(saved, salon, today)
+  code = saved.code_of(salon)
+  saved.check_salon(code)
+  report.salon(saved, code, today)
 }
 
 fn read_sheet<T: Owned, E: Shown>(file: cli.File, parse: fn(Str) -> T fails E) -> T {

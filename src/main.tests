@@ -687,3 +687,72 @@ test "however its zeros vary, a salon is treated as if it were always written as
     expect read_file_bytes("varied/book") == read_file_bytes("steady/book")
   })
 }
+
+test "only the zeros before an all-digit code are ignored" with scenarios {
+  with_tool(() => {
+    write_file(
+      "a.csv",
+      "salon,name,rep,phone\nS042,,,\nS42,,,\n042A,,,\n42A,,,\n042,,,\n42,,,\n420,,,\n",
+    )
+    expect output_of("salons a.csv") == "Read 6 salons. The directory has 6.\n"
+    expect run_command("show 0S42") == refused("no salon has the code 0S42")
+    write_file("b.csv", "salon,name,rep,phone\n42,Bella Hair,,\n0042,Curl Up,,\n")
+    expect run_command("salons b.csv")
+      == refused("b.csv: code 042 is repeated with other details, on line 3")
+  })
+}
+
+test "a salon whose lines are amended away keeps its code, with its lists and answers"
+    with scenarios {
+  (command, remembered) = each(
+    ("calls", "Listed: 2026-06-01 for unassigned\n"),
+    ("answer 42 do-not-call", "Call: 2026-06-01 do-not-call\n"),
+  )
+
+  sales = monthly(Sale { day: 0, sku: "BOX", salon: "0042" })
+  with_sales(sales, () => {
+    expect run_command("{command} --today 2026-06-01").exit_code == 0
+    for salon in ["S1", "42"] {
+      write_file("amended.csv", orders_file(sales.map(sale => Sale { ..sale, salon })))
+      _ = output_of("orders amended.csv --amend")
+    }
+
+    shown = output_of("show 42 --today 2026-06-02")
+    expect shown.starts_with("0042, ") and shown.ends_with(remembered)
+  })
+}
+
+// An earlier release saved this. It has an order from each of 0042, 42, 007 and 09, and the details
+// of 9.
+const two_spellings_book: [u8] = embed "golden/two_spellings.book"
+
+test "an older book's two spellings stay two salons, and a third is refused" with scenarios {
+  with_tool(() => {
+    write_file("overdue-data/book", two_spellings_book)
+    write_orders("a.csv", ["5,1,2026-03-02,0042,TUBE,1,6", "6,1,2026-03-09,42,TUBE,1,6"])
+    write_file("b.csv", "salon,name,rep,phone\n42,Curl Up,,\n0042,Bella Hair,,\n")
+    _ = output_of("orders a.csv")
+    expect output_of("salons b.csv") == "Read 2 salons. The directory has 3.\n"
+    for (code, name, last_bought) in [
+      ("0042", "Bella Hair (0042)", "2026-03-02"),
+      ("42", "Curl Up (42)", "2026-03-09"),
+      ("7", "007", "2026-02-02"),
+    ] {
+      shown = output_of("show {code} --today 2026-04-01")
+      expect shown.starts_with("{name}, ") and shown.contains(last_bought)
+    }
+
+    write_orders("a.csv", ["1,1,2026-01-05,42,TUBE,12,6.50"])
+    expect run_command("orders a.csv").stderr.contains("differs from an earlier export")
+
+    third = "the code 042 could mean salon 0042 or 42, so write it exactly"
+    write_orders("a.csv", ["7,1,2026-03-02,042,TUBE,1,6"])
+    write_file("b.csv", "salon,name,rep,phone\n042,,,\n")
+    expect run_command("orders a.csv --amend") == refused("a.csv: {third}")
+    expect run_command("salons b.csv") == refused("b.csv: {third}")
+    expect run_command("show 042") == refused(third)
+    expect run_command("answer 042 stopped") == refused(third)
+    expect run_command("show 009")
+      == refused("the code 009 could mean salon 09 or 9, so write it exactly")
+  })
+}

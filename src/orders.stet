@@ -15,7 +15,7 @@ pub fn LineId.of(order: Str, line: Str) -> LineId {
 
 // A spreadsheet saves 000123 as 123, and that mustn't make it another order. The number may be too
 // long for an Int.
-fn without_padding(code: Str) -> Str {
+pub fn without_padding(code: Str) -> Str {
   claim code.ends_with(result) and every at in 0..code.size - result.size { code[at] == '0' }
   claim if every byte in code.bytes { '0' <= byte <= '9' } {
     result.size == min(code.size, 1) or (result.size > 1 and result[0] != '0')

@@ -4,6 +4,7 @@ import time { Date }
 import unicode
 import ./catalog { PackSize, Product }
 import ./orders { Line, LineId, Price, Quantity }
+import ./salon_codes { SalonCodes }
 import ./salons { Salon }
 
 pub type Code = Text where not it.is_empty(), "can't be blank"
@@ -48,11 +49,12 @@ data SalonRow { salon: Code, name: Text, rep: Text?, phone: Text }
 SalonRow is csv.Csv
 
 // Returns the salons by their codes.
-pub fn salon_details(text: Str) -> Map<Text, Salon> {
+pub fn salon_details(text: Str, edit codes: SalonCodes) -> Map<Text, Salon> {
   var found = Map<Text, Salon>()
   each_row<SalonRow>(text, (row, line) => {
     salon = Salon { name: row.name, rep: row.rep else salons.unassigned, phone: row.phone }
-    if found.get_or_insert(row.salon, salon) != salon { fail Problem.repeated(line, row.salon) }
+    code = codes.resolve(row.salon)
+    if found.get_or_insert(code, salon) != salon { fail Problem.repeated(line, code) }
   })
 
   found
@@ -70,12 +72,12 @@ data OrderRow {
 
 OrderRow is csv.Csv
 
-pub fn order_lines(text: Str) -> Map<LineId, Line> {
+pub fn order_lines(text: Str, edit codes: SalonCodes) -> Map<LineId, Line> {
   var found = Map<LineId, Line>()
   each_row<OrderRow>(text, (row, line_number) => {
     id = LineId.of(row.order, row.line)
     OrderRow { date, salon, sku, quantity, price, .. } = row
-    line = Line { date, salon, sku, quantity, price }
+    line = Line { date, salon: codes.resolve(salon), sku, quantity, price }
     if found.get_or_insert(id, line) != line { fail Problem.repeated_order_line(line_number, id) }
   })
 
@@ -84,7 +86,10 @@ pub fn order_lines(text: Str) -> Map<LineId, Line> {
 
 // Passes on each row with its line number. Every column is required, even if its cells may be
 // blank, so that a misspelled heading can't erase what an earlier file said.
-fn each_row<Row: csv.Csv + Owned>(text: Str, handle: fn(Row, Int) fails Problem) {
+fn each_row<Row: csv.Csv + Owned>(
+  text: Str,
+  handle: fn(Row, Int) fails Problem | salon_codes.Ambiguous,
+) {
   separator = csv.guess_separator(text)
   tidied = without_repeated_headings(text, separator, csv.column_names<Row>())
   var reader = csv.named_reader(tidied, separator)

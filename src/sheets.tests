@@ -1,3 +1,5 @@
+import ./helpers { read_export }
+
 const product_header = "sku,family,pack_size,unit,replaced_by\n"
 
 test "a spreadsheet's headings, spaces and blank rows are accepted" {
@@ -27,7 +29,7 @@ test "a product may only be repeated exactly" {
 const order_header = "order,line,date,salon,sku,quantity,price\n"
 
 test "zeros before an order's number don't make it another order" {
-  lines = order_lines("{order_header}0012,01,2026-01-05,S,A,2,5\n12,1,2026-01-05,S,A,2,5.00\n")
+  lines = read_export("{order_header}0012,01,2026-01-05,S,A,2,5\n12,1,2026-01-05,S,A,2,5.00\n")
   expect lines.keys() == [LineId { order: "12", line: "1" }]
 }
 
@@ -40,12 +42,12 @@ test "nor do zeros before a number of any length, but those before other codes d
     ("-007", "-007"),
   )
 
-  expect order_lines("{order_header}{written},{written},2026-01-05,S,A,2,5\n").keys()
+  expect read_export("{order_header}{written},{written},2026-01-05,S,A,2,5\n").keys()
     == [LineId { order: stored, line: stored }]
 }
 
 test "one file can't give a line two meanings" {
-  expect order_lines(
+  expect read_export(
     "{order_header}A7,1,2026-01-05,S,A,2,5\nA7,1,2026-01-05,S,A,-2,5\n"
   ) fails Problem.repeated_order_line(3, LineId { order: "A7", line: "1" })
 }
@@ -61,7 +63,7 @@ test "each cell of an order line is checked" {
     ("price", "1,1,2026-01-05,S,A,2,-5"),
   )
 
-  _ = order_lines(order_header + row) catch csv.RecordError(e) {
+  _ = read_export(order_header + row) catch csv.RecordError(e) {
     expect (e.column, e.line) == (column, 2)
     return
   }
@@ -71,8 +73,8 @@ test "each cell of an order line is checked" {
 
 test "two ignored columns may have the same heading, but two that are read may not" {
   row = "\n1,1,2026-01-05,S,A,2,5,Bella Hair,Red"
-  expect order_lines("{order_header.trim()},Name,Name{row}").size == 1
-  expect order_lines("{order_header.trim()},Name,Date{row}") fails csv.ParseError {
+  expect read_export("{order_header.trim()},Name,Name{row}").size == 1
+  expect read_export("{order_header.trim()},Name,Date{row}") fails csv.ParseError {
     kind: :duplicate_column,
     ..,
   }
@@ -97,6 +99,6 @@ test "other columns are ignored, whatever they're called and wherever they are" 
     + order_header.trim()
     + after.map(extra => ",{extra.heading}").join("")
   cells = "x,".repeat(before.size) + row + ",y".repeat(after.size)
-  expect order_lines("{each("", "\u{feff}", "\n")}{header}\n{cells}\n")
-    == order_lines(order_header + row)
+  expect read_export("{each("", "\u{feff}", "\n")}{header}\n{cells}\n")
+    == read_export(order_header + row)
 }

@@ -1,4 +1,4 @@
-import ./helpers { Sale, book_of, day, monthly, orders_file }
+import ./helpers { Sale, book_of, day, monthly, orders_file, read_export }
 import ./sheets
 
 fn supplies_on(number: Int, sales: [Sale]) -> List<Supply> {
@@ -220,7 +220,7 @@ test "under any catalog that's accepted, a salon that switches lapses only when 
     sales.push(Sale { day: 30 * (month + 1), sku: "{current}" })
   }
 
-  _ = book.absorb(sheets.order_lines(orders_file(sales)), may_amend: false)
+  _ = book.absorb(read_export(orders_file(sales)), may_amend: false)
   expect book.leads(day(270)).is_empty()
   expect book.leads(day(300)).map(lead => lead.lapses.size) == [1]
 }
