@@ -756,3 +756,21 @@ test "an older book's two spellings stay two salons, and a third is refused" wit
       == refused("the code 009 could mean salon 09 or 9, so write it exactly")
   })
 }
+
+test "a top-up doesn't undo a stock-up that came in two deliveries" with scenarios {
+  with_tool(() => {
+    usual: List<(Int, Int)> = List.filled_by(6, at => (at * 28, 12))
+    top_ups: List<(Int, Int)> = List.filled_by(6, week => (174 + week * 7, 1))
+    rows = tubes("S1", usual + [(168, 22), (171, 22)] + top_ups)
+    write_orders("orders.csv", rows.map(row => row[..]))
+    _ = output_of("products products.csv")
+    _ = output_of("orders orders.csv")
+    expect output_of("show S1 --today 2026-06-27").ends_with("2026-10-05  stocked up\n")
+    expect output_of("show S1 --today 2026-10-02") == """
+      S1, rep: unassigned
+      Family  Uses a month  Worth  Usual gap  Last bought  Expected    Status
+      color       771.4 ml  83.57    28 days  2026-08-02   2026-10-19  stocked up
+
+      """
+  })
+}

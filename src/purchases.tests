@@ -22,6 +22,10 @@ test "lines within three days are one purchase, in whatever order they come" {
   expect kept_days([moved(3, "b", 2), moved(7, "a", 1), moved(0, "a", 10)]) == [(3, 12), (7, 1)]
 }
 
+test "a purchase ends three days after its first line" {
+  expect kept_days([moved(0, "a", 10), moved(3, "a", 2), moved(5, "a", 1)]) == [(3, 12), (5, 1)]
+}
+
 test "a salon that orders daily still makes separate purchases" {
   expect kept_days(List.filled_by(8, at => moved(at, "a", 1))) == [(3, 4), (7, 4)]
 }
