@@ -99,3 +99,21 @@ test "what's kept matches a model that follows each single item" (
 
   expect kept_days(lines.map(line => moved(line.0, line.1.name, line.2))) == expected
 }
+
+type Wait = Int where 0 <= it <= 6
+
+test "a later delivery adds to the last purchase or is a new one, and regroups nothing" (
+  deliveries: List<(Wait, u8)>,
+) {
+  var movements: List<Movement> = [moved(0, "a", 1)], today = 0
+  for (wait, amount) in deliveries {
+    before = kept_days(movements)
+    today += wait
+    added = Int(amount) + 1
+    movements.push(moved(today, "a", added))
+    after = kept_days(movements)
+    last = before.size - 1
+    expect after == before + [(today, added)]
+      or after == (copy before[..last]) + [(today, before[last].1 + added)]
+  }
+}

@@ -139,6 +139,36 @@ test "however close top-ups come, the reorder is later than the stock-up's" (wai
   }
 }
 
+type Delivery = Int where 6 <= it <= 30
+type Delay = Int where 0 <= it <= 3
+
+// Adds a tube after each wait, until the stock of the latest purchase is due to run out.
+fn expect_top_ups_to_postpone(stocked: [Sale], waits: [Wait]) {
+  var sales = copy stocked, today = stocked[stocked.size - 1].day
+  for wait in waits {
+    before = supplies_on(today, sales)[0].forecast else panic("there's enough history")
+    today += wait
+    if before.days_covered <= before.usual_gap or before.days_late(day(today)) >= 0 { return }
+    sales.push(Sale { day: today, sku: "TUBE" })
+    after = supplies_on(today, sales)[0].forecast else panic("there's enough history")
+    expect after.days_late(day(today)) <= before.days_late(day(today))
+  }
+}
+
+test "however a stock-up was delivered, no top-up brings the reorder forward" (
+  first: Delivery,
+  second: Delivery,
+  delay: Delay,
+  waits: [Wait; 8],
+) {
+  deliveries = [
+    Sale { day: 120, sku: "TUBE", quantity: first },
+    Sale { day: 120 + delay, sku: "TUBE", quantity: second },
+  ]
+
+  expect_top_ups_to_postpone(tubes + deliveries, waits)
+}
+
 // Returns the forecasts once the products have been updated with these rows.
 fn forecasts_after(rows: Str, sales: [Sale]) -> List<Forecast?> {
   var book = book_of(sales)
