@@ -1,12 +1,6 @@
 # Notes
 
 ## Open questions
-- **Is a shade that's bought within three days of a stock-up a top-up?** It's taken as part of the
-  stock-up, like any line that close. With lines on days 0, 3 and 5, the last one regroups them, and
-  the reorder can come forward from where the second had put it. It can even undo the stock-up: a
-  salon that orders 12 buys 22 on day 0, 22 on day 3 and 1 on day 6, tops up weekly, and is listed
-  about four weeks before it runs out. Grouping lines from the first one on would stop that, but
-  would change the forecasts of salons that never stock up.
 - **Should small orders after an ordinary order be top-ups too?** They count as use, so a salon can
   be listed while it has stock. That happens to one whose second order ever is its stock-up, and to
   one that orders in bulk and adds shades in between. In a simulation, 7% of those that reorder
@@ -33,17 +27,18 @@
 6. A salon that has really stopped is noticed.
 7. A run that's refused or interrupted loses nothing, and never saves half of its work.
 8. A top-up that's bought while a stock-up would still last never brings the expected reorder
-   forward. README.md says what counts as a stock-up, and when it ends.
+   forward, however closely it follows the deliveries. README.md says what counts as a stock-up, and
+   when it ends.
 9. A salon that stocks up, tops up and then really stops is still listed, once its stock and its
    grace have run out.
 10. Leading zeros never split a salon, lose its answers, or get it onto two lists in a week.
+11. A later delivery never regroups earlier ones.
 
 ## Other rules
 - "Per week" means any seven days. So a salon that was listed on a Friday isn't on the next Monday's
   list, unless that is asked for again from Friday on.
 - A salon that still orders on time, but less than before, hasn't lapsed.
 - A family is only forecast after three purchases that span at least 28 days.
-- Lines up to three days before a purchase are part of it.
 - A faster pace replaces the median rate once it has held for three reorders and two usual gaps.
 - What a family is worth goes by the average price of its last 13 purchases, top-ups included.
 - A return comes off the latest earlier purchases of that product, and then off the rest of its

@@ -76,6 +76,8 @@ family again ends every answer for that family, apart from `do-not-call`.
 
 ## How it decides
 
+- **Purchase.** That's its first line and those up to three days after that one, and it's dated by
+  its latest line. So lines on days 0, 3 and 5 are purchases on days 3 and 5.
 - **Rate of use.** Packs are converted to the family's unit, and returns are taken off. A replaced
   product counts toward its replacement's family. The rate is the median of the rates between any
   two of the last 13 purchases, so one large order doesn't distort it.
@@ -105,10 +107,8 @@ The orders can't always tell a stock-up from an ordinary order, so the rule has 
   - its smaller purchases have kept up with its use, and add up to all that was on the shelf after
     the latest large order, or
   - it has placed 12 ordinary orders since then.
-- Lines within three days are one purchase, so a shade that's bought that soon is part of the
-  stock-up, and moves its day. If another follows within three days of that one, those two become a
-  top-up, and the reorder can move back toward the date that the stock-up had alone. If the stock-up
-  came in two deliveries, that can split it into two ordinary orders.
+- A shade that's bought within three days of a stock-up's first line is part of the stock-up, and
+  moves its day. Deliveries that are further apart than that are judged one by one.
 - Shades aren't told apart, and top-ups keep a stock-up going. A salon that moves its main orders
   elsewhere and still tops up here isn't listed.
 

@@ -39,7 +39,7 @@ pub fn from_purchases(purchases: [Purchase]) -> Forecast? {
   require every at in 1..purchases.size { purchases[at - 1].date < purchases[at].date }
 
   // Three purchases over four weeks are enough, whatever their sizes, and fewer aren't.
-  claim if are_apart(purchases) { (result is not none) == has_enough_history(purchases) }
+  claim (result is not none) == has_enough_history(purchases)
 
   // The reorder is never expected while the latest purchase alone would still last.
   claim if result is some(found) {
@@ -52,11 +52,8 @@ pub fn from_purchases(purchases: [Purchase]) -> Forecast? {
   from_latest(purchases[..purchases.size - 1], last)
 }
 
-// Lines within three days are one purchase, so a salon's purchases are always this far apart.
-pub spec fn are_apart(purchases: [Purchase]) -> Bool {
-  every at in 1..purchases.size {
-    purchases[at].date.day_number() - purchases[at - 1].date.day_number() > 3
-  }
+pub spec fn are_in_order(purchases: [Purchase]) -> Bool {
+  every at in 1..purchases.size { purchases[at - 1].date < purchases[at].date }
 }
 
 pub spec fn has_enough_history(purchases: [Purchase]) -> Bool {
@@ -117,11 +114,11 @@ data Cycle { amount: Amount, days: Days }
 
 // Returns none if there's too little history to learn from.
 fn learn(orders: [Order], last_bought: Date) -> Habit? {
-  claim (result is not none) == can_learn(orders.last_items(12), last_bought)
+  claim (result is not none) == can_learn(orders, last_bought)
 
   earlier = orders.last_items(cycles_remembered)
   if earlier.size + 1 < min_purchases { return none }
-  if time.days_between(earlier[0].date, last_bought) < min_history_days { return none }
+  if time.days_between(orders[0].date, last_bought) < min_history_days { return none }
 
   // The older half is only for the pace at which the newer half was bought.
   cycles = cycles_of(orders.last_items(2 * cycles_remembered), last_bought)

@@ -27,11 +27,11 @@ data StockUp {
 fn StockUp.shelf(self) -> Stock { @habit.shelf_after(@latest) }
 
 fn history_of(purchases: [Purchase]) -> History {
-  claim if are_apart(purchases) { result.covers(purchases) }
+  claim if are_in_order(purchases) { result.covers(purchases) }
 
   var history = History {}
   for at, purchase in purchases {
-    invariant if are_apart(purchases) { history.covers(purchases[..at]) }
+    invariant if are_in_order(purchases) { history.covers(purchases[..at]) }
 
     history.add(purchase)
   }
@@ -45,12 +45,6 @@ spec fn History.covers(self, purchases: [Purchase]) -> Bool {
   1 <= @orders.size <= purchases.size
     and @orders[0].date == purchases[0].date
     and @orders[@orders.size - 1].date.day_number() <= last.date.day_number()
-    and (every later in 0..@orders.size {
-      every earlier in 0..later {
-        @orders[later].date.day_number() - @orders[earlier].date.day_number()
-          >= 4 * (later - earlier)
-      }
-    })
     and if @orders.size < purchases.size or @stock_up is not none {
       @orders.size >= 3 and has_enough_history(purchases)
     } else {

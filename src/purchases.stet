@@ -2,7 +2,7 @@
 import time { Date }
 import ./forecast { Purchase }
 
-// Lines that are this close are one purchase, such as an order and the shade that it forgot.
+// Lines this soon after a purchase's first are part of it, such as the shade that an order forgot.
 const same_purchase_days = 3
 
 // An order line in its family's unit, so that packs of any size can be added up.
@@ -22,7 +22,7 @@ pub data Kept {
 
 // Returns none if the salon kept nothing. The movements may be in any order.
 pub fn kept(movements: [Movement]) -> Kept? {
-  claim if result is some(found) { forecast.are_apart(found.purchases) }
+  claim if result is some(found) { forecast.are_in_order(found.purchases) }
 
   // Sending old stock back never cancels a delivery of its replacement.
   claim every delivery in movements {
@@ -36,37 +36,52 @@ pub fn kept(movements: [Movement]) -> Kept? {
     every purchase in found.purchases { is_delivery_day(purchase.date, movements) }
   }
 
-  var purchases = List<Purchase>(), spent = 0.0, amount_priced = 0.0
   lots = net_of_returns(movements)
-  for at, lot in reverse lots {
-    invariant every each in 1..purchases.size {
-      purchases[each - 1].date.day_number() - purchases[each].date.day_number() > 3
-    }
+  if lots.is_empty() { return none }
+  purchases = grouped(lots)
+  Kept { purchases, unit_price: average_price(lots, purchases) }
+}
 
-    invariant every purchase in purchases { is_delivery_day(purchase.date, movements) }
-    invariant every purchase in purchases {
-      every left in 0..at { lots[left].date.day_number() <= purchase.date.day_number() }
-    }
-
-    invariant every done in at..lots.size {
-      any purchase in purchases { includes(purchase, lots[done]) }
-    }
-
-    if edit purchases.last() is some(later)
-        and time.days_between(lot.date, later.date) <= same_purchase_days {
-      later.amount += lot.amount
-    } else {
-      purchases.push(Purchase { date: lot.date, amount: lot.amount })
-    }
-
-    if purchases.size <= forecast.purchases_remembered {
-      spent += F64(lot.amount) * lot.unit_price
-      amount_priced += F64(lot.amount)
-    }
+// A purchase is its first lot and those soon after that one, and is dated by its latest. Going
+// forward in time means that a later lot never regroups earlier ones.
+fn grouped(lots: [Movement]) -> List<Purchase> {
+  proved require not lots.is_empty()
+    and is_oldest_first(lots)
+    and every lot in lots { lot.amount > 0 }
+  claim forecast.are_in_order(result)
+  claim every lot in lots {
+    any purchase in result { includes(purchase, lot) }
   }
 
-  if purchases.is_empty() { return none }
-  Kept { purchases: purchases.reversed(), unit_price: spent / amount_priced }
+  claim every purchase in result {
+    any lot in lots { lot.date == purchase.date }
+  }
+
+  var purchases = List<Purchase>(), began = lots[0].date
+  for lot in lots {
+    if time.days_between(began, lot.date) > same_purchase_days {
+      began = lot.date
+    } else if edit purchases.last() is some(latest) {
+      latest = Purchase { date: lot.date, amount: latest.amount + lot.amount }
+      continue
+    }
+
+    purchases.push(Purchase { date: lot.date, amount: lot.amount })
+  }
+
+  purchases
+}
+
+fn average_price(lots: [Movement], purchases: [Purchase]) -> F64 {
+  forgotten = purchases.get(purchases.size - forecast.purchases_remembered - 1)
+  var spent = 0.0, amount_priced = 0.0
+  for lot in reverse lots {
+    if forgotten is some(purchase) and lot.date <= purchase.date { break }
+    spent += F64(lot.amount) * lot.unit_price
+    amount_priced += F64(lot.amount)
+  }
+
+  spent / amount_priced
 }
 
 // Returns what's left of each delivery, oldest first, as if what was returned had never been

@@ -92,9 +92,10 @@ test "what's kept matches a model that follows each single item" (
   }
 
   var expected = List<(Int, Int)>()
-  while shelf.last()?.0 is some(latest) {
-    expected.insert(0, (latest, shelf.count(item => item.0 >= latest - 3)))
-    shelf.retain(item => item.0 < latest - 3)
+  while shelf.first()?.0 is some(first) {
+    together = shelf.filter(item => item.0 <= first + 3)
+    expected.push((together[together.size - 1].0, together.size))
+    shelf.retain(item => item.0 > first + 3)
   }
 
   expect kept_days(lines.map(line => moved(line.0, line.1.name, line.2))) == expected

@@ -100,7 +100,7 @@ proof fn starts_alike(fewer: [Purchase], more: [Purchase], count: Int) {
 // once its stock and its grace have run out. This is all in terms of its purchases, so it also
 // shows that the stock-up is found, and isn't ended early.
 pub proof fn a_stock_up_outlasts_its_top_ups_and_then_lapses(purchases: [Purchase], at: Int) {
-  require are_apart(purchases), is_first_stock_up(purchases, at)
+  require are_in_order(purchases), is_first_stock_up(purchases, at)
 
   claim if from_purchases(purchases[..at + 1]) returns before
       and from_purchases(purchases) returns after {
@@ -134,7 +134,7 @@ pub proof fn the_conditions_can_be_met(purchases: [Purchase], rate: Rate) {
   require purchases.map(each => each.amount) == [12, 12, 72, 1, 2]
   require rate.amount == 12 and rate.days == 28
 
-  claim are_apart(purchases)
+  claim are_in_order(purchases)
     and is_first_stock_up(purchases, 2)
     and only_tops_up(purchases, 2, rate)
 }
@@ -237,7 +237,7 @@ proof fn usual_is_an_ordinary_order(orders: [Order]) {
 }
 
 proof fn first_stock_up_is_found(purchases: [Purchase], at: Int) {
-  require are_apart(purchases), is_first_stock_up(purchases, at)
+  require are_in_order(purchases), is_first_stock_up(purchases, at)
   require history_of(purchases[..at + 1]) returns _
 
   claim history_of(purchases[..at + 1]).stock_up is some(first)
@@ -249,7 +249,7 @@ proof fn first_stock_up_is_found(purchases: [Purchase], at: Int) {
   spec orders = history_of(purchases[..at]).orders
   usual_is_an_ordinary_order(orders)
   prove history_of(purchases[..at]).covers(purchases[..at])
-  prove can_learn(orders.last_items(12), purchases[at].date)
+  prove can_learn(orders, purchases[at].date)
 }
 
 spec fn is_fresh(first: StockUp, purchase: Purchase) -> Bool {

@@ -47,8 +47,7 @@ spec fn largest_recent(orders: [Order], latest: Date, least: Int) -> Int {
 
 spec fn begins_rightly(history: History, purchase: Purchase, begun: StockUp?) -> Bool {
   usual = usual_order_of(history.orders) else return begun is none
-  is_stock_up =
-    purchase.amount >= 2 * usual and can_learn(history.orders.last_items(12), purchase.date)
+  is_stock_up = purchase.amount >= 2 * usual and can_learn(history.orders, purchase.date)
   first = begun else return not is_stock_up
   is_stock_up
     and first.latest == purchase

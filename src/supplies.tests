@@ -128,7 +128,6 @@ test "a return of old stock comes off the old purchases, and leaves the reorder 
 
 type Wait = Int where 1 <= it <= 9
 
-// Lines that are days apart are joined into purchases, and a new line can join them differently.
 test "however close top-ups come, the reorder is later than the stock-up's" (waits: [Wait; 8]) {
   var sales = tubes + [Sale { day: 120, sku: "BOX", quantity: 3 }], today = 120
   for wait in waits {
