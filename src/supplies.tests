@@ -168,6 +168,15 @@ test "however a stock-up was delivered, no top-up brings the reorder forward" (
   expect_top_ups_to_postpone(tubes + deliveries, waits)
 }
 
+// Two days later, the last three reorders would span two usual gaps, and count as a faster pace.
+test "a top-up that would move a stock-up's day doesn't change the pace that it's used at" {
+  days = List.filled_by(11, at => at * 28) + [298, 316]
+  stocked = days.map(number => Sale { day: number, sku: "BOX" })
+    + [Sale { day: 334, sku: "BOX", quantity: 6 }]
+  expect expected_reorders(stocked) == [("color", day(532))]
+  expect expected_reorders(stocked + [Sale { day: 336, sku: "TUBE" }]) == [("color", day(534))]
+}
+
 // Returns the forecasts once the products have been updated with these rows.
 fn forecasts_after(rows: Str, sales: [Sale]) -> List<Forecast?> {
   var book = book_of(sales)
