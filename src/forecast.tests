@@ -1,4 +1,5 @@
 import ./helpers { day }
+import ./purchases as buying
 
 // Each purchase is a day and an amount.
 fn history(purchases: [(Int, Int)]) -> List<Purchase> {
@@ -423,5 +424,65 @@ test "small orders never make the usual order before them last twice as long" (
     purchases.push(((before + 1) * 4 * gap + waited, amount))
     found = learned(purchases)
     expect found.days_covered <= max(8 * gap - waited, found.usual_gap) + found.days_in(added)
+  }
+}
+
+// Each delivery is a day and an amount.
+fn as_purchases(deliveries: [(Int, Int)]) -> List<Purchase> {
+  movements = deliveries.map(((number, amount)) => {
+    buying.Movement {
+      date: day(number),
+      sku: "tube",
+      is_replaced: false,
+      is_replacement: false,
+      amount,
+      unit_price: 1.0,
+    }
+  })
+
+  buying.kept(movements)?.purchases else []
+}
+
+fn learned_from(deliveries: [(Int, Int)]) -> Forecast {
+  from_purchases(as_purchases(deliveries)) else panic("there's enough history")
+}
+
+// Adds the delivery, and checks the reorder if a stock-up lasts until then.
+fn deliver(edit deliveries: List<(Int, Int)>, number: Int, amount: Int) {
+  is_stocked = history_of(as_purchases(deliveries)).stock_up?.habit_on(day(number)) is not none
+  days_late = learned_from(deliveries).days_late(day(number))
+  deliveries.push((number, amount))
+  if is_stocked {
+    expect learned_from(deliveries).days_late(day(number)) <= days_late
+  }
+}
+
+type Pause = Int where 0 <= it <= 5
+
+// Few days are such that moving a purchase changes the habit, so every day is tried.
+test "whatever the history, no delivery brings the reorder forward while a stock-up lasts" (
+  gap: Gap,
+  steady_orders: Count,
+  uneven_orders: [(Ordinary, Lasts); 3],
+  later: [(Pause, Small); 3],
+) {
+  for lead_time in 4..=45 {
+    var deliveries = repeated(0, steady_orders, 12, gap), today = (steady_orders - 1) * gap
+    for (amount, days) in uneven_orders {
+      today += days
+      deliveries.push((today, amount))
+    }
+
+    today += lead_time
+    deliveries.push((today, 60))
+    for (pause, amount) in later {
+      today += pause
+      deliver(edit deliveries, today, amount)
+    }
+
+    // Two more come on either side of the day that the stock would have run out.
+    runs_out = Int(-learned_from(deliveries).days_late(day(0)))
+    deliver(edit deliveries, runs_out - 1, 5)
+    deliver(edit deliveries, runs_out + 1, 1)
   }
 }
