@@ -1,6 +1,11 @@
 # Notes
 
 ## Open questions
+- **May a line within three days stay out of a purchase, to protect a stock-up?** It does, where the
+  two rules clash. Joining moves the purchase's day, and the pace that's learned on the new day can
+  differ, so one tube could bring the reorder forward by ten weeks. Rule 8 wins then, and the line is
+  a purchase of its own. That goes by its day and not its size, or a larger line could be expected
+  sooner than a smaller one. Always joining would be simpler, but would chase such a salon early.
 - **Should small orders after an ordinary order be top-ups too?** They count as use, so a salon can
   be listed while it has stock. That happens to one whose second order ever is its stock-up, and to
   one that orders in bulk and adds shades in between. In a simulation, 7% of those that reorder

@@ -77,7 +77,9 @@ family again ends every answer for that family, apart from `do-not-call`.
 ## How it decides
 
 - **Purchase.** That's its first line and those up to three days after that one, and it's dated by
-  its latest line. So lines on days 0, 3 and 5 are purchases on days 3 and 5.
+  its latest line. So lines on days 0, 3 and 5 are purchases on days 3 and 5. There's one rare
+  exception. If moving a purchase's day would bring the reorder forward while a stock-up lasts, the
+  later line is a purchase of its own.
 - **Rate of use.** Packs are converted to the family's unit, and returns are taken off. A replaced
   product counts toward its replacement's family. The rate is the median of the rates between any
   two of the last 13 purchases, so one large order doesn't distort it.

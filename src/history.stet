@@ -11,7 +11,9 @@ const promotion_days = 42
 // A purchase, with any top-ups that followed it while a stock-up lasted.
 data Order { date: Date, amount: Amount, is_stock_up: Bool, top_ups: i128 = 0 }
 
-data History { orders: List<Order> = [], stock_up: StockUp? = none }
+pub type History { orders: List<Order> = [], stock_up: StockUp? = none }
+
+pub fn History.new() -> History { History {} }
 
 // A stock-up that the salon was living off at its latest purchase.
 data StockUp {
@@ -68,7 +70,7 @@ fn StockUp.habit_on(self, date: Date) -> Habit? {
   Habit { ..@habit, leftover }
 }
 
-fn History.add(edit self, purchase: Purchase) {
+pub fn History.add(edit self, purchase: Purchase) {
   // A stock-up carries on from the very forecast that the purchase was given.
   claim if @stock_up is some(lasting) {
     lasting.latest == purchase and (old self).habit_on(purchase.date) == lasting.habit
@@ -81,22 +83,39 @@ fn History.add(edit self, purchase: Purchase) {
 
   claim follows_the_rules(old self, purchase, self)
 
-  if @stock_up is some(lasting) and lasting.habit_on(purchase.date) is some(habit) {
-    @stock_up = lasting.after(purchase, habit)
-    if is_top_up(purchase, lasting.usual_order) {
-      @orders[@orders.size - 1].top_ups += purchase.amount
-    } else {
-      @push(purchase, @stock_up is not none and is_large(purchase, lasting.usual_order))
-      if not @remembered().any(order => order.is_stock_up) { @stock_up = none }
-    }
+  next = @stock_up_after(purchase)
+  if @stock_up is some(lasting)
+      and lasting.habit_on(purchase.date) is not none
+      and is_top_up(purchase, lasting.usual_order) {
+    @orders[@orders.size - 1].top_ups += purchase.amount
   } else {
-    @stock_up = @stock_up_begun_by(purchase)
-    @push(purchase, @stock_up is not none)
+    is_stock_up = next is some(stocked) and is_large(purchase, stocked.usual_order)
+    @orders.push(Order { date: purchase.date, amount: purchase.amount, is_stock_up })
   }
+
+  @stock_up = next
 }
 
-fn History.push(edit self, purchase: Purchase, is_stock_up: Bool) {
-  @orders.push(Order { date: purchase.date, amount: purchase.amount, is_stock_up })
+// The stock-up that the salon is living off once it has made its next purchase.
+fn History.stock_up_after(self, purchase: Purchase) -> StockUp? {
+  lasting = @stock_up else return @stock_up_begun_by(purchase)
+  habit = lasting.habit_on(purchase.date) else return @stock_up_begun_by(purchase)
+
+  // An ordinary order can push the stock-up out of what's remembered.
+  is_forgotten = not is_top_up(purchase, lasting.usual_order)
+    and not is_large(purchase, lasting.usual_order)
+    and not @orders.last_items(cycles_remembered - 1).any(order => order.is_stock_up)
+  if is_forgotten { none } else { lasting.after(purchase, habit) }
+}
+
+// Returns true if a stock-up lasts from the next purchase until `date`, and its reorder would come
+// forward if that purchase were dated then. The habit depends on the day that it's learned on.
+pub fn History.is_hastened_by_moving(self, purchase: Purchase, date: Date) -> Bool {
+  lasting = @stock_up_after(purchase) else return false
+  if lasting.habit_on(date) is none { return false }
+  habit = @habit_on(date) else panic("a stock-up has enough history, and a later day has more")
+  moved = habit.after_buying(Purchase { ..purchase, date })
+  moved.days_late(date) > lasting.habit.after_buying(purchase).days_late(date)
 }
 
 fn is_large(purchase: Purchase, usual_order: Amount) -> Bool { purchase.amount >= 2 * usual_order }

@@ -1,6 +1,6 @@
 // Turns one salon's order lines for one family into the purchases that it kept.
 import time { Date }
-import ./forecast { Purchase }
+import ./forecast { History, Purchase }
 
 // Lines this soon after a purchase's first are part of it, such as the shade that an order forgot.
 const same_purchase_days = 3
@@ -57,15 +57,21 @@ fn grouped(lots: [Movement]) -> List<Purchase> {
     any lot in lots { lot.date == purchase.date }
   }
 
-  var purchases = List<Purchase>(), began = lots[0].date
+  var purchases = List<Purchase>(), began = lots[0].date, before_latest = History.new()
   for lot in lots {
-    if time.days_between(began, lot.date) > same_purchase_days {
-      began = lot.date
-    } else if edit purchases.last() is some(latest) {
-      latest = Purchase { date: lot.date, amount: latest.amount + lot.amount }
-      continue
+    is_soon = time.days_between(began, lot.date) <= same_purchase_days
+    if edit purchases.last() is some(latest) {
+      // Joining moves the purchase's day, which mustn't bring a stock-up's reorder forward.
+      if lot.date == latest.date
+          or (is_soon and not before_latest.is_hastened_by_moving(latest, lot.date)) {
+        latest = Purchase { date: lot.date, amount: latest.amount + lot.amount }
+        continue
+      }
+
+      before_latest.add(latest)
     }
 
+    if not is_soon { began = lot.date }
     purchases.push(Purchase { date: lot.date, amount: lot.amount })
   }
 
