@@ -58,7 +58,29 @@ fn grouped(lots: [Movement]) -> List<Purchase> {
   }
 
   var purchases = List<Purchase>(), began = lots[0].date, before_latest = History.new()
-  for lot in lots {
+  for at, lot in lots {
+    invariant forecast.are_in_order(purchases) and purchases.is_empty() == (at == 0)
+    invariant every purchase in purchases {
+      any each in lots { each.date == purchase.date }
+    }
+
+    invariant every done in 0..at {
+      any purchase in purchases { includes(purchase, lots[done]) }
+    }
+
+    invariant if at == 0 {
+      began == lots[0].date
+    } else {
+      purchases[purchases.size - 1].date == lots[at - 1].date
+        and 0 <= lots[at - 1].date.day_number() - began.day_number() <= 3
+    }
+
+    // A lot from before `began` is in a purchase whose day can't move.
+    invariant every done in 0..at {
+      lots[done].date.day_number() >= began.day_number()
+        or any each in 0..purchases.size - 1 { includes(purchases[each], lots[done]) }
+    }
+
     is_soon = time.days_between(began, lot.date) <= same_purchase_days
     if edit purchases.last() is some(latest) {
       // Joining moves the purchase's day, which mustn't bring a stock-up's reorder forward.
