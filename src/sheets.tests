@@ -102,3 +102,28 @@ test "other columns are ignored, whatever they're called and wherever they are" 
   expect read_export("{each("", "\u{feff}", "\n")}{header}\n{cells}\n")
     == read_export(order_header + row)
 }
+
+// Returns the price that's read from the cell, or else why it's refused.
+fn price_in(cell: Str, separator: Str) -> Text {
+  text = "{order_header}1,1,2026-01-05,S,A,2,{cell}\n".replace(",", separator)
+  lines = read_export(text) catch e { return "{e}" }
+  "{lines.values()[0].price}"
+}
+
+type Whole = Int where -20 <= it <= 1200
+type Digit = Int where 0 <= it <= 9
+
+test "a price is read the same between semicolons, or else the refusal's advice works" (
+  whole: Whole,
+  digits: [Digit; 5],
+) {
+  for places in 1..=5 {
+    cell = "{whole}.{digits[..places].map(digit => "{digit}").join("")}"
+    if 1 <= whole <= 999 and places == 3 {
+      expect price_in(cell, ";").contains("four decimal places")
+      expect price_in("{cell}0", ";") == price_in(cell, ",")
+    } else {
+      expect price_in(cell, ";") == price_in(cell, ",")
+    }
+  }
+}
