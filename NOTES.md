@@ -79,5 +79,6 @@
   it. So one that was only on lines that have all been amended away is forgotten.
 - A quantity or a pack size is at most 1,000,000, and a price at most 1,000,000,000. A pack size has
   up to three decimal places and a price up to four, after a point. All prices are in one currency.
-  Between semicolons, a number such as 1.125 is refused, since it may mean 1125. Write 1.1250.
+  Between semicolons, a number such as 1.125 is refused, since it may mean 1125. The refusal says to
+  write 1.1250.
 - A damaged book is refused and left as it is, so that it can be restored from a backup.

@@ -776,8 +776,7 @@ test "a top-up doesn't undo a stock-up that came in two deliveries" with scenari
 }
 
 test "between semicolons, 1.125 is refused with a way to settle it" with scenarios {
-  advice =
-    "could be read as thousands, so write it with four decimal places, as in 1.1250, on line 2"
+  advice = "could be read as thousands. If it's a fraction, write four decimal places, as in 1.1250, on line 2"
   with_tool(() => {
     products = "sku;family;pack_size;unit;replaced_by\nTUBE;Color;1.125;ml;\n"
     orders = "order;line;date;salon;sku;quantity;price\n1;1;2026-08-24;S1;TUBE;12;1.125\n"

@@ -1,5 +1,6 @@
 // Reads the wholesaler's CSV files.
 import csv
+import system
 import time { Date }
 import unicode
 import ./catalog { PackSize, Product }
@@ -13,6 +14,7 @@ pub type Problem =
   | missing_column(Text)
   | repeated(line: Int, code: Text)
   | repeated_order_line(line: Int, id: LineId)
+  | may_be_thousands(line: Int, column: Text)
 
 Problem is Shown {
   fn text(self) -> LogLine {
@@ -21,6 +23,7 @@ Problem is Shown {
       :repeated(line, code) => "code {code} is repeated with other details, on line {line}"
       :repeated_order_line(line, id) =>
         "order {id.order} line {id.line} is repeated with other details, on line {line}"
+      :may_be_thousands(line, column) => "{system.unquoted_line(column)}: could be read as thousands. If it's a fraction, write four decimal places, as in 1.1250, on line {line}"
     }
   }
 }
@@ -100,7 +103,17 @@ fn each_row<Row: csv.Csv + Owned>(
 
   while reader.next() {
     if reader.row.all(cell => cell.is_blank()) { continue }
-    handle(reader.decode<Row>(csv.RecordOptions { trim_cells: true }), reader.line)
+    handle(decode<Row>(reader), reader.line)
+  }
+}
+
+// Between semicolons the reader refuses a number such as 1.125, in words for a programmer. That's
+// the fault if the row can be read once it's told that the point is a decimal one.
+fn decode<Row: csv.Csv + Owned>(reader: csv.Reader) -> Row {
+  options = csv.RecordOptions { trim_cells: true }
+  reader.decode<Row>(options) catch e {
+    _ = reader.decode<Row>(csv.RecordOptions { ..options, decimal_mark: :point })
+    fail Problem.may_be_thousands(e.line, e.column)
   }
 }
 
