@@ -6,21 +6,6 @@
   differ, so one tube could bring the reorder forward by ten weeks. Rule 8 wins then, and the line is
   a purchase of its own. That goes by its day and not its size, or a larger line could be expected
   sooner than a smaller one. Always joining would be simpler, but would chase such a salon early.
-- **Should small orders after an ordinary order be top-ups too?** They count as use, so a salon can
-  be listed while it has stock. That happens to one whose second order ever is its stock-up, and to
-  one that orders in bulk and adds shades in between. In a simulation, 7% of those that reorder
-  every 6 to 12 weeks were listed too soon at least once. Treating them as top-ups would list
-  salons that have cut back later.
-- **Has a salon lapsed if it only buys a token amount?** Any purchase starts the wait again, even
-  one tube a month in place of 12, or a free sample, which also ends an answer such as `stopped`.
-  Lines with a price of 0 could be left out, and a large drop in the rate could count as a lapse.
-- **Should an answer follow products that were first bought after it?** It doesn't. If only those
-  move to another family, a `do-not-call` for the old one doesn't cover them. To cover them, each
-  import of products would have to update the saved answers.
-- **Which box did a returned single come out of?** The catalog doesn't say. So once a range has been
-  replaced twice, a return of the middle range's singles doesn't come off its boxes, in case they
-  were the salon's switch. Nor does a replaced single's come off a box that's still sold. Such a
-  salon looks stocked for too long. A column that links a box to its singles would settle it.
 
 ## Rules that must always hold
 1. A salon that stocked up isn't chased: a larger purchase pushes its expected reorder later.
@@ -42,7 +27,8 @@
 ## Other rules
 - "Per week" means any seven days. So a salon that was listed on a Friday isn't on the next Monday's
   list, unless that is asked for again from Friday on.
-- A salon that still orders on time, but less than before, hasn't lapsed.
+- A salon that still orders on time, but less than before, hasn't lapsed. Any purchase starts the
+  wait again, even a token amount or a free line, and so ends an answer such as `stopped`.
 - A family is only forecast after three purchases that span at least 28 days.
 - A faster pace replaces the median rate once it has held for three reorders and two usual gaps.
 - What a family is worth goes by the average price of its last 13 purchases, top-ups included.
@@ -50,6 +36,9 @@
   family. If the product has been replaced, that's only the other replaced products which replace
   nothing themselves. What can't be matched is ignored. Among one day's lines of a product, it comes
   off the dearest first.
+- The catalog doesn't say which box a single came out of. So once a range has been replaced twice, a
+  return of the middle range's singles doesn't come off its boxes. Nor does a replaced single's come
+  off a box that's still sold. Such a salon looks stocked for too long.
 - A line with a quantity of 0 counts for nothing, so `--amend` with 0 cancels a line.
 - A lapse that's over 365 days late adds nothing to the likely loss, so such salons come last.
 - Order lines and answers that are dated after today don't count until that day.
@@ -64,7 +53,8 @@
 - A purchase on the day of an answer counts as buying again.
 - An answer about a family follows the products that the salon had bought by then into any other
   family. There it doesn't replace an older answer about products that the salon had already bought
-  outside its own family.
+  outside its own family. It doesn't follow products that were first bought after it, so if only
+  those move to another family, a `do-not-call` for the old one doesn't cover them.
 - The same answer twice in a row on one day is one call.
 - Importing products or salons adds and updates them, and never removes one. A changed pack size or
   family applies to past orders too, so a new size needs a new `sku`.

@@ -100,7 +100,9 @@ family again ends every answer for that family, apart from `do-not-call`.
 The orders can't always tell a stock-up from an ordinary order, so the rule has limits:
 - A purchase isn't a stock-up if it's under twice the usual order, or comes before there's enough
   history for a forecast. So a salon that always buys in bulk has none. Small orders that
-  follow such a purchase count as use, and can bring the reorder forward.
+  follow such a purchase count as use, and can bring the reorder forward. So a salon that orders in
+  bulk and adds shades in between, or whose second order ever is its stock-up, can be listed while it
+  has stock.
 - Growth can look like a stock-up at first, and a salon that stops then is listed late. So a
   stock-up ends early when the salon plainly isn't living off it. From the next purchase on, however
   small, the rate is learned again and the reorder can come forward. That happens when:
