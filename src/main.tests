@@ -76,6 +76,23 @@ test "a tracked product can't be replaced by one with no family" with scenarios 
   })
 }
 
+test "a salon that goes from shade to shade, and on to their replacement, isn't listed"
+    with scenarios {
+  with_tool(() => {
+    write_products("shades.csv", shades)
+    write_products("part.csv", ["A,Classic,60,ml,N"])
+    write_products("rest.csv", ["A,Classic,60,ml,N", "B,Classic,60,ml,N", "C,Nova,60,ml,"])
+    skus = ["B", "A", "N"]
+    sales = List.filled_by(9, at => Sale { day: at * 28, sku: skus[at / 3], quantity: 12 })
+    write_file("orders.csv", orders_file(sales))
+    _ = output_of("products shades.csv")
+    _ = output_of("orders orders.csv")
+    expect run_command("products part.csv").exit_code == 1
+    _ = output_of("products rest.csv")
+    expect output_of("lapsed --today 2026-08-23") == "No salon needs a call.\n"
+  })
+}
+
 // An earlier release saved this. A is replaced by N but B isn't, and FOIL by WRAP, which has no
 // family. S1 has bought B, A and FOIL.
 const split_family_book: [u8] = embed "golden/split_family.book"
