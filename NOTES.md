@@ -58,6 +58,8 @@
 - The same answer twice in a row on one day is one call.
 - Importing products or salons adds and updates them, and never removes one. A changed pack size or
   family applies to past orders too, so a new size needs a new `sku`.
+- A product with a blank family is tracked only while its newest replacement is. Any number of them
+  may count toward different families, or none.
 - A book from an earlier release may have a family that's split or untracked by a replacement. It
   works as it did, but its next import of products is refused unless that puts every family right.
 - Families, units and representatives are matched in any case. Codes are matched exactly, except

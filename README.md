@@ -128,6 +128,8 @@ command line, and printing the results, are only tested.
 - A family's forecast is made from all of the salon's lines for it up to today, each taken once. A
   return or a canceled line never passes for a purchase. The amounts that pack sizes and returns
   come to are only tested, and so is that the order of the lines doesn't matter.
+- A delivery that's kept is in a purchase that's dated at most three days after it. Which lines share
+  a purchase is only tested, and so is that a later delivery never regroups earlier ones.
 
 **Salon codes**
 - Looking up a code never gives another number, or a second spelling of a salon that has lines,
@@ -159,7 +161,8 @@ given. Those three are only tested, against a plain model.
 - While it lasts, the next purchase leaves the rate and the usual gap as they were, and never brings
   the expected reorder forward. If the stock outlasted the usual gap, it puts the reorder off by at
   least its own supply. It adds at most a day more than that, unless the usual gap from that
-  purchase ends later.
+  purchase ends later. That a line which joins the latest purchase never brings the reorder forward
+  either is only tested.
 - One case is proved from start to end. A salon has never doubled an order, and then buys twice its
   largest, with enough history for a forecast. While that lasts, it only tops up, each time with at
   most two thirds of its last ordinary order, and in all with less than the stock-up or less than it
