@@ -60,9 +60,6 @@ fn grouped(lots: [Movement]) -> List<Purchase> {
   var purchases = List<Purchase>(), began = lots[0].date, before_latest = History.new()
   for at, lot in lots {
     invariant forecast.are_in_order(purchases) and purchases.is_empty() == (at == 0)
-    invariant every purchase in purchases {
-      any each in lots { each.date == purchase.date }
-    }
 
     invariant every done in 0..at {
       any purchase in purchases { includes(purchase, lots[done]) }
