@@ -3,9 +3,10 @@
 ## Open questions
 - **May a line within three days stay out of a purchase, to protect a stock-up?** It does, where the
   two rules clash. Joining moves the purchase's day, and the pace that's learned on the new day can
-  differ, so one tube could bring the reorder forward by ten weeks. Rule 8 wins then, and the line is
-  a purchase of its own. That goes by its day and not its size, or a larger line could be expected
-  sooner than a smaller one. Always joining would be simpler, but would chase such a salon early.
+  differ, so one tube could bring the reorder forward by ten weeks. Rule 8 wins then, and the line
+  is a purchase of its own. That goes by its day and not its size, or a larger line could be
+  expected sooner than a smaller one. Always joining would be simpler, but would chase such a salon
+  early.
 
 ## Rules that must always hold
 1. A salon that stocked up isn't chased: a larger purchase pushes its expected reorder later.

@@ -99,10 +99,10 @@ family again ends every answer for that family, apart from `do-not-call`.
 
 The orders can't always tell a stock-up from an ordinary order, so the rule has limits:
 - A purchase isn't a stock-up if it's under twice the usual order, or comes before there's enough
-  history for a forecast. So a salon that always buys in bulk has none. Small orders that
-  follow such a purchase count as use, and can bring the reorder forward. So a salon that orders in
-  bulk and adds shades in between, or whose second order ever is its stock-up, can be listed while it
-  has stock.
+  history for a forecast. So a salon that always buys in bulk has none. Small orders that follow
+  such a purchase count as use, and can bring the reorder forward. So a salon that orders in bulk
+  and adds shades in between, or whose second order ever is its stock-up, can be listed while it has
+  stock.
 - Growth can look like a stock-up at first, and a salon that stops then is listed late. So a
   stock-up ends early when the salon plainly isn't living off it. From the next purchase on, however
   small, the rate is learned again and the reorder can come forward. That happens when:
@@ -128,8 +128,8 @@ command line, and printing the results, are only tested.
 - A family's forecast is made from all of the salon's lines for it up to today, each taken once. A
   return or a canceled line never passes for a purchase. The amounts that pack sizes and returns
   come to are only tested, and so is that the order of the lines doesn't matter.
-- A delivery that's kept is in a purchase that's dated at most three days after it. Which lines share
-  a purchase is only tested, and so is that a later delivery never regroups earlier ones.
+- A delivery that's kept is in a purchase that's dated at most three days after it. Which lines
+  share a purchase is only tested, and so is that a later delivery never regroups earlier ones.
 
 **Salon codes**
 - Looking up a code never gives another number, or a second spelling of a salon that has lines,

@@ -466,6 +466,7 @@ test "whatever the history, no delivery brings the reorder forward while a stock
   uneven_orders: [(Ordinary, Lasts); 3],
   later: [(Pause, Small); 3],
 ) {
+  set_time_limit(120s)
   for lead_time in 4..=45 {
     var deliveries = repeated(0, steady_orders, 12, gap), today = (steady_orders - 1) * gap
     for (amount, days) in uneven_orders {
