@@ -1,12 +1,11 @@
 # Notes
 
 ## Open questions
-- **May a line within three days stay out of a purchase, to protect a stock-up?** It does, where the
-  two rules clash. Joining moves the purchase's day, and the pace that's learned on the new day can
-  differ, so one tube could bring the reorder forward by ten weeks. Rule 8 wins then, and the line
-  is a purchase of its own. That goes by its day and not its size, or a larger line could be
-  expected sooner than a smaller one. Always joining would be simpler, but would chase such a salon
-  early.
+- **Should a stock-up that's smaller than a full order stop a salon from cutting back?** It does,
+  since the ticket says never while a stock-up lasts, and rule 1 agrees. But once single tubes have
+  become a salon's usual order, two tubes are a stock-up. So a token purchase can take it off the
+  lists until that ends, which goes against rule 13. Counting only a stock-up that's also a full
+  order would close the gap.
 
 ## Rules that must always hold
 1. A salon that stocked up isn't chased: a larger purchase pushes its expected reorder later.
@@ -24,12 +23,26 @@
    grace have run out.
 10. Leading zeros never split a salon, lose its answers, or get it onto two lists in a week.
 11. A later delivery never regroups earlier ones.
+12. A salon that keeps itself supplied by us at its former rate is never cutting back, whether it
+    buys in bulk, in small orders, in other packs or as a replacement product.
+13. Token purchases neither hide a salon that's cutting back, nor get it listed for that while its
+    answer stands.
+14. Cutting back never takes the place of a lapse, or changes its likely loss.
 
 ## Other rules
 - "Per week" means any seven days. So a salon that was listed on a Friday isn't on the next Monday's
   list, unless that is asked for again from Friday on.
 - A salon that still orders on time, but less than before, hasn't lapsed. Any purchase starts the
-  wait again, even a token amount or a free line, and so ends an answer such as `stopped`.
+  wait again, even a token amount or a free line, and so ends an answer such as `stopped` for a
+  lapse. So a salon that answers while it's cutting back, buys a tube and then lapses is listed.
+- A line stays out of a purchase where joining would bring a stock-up's reorder forward. That goes
+  by its day and not its size, or a larger line could be expected sooner than a smaller one.
+- Former purchases are grouped, and have returns taken off, as of today. So a recent return can
+  change the former rate, and a purchase whose last line is under 180 days old isn't a former one.
+- If the last 12 former orders were all stock-ups, the former usual order is the last ordinary one.
+- Whether a purchase was a full order goes by today's former usual order, however old it is. So once
+  smaller orders have become the normal, those since an answer count as buying again.
+- `show` adds `answered` by the rule for cutting back only while the family is cutting back.
 - A family is only forecast after three purchases that span at least 28 days.
 - A faster pace replaces the median rate once it has held for three reorders and two usual gaps.
 - What a family is worth goes by the average price of its last 13 purchases, top-ups included.
@@ -45,13 +58,14 @@
 - Order lines and answers that are dated after today don't count until that day.
 - `calls` and `lapsed` warn if the newest order is over seven days old, and still go on.
 - Weeks start on Monday. A salon stays on its list all week, even if it answers, reorders or moves
-  to another representative. If it's still lapsed and unanswered, it can be listed the next week.
+  to another representative. If it still needs a call, it can be listed the next week.
 - A salon with no representative goes on a list for `unassigned`.
 - A newer answer takes the place of an older one, with three exceptions. `no-answer` replaces
   nothing. Only `call-again` replaces `do-not-call`. Any other answer about the whole salon leaves
   an older one about a single family as it was.
 - A `call-again` for one family lifts an answer about the whole salon for that family alone.
-- A purchase on the day of an answer counts as buying again.
+- A purchase on the day of an answer counts as buying again. It goes by the purchase's date, so a
+  line that joins a full order from just before the answer ends it for cutting back too.
 - An answer about a family follows the products that the salon had bought by then into any other
   family. There it doesn't replace an older answer about products that the salon had already bought
   outside its own family. It doesn't follow products that were first bought after it, so if only
