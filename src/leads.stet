@@ -7,17 +7,20 @@ import ./supplies { Supply }
 // A lapse that's later than this is history. It mustn't crowd out a salon that can still be saved.
 const old_lapse_days = 365
 
-pub data Lapse {
+// A family that a salon needs a call about.
+pub data Loss {
   family: Text,
   forecast: Forecast,
   monthly_sales: F64,
   likely_loss: F64,  // a month
 }
 
-// A salon that's worth a call, with its costliest lapse first.
-pub data Lead { salon: Text, lapses: List<Lapse> }
+// A salon that's worth a call, with its costliest loss first.
+pub data Lead { salon: Text, losses: List<Loss> }
 
-pub fn Lead.likely_loss(self) -> F64 { @lapses.sum(lapse => lapse.likely_loss) }
+pub fn Lead.likely_loss(self) -> F64 { @losses.sum(each => each.likely_loss) }
+
+fn Lead.monthly_sales(self) -> F64 { @losses.sum(each => each.monthly_sales) }
 
 // Returns the salons that have a lapse which no answer has settled, with the largest likely loss
 // first.
@@ -26,10 +29,7 @@ pub fn ranked(by_salon: Map<Text, List<Supply>>, recorded: Answers, today: Date)
 
   var found =
     by_salon.filter_map((salon, bought) => lead(salon, bought, recorded.of_salon(salon), today))
-  found.sort_by(each => {
-    (-each.likely_loss(), -each.lapses.sum(lapse => lapse.monthly_sales), each.salon[..])
-  })
-
+  found.sort_by(each => (-each.likely_loss(), -each.monthly_sales(), each.salon[..]))
   found
 }
 
@@ -39,20 +39,20 @@ fn lead(salon: Str, bought: [Supply], history: [Answer], today: Date) -> Lead? {
     none => every supply in bought { not needs_call(supply, history, today) }
   }
 
-  var lapses = bought.filter_map(supply => lapse(supply, history, today))
-  if lapses.is_empty() { return none }
-  lapses.sort_by(each => (-each.likely_loss, -each.monthly_sales))
-  Lead { salon, lapses }
+  var losses = bought.filter_map(supply => loss(supply, history, today))
+  if losses.is_empty() { return none }
+  losses.sort_by(each => (-each.likely_loss, -each.monthly_sales))
+  Lead { salon, losses }
 }
 
-fn lapse(supply: Supply, history: [Answer], today: Date) -> Lapse? {
+fn loss(supply: Supply, history: [Answer], today: Date) -> Loss? {
   claim (result is not none) == needs_call(supply, history, today)
-  claim if result is some(found) { is_lapse_of(found, supply) }
+  claim if result is some(found) { is_loss_of(found, supply) }
 
   if not supply.is_lapsed(today) or answers.is_settled(history, supply, today) { return none }
   learned = try supply.forecast
   monthly_sales = supply.monthly_sales()
-  Lapse {
+  Loss {
     family: supply.family,
     forecast: learned,
     monthly_sales,
@@ -102,17 +102,17 @@ pub spec fn is_due(
     and is_lead_for(found, bought, recorded.of_salon(found.salon), today)
 }
 
-// The lead has a lapse for each of these supplies that needs a call, and no others.
+// The lead has a loss for each of these supplies that needs a call, and no others.
 pub spec fn is_lead_for(found: Lead, bought: [Supply], history: [Answer], today: Date) -> Bool {
   (any supply in bought { needs_call(supply, history, today) })
-    and (every each in found.lapses {
+    and (every each in found.losses {
       any supply in bought {
-        is_lapse_of(each, supply) and needs_call(supply, history, today)
+        is_loss_of(each, supply) and needs_call(supply, history, today)
       }
     })
     and every supply in bought {
       if needs_call(supply, history, today) {
-        any each in found.lapses { is_lapse_of(each, supply) }
+        any each in found.losses { is_loss_of(each, supply) }
       }
     }
 }
@@ -123,6 +123,6 @@ pub spec fn needs_call(supply: Supply, history: [Answer], today: Date) -> Bool {
     and not answers.is_answered(history, supply, today)
 }
 
-spec fn is_lapse_of(found: Lapse, supply: Supply) -> Bool {
+spec fn is_loss_of(found: Loss, supply: Supply) -> Bool {
   found.family == supply.family and found.forecast == supply.forecast
 }

@@ -51,7 +51,7 @@ type Family = color | bleach | gloss
 type Event = said(answers.Outcome, about: Family?) | moved(Sku, to: Family)
 
 fn lapsed_families(book: Book, today: Date) -> List<Text> {
-  book.leads(today).flat_map(each => each.lapses.map(lapse => lapse.family))
+  book.leads(today).flat_map(each => each.losses.map(loss => loss.family))
 }
 
 // The salon stopped buying everything long ago. Answers are 10 days apart, so some run out.

@@ -6,7 +6,7 @@ import ./answers { Answer }
 import ./book { Book }
 import ./calls { CallList, Entry }
 import ./forecast { Forecast }
-import ./leads { Lapse, Lead }
+import ./leads { Loss, Lead }
 import ./supplies { Supply }
 
 pub fn call_lists(book: Book, lists: [CallList], today: Date) -> Text {
@@ -31,13 +31,13 @@ fn call_list(book: Book, list: CallList, today: Date) -> Text {
 fn entry_details(entry: Entry, today: Date) -> List<Text> {
   lead = entry.lead else return ["No call is needed now."]
   ["Likely loss: {money(lead.likely_loss())} a month"]
-    + lead.lapses.map(lapse => reason(lapse, today))
+    + lead.losses.map(loss => reason(loss, today))
 }
 
-fn reason(lapse: Lapse, today: Date) -> Text {
-  learned = lapse.forecast
-  "{lapse.family}: {learned.days_late(today)} days late, last bought {learned.last_bought}, "
-    + "usually every {learned.usual_gap} days, worth {money(lapse.monthly_sales)} a month"
+fn reason(loss: Loss, today: Date) -> Text {
+  learned = loss.forecast
+  "{loss.family}: {learned.days_late(today)} days late, last bought {learned.last_bought}, "
+    + "usually every {learned.usual_gap} days, worth {money(loss.monthly_sales)} a month"
 }
 
 pub fn recorded(book: Book, code: Str, answer: Answer) -> Text {
@@ -57,7 +57,7 @@ pub fn ranking(book: Book, ranked: [Lead]) -> Text {
   var rows: List<List<Text>> = [["#", "Loss a month", "Salon", "Name", "Rep", "Stopped buying"]]
   for at, lead in ranked {
     details = book.salon(lead.salon)
-    families = lead.lapses.map(lapse => lapse.family).join(", ")
+    families = lead.losses.map(loss => loss.family).join(", ")
     rows.push([
       "{at + 1}",
       money(lead.likely_loss()),

@@ -116,7 +116,7 @@ test "a salon that switches and returns old stock only lapses if it stops" (
   book = book_of(old_stock + new_stock + sent_back)
   last_day = (switch_month + 11) * 30
   for number in 0..=last_day + 40 by 5 { expect book.leads(day(number)).is_empty() }
-  expect book.leads(day(last_day + 365)).map(lead => lead.lapses[0].family) == ["bleach"]
+  expect book.leads(day(last_day + 365)).map(lead => lead.losses[0].family) == ["bleach"]
 }
 
 test "a return of old stock comes off the old purchases, and leaves the reorder where it was" {
@@ -260,5 +260,5 @@ test "under any catalog that's accepted, a salon that switches lapses only when 
 
   _ = book.absorb(read_export(orders_file(sales)), may_amend: false)
   expect book.leads(day(270)).is_empty()
-  expect book.leads(day(300)).map(lead => lead.lapses.size) == [1]
+  expect book.leads(day(300)).map(lead => lead.losses.size) == [1]
 }
