@@ -227,6 +227,9 @@ fn Habit.after_buying(self, last: Purchase) -> Forecast {
 // The Amount that's used in 30 days.
 pub fn Rate.per_month(self) -> F64 { F64(@amount) * 30.0 / F64(@days) }
 
+// How long the amount lasts, rounded up to whole days.
+pub fn Rate.days_to_use(self, amount: Amount) -> i128 { (amount * @days + @amount - 1) / @amount }
+
 // It's negative until the day that the reorder is expected.
 pub fn Forecast.days_late(self, today: Date) -> i128 {
   time.days_between(@last_bought, today) - @days_covered

@@ -1,4 +1,4 @@
-import ./helpers { day }
+import ./helpers { day, repeated }
 import ./purchases as buying
 
 // Each purchase is a day and an amount.
@@ -197,11 +197,6 @@ fn plain_pace(recent: [(Int, Int)]) -> (Int, Int) {
 }
 
 fn per_day(pace: (Int, Int)) -> F64 { F64(pace.0) / F64(pace.1) }
-
-// Returns `count` purchases of the amount, which are `gap` days apart.
-fn repeated(first_day: Int, count: Int, amount: Int, gap: Int = 28) -> List<(Int, Int)> {
-  List.filled_by(count, at => (first_day + at * gap, amount))
-}
 
 // The next order is due on day 168.
 const half_a_year = repeated(0, 6, 12)

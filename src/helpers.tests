@@ -27,6 +27,11 @@ pub fn monthly(sale: Sale) -> List<Sale> {
   List.filled_by(4, month => Sale { ..sale, day: sale.day + month * 30 })
 }
 
+// Returns `count` purchases of the amount, which are `gap` days apart.
+pub fn repeated(first_day: Int, count: Int, amount: Int, gap: Int = 28) -> List<(Int, Int)> {
+  List.filled_by(count, at => (first_day + at * gap, amount))
+}
+
 pub fn orders_file(sales: [Sale]) -> Text {
   var text = "order,line,date,salon,sku,quantity,price\n"
   for at, sale in sales {

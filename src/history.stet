@@ -41,6 +41,17 @@ fn history_of(purchases: [Purchase]) -> History {
   history
 }
 
+// Returns the usual order once these purchases have been made, or none if there are none. If only
+// stock-ups are remembered, it's the last ordinary order, as it was until that was forgotten.
+pub fn usual_order(purchases: [Purchase]) -> Amount? {
+  history = history_of(purchases)
+  history.usual_order() else history.orders.last_where(order => not order.is_stock_up)?.amount
+}
+
+pub fn is_stock_up_lasting(purchases: [Purchase], today: Date) -> Bool {
+  history_of(purchases).stock_up?.habit_on(today) is not none
+}
+
 // The orders start with the first purchase, and only a stock-up's top-ups are missing from them.
 spec fn History.covers(self, purchases: [Purchase]) -> Bool {
   last = purchases.last() else return @orders.is_empty() and @stock_up is none

@@ -18,6 +18,13 @@ pub data Movement {
 pub data Kept {
   purchases: List<Purchase>,  // These are oldest first.
   unit_price: F64,            // The average over the latest purchases.
+  lots: List<Movement>,       // What's left of each delivery, oldest first.
+}
+
+// The price as it was after this many purchases, which has to be at least one.
+pub fn Kept.unit_price_of_first(self, count: Int) -> F64 {
+  last = @purchases[count - 1]
+  average_price(@lots[..@lots.partition_point(lot => lot.date <= last.date)], @purchases[..count])
 }
 
 // Returns none if the salon kept nothing. The movements may be in any order.
@@ -39,7 +46,7 @@ pub fn kept(movements: [Movement]) -> Kept? {
   lots = net_of_returns(movements)
   if lots.is_empty() { return none }
   purchases = grouped(lots)
-  Kept { purchases, unit_price: average_price(lots, purchases) }
+  Kept { purchases, unit_price: average_price(lots, purchases), lots }
 }
 
 // A purchase is its first lot and those soon after that one, and is dated by its latest. Going
