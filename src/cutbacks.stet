@@ -24,10 +24,9 @@ pub fn find(kept: Kept, today: Date) -> Cutback? {
   if is_full_order(latest, usual_order) { return none }
 
   before = try former_forecast(former, today)
-  last_full_order = kept.purchases.last_where(
-    purchase => is_full_order(purchase, usual_order)
-  )?.date else panic("the usual order is one of the former purchases")
-  from = max(today.day_number() - window_days, last_full_order.day_number())
+  last_full = kept.purchases.last_where(purchase => is_full_order(purchase, usual_order))
+    else panic("the usual order is one of the former purchases")
+  from = max(today.day_number() - window_days, last_full.date.day_number())
   days_short = days_without_stock(before, later, from, today.day_number())
   if days_short <= max_days_short { return none }
 
@@ -35,7 +34,7 @@ pub fn find(kept: Kept, today: Date) -> Cutback? {
   if forecast.from_purchases(kept.purchases)?.stage(today) == :lapsed { return none }
 
   former_monthly_sales = before.rate.per_month() * kept.unit_price_of_first(count)
-  Cutback { days_short, last_full_order, former_monthly_sales }
+  Cutback { days_short, last_full_order: last_full.date, former_monthly_sales }
 }
 
 fn is_former(purchase: Purchase, today: Date) -> Bool {

@@ -120,3 +120,127 @@ test "in time the lower use is the salon's normal" {
   expect short_on(500, lower) is not none
   expect short_on(700, lower) is none
 }
+
+// The rule in README.md's words, a day at a time. Returns the days short and the last full order.
+fn plain_cutback(bought: [Purchase], today: Int) -> (Int, Date)? {
+  former = bought.filter(purchase => purchase.date <= day(today - 180))
+  before = try forecast.from_purchases(former)
+  usual_order = try forecast.usual_order(former)
+  full_orders = bought.filter(purchase => F64(purchase.amount) > F64(usual_order) / 2.0)
+  last_full_order = full_orders[full_orders.size - 1].date
+
+  var days_of_stock = before.days_covered, days_short = 0
+  for number in time.days_between(day(0), before.last_bought)..today {
+    for purchase in bought[former.size..].filter(each => each.date == day(number)) {
+      var left = purchase.amount * before.rate.days
+      while left > 0 {
+        left -= before.rate.amount
+        days_of_stock += 1
+      }
+    }
+
+    if days_of_stock > 0 {
+      days_of_stock -= 1
+    } else if number >= today - 90 and day(number) >= last_full_order {
+      days_short += 1
+    }
+  }
+
+  latest = bought[bought.size - 1]
+  is_cutting_back = time.days_between(former[0].date, before.last_bought) >= 90
+    and before.stage(day(today - 180)) != :lapsed
+    and days_short > 45
+    and not former.has(latest)
+    and not full_orders.has(latest)
+    and not forecast.is_stock_up_lasting(bought, day(today))
+    and forecast.from_purchases(bought)?.stage(day(today)) != :lapsed
+  if is_cutting_back { (days_short, last_full_order) } else { none }
+}
+
+type Gap = Int where 14 <= it <= 45
+type Count = Int where 3 <= it <= 14
+type Wait = Int where 1 <= it <= 40
+type Few = Int where 1 <= it <= 3
+type Many = Int where 4 <= it <= 40
+type Order = token(Few) | larger(Many)
+
+test "whatever a salon goes on to buy, it's cutting back when a plain model says so" (
+  gap: Gap,
+  count: Count,
+  later: [(Wait, Order); 12],
+) {
+  var deliveries = repeated(0, count, 12, gap), today = (count - 1) * gap
+  for (wait, order) in later {
+    kept = kept_of(deliveries, _ => 1.0)
+    for number in today..today + wait by 9 {
+      expect find(kept, day(number)).map(found => (found.days_short, found.last_full_order))
+        == plain_cutback(kept.purchases, number)
+    }
+
+    today += wait
+    deliveries.push(match order {
+      :token(amount) => (today, amount)
+      :larger(amount) => (today, amount)
+    })
+  }
+}
+
+type Lateness = Int where -20 <= it <= 20
+type Supplied = Int where 4 <= it <= 200
+type Soon = Int where 7 <= it <= 20
+
+// It uses 10 a day. Each later order comes around the day that the earlier ones run out.
+fn expect_no_cutback(gap: Gap, count: Count, later: [(Lateness, Supplied)], for_days: Int) {
+  var deliveries = repeated(0, count + 4, 10 * gap, gap), runs_out = (count + 4) * gap
+  end = runs_out + for_days
+  for (lateness, days) in later {
+    today = max(runs_out + lateness, deliveries[deliveries.size - 1].0 + 4)
+    deliveries.push((today, 10 * days))
+    runs_out += days
+    for number in [today, runs_out] { expect number >= end or short_on(number, deliveries) is none }
+  }
+}
+
+test "a salon that buys as it runs out is never cutting back, in bulk or in small orders" (
+  gap: Gap,
+  count: Count,
+  later: [Supplied; 16],
+) {
+  expect_no_cutback(gap, count, later.map(days => (Lateness(0), days)), for_days: 9999)
+}
+
+// After 160 days an uneven order may be a former one, and the former rate is no longer 10 a day.
+test "nor is one that keeps up with its former rate, but orders early or late" (
+  gap: Gap,
+  count: Count,
+  later: [(Lateness, Supplied); 10],
+) {
+  expect_no_cutback(gap, count, later, for_days: 160)
+}
+
+// It uses 10 a day, but three early reorders are learned as 11.7. README.md gives this limit.
+test "a salon is judged by the former rate that was learned, even if that was too high" {
+  early: List<(Int, Int)> = [(197, 540), (243, 50), (247, 180), (260, 1060)]
+  late: List<(Int, Int)> = [(379, 50), (403, 60), (407, 380)] + repeated(428, 3, 40, gap: 4)
+  expect short_on(440, repeated(0, 7, 280) + early + late) == 46
+}
+
+// It has nine months of orders by the time it could be found, and its tokens forestall a lapse.
+test "however token purchases are timed, they don't hide a salon that's cutting back" (
+  gap: Gap,
+  count: Count,
+  waits: [Soon; 20],
+  amount: Few,
+) {
+  var deliveries = repeated(0, count + 13, 10 * gap, gap)
+  runs_out = (count + 13) * gap
+  var today = runs_out
+  for wait in waits {
+    today += wait
+    deliveries.push((today, amount))
+  }
+
+  for number in runs_out + 60..runs_out + 120 by 7 {
+    expect short_on(number, deliveries) is not none
+  }
+}
