@@ -18,6 +18,7 @@ fn color(last_bought: Int = 0) -> Supply {
     last_bought: day(last_bought),
     unit_price: 1.0,
     forecast: none,
+    cutback: none,
   }
 }
 

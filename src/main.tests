@@ -3,7 +3,7 @@ import server/scenarios {
   CommandResult, check_all_or_nothing, check_concurrent, read_file, read_file_bytes, run_command,
   start_command, write_file,
 }
-import ./helpers { Sale, day, monthly, orders_file, products_file }
+import ./helpers { Sale, day, monthly, orders_file, products_file, repeated }
 
 fn with_tool(scene: fn()) {
   scenarios.run(main, autostart: false, files: [("products.csv", products_file)], scene)
@@ -806,5 +806,44 @@ test "between semicolons, 1.125 is refused with a way to settle it" with scenari
       write_file("a.csv", text.replace("1.125", "1.1250"))
       _ = output_of("{command} a.csv")
     }
+  })
+}
+
+// All of them used to buy 12 tubes every 28 days. S1 now takes one, and S2 four, and S2 has stopped
+// buying shampoo. S3 gets the same in smaller orders of a replacement, and S4 stocked up. S5 and S6
+// took one last tube, S6 with a day's more stock. S7 is like S1, but is a newer customer.
+fn with_cutbacks(scene: fn()) {
+  rows = tubes("S1", repeated(-56, 9, 12) + repeated(196, 5, 1))
+    + tubes("S2", repeated(-56, 7, 12) + repeated(140, 5, 4) + [(280, 7)])
+    + List.filled_by(4, at => "SH,{at},{day(84 + at * 28)},S2,SH,2,14.00")
+    + tubes("S3", repeated(-56, 8, 12))
+    + List.filled_by(11, at => "N,{at},{day(168 + at * 14)},S3,N,3,13.00")
+    + tubes("S4", repeated(-56, 7, 12) + [(140, 72)] + repeated(168, 5, 1))
+    + tubes("S5", repeated(-56, 10, 12) + [(245, 1)])
+    + tubes("S6", repeated(-55, 10, 12) + [(245, 1)])
+    + tubes("S7", repeated(28, 6, 12) + repeated(196, 5, 1))
+  with_tool(() => {
+    write_products("new.csv", ["TUBE,Color,60,ml,N", "N,Color,120,ml,", "SH,Shampoo,1000,ml,"])
+    write_orders("orders.csv", rows.map(row => row[..]))
+    expect output_of("products new.csv") == "Read 3 products. The catalog has 3.\n"
+    expect output_of("orders orders.csv")
+      == "orders.csv: 96 new lines, 0 already known, 0 amended.\n"
+    scene()
+  })
+}
+
+test "show says that a salon is cutting back, beside what it uses now" with scenarios {
+  with_cutbacks(() => {
+    expect output_of("show S1 --today 2026-10-05") == """
+      S1, rep: unassigned
+      Family  Uses a month  Worth  Usual gap  Last bought  Expected    Status
+      color       771.4 ml  83.57    28 days  2026-09-14   2026-10-12  cutting back, 68 days short
+
+      """
+    expect output_of("show S1 --today 2026-11-09").ends_with(
+      "653.6 ml  70.80    28 days  2026-11-09   2026-12-07  cutting back, 81 days short\n"
+    )
+    expect output_of("show S4 --today 2026-10-05").ends_with("stocked up\n")
+    expect output_of("show {each("S3", "S7")} --today 2026-10-05").ends_with("on track\n")
   })
 }

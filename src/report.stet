@@ -5,6 +5,7 @@ import unicode
 import ./answers { Answer }
 import ./book { Book }
 import ./calls { CallList, Entry }
+import ./cutbacks { Cutback }
 import ./forecast { Forecast }
 import ./leads { Loss, Lead }
 import ./supplies { Supply }
@@ -109,7 +110,7 @@ fn supply_row(supply: Supply, is_answered: Bool, today: Date) -> List<Text> {
     learned.usual_gap.with_noun("day"),
     "{supply.last_bought}",
     expected(learned),
-    status(learned, today) + if is_answered { ", answered" } else { "" },
+    status(learned, supply.cutback, today) + if is_answered { ", answered" } else { "" },
   ]
 }
 
@@ -117,7 +118,8 @@ fn expected(learned: Forecast) -> Text {
   if learned.expected_reorder() is some(date) { "{date}" } else { "after 9999" }
 }
 
-fn status(learned: Forecast, today: Date) -> Text {
+fn status(learned: Forecast, cutback: Cutback?, today: Date) -> Text {
+  if cutback is some(found) { return cutting_back(found) }
   match learned.stage(today) {
     :on_track => "on track"
     :stocked_up => "stocked up"
@@ -125,6 +127,8 @@ fn status(learned: Forecast, today: Date) -> Text {
     :lapsed => "lapsed, {learned.days_late(today)} days late"
   }
 }
+
+fn cutting_back(cutback: Cutback) -> Text { "cutting back, {cutback.days_short} days short" }
 
 fn contact(book: Book, code: Str) -> Text {
   details = book.salon(code)

@@ -1,6 +1,7 @@
 // Brings the orders and the catalog together, to say where each salon stands with each family.
 import time { Date }
 import ./catalog { Catalog, Product }
+import ./cutbacks { Cutback }
 import ./forecast { Forecast }
 import ./orders { Line, Orders }
 import ./purchases { Movement }
@@ -13,6 +14,7 @@ pub data Supply {
   last_bought: Date,
   unit_price: F64,
   forecast: Forecast?,  // It's none until there's enough history.
+  cutback: Cutback?,    // It's none unless the salon is cutting back today.
 }
 
 // Returns the supplies of each salon that `is_wanted`, in order of family. Lines that are dated
@@ -34,6 +36,7 @@ pub fn by_salon(
       catalog,
       catalog.replacements(),
       lines_of(orders.lines.values(), salon, today),
+      today,
     ) returns found {
       identical(bought, found)
     }
@@ -57,7 +60,7 @@ pub fn by_salon(
 
   replacements = catalog.replacements()
   Map.of_pairs(
-    lines_by_salon.map((salon, lines) => (salon, of_salon(catalog, replacements, lines)))
+    lines_by_salon.map((salon, lines) => (salon, of_salon(catalog, replacements, lines, today)))
   )
 }
 
@@ -65,7 +68,7 @@ spec fn lines_of(lines: [Line], salon: Str, today: Date) -> [Line] {
   lines.filter(line => line.salon == salon and line.date <= today)
 }
 
-fn of_salon(catalog: Catalog, replacements: Set<Text>, lines: [Line]) -> List<Supply> {
+fn of_salon(catalog: Catalog, replacements: Set<Text>, lines: [Line], today: Date) -> List<Supply> {
   // Each supply comes from all the lines that count toward its family, and no family is left out.
   claim every supply in result {
     if of_family(
@@ -73,6 +76,7 @@ fn of_salon(catalog: Catalog, replacements: Set<Text>, lines: [Line]) -> List<Su
       replacements,
       supply.family,
       lines_in(catalog, supply.family, lines),
+      today,
     ) returns made {
       identical(made, some(supply))
     }
@@ -80,9 +84,13 @@ fn of_salon(catalog: Catalog, replacements: Set<Text>, lines: [Line]) -> List<Su
 
   claim every line in lines {
     if catalog.family_of(line.sku) is some(family)
-        and of_family(catalog, replacements, family, lines_in(catalog, family, lines)) returns some(
-          _
-        ) {
+        and of_family(
+          catalog,
+          replacements,
+          family,
+          lines_in(catalog, family, lines),
+          today,
+        ) returns some(_) {
       any supply in result { supply.family == family }
     }
   }
@@ -97,6 +105,7 @@ fn of_salon(catalog: Catalog, replacements: Set<Text>, lines: [Line]) -> List<Su
         replacements,
         supply.family,
         lines_in(catalog, supply.family, lines),
+        today,
       ) returns made {
         identical(made, some(supply))
       }
@@ -105,14 +114,14 @@ fn of_salon(catalog: Catalog, replacements: Set<Text>, lines: [Line]) -> List<Su
     invariant every key, group in groups {
       if not _rest.has(key)
           and key is some(done)
-          and of_family(catalog, replacements, done, group) returns some(_) {
+          and of_family(catalog, replacements, done, group, today) returns some(_) {
         any supply in found { supply.family == done }
       }
     }
 
     family = tracked else continue
     prove identical(family_lines, lines_in(catalog, family, lines))
-    found.push(of_family(catalog, replacements, family, family_lines) else continue)
+    found.push(of_family(catalog, replacements, family, family_lines, today) else continue)
   }
 
   found.sorted_by(supply => supply.family[..])
@@ -123,7 +132,13 @@ spec fn lines_in(catalog: Catalog, family: Str, lines: [Line]) -> [Line] {
 }
 
 // Returns none if the salon kept nothing.
-fn of_family(catalog: Catalog, replacements: Set<Text>, family: Str, lines: [Line]) -> Supply? {
+fn of_family(
+  catalog: Catalog,
+  replacements: Set<Text>,
+  family: Str,
+  lines: [Line],
+  today: Date,
+) -> Supply? {
   claim if result is some(supply) {
     supply.family == family
       and (every line in lines { line.quantity == 0 or supply.skus.has(line.sku) })
@@ -173,6 +188,7 @@ fn of_family(catalog: Catalog, replacements: Set<Text>, family: Str, lines: [Lin
     last_bought: kept.purchases[kept.purchases.size - 1].date,
     unit_price: kept.unit_price,
     forecast: forecast.from_purchases(kept.purchases),
+    cutback: cutbacks.find(kept, today),
   }
 }
 
