@@ -150,7 +150,7 @@ pub fn is_settled(history: [Answer], supply: Supply, today: Date) -> Bool {
     if history[at].outcome is not :no_answer | :call_again
         and is_about(history[at], supply, today)
         and not has_run_out(history[at], today)
-        and supply.last_bought < history[at].date
+        and not has_bought_again(history[at], supply)
         and every later in at + 1..history.size {
           history[later].outcome == :no_answer or not is_about(history[later], supply, today)
         } {
@@ -158,13 +158,13 @@ pub fn is_settled(history: [Answer], supply: Supply, today: Date) -> Bool {
     }
   }
 
-  // Only an answer that is still running can hide a lapse, and only until the next purchase.
+  // Only an answer that is still running can hide a loss, and only until the salon buys again.
   claim if result {
     any answer in history {
       answer.outcome is not :no_answer | :call_again
         and is_about(answer, supply, today)
         and not has_run_out(answer, today)
-        and (answer.outcome == :do_not_call or supply.last_bought < answer.date)
+        and (answer.outcome == :do_not_call or not has_bought_again(answer, supply))
     }
   }
 
@@ -187,10 +187,12 @@ fn Answer.applies(self, supply: Supply, today: Date) -> Bool {
   topic.family == supply.family or topic.skus.any(sku => supply.skus.has(sku))
 }
 
-// A salon that has bought again has come back, so a later lapse is news.
+// A salon that has bought again has come back, so a later lapse is news. But one that's cutting
+// back keeps buying a little, so it takes a full order.
 fn Answer.is_running(self, supply: Supply, today: Date) -> Bool {
   if @until is some(until) and today >= until { return false }
-  @outcome == :do_not_call or (@outcome.gives_quiet and supply.last_bought < @date)
+  came_back = supply.cutback?.last_full_order else supply.last_bought
+  @outcome == :do_not_call or (@outcome.gives_quiet and came_back < @date)
 }
 
 // An answer about the whole salon leaves one about a single family as it was.
@@ -225,7 +227,7 @@ spec fn stands(history: [Answer], at: Int, supply: Supply, today: Date) -> Bool 
   answer.outcome is not :no_answer | :call_again
     and is_about(answer, supply, today)
     and not has_run_out(answer, today)
-    and (answer.outcome == :do_not_call or supply.last_bought < answer.date)
+    and (answer.outcome == :do_not_call or not has_bought_again(answer, supply))
     and every later in at + 1..history.size {
       not is_about(history[later], supply, today)
         or not replaces(history[later], answer)
@@ -249,6 +251,13 @@ spec fn leaves_out_a_product(newer: Answer, older: Answer, supply: Supply) -> Bo
       none => true
       some(topic) => topic.family == supply.family or topic.skus.has(sku)
     }
+  }
+}
+
+spec fn has_bought_again(answer: Answer, supply: Supply) -> Bool {
+  match supply.cutback {
+    some(cutback) => cutback.last_full_order >= answer.date
+    none => supply.last_bought >= answer.date
   }
 }
 

@@ -1,3 +1,4 @@
+import ./cutbacks { Cutback }
 import ./helpers { day }
 
 fn said(number: Int, outcome: Outcome, family: Text? = none, until: Date? = none) -> Answer {
@@ -50,6 +51,32 @@ test "a salon can name the day" {
 test "buying again ends every answer but do-not-call" {
   expect next_call([said(50, each(:switched, :stopped))], color(last_bought: 50)) == 100
   expect next_call([said(50, :do_not_call)], color(last_bought: 60)) is none
+}
+
+// It has just bought a token amount.
+fn cutting_back(last_full_order: Int) -> Supply {
+  cutback = Cutback {
+    days_short: 60,
+    last_full_order: day(last_full_order),
+    former_monthly_sales: 1.0,
+  }
+
+  Supply { ..color(last_bought: 100), cutback }
+}
+
+test "for cutting back, each outcome has its usual time and scope, whatever tokens follow" {
+  family = each(none, some("color"))
+  expect next_call([said(90, each(:no_answer, :call_again), family)], cutting_back(89)) == 100
+  expect next_call([said(90, :will_order, family)], cutting_back(89)) == 104
+  expect next_call([said(90, :stocked, family)], cutting_back(89)) == 146
+  expect next_call([said(90, :switched, family)], cutting_back(89)) == 270
+  expect next_call([said(90, each(:stopped, :do_not_call), family)], cutting_back(89)) is none
+  expect next_call([said(90, :stopped, "bleach")], cutting_back(89)) == 100
+}
+
+test "a full order ends every answer about cutting back but do-not-call" {
+  expect next_call([said(40, each(:switched, :stopped))], cutting_back(40)) == 100
+  expect next_call([said(40, :do_not_call)], cutting_back(40)) is none
 }
 
 test "an answer about one family says nothing of another" {

@@ -847,3 +847,11 @@ test "show says that a salon is cutting back, beside what it uses now" with scen
     expect output_of("show {each("S3", "S7")} --today 2026-10-05").ends_with("on track\n")
   })
 }
+
+test "a tube doesn't end an answer about cutting back, but it does for a lapse" with scenarios {
+  with_cutbacks(() => {
+    _ = output_of("answer S1 switched --today 2026-10-05")
+    expect output_of("show S1 --today 2026-12-21").contains(" days short, answered\n")
+    expect output_of("show S1 --today 2026-12-22").contains("lapsed, 15 days late\n")
+  })
+}
