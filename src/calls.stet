@@ -17,7 +17,7 @@ pub data Entry { salon: Text, lead: Lead? }
 pub fn issue(edit book: Book, only_rep: Text?, size: Int, today: Date) -> List<CallList> {
   spec bought = (old book).supplies(today)
 
-  // A list gives reasons to call a salon exactly when it has lapses that no answer has settled.
+  // A list gives reasons to call a salon exactly when it has losses that no answer has settled.
   claim if succeeds {
     every list in result {
       every entry in list.entries {

@@ -13,6 +13,11 @@ const max_days_short = 45
 
 pub data Cutback { days_short: Int, last_full_order: Date, former_monthly_sales: F64 }
 
+// The share of the former sales that the salon has gone without.
+pub fn Cutback.likely_loss(self) -> F64 {
+  @former_monthly_sales * F64(@days_short) / F64(window_days)
+}
+
 // Returns none if the salon isn't cutting back. Nothing that it kept may be dated after today.
 pub fn find(kept: Kept, today: Date) -> Cutback? {
   count = kept.purchases.partition_point(purchase => is_former(purchase, today))

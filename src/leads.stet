@@ -1,6 +1,7 @@
-// Finds the salons that have lapsed, and ranks them by the sales that are likely being lost.
+// Ranks the salons that have lapsed or are cutting back, by the sales that are likely being lost.
 import time { Date }
 import ./answers { Answer, Answers }
+import ./cutbacks { Cutback }
 import ./forecast { Forecast }
 import ./supplies { Supply }
 
@@ -11,8 +12,9 @@ const old_lapse_days = 365
 pub data Loss {
   family: Text,
   forecast: Forecast,
-  monthly_sales: F64,
-  likely_loss: F64,  // a month
+  cutback: Cutback?,   // It's none for a lapse.
+  monthly_sales: F64,  // For cutting back, these are the former ones.
+  likely_loss: F64,    // a month
 }
 
 // A salon that's worth a call, with its costliest loss first.
@@ -22,7 +24,7 @@ pub fn Lead.likely_loss(self) -> F64 { @losses.sum(each => each.likely_loss) }
 
 fn Lead.monthly_sales(self) -> F64 { @losses.sum(each => each.monthly_sales) }
 
-// Returns the salons that have a lapse which no answer has settled, with the largest likely loss
+// Returns the salons that have a loss which no answer has settled, with the largest likely loss
 // first.
 pub fn ranked(by_salon: Map<Text, List<Supply>>, recorded: Answers, today: Date) -> List<Lead> {
   claim is_ranking_of(result, by_salon, recorded, today)
@@ -49,14 +51,16 @@ fn loss(supply: Supply, history: [Answer], today: Date) -> Loss? {
   claim (result is not none) == needs_call(supply, history, today)
   claim if result is some(found) { is_loss_of(found, supply) }
 
-  if not supply.is_lapsed(today) or answers.is_settled(history, supply, today) { return none }
+  if not supply.is_lapsed(today) and supply.cutback is none { return none }
+  if answers.is_settled(history, supply, today) { return none }
   learned = try supply.forecast
-  monthly_sales = supply.monthly_sales()
+  monthly_sales = supply.cutback?.former_monthly_sales else supply.monthly_sales()
   Loss {
     family: supply.family,
     forecast: learned,
+    cutback: supply.cutback,
     monthly_sales,
-    likely_loss: monthly_sales * weight(learned, today),
+    likely_loss: supply.cutback?.likely_loss() else monthly_sales * weight(learned, today),
   }
 }
 
@@ -119,10 +123,12 @@ pub spec fn is_lead_for(found: Lead, bought: [Supply], history: [Answer], today:
 
 pub spec fn needs_call(supply: Supply, history: [Answer], today: Date) -> Bool {
   supply.forecast is some(learned)
-    and forecast.has_lapsed(learned, today)
+    and (forecast.has_lapsed(learned, today) or supply.cutback is not none)
     and not answers.is_answered(history, supply, today)
 }
 
 spec fn is_loss_of(found: Loss, supply: Supply) -> Bool {
-  found.family == supply.family and found.forecast == supply.forecast
+  found.family == supply.family
+    and found.forecast == supply.forecast
+    and identical(found.cutback, supply.cutback)
 }

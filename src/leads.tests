@@ -45,6 +45,22 @@ test "buying another family doesn't hide a lapse" {
   expect ranking(150, boxes("A", 100) + [Sale { day: 149, sku: "NOVA", salon: "A" }]) == ["A 50"]
 }
 
+// It buys a box every 30 days, runs out on day 270, and takes a tube then and every 30 days after.
+fn cutting_back(salon: Str, price: Int) -> List<Sale> {
+  List.filled_by(9, month => Sale { day: month * 30, sku: "BOX", price, salon })
+    + List.filled_by(12, month => Sale { day: 270 + month * 30, sku: "TUBE", price: 1, salon })
+}
+
+test "cutting back loses its share of the former worth, and a tie goes by that worth" {
+  expect ranking(360, cutting_back("A", 90)) == ["A 81"]
+
+  // B is 48 days short. A is 90 days late, and C is 30.
+  lapses = boxes("A", 64, first_day: 114) + boxes("C", 96, first_day: 174)
+  tied = book_of(lapses + cutting_back("B", 90)).leads(day(324))
+  expect tied.map(each => (each.salon, each.likely_loss()))
+    == [("C", 48.0), ("B", 48.0), ("A", 48.0)]
+}
+
 type Sku = tube | box | vivid | nova
 type Family = color | bleach | gloss
 

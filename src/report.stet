@@ -37,6 +37,11 @@ fn entry_details(entry: Entry, today: Date) -> List<Text> {
 
 fn reason(loss: Loss, today: Date) -> Text {
   learned = loss.forecast
+  if loss.cutback is some(cutback) {
+    return "{loss.family}: {cutting_back(cutback)}, last bought {learned.last_bought}, "
+      + "was worth {money(loss.monthly_sales)} a month"
+  }
+
   "{loss.family}: {learned.days_late(today)} days late, last bought {learned.last_bought}, "
     + "usually every {learned.usual_gap} days, worth {money(loss.monthly_sales)} a month"
 }
@@ -58,7 +63,7 @@ pub fn ranking(book: Book, ranked: [Lead]) -> Text {
   var rows: List<List<Text>> = [["#", "Loss a month", "Salon", "Name", "Rep", "Stopped buying"]]
   for at, lead in ranked {
     details = book.salon(lead.salon)
-    families = lead.losses.map(loss => loss.family).join(", ")
+    families = lead.losses.map(family_label).join(", ")
     rows.push([
       "{at + 1}",
       money(lead.likely_loss()),
@@ -70,6 +75,10 @@ pub fn ranking(book: Book, ranked: [Lead]) -> Text {
   }
 
   unicode.format_table(rows, [:right, :right])
+}
+
+fn family_label(loss: Loss) -> Text {
+  if loss.cutback is none { loss.family } else { "{loss.family} (cutting back)" }
 }
 
 // Everything that's known about one salon.

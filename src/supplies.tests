@@ -115,7 +115,12 @@ test "a salon that switches and returns old stock only lapses if it stops" (
   sent_back = returns.map(((wait, kilos)) => kilos_of(:classic, -kilos, switch_month * 30 + wait))
   book = book_of(old_stock + new_stock + sent_back)
   last_day = (switch_month + 11) * 30
-  for number in 0..=last_day + 40 by 5 { expect book.leads(day(number)).is_empty() }
+  for number in 0..=last_day + 40 by 5 {
+    // Going from four kilos to two or fewer can be cutting back, whichever product that is.
+    losses = book.leads(day(number)).flat_map(lead => lead.losses)
+    expect losses.all(loss => new_kilos <= 2 and loss.cutback is not none)
+  }
+
   expect book.leads(day(last_day + 365)).map(lead => lead.losses[0].family) == ["bleach"]
 }
 
