@@ -2,7 +2,7 @@
 """Runs the built program on a made-up wholesaler with 1.5 million order lines.
 
 Each salon reorders, a little early or late, as its shelves run out. The script knows which salons
-stopped, and checks that those are the ones that the program finds.
+stopped or cut back, and checks that those are the ones that the program finds.
 """
 import os
 import random
@@ -16,8 +16,9 @@ REPS = 20
 FAMILIES = ["color", "bleach", "shampoo", "developer"]
 HISTORY_DAYS = 3 * 365
 TODAY = date(2027, 1, 4)
-STORIES = ["steady", "stocks up", "tops up", "switches", "returns", "stops", "returns everything"]
-LAPSING_STORIES = {"stops", "returns everything"}
+LOYAL_STORIES = ["steady", "stocks up", "tops up", "switches", "returns", "orders little and often"]
+LAPSING_STORIES = ["stops", "returns everything"]
+STORIES = LOYAL_STORIES + LAPSING_STORIES + ["keeps one shade"]
 
 rng = random.Random(1)
 
@@ -55,6 +56,11 @@ def purchases(family, story):
         packs = rng.randint(10, 14)
         if is_recent and story == "switches":
             yield days_ago, f"{family}-new", packs * 2
+        elif is_recent and story == "keeps one shade":
+            yield days_ago, f"{family}-dark", 1
+        elif is_recent and story == "orders little and often":
+            packs = 4
+            yield days_ago, f"{family}-light", packs
         else:
             yield days_ago, f"{family}-light", packs // 2
             yield days_ago, f"{family}-dark", packs - packs // 2
@@ -97,10 +103,13 @@ overdue("orders", "first.csv")
 imported = overdue("orders", "second.csv")
 assert f"{len(lines) - 2 * third:,} new lines, {third:,} already known" in imported, imported
 
-ranking = salon_codes(overdue("lapsed"))
+table = overdue("lapsed")
+ranking = salon_codes(table)
 lapsed = {code for code, story in stories.items() if story in LAPSING_STORIES}
-mistakes = {code: stories[code] for code in lapsed ^ set(ranking)}
+cutting_back = {code for code, story in stories.items() if story == "keeps one shade"}
+mistakes = {code: stories[code] for code in (lapsed | cutting_back) ^ set(ranking)}
 assert not mistakes, mistakes
+assert set(re.findall(r"\b(S\d+) .*\(cutting back\)", table)) == cutting_back
 
 listed = salon_codes(overdue("calls"))
 assert len(listed) == len(set(listed)) == REPS * 10
@@ -111,4 +120,4 @@ overdue("answer", ranking[0], "switched")
 assert "answered" in overdue("show", ranking[0])
 next_week = salon_codes(overdue("calls", today=TODAY + timedelta(7)))
 assert ranking[0] not in next_week and len(next_week) == REPS * 10
-print(f"{len(lines):,} lines, and all {len(lapsed):,} lapses were found with no false alarm")
+print(f"{len(lines):,} lines, {len(lapsed):,} lapses, {len(cutting_back):,} cutting back, no mistake")
