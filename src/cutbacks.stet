@@ -1,4 +1,6 @@
 // Tells when a salon still buys a family, but too little to keep it supplied at its former rate.
+part cutback_rules
+
 import time { Date }
 import ./forecast { Amount, Forecast, Purchase }
 import ./purchases { Kept }
@@ -20,7 +22,42 @@ pub fn Cutback.likely_loss(self) -> F64 {
 
 // Returns none if the salon isn't cutting back. Nothing that it kept may be dated after today.
 pub fn find(kept: Kept, today: Date) -> Cutback? {
-  count = kept.purchases.partition_point(purchase => is_former(purchase, today))
+  spec bought = kept.purchases
+  spec is_in_order = are_in_order_until(bought, today.day_number())
+
+  // It's found exactly when the rule says, with the days short that the rule gives.
+  claim if is_in_order
+      and count_former(bought, today) returns count
+      and forecast.from_purchases(bought[..count]) returns some(before)
+      and forecast.usual_order(bought[..count]) returns some(usual)
+      and last_full_order(bought, usual) returns some(full)
+      and forecast.from_purchases(bought) returns some(now)
+      and forecast.is_stock_up_lasting(bought, today) returns is_stocked {
+    short = days_short_since(full, before, bought[count..], today)
+    is_cutting_back = was_steady(bought[..count], before, today)
+      and short > 45
+      and count < bought.size
+      and 2 * bought[bought.size - 1].amount <= usual
+      and not is_stocked
+      and not forecast.has_lapsed(now, today)
+    match result {
+      some(found) => is_cutting_back and found.days_short == short and found.last_full_order == full
+      none => not is_cutting_back
+    }
+  }
+
+  // It's never found without a former forecast, or for a salon that has kept up with that.
+  claim if result is not none and count_former(bought, today) returns count {
+    forecast.from_purchases(bought[..count]) is some(before)
+      and not keeps_up(before, bought[count..], today.day_number())
+  }
+
+  // It never takes the place of a lapse.
+  claim if result is not none {
+    forecast.from_purchases(bought) is some(now) and not forecast.has_lapsed(now, today)
+  }
+
+  count = count_former(kept.purchases, today)
   (former, later) = (kept.purchases[..count], kept.purchases[count..])
 
   // This rules out most salons before the slow work of learning a former rate.
@@ -29,29 +66,53 @@ pub fn find(kept: Kept, today: Date) -> Cutback? {
   if is_full_order(latest, usual_order) { return none }
 
   before = try former_forecast(former, today)
-  last_full = kept.purchases.last_where(purchase => is_full_order(purchase, usual_order))
+  full_order = last_full_order(kept.purchases, usual_order)
     else panic("the usual order is one of the former purchases")
-  from = max(today.day_number() - window_days, last_full.date.day_number())
+  from = max(today.day_number() - window_days, full_order.day_number())
   days_short = days_without_stock(before, later, from, today.day_number())
   if days_short <= max_days_short { return none }
 
+  now = forecast.from_purchases(kept.purchases) else panic("the former purchases are enough alone")
+  if now.stage(today) == :lapsed { return none }
   if forecast.is_stock_up_lasting(kept.purchases, today) { return none }
-  if forecast.from_purchases(kept.purchases)?.stage(today) == :lapsed { return none }
 
   former_monthly_sales = before.rate.per_month() * kept.unit_price_of_first(count)
-  Cutback { days_short, last_full_order: last_full.date, former_monthly_sales }
+  Cutback { days_short, last_full_order: full_order, former_monthly_sales }
 }
 
-fn is_former(purchase: Purchase, today: Date) -> Bool {
-  time.days_between(purchase.date, today) >= former_age_days
+fn count_former(bought: [Purchase], today: Date) -> Int {
+  claim 0 <= result <= bought.size
+  claim if forecast.are_in_order(bought) {
+    every at in 0..bought.size {
+      (at < result) == (today.day_number() - bought[at].date.day_number() >= 180)
+    }
+  }
+
+  bought.partition_point(purchase => time.days_between(purchase.date, today) >= former_age_days)
 }
 
 fn is_full_order(purchase: Purchase, usual_order: Amount) -> Bool {
   2 * purchase.amount > usual_order
 }
 
+fn last_full_order(bought: [Purchase], usual_order: Amount) -> Date? {
+  claim match result {
+    some(date) => any at in 0..bought.size {
+      bought[at].date == date and is_last_full_order(at, bought, usual_order)
+    }
+    none => every purchase in bought { 2 * purchase.amount <= usual_order }
+  }
+
+  bought.last_where(purchase => is_full_order(purchase, usual_order))?.date
+}
+
 // Returns none if the salon had no steady habit to cut back from.
 fn former_forecast(former: [Purchase], today: Date) -> Forecast? {
+  claim match forecast.from_purchases(former) {
+    some(before) => result == if was_steady(former, before, today) { some(before) } else { none }
+    none => result is none
+  }
+
   before = try forecast.from_purchases(former)
   if time.days_between(former[0].date, before.last_bought) < min_former_span_days { return none }
   then = today.plus_days(-former_age_days) else panic("it's no earlier than a former purchase")
@@ -60,9 +121,30 @@ fn former_forecast(former: [Purchase], today: Date) -> Forecast? {
 
 // Counts among the day numbers `from..end`. No purchase may be dated after `end`.
 fn days_without_stock(before: Forecast, later: [Purchase], from: Int, end: Int) -> Int {
+  claim if are_in_order_until(later, end) {
+    result == count_without_stock(before, later, from, end)
+  } by {
+    waits_add_up_to_the_count(before, later, from, end)
+  }
+
+  claim if keeps_up(before, later, end) { result <= 45 } by {
+    keeping_up_limits_the_waits(before, later, from, end)
+  }
+
+  // However purchases are timed, each takes no more than its own supply off the count.
+  spec due = before.last_bought.day_number() + before.days_covered
+  claim result >= end - max(due, from) - later.sum(each => days_of_supply(each, before))
+
   var runs_out = before.last_bought.day_number() + before.days_covered
   var days: i128 = 0
-  for purchase in later {
+  for at, purchase in later {
+    invariant runs_out == first_day_without(before, later[..at])
+    invariant max(runs_out, from) - days
+      <= max(due, from) + later[..at].sum(each => days_of_supply(each, before))
+    invariant every day: Int {
+      days + max(day - max(runs_out, from), 0) == sum_of_waits(before, later[..at], from, day)
+    }
+
     bought = purchase.date.day_number()
     days += max(bought - max(runs_out, from), 0)
     runs_out = max(runs_out, bought) + before.rate.days_to_use(purchase.amount)

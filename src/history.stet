@@ -44,11 +44,15 @@ fn history_of(purchases: [Purchase]) -> History {
 // Returns the usual order once these purchases have been made, or none if there are none. If only
 // stock-ups are remembered, it's the last ordinary order, as it was until that was forgotten.
 pub fn usual_order(purchases: [Purchase]) -> Amount? {
+  claim if usual_order_of(history_of(purchases).orders) is some(usual) { result == usual }
+
   history = history_of(purchases)
   history.usual_order() else history.orders.last_where(order => not order.is_stock_up)?.amount
 }
 
 pub fn is_stock_up_lasting(purchases: [Purchase], today: Date) -> Bool {
+  claim result == (history_of(purchases).stock_up is some(lasting) and has_stock_on(lasting, today))
+
   history_of(purchases).stock_up?.habit_on(today) is not none
 }
 

@@ -146,9 +146,16 @@ fn of_family(
       and (supply.forecast is none or supply.forecast?.last_bought == supply.last_bought)
   }
 
-  // The forecast is the one for all that was kept.
+  // The forecast and any cutback are the ones for all that was kept.
   claim if purchases.kept(lines.map(line => movement(catalog, replacements, line))) is some(kept) {
-    result is some(supply) and supply.forecast == forecast.from_purchases(kept.purchases)
+    result is some(supply)
+      and supply.forecast == forecast.from_purchases(kept.purchases)
+      and identical(supply.cutback, cutbacks.find(kept, today))
+  }
+
+  // A family that's cutting back has a forecast, and hasn't lapsed.
+  claim if result is some(supply) and supply.cutback is not none {
+    supply.forecast is some(learned) and not forecast.has_lapsed(learned, today)
   }
 
   // The wait for a reorder starts again with any current product or replacement, whatever old
