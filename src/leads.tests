@@ -125,3 +125,53 @@ test "a free line beside a paid one gives the same loss, whichever was exported 
   sent_back = Sale { ..paid, day: 125, quantity: -1 }
   expect ranking(180, boxes("A", 100) + both + [sent_back]) == ["A 40"]
 }
+
+fn is_listed_as_cutting_back(book: Book, number: Int) -> Bool {
+  book.leads(day(number)).any(each => each.losses.any(loss => loss.cutback is not none))
+}
+
+fn tell(edit book: Book, outcome: answers.Outcome, number: Int) {
+  _ = calls.record(
+    edit book,
+    "A",
+    outcome,
+    calls.Details { family: none, until: none },
+    day(number),
+  )
+}
+
+type Wait = Int where 4 <= it <= 40
+type Tubes = Int where 1 <= it <= 6
+
+test "no token purchases get a salon listed for cutting back while its answer stands" (
+  tokens: [(Wait, Tubes); 12],
+) {
+  var sales = cutting_back("A", 90).filter(sale => sale.day <= 330), today = 330
+  for (wait, quantity) in tokens {
+    today += wait
+    sales.push(Sale { day: today, sku: "TUBE", quantity, salon: "A" })
+  }
+
+  var book = book_of(sales)
+  expect is_listed_as_cutting_back(book, 330)
+  tell(edit book, :switched, 330)
+  for number in 330..510 by 7 { expect not is_listed_as_cutting_back(book, number) }
+}
+
+test "a salon that comes back with a full order, and then cuts back again, is listed again" {
+  var book = book_of(cutting_back("A", 90) + [Sale { day: 345, sku: "BOX", salon: "A" }])
+  tell(edit book, :switched, 330)
+  expect not is_listed_as_cutting_back(book, 340)
+  expect is_listed_as_cutting_back(book, 440)
+}
+
+// NOTES.md asks the owner about this. By day 635 the former usual order is two tubes.
+test "a purchase since an answer ends it once that has come to count as a full order" {
+  var book = book_of(
+    cutting_back("A", 90)
+      + [Sale { day: 390, sku: "TUBE", salon: "A" }, Sale { day: 630, sku: "TUBE", salon: "A" }]
+  )
+  tell(edit book, :stopped, 330)
+  expect not is_listed_as_cutting_back(book, 620)
+  expect is_listed_as_cutting_back(book, 635)
+}

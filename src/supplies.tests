@@ -267,3 +267,25 @@ test "under any catalog that's accepted, a salon that switches lapses only when 
   expect book.leads(day(270)).is_empty()
   expect book.leads(day(300)).map(lead => lead.losses.size) == [1]
 }
+
+// It used to buy nine kilos a month. Its last purchase is on day 510.
+test "other packs and replacements give the cutback that staying would have" (
+  later: [(Kilos, Bleach); 6],
+) {
+  var stayed = List.filled_by(12, month => kilos_of(:classic, 9, month * 30))
+  var switched = copy stayed
+  for month, (kilos, bleach) in later {
+    stayed.push(kilos_of(:classic, kilos, 360 + month * 30))
+    switched.push(kilos_of(bleach, kilos, 360 + month * 30))
+  }
+
+  expect supplies_on(520, switched)[0].cutback == supplies_on(520, stayed)[0].cutback
+}
+
+test "a full order that's sent back doesn't hide a cutback" {
+  sales = List.filled_by(12, month => kilos_of(:classic, 9, month * 30))
+    + List.filled_by(4, month => kilos_of(:classic, 1, 360 + month * 30))
+  ordered = sales + [kilos_of(:nova, 9, 455)]
+  expect supplies_on(460, ordered)[0].cutback is none
+  expect supplies_on(460, ordered + [kilos_of(:nova, -9, 460)])[0].cutback?.days_short == 78
+}
