@@ -4,8 +4,14 @@
 - **Should a stock-up that's smaller than a full order stop a salon from cutting back?** It does,
   since the ticket says never while a stock-up lasts, and rule 1 agrees. But once single tubes have
   become a salon's usual order, two tubes are a stock-up. So a token purchase can take it off the
-  lists until that ends, which goes against rule 13. Counting only a stock-up that's also a full
-  order would close the gap.
+  lists until that ends, which goes against rule 13. Of made-up salons that had taken a tube or two
+  every two weeks for five months, one in ten was hidden so. Counting only a stock-up that's also a
+  full order would close the gap.
+- **Should a purchase that was a token on its day end an answer later on?** It does, since a full
+  order goes by today's former usual order, however old the purchase is. So about a year after a
+  monthly buyer cut back, two tubes that it bought since saying `stopped` can count as buying again,
+  and it can be listed for going from two tubes to one. That strains rule 13 too. Judging each
+  purchase as of its own day would keep such an answer standing.
 
 ## Rules that must always hold
 1. A salon that stocked up isn't chased: a larger purchase pushes its expected reorder later.
@@ -40,8 +46,6 @@
 - Former purchases are grouped, and have returns taken off, as of today. So a recent return can
   change the former rate, and a purchase whose last line is under 180 days old isn't a former one.
 - If the last 12 former orders were all stock-ups, the former usual order is the last ordinary one.
-- Whether a purchase was a full order goes by today's former usual order, however old it is. So once
-  smaller orders have become the normal, those since an answer count as buying again.
 - `show` adds `answered` by the rule for cutting back only while the family is cutting back.
 - A family is only forecast after three purchases that span at least 28 days.
 - A faster pace replaces the median rate once it has held for three reorders and two usual gaps.

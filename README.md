@@ -1,8 +1,8 @@
 # Overdue Salon Orders
 
 `overdue` learns how fast each salon uses each product family, finds the salons that have quietly
-stopped reordering, and gives each sales representative a short weekly call list. It remembers the
-order lines, the lists and the salons' answers between runs.
+stopped reordering or are cutting back, and gives each sales representative a short weekly call
+list. It remembers the order lines, the lists and the salons' answers between runs.
 
 ## Try it
 
@@ -72,7 +72,8 @@ week prints the same salons with what has happened since, and fills any free pla
 | `call-again` | (cancels the earlier answers) |
 
 `--family NAME` limits an answer to one family, and `--until DATE` chooses when it ends. Buying a
-family again ends every answer for that family, apart from `do-not-call`.
+family again ends every answer for that family, apart from `do-not-call`. For a lapse, any purchase
+counts as buying again. For cutting back, only a full order does.
 
 ## How it decides
 
@@ -114,7 +115,35 @@ The orders can't always tell a stock-up from an ordinary order, so the rule has 
 - A shade that's bought within three days of a stock-up's first line is part of the stock-up, and
   moves its day. Deliveries that are further apart than that are judged one by one.
 - Shades aren't told apart, and top-ups keep a stock-up going. A salon that moves its main orders
-  elsewhere and still tops up here isn't listed.
+  elsewhere and still tops up here isn't listed until the stock-up has run out.
+
+## Cutting back
+
+A salon that moves a family elsewhere often still takes a shade now and then, so it never lapses. It
+goes on the same ranking and call lists. `lapsed` writes the family as `color (cutting back)`, and
+`calls` and `show` give its days short.
+
+- **Former purchases.** Those are dated 180 or more days ago. They alone give the former rate, usual
+  order, worth and expected reorder, by the rules above. They have to give a forecast, span at least
+  90 days, and not show a lapse as of 180 days ago.
+- **Full order.** That's a purchase of more than half of the former usual order.
+- **Days short.** The stock runs out on the former expected reorder, which is the first day without.
+  Each later purchase adds its supply at the former rate, rounded up to whole days, from its own day
+  or from when the stock runs out, whichever is later. The days short are those without stock among
+  the 90 before today, leaving out any before the latest full order.
+- **Cutting back.** The salon is over 45 days short, and its latest purchase is neither a former one
+  nor a full order. It's never cutting back while a stock-up lasts, or while the family has lapsed.
+- **Likely loss.** The former worth times the days short, divided by 90. It's added to the salon's
+  other losses, and a tie goes by the former worth.
+
+This rule has limits too:
+- It needs about nine months of orders.
+- It can't tell a rival from a quieter salon.
+- After some months the lower use becomes the salon's normal, and it drops off the lists.
+- It trusts the former rate. If a run of early orders made that too high, a salon can look short
+  while it has stock.
+- Once tokens are the usual order, a double one is a stock-up, and hides the salon while it lasts.
+  And once they're the former usual order, they end its answer. NOTES.md asks about both.
 
 ## What's proved, and what's tested
 
@@ -169,6 +198,17 @@ given. Those three are only tested, against a plain model.
   has used. However often it does so, it's never expected before the stock-up alone would have been.
   If it then stops, it lapses once its stock and its grace have run out, to within two days.
 
+**Cutting back.** These take the purchases, and the forecasts and stock-ups that they give, as given.
+- Where the former purchases give a forecast and a usual order, a family is cutting back exactly when
+  the rule above says, with the days short that it gives. With no former forecast, it never is. The
+  former worth is only tested, and so is the usual order after 12 stock-ups in a row.
+- A salon isn't cutting back if, counting from its former expected reorder, all that it has bought
+  has never been more than 45 days behind its former rate, whatever the sizes of its orders. That
+  packs and replacements make no difference is only tested.
+- However purchases are timed, each takes at most its own supply off the days short, unless it's a
+  full order.
+- A family that has lapsed is never cutting back.
+
 **Answers**
 - An answer is stored with the end that the table or `--until` gives it, and no other is lost.
 - An answer stands exactly when the rules here and in NOTES.md say. So a `do-not-call`, for the
@@ -176,11 +216,13 @@ given. Those three are only tested, against a plain model.
   A `call-again` for another family doesn't lift it from what the salon had already bought, even if
   that family's products move in. Which products it had bought by then is only tested.
   The last thing that a salon said about a family is honored until it runs out or the salon buys
-  again. No answer is honored after its end, or for a family that it isn't about.
+  again, which for cutting back takes a full order.
+  No answer is honored after its end, or for a family that it isn't about.
 
 **The ranking and the lists**
-- The ranking has exactly the salons with a lapsed family that no answer has settled, and names
-  exactly those families. Their likely loss and their order are only tested.
+- The ranking has exactly the salons with a family that has lapsed or is cutting back, and that no
+  answer has settled, and names exactly those families. Their likely loss and their order are only
+  tested.
 - Only such a salon is added to a call list, and a list's reasons to call it are exactly those
   families. When its representative's list is made, it's passed over only if that's full, or it's on
   another list within seven days.
@@ -195,6 +237,6 @@ given. Those three are only tested, against a plain model.
 Checked at run time: the book's checksum, and that its lists and answers keep their rules of dates
 when it's read.
 
-One test plants lapses among 4,000 made-up salons with 1.5 million order lines, and expects exactly
-those to be found. At that size a command takes up to about two seconds and 600 MB. The rules
-haven't been tried on a real wholesaler's orders.
+One test plants lapses and cutbacks among 4,000 made-up salons with 1.5 million order lines, and
+expects exactly those to be found. At that size a command takes up to about two seconds and 600 MB.
+The rules haven't been tried on a real wholesaler's orders.
