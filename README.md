@@ -198,15 +198,15 @@ given. Those three are only tested, against a plain model.
   has used. However often it does so, it's never expected before the stock-up alone would have been.
   If it then stops, it lapses once its stock and its grace have run out, to within two days.
 
-**Cutting back.** These take the purchases, and the forecasts and stock-ups that they give, as given.
-- Where the former purchases give a forecast and a usual order, a family is cutting back exactly when
-  the rule above says, with the days short that it gives. With no former forecast, it never is. The
-  former worth is only tested, and so is the usual order after 12 stock-ups in a row.
+**Cutting back.** These take the purchases and the learned rates as given.
+- Where the former purchases give a forecast and a usual order, a family is cutting back exactly
+  when the rule above says, with the days short that it gives. With no former forecast, it never is.
+  The former worth is only tested, and so is the usual order after 12 stock-ups in a row.
 - A salon isn't cutting back if, counting from its former expected reorder, all that it has bought
   has never been more than 45 days behind its former rate, whatever the sizes of its orders. That
   packs and replacements make no difference is only tested.
-- However purchases are timed, each takes at most its own supply off the days short, unless it's a
-  full order.
+- However they're timed, the later purchases take no more off the days short than all of their
+  supply, unless one is a full order.
 - A family that has lapsed is never cutting back.
 
 **Answers**
@@ -216,8 +216,8 @@ given. Those three are only tested, against a plain model.
   A `call-again` for another family doesn't lift it from what the salon had already bought, even if
   that family's products move in. Which products it had bought by then is only tested.
   The last thing that a salon said about a family is honored until it runs out or the salon buys
-  again, which for cutting back takes a full order.
-  No answer is honored after its end, or for a family that it isn't about.
+  again, which for cutting back takes a full order. No answer is honored after its end, or for a
+  family that it isn't about.
 
 **The ranking and the lists**
 - The ranking has exactly the salons with a family that has lapsed or is cutting back, and that no

@@ -120,4 +120,4 @@ overdue("answer", ranking[0], "switched")
 assert "answered" in overdue("show", ranking[0])
 next_week = salon_codes(overdue("calls", today=TODAY + timedelta(7)))
 assert ranking[0] not in next_week and len(next_week) == REPS * 10
-print(f"{len(lines):,} lines, {len(lapsed):,} lapses, {len(cutting_back):,} cutting back, no mistake")
+print(f"{len(lines):,} lines, {len(lapsed):,} lapses, {len(cutting_back):,} cutbacks, no mistake")
