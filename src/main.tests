@@ -898,3 +898,56 @@ test "salons that are cutting back are ranked and listed with the lapses" with s
       """
   })
 }
+
+// All of them bought 12 tubes every 28 days in 2025, and S1 and S2 as many bottles of shampoo.
+// Since then S1 has taken one tube, and the others one every 14 days, but once a few more.
+fn with_tokens(scene: fn()) {
+  usual = repeated(-364, 13, 12)
+  var rows = tubes("S1", usual + [(70, 1)])
+  for (salon, larger) in [("S2", (84, 2)), ("S3", (140, 2)), ("S4", (140, 7)), ("S5", (140, 6))] {
+    later = repeated(0, 20, 1, gap: 14).map(each => if each.0 == larger.0 { larger } else { each })
+    rows.append(tubes(salon, usual + later))
+  }
+
+  for (salon, last) in [("S1", (70, 7)), ("S2", (77, 1))] {
+    for (number, bottles) in usual + [last] {
+      rows.push("SH{salon},{number},{day(number)},{salon},SH,{bottles},14.00")
+    }
+  }
+
+  with_tool(() => {
+    write_products("new.csv", ["TUBE,Color,60,ml,", "SH,Shampoo,1000,ml,"])
+    write_orders("orders.csv", rows.map(row => row[..]))
+    expect output_of("products new.csv") == "Read 2 products. The catalog has 2.\n"
+    expect output_of("orders orders.csv")
+      == "orders.csv: 174 new lines, 0 already known, 0 amended.\n"
+    expect output_of("answer S1 switched --today 2026-01-26")
+      == "Recorded for S1: 2026-01-26 switched, quiet until 2026-07-25\n"
+    expect output_of("answer S2 stopped --today 2026-03-16")
+      == "Recorded for S2: 2026-03-16 stopped\n"
+    scene()
+  })
+}
+
+// The last column of what `show` gives for each family.
+fn statuses(salon: Str, today: Str) -> List<Text> {
+  shown = output_of("show {salon} --today {today}")
+  rows = shown.lines()[2..].filter(row => not row.starts_with("Call: "))
+  rows.map(row => "{row.split_text("  ").last() else panic("a row has columns")}")
+}
+
+test "one tube doesn't end switched for a lapse, but seven bottles do" with scenarios {
+  with_tokens(() => {
+    expect output_of("lapsed --today 2026-05-04") == """
+      #  Loss a month  Salon  Name  Rep         Stopped buying
+      1         77.14  S1           unassigned  shampoo
+      2         65.00  S3           unassigned  color (cutting back)
+      3         65.00  S4           unassigned  color (cutting back)
+      4         65.00  S5           unassigned  color (cutting back)
+
+      """
+    expect statuses("S1", "2026-07-24")
+      == ["lapsed, 102 days late, answered", "lapsed, 102 days late"]
+    expect statuses("S1", "2026-07-25") == ["lapsed, 103 days late", "lapsed, 103 days late"]
+  })
+}
