@@ -175,3 +175,53 @@ test "a purchase since an answer ends it once that has come to count as a full o
   expect not is_listed_as_cutting_back(book, 620)
   expect is_listed_as_cutting_back(book, 635)
 }
+
+type Usual = Int where 2 <= it <= 14
+type CallDay = Int where 250 <= it <= 419
+type Silence = Int where 4 <= it <= 70
+type Later = Int where 1 <= it <= 8
+
+// It buys its usual tubes every 30 days up to day 240. Nothing that it buys later is 180 days old
+// when it answers, so a token is at most half of `usual`.
+data Story { usual: Usual, answered_on: CallDay, later: [(Silence, Later); 16] }
+
+fn Story.sales(self) -> List<Sale> {
+  tubes = Sale { day: 0, sku: "TUBE", quantity: @usual, salon: "A" }
+  var sales = List.filled_by(9, month => Sale { ..tubes, day: month * 30 }), today = 240
+  for (wait, quantity) in @later {
+    today += wait
+    sales.push(Sale { ..tubes, day: today, quantity })
+  }
+
+  sales
+}
+
+fn Story.bought_since_answering(self, today: Int) -> List<Int> {
+  @sales().filter(sale => @answered_on <= sale.day <= today).map(sale => sale.quantity)
+}
+
+fn losses_on(book: Book, number: Int) -> List<Loss> {
+  book.leads(day(number)).flat_map(each => each.losses)
+}
+
+test "a lapse is listed as if never answered, once the answer has run out or a purchase ends it" (
+  story: Story,
+) {
+  (outcome, quiet_days) = each(
+    (answers.Outcome.switched, 180),
+    (answers.Outcome.will_order, 14),
+    (answers.Outcome.stocked, 56),
+    (answers.Outcome.stopped, 9999),
+  )
+  unanswered = book_of(story.sales())
+  var book = copy unanswered
+  tell(edit book, outcome, story.answered_on)
+  for today in story.answered_on..story.answered_on + 220 by 10 {
+    losses = losses_on(unanswered, today)
+    if losses.any(loss => loss.cutback is not none) { continue }
+    came_back = story.bought_since_answering(today)
+      .any(tubes => outcome != :switched or 2 * tubes > story.usual)
+    has_ended = came_back or today >= story.answered_on + quiet_days
+    expect losses_on(book, today) == if has_ended { losses } else { [] }
+  }
+}
