@@ -34,13 +34,17 @@
 13. Token purchases neither hide a salon that's cutting back, nor get it listed for that while its
     answer stands.
 14. Cutting back never takes the place of a lapse, or changes its likely loss.
+15. Tokens never get a salon listed while its `switched` stands.
+16. Once its answer has run out, a salon that has lapsed or is cutting back is listed, with the same
+    likely loss as if it had never answered.
 
 ## Other rules
 - "Per week" means any seven days. So a salon that was listed on a Friday isn't on the next Monday's
   list, unless that is asked for again from Friday on.
 - A salon that still orders on time, but less than before, hasn't lapsed. Any purchase starts the
-  wait again, even a token amount or a free line, and so ends an answer such as `stopped` for a
-  lapse. So a salon that answers while it's cutting back, buys a tube and then lapses is listed.
+  wait again, even a token amount or a free line, and so ends `will-order`, `stocked` or
+  `stopped` for a lapse. So a salon that says one of those while it's cutting back, buys a tube and
+  then lapses is listed.
 - A line stays out of a purchase where joining would bring a stock-up's reorder forward. That goes
   by its day and not its size, or a larger line could be expected sooner than a smaller one.
 - Former purchases are grouped, and have returns taken off, as of today. So a recent return can
@@ -69,7 +73,9 @@
   an older one about a single family as it was.
 - A `call-again` for one family lifts an answer about the whole salon for that family alone.
 - A purchase on the day of an answer counts as buying again. It goes by the purchase's date, so a
-  line that joins a full order from just before the answer ends it for cutting back too.
+  line that joins a full order from just before the answer ends even `switched`, and ends an answer
+  for cutting back too.
+- Each purchase is judged by itself, so tokens never add up to more than a token.
 - An answer about a family follows the products that the salon had bought by then into any other
   family. There it doesn't replace an older answer about products that the salon had already bought
   outside its own family. It doesn't follow products that were first bought after it, so if only

@@ -72,8 +72,23 @@ week prints the same salons with what has happened since, and fills any free pla
 | `call-again` | (cancels the earlier answers) |
 
 `--family NAME` limits an answer to one family, and `--until DATE` chooses when it ends. Buying a
-family again ends every answer for that family, apart from `do-not-call`. For a lapse, any purchase
-counts as buying again. For cutting back, only a full order does.
+family again ends every answer for that family, apart from `do-not-call`.
+
+A salon that has moved a family elsewhere often still takes a tube or two. So for an answer, a
+purchase is a **token** if it's at most half of the family's former usual order as of the day of
+that answer. That goes by the purchases dated 180 or more days before the answer.
+
+| For | Buying again takes |
+|-|-|
+| a lapse, after `will-order`, `stocked` or `stopped` | any purchase |
+| a lapse, after `switched` | a purchase that's more than a token |
+| cutting back, after any of them | a full order |
+
+Tokens have limits:
+- If the family has no purchase that old, nothing is a token. So one tube ends a new customer's
+  `switched`.
+- Each answer has its own measure. If a salon answers when single tubes were already its usual order
+  180 days before, one tube is more than a token.
 
 ## How it decides
 

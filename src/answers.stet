@@ -1,6 +1,7 @@
 // What salons have said on the phone, and how long that keeps them off the lists.
 import bytes { Bytes }
 import time { Date }
+import ./cutbacks
 import ./supplies { Supply }
 
 // An outcome that `gives_quiet` lasts for `quiet_days`, or has no end if that's none.
@@ -187,12 +188,21 @@ fn Answer.applies(self, supply: Supply, today: Date) -> Bool {
   topic.family == supply.family or topic.skus.any(sku => supply.skus.has(sku))
 }
 
-// A salon that has bought again has come back, so a later lapse is news. But one that's cutting
-// back keeps buying a little, so it takes a full order.
 fn Answer.is_running(self, supply: Supply, today: Date) -> Bool {
   if @until is some(until) and today >= until { return false }
-  came_back = supply.cutback?.last_full_order else supply.last_bought
-  @outcome == :do_not_call or (@outcome.gives_quiet and came_back < @date)
+  @outcome == :do_not_call or (@outcome.gives_quiet and not @has_come_back(supply))
+}
+
+// A salon that has bought again has come back, so a later lapse is news. But one that's cutting
+// back keeps buying a little, so it takes a full order. One that has switched may still take
+// tokens.
+fn Answer.has_come_back(self, supply: Supply) -> Bool {
+  if supply.cutback is some(cutback) { return cutback.last_full_order >= @date }
+  if @outcome == :switched {
+    return cutbacks.has_bought_more_than_tokens(supply.purchases, @date)
+  }
+
+  supply.last_bought >= @date
 }
 
 // An answer about the whole salon leaves one about a single family as it was.
@@ -255,8 +265,13 @@ spec fn leaves_out_a_product(newer: Answer, older: Answer, supply: Supply) -> Bo
 }
 
 spec fn has_bought_again(answer: Answer, supply: Supply) -> Bool {
+  is_more_than_tokens = any purchase in supply.purchases {
+    purchase.date >= answer.date and not cutbacks.is_token(purchase, supply.purchases, answer.date)
+  }
+
   match supply.cutback {
     some(cutback) => cutback.last_full_order >= answer.date
+    none if answer.outcome == :switched => is_more_than_tokens
     none => supply.last_bought >= answer.date
   }
 }

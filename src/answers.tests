@@ -1,5 +1,6 @@
 import ./cutbacks { Cutback }
-import ./helpers { day }
+import ./forecast { Purchase }
+import ./helpers { day, repeated }
 
 fn said(number: Int, outcome: Outcome, family: Text? = none, until: Date? = none) -> Answer {
   Answer {
@@ -11,12 +12,16 @@ fn said(number: Int, outcome: Outcome, family: Text? = none, until: Date? = none
   }
 }
 
-fn color(last_bought: Int = 0) -> Supply {
+fn color(last_bought: Int = 0) -> Supply { color_bought([(last_bought, 12)]) }
+
+// Each purchase is a day and an amount.
+fn color_bought(bought: [(Int, Int)]) -> Supply {
   Supply {
     family: "color",
     skus: Map.of_pairs([("color 1", day(0))]),
     unit: "ml",
-    last_bought: day(last_bought),
+    purchases: bought.map(((number, amount)) => Purchase { date: day(number), amount }),
+    last_bought: day(bought[bought.size - 1].0),
     unit_price: 1.0,
     forecast: none,
     cutback: none,
@@ -51,6 +56,37 @@ test "a salon can name the day" {
 test "buying again ends every answer but do-not-call" {
   expect next_call([said(50, each(:switched, :stopped))], color(last_bought: 50)) == 100
   expect next_call([said(50, :do_not_call)], color(last_bought: 60)) is none
+}
+
+// These are all over 180 days old by day 50.
+const dozens = repeated(-300, 6, 12)
+
+test "a token doesn't end switched, even on the day of the answer, but anything more does" {
+  number = each(90, 95)
+  expect next_call([said(90, :switched)], color_bought(dozens + [(number, 6)])) == 270
+  expect next_call([said(90, :switched)], color_bought(dozens + [(number, 7), (99, 1)])) == 100
+  expect next_call([said(90, :switched)], color_bought(dozens + [(89, 12), (99, 1)])) == 270
+}
+
+test "tokens don't add up, and don't end a switched that was given a later end" {
+  supply = color_bought(dozens + repeated(60, 10, 6, gap: 4))
+  expect next_call([said(50, :switched, until: day(900))], supply) == 900
+}
+
+test "for a lapse, a token ends will-order, stocked and stopped" {
+  answer = said(90, each(:will_order, :stocked, :stopped))
+  expect next_call([answer], color_bought(dozens + [(95, 1)])) == 100
+}
+
+test "a token goes by the purchases from 180 or more days before the answer, if there are any" {
+  expect next_call([said(90, :switched)], color_bought([(-90, 12), (95, 1)])) == 270
+  expect next_call([said(90, :switched)], color_bought([(-89, 12), (95, 1)])) == 100
+  expect next_call([said(90, :switched)], color_bought(dozens + [(-90, 20), (95, 10)])) == 270
+  expect next_call([said(90, :switched)], color_bought(dozens + [(-89, 20), (95, 10)])) == 100
+}
+
+test "a former stock-up doesn't make a usual order a token" {
+  expect next_call([said(90, :switched)], color_bought(dozens + [(-132, 48), (95, 12)])) == 100
 }
 
 // It has just bought a token amount.

@@ -15,6 +15,12 @@ spec fn is_last_full_order(at: Int, bought: [Purchase], usual_order: Int) -> Boo
     and every after in at + 1..bought.size { 2 * bought[after].amount <= usual_order }
 }
 
+// Nothing is a token for an answer unless something was bought 180 or more days before it.
+pub spec fn is_token(purchase: Purchase, bought: [Purchase], answered: Date) -> Bool {
+  former = bought.filter(each => answered.day_number() - each.date.day_number() >= 180)
+  forecast.usual_order(former) is some(usual) and 2 * purchase.amount <= usual
+}
+
 spec fn days_short_since(
   full_order: Date,
   before: Forecast,

@@ -80,6 +80,25 @@ pub fn find(kept: Kept, today: Date) -> Cutback? {
   Cutback { days_short, last_full_order: full_order, former_monthly_sales }
 }
 
+// Returns true if a purchase on or after the day of an answer was more than a token. That goes by
+// the former usual order as of that day, so a token stays one however little the salon comes to
+// buy.
+pub fn has_bought_more_than_tokens(bought: [Purchase], answered: Date) -> Bool {
+  claim result == any purchase in bought {
+    purchase.date >= answered and not is_token(purchase, bought, answered)
+  }
+
+  since = bought.filter(purchase => purchase.date >= answered)
+  if since.is_empty() { return false }
+  former = bought.filter(purchase => is_former(purchase, answered))
+  usual_order = forecast.usual_order(former) else return true
+  since.any(purchase => is_full_order(purchase, usual_order))
+}
+
+fn is_former(purchase: Purchase, as_of: Date) -> Bool {
+  time.days_between(purchase.date, as_of) >= former_age_days
+}
+
 fn count_former(bought: [Purchase], today: Date) -> Int {
   claim 0 <= result <= bought.size
   claim if forecast.are_in_order(bought) {
@@ -88,7 +107,7 @@ fn count_former(bought: [Purchase], today: Date) -> Int {
     }
   }
 
-  bought.partition_point(purchase => time.days_between(purchase.date, today) >= former_age_days)
+  bought.partition_point(purchase => is_former(purchase, today))
 }
 
 fn is_full_order(purchase: Purchase, usual_order: Amount) -> Bool {

@@ -848,11 +848,19 @@ test "show says that a salon is cutting back, beside what it uses now" with scen
   })
 }
 
-test "a tube doesn't end an answer about cutting back, but it does for a lapse" with scenarios {
+test "a tube doesn't end stopped for cutting back, but it does for a lapse" with scenarios {
+  with_cutbacks(() => {
+    _ = output_of("answer S1 stopped --today 2026-10-05")
+    expect output_of("show S1 --today 2026-12-21").contains(" days short, answered\n")
+    expect output_of("show S1 --today 2026-12-22").contains("lapsed, 15 days late\n")
+  })
+}
+
+test "a tube doesn't end switched, for cutting back or for the lapse that follows" with scenarios {
   with_cutbacks(() => {
     _ = output_of("answer S1 switched --today 2026-10-05")
     expect output_of("show S1 --today 2026-12-21").contains(" days short, answered\n")
-    expect output_of("show S1 --today 2026-12-22").contains("lapsed, 15 days late\n")
+    expect output_of("show S1 --today 2026-12-22").contains("lapsed, 15 days late, answered\n")
   })
 }
 

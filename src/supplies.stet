@@ -2,7 +2,7 @@
 import time { Date }
 import ./catalog { Catalog, Product }
 import ./cutbacks { Cutback }
-import ./forecast { Forecast }
+import ./forecast { Forecast, Purchase }
 import ./orders { Line, Orders }
 import ./purchases { Movement }
 
@@ -11,6 +11,7 @@ pub data Supply {
   family: Text,
   skus: Map<Text, Date>,  // the products of it that the salon has bought, and when it first did
   unit: Text,
+  purchases: List<Purchase>,
   last_bought: Date,
   unit_price: F64,
   forecast: Forecast?,  // It's none until there's enough history.
@@ -146,9 +147,10 @@ fn of_family(
       and (supply.forecast is none or supply.forecast?.last_bought == supply.last_bought)
   }
 
-  // The forecast and any cutback are the ones for all that was kept.
+  // The purchases, the forecast and any cutback are the ones for all that was kept.
   claim if purchases.kept(lines.map(line => movement(catalog, replacements, line))) is some(kept) {
     result is some(supply)
+      and supply.purchases == kept.purchases
       and supply.forecast == forecast.from_purchases(kept.purchases)
       and identical(supply.cutback, cutbacks.find(kept, today))
   }
@@ -192,6 +194,7 @@ fn of_family(
     family,
     skus: first_purchases(lines.filter(line => line.quantity != 0)),
     unit: product(catalog, lines[0]).unit,
+    purchases: kept.purchases,
     last_bought: kept.purchases[kept.purchases.size - 1].date,
     unit_price: kept.unit_price,
     forecast: forecast.from_purchases(kept.purchases),
