@@ -959,3 +959,17 @@ test "one tube doesn't end switched for a lapse, but seven bottles do" with scen
     expect statuses("S1", "2026-07-25") == ["lapsed, 103 days late", "lapsed, 103 days late"]
   })
 }
+
+test "two tubes don't end stopped for cutting back, but one bottle does for a lapse"
+    with scenarios {
+  with_tokens(() => {
+    expect output_of("lapsed --today 2026-10-05") == """
+      #  Loss a month  Salon  Name  Rep         Stopped buying
+      1        227.22  S1           unassigned  shampoo, color
+      2        154.29  S2           unassigned  shampoo
+
+      """
+    expect statuses("S2", "2026-10-05")
+      == ["cutting back, 63 days short, answered", "lapsed, 168 days late"]
+  })
+}
