@@ -1,5 +1,6 @@
 import ./book { Book }
 import ./calls
+import ./forecast { Purchase }
 import ./helpers { Sale, book_of, day, monthly }
 import ./sheets
 
@@ -181,14 +182,22 @@ type CallDay = Int where 250 <= it <= 419
 type Silence = Int where 4 <= it <= 70
 type Later = Int where 1 <= it <= 8
 
+// After this many later purchases, the salon takes just one tube every `gap` days.
+data Routine { after: Int, gap: Int } where 0 <= after <= 8 and 7 <= gap <= 28
+
 // It buys its usual tubes every 30 days up to day 240. Nothing that it buys later is 180 days old
 // when it answers, so a token is at most half of `usual`.
-data Story { usual: Usual, answered_on: CallDay, later: [(Silence, Later); 16] }
+data Story { usual: Usual, answered_on: CallDay, later: [(Silence, Later); 16], routine: Routine? }
 
 fn Story.sales(self) -> List<Sale> {
   tubes = Sale { day: 0, sku: "TUBE", quantity: @usual, salon: "A" }
   var sales = List.filled_by(9, month => Sale { ..tubes, day: month * 30 }), today = 240
-  for (wait, quantity) in @later {
+  later = match @routine {
+    some(routine) => @later[..routine.after] + List.filled(30, (Silence(routine.gap), Later(1)))
+    none => copy @later[..]
+  }
+
+  for (wait, quantity) in later {
     today += wait
     sales.push(Sale { ..tubes, day: today, quantity })
   }
@@ -200,6 +209,13 @@ fn Story.bought_since_answering(self, today: Int) -> List<Int> {
   @sales().filter(sale => @answered_on <= sale.day <= today).map(sale => sale.quantity)
 }
 
+const quiet_times: List<(answers.Outcome, Int)> = [
+  (:switched, 180),
+  (:will_order, 14),
+  (:stocked, 56),
+  (:stopped, 9999),
+]
+
 fn losses_on(book: Book, number: Int) -> List<Loss> {
   book.leads(day(number)).flat_map(each => each.losses)
 }
@@ -207,12 +223,7 @@ fn losses_on(book: Book, number: Int) -> List<Loss> {
 test "a lapse is listed as if never answered, once the answer has run out or a purchase ends it" (
   story: Story,
 ) {
-  (outcome, quiet_days) = each(
-    (answers.Outcome.switched, 180),
-    (answers.Outcome.will_order, 14),
-    (answers.Outcome.stocked, 56),
-    (answers.Outcome.stopped, 9999),
-  )
+  (outcome, quiet_days) = each(quiet_times)
   unanswered = book_of(story.sales())
   var book = copy unanswered
   tell(edit book, outcome, story.answered_on)
@@ -221,6 +232,26 @@ test "a lapse is listed as if never answered, once the answer has run out or a p
     if losses.any(loss => loss.cutback is not none) { continue }
     came_back = story.bought_since_answering(today)
       .any(tubes => outcome != :switched or 2 * tubes > story.usual)
+    has_ended = came_back or today >= story.answered_on + quiet_days
+    expect losses_on(book, today) == if has_ended { losses } else { [] }
+  }
+}
+
+// It goes on for long enough that the later purchases become the former ones.
+test "so is cutting back, where that takes a full order that was more than a token" (story: Story) {
+  (outcome, quiet_days) = each(quiet_times)
+  unanswered = book_of(story.sales())
+  var book = copy unanswered
+  tell(edit book, outcome, story.answered_on)
+  for today in story.answered_on..story.answered_on + 600 by 20 {
+    losses = losses_on(unanswered, today)
+    if losses.all(loss => loss.cutback is none) { continue }
+    former = story.sales()
+      .filter(sale => sale.day <= today - 180)
+      .map(sale => Purchase { date: day(sale.day), amount: sale.quantity })
+    usual_today = forecast.usual_order(former) else panic("it has former purchases")
+    came_back = story.bought_since_answering(today)
+      .any(tubes => 2 * tubes > story.usual and 2 * tubes > usual_today)
     has_ended = came_back or today >= story.answered_on + quiet_days
     expect losses_on(book, today) == if has_ended { losses } else { [] }
   }
