@@ -7,11 +7,6 @@
   lists until that ends, which goes against rule 13. Of made-up salons that had taken a tube or two
   every two weeks for five months, one in ten was hidden so. Counting only a stock-up that's also a
   full order would close the gap.
-- **Should a purchase that was a token on its day end an answer later on?** It does, since a full
-  order goes by today's former usual order, however old the purchase is. So about a year after a
-  monthly buyer cut back, two tubes that it bought since saying `stopped` can count as buying again,
-  and it can be listed for going from two tubes to one. That strains rule 13 too. Judging each
-  purchase as of its own day would keep such an answer standing.
 
 ## Rules that must always hold
 1. A salon that stocked up isn't chased: a larger purchase pushes its expected reorder later.
@@ -31,10 +26,10 @@
 11. A later delivery never regroups earlier ones.
 12. A salon that keeps itself supplied by us at its former rate is never cutting back, whether it
     buys in bulk, in small orders, in other packs or as a replacement product.
-13. Token purchases neither hide a salon that's cutting back, nor get it listed for that while its
-    answer stands.
+13. Token purchases never hide a salon that's cutting back.
 14. Cutting back never takes the place of a lapse, or changes its likely loss.
-15. Tokens never get a salon listed while its `switched` stands.
+15. Tokens never get a salon listed while its `switched` stands, nor for cutting back while any
+    answer stands.
 16. Once its answer has run out, a salon that has lapsed or is cutting back is listed, with the same
     likely loss as if it had never answered.
 

@@ -82,7 +82,7 @@ that answer. That goes by the purchases dated 180 or more days before the answer
 |-|-|
 | a lapse, after `will-order`, `stocked` or `stopped` | any purchase |
 | a lapse, after `switched` | a purchase that's more than a token |
-| cutting back, after any of them | a full order |
+| cutting back, after any of them | a purchase that's more than a token, and is also a full order today |
 
 Tokens have limits:
 - If the family has no purchase that old, nothing is a token. So one tube ends a new customer's
@@ -158,7 +158,7 @@ This rule has limits too:
 - It trusts the former rate. If a run of early orders made that too high, a salon can look short
   while it has stock.
 - Once tokens are the usual order, a double one is a stock-up, and hides the salon while it lasts.
-  And once they're the former usual order, they end its answer. NOTES.md asks about both.
+  NOTES.md asks about that.
 
 ## What's proved, and what's tested
 

@@ -193,16 +193,14 @@ fn Answer.is_running(self, supply: Supply, today: Date) -> Bool {
   @outcome == :do_not_call or (@outcome.gives_quiet and not @has_come_back(supply))
 }
 
-// A salon that has bought again has come back, so a later lapse is news. But one that's cutting
-// back keeps buying a little, so it takes a full order. One that has switched may still take
-// tokens.
+// A salon that has bought again has come back, so a later lapse is news. But one that has switched
+// or is cutting back keeps buying a little, so tokens don't count.
 fn Answer.has_come_back(self, supply: Supply) -> Bool {
-  if supply.cutback is some(cutback) { return cutback.last_full_order >= @date }
-  if @outcome == :switched {
-    return cutbacks.has_bought_more_than_tokens(supply.purchases, @date)
-  }
+  if supply.cutback is none and @outcome != :switched { return supply.last_bought >= @date }
 
-  supply.last_bought >= @date
+  // If some purchase since was a full order and some wasn't a token, the largest was both.
+  if supply.cutback is some(cutback) and cutback.last_full_order < @date { return false }
+  cutbacks.has_bought_more_than_tokens(supply.purchases, @date)
 }
 
 // An answer about the whole salon leaves one about a single family as it was.
@@ -270,7 +268,7 @@ spec fn has_bought_again(answer: Answer, supply: Supply) -> Bool {
   }
 
   match supply.cutback {
-    some(cutback) => cutback.last_full_order >= answer.date
+    some(cutback) => is_more_than_tokens and cutback.last_full_order >= answer.date
     none if answer.outcome == :switched => is_more_than_tokens
     none => supply.last_bought >= answer.date
   }

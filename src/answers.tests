@@ -90,14 +90,14 @@ test "a former stock-up doesn't make a usual order a token" {
 }
 
 // It has just bought a token amount.
-fn cutting_back(last_full_order: Int) -> Supply {
+fn cutting_back(last_full_order: Int, amount: Int = 12) -> Supply {
   cutback = Cutback {
     days_short: 60,
     last_full_order: day(last_full_order),
     former_monthly_sales: 1.0,
   }
 
-  Supply { ..color(last_bought: 100), cutback }
+  Supply { ..color_bought(dozens + [(last_full_order, amount), (100, 1)]), cutback }
 }
 
 test "for cutting back, each outcome has its usual time and scope, whatever tokens follow" {
@@ -113,6 +113,16 @@ test "for cutting back, each outcome has its usual time and scope, whatever toke
 test "a full order ends every answer about cutting back but do-not-call" {
   expect next_call([said(40, each(:switched, :stopped))], cutting_back(40)) == 100
   expect next_call([said(40, :do_not_call)], cutting_back(40)) is none
+}
+
+test "for cutting back, a purchase has to be both more than a token and a full order today" {
+  answer = said(90, each(:will_order, :stocked, :switched, :stopped), until: day(500))
+  expect next_call([answer], cutting_back(95, amount: 6)) == 500
+  expect next_call([answer], cutting_back(95, amount: 7)) == 100
+
+  // The usual order has grown since, so seven isn't a full one.
+  grown = color_bought(dozens + [(80, 20), (95, 7)])
+  expect next_call([answer], Supply { ..grown, cutback: cutting_back(80).cutback }) == 500
 }
 
 test "an answer about one family says nothing of another" {

@@ -166,15 +166,16 @@ test "a salon that comes back with a full order, and then cuts back again, is li
   expect is_listed_as_cutting_back(book, 440)
 }
 
-// NOTES.md asks the owner about this. By day 635 the former usual order is two tubes.
-test "a purchase since an answer ends it once that has come to count as a full order" {
+// By day 635 the former usual order is two tubes.
+test "a token doesn't end an answer, even once it has come to count as a full order" {
   var book = book_of(
     cutting_back("A", 90)
       + [Sale { day: 390, sku: "TUBE", salon: "A" }, Sale { day: 630, sku: "TUBE", salon: "A" }]
   )
+  expect is_listed_as_cutting_back(book, 635)
   tell(edit book, :stopped, 330)
   expect not is_listed_as_cutting_back(book, 620)
-  expect is_listed_as_cutting_back(book, 635)
+  expect not is_listed_as_cutting_back(book, 635)
 }
 
 type Usual = Int where 2 <= it <= 14
@@ -238,7 +239,9 @@ test "a lapse is listed as if never answered, once the answer has run out or a p
 }
 
 // It goes on for long enough that the later purchases become the former ones.
-test "so is cutting back, where that takes a full order that was more than a token" (story: Story) {
+test "cutting back is too, but the purchase has to be a full order and more than a token" (
+  story: Story,
+) {
   (outcome, quiet_days) = each(quiet_times)
   unanswered = book_of(story.sales())
   var book = copy unanswered
@@ -255,4 +258,16 @@ test "so is cutting back, where that takes a full order that was more than a tok
     has_ended = came_back or today >= story.answered_on + quiet_days
     expect losses_on(book, today) == if has_ended { losses } else { [] }
   }
+}
+
+test "exactly half of a small usual order is a token" {
+  singles = Story { usual: 2, answered_on: 250, later: [(4, 1); 16], routine: none }
+  var one_pair = Story { ..singles, usual: 4, routine: Routine { after: 6, gap: 15 } }
+  one_pair.later[5] = (4, 2)
+  (story, outcome, today) =
+    each((singles, answers.Outcome.switched, 330), (one_pair, answers.Outcome.stopped, 530))
+  var book = book_of(story.sales())
+  expect losses_on(book, today).size == 1
+  tell(edit book, outcome, story.answered_on)
+  expect losses_on(book, today).is_empty()
 }
