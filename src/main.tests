@@ -973,3 +973,26 @@ test "two tubes don't end stopped for cutting back, but one bottle does for a la
       == ["cutting back, 63 days short, answered", "lapsed, 168 days late"]
   })
 }
+
+// S4 took seven tubes, and S5 six.
+test "two tubes don't hide a salon as a stock-up, but a full order protects one" with scenarios {
+  with_tokens(() => {
+    expect output_of("lapsed --today 2026-06-15") == """
+      #  Loss a month  Salon  Name  Rep         Stopped buying
+      1        124.62  S1           unassigned  shampoo
+      2        120.00  S2           unassigned  shampoo
+      3         63.14  S3           unassigned  color (cutting back)
+      4         54.79  S5           unassigned  color (cutting back)
+
+      """
+    expect statuses("S3", "2026-06-15") == ["cutting back, 68 days short"]
+    expect output_of("lapsed --today 2026-08-03") == """
+      #  Loss a month  Salon  Name  Rep         Stopped buying
+      1        210.86  S1           unassigned  shampoo, color
+      2        142.11  S2           unassigned  shampoo
+      3         65.00  S3           unassigned  color (cutting back)
+      4         56.64  S5           unassigned  color (cutting back)
+
+      """
+  })
+}
