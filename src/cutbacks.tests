@@ -244,3 +244,24 @@ test "however token purchases are timed, they don't hide a salon that's cutting 
     expect short_on(number, deliveries) is not none
   }
 }
+
+type Token = Int where 1 <= it <= 6
+
+// It used 10 a day. Its tokens become its usual order, so a larger one can be a stock-up.
+test "nor do tokens of mixed sizes, for as long as its former purchases are the old orders" (
+  gap: Gap,
+  count: Count,
+  later: [(Soon, Token); 25],
+) {
+  var deliveries = repeated(0, count + 13, 10 * gap, gap)
+  runs_out = (count + 13) * gap
+  var today = runs_out
+  for (wait, amount) in later {
+    today += wait
+    deliveries.push((today, amount))
+  }
+
+  for number in runs_out + 60..runs_out + 180 by 7 {
+    expect short_on(number, deliveries) is not none
+  }
+}
