@@ -1,15 +1,11 @@
 # Notes
 
 ## Open questions
-- **Should a stock-up that's smaller than a full order stop a salon from cutting back?** It does,
-  since the ticket says never while a stock-up lasts, and rule 1 agrees. But once single tubes have
-  become a salon's usual order, two tubes are a stock-up. So a token purchase can take it off the
-  lists until that ends, which goes against rule 13. Of made-up salons that had taken a tube or two
-  every two weeks for five months, one in ten was hidden so. Counting only a stock-up that's also a
-  full order would close the gap.
+None.
 
 ## Rules that must always hold
-1. A salon that stocked up isn't chased: a larger purchase pushes its expected reorder later.
+1. A larger purchase pushes the expected reorder later, and a salon that stocked up with a full
+   order isn't chased.
 2. Switching to a replacement product never counts as a lapse, and marking a product as replaced
    never stops it being tracked.
 3. An order line counts once, however many exports it's in.
@@ -26,7 +22,8 @@
 11. A later delivery never regroups earlier ones.
 12. A salon that keeps itself supplied by us at its former rate is never cutting back, whether it
     buys in bulk, in small orders, in other packs or as a replacement product.
-13. Token purchases never hide a salon that's cutting back.
+13. Purchases that are smaller than a full order never hide a salon that's cutting back by passing
+    for a stock-up.
 14. Cutting back never takes the place of a lapse, or changes its likely loss.
 15. Tokens never get a salon listed while its `switched` stands, nor for cutting back while any
     answer stands.

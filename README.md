@@ -147,7 +147,8 @@ goes on the same ranking and call lists. `lapsed` writes the family as `color (c
   or from when the stock runs out, whichever is later. The days short are those without stock among
   the 90 before today, leaving out any before the latest full order.
 - **Cutting back.** The salon is over 45 days short, and its latest purchase is neither a former one
-  nor a full order. It's never cutting back while a stock-up lasts, or while the family has lapsed.
+  nor a full order. It's never cutting back while the family has lapsed. Nor is it while a stock-up
+  lasts, if it has placed a full order on or after the day that this stock-up began.
 - **Likely loss.** The former worth times the days short, divided by 90. It's added to the salon's
   other losses, and a tie goes by the former worth.
 
@@ -157,8 +158,8 @@ This rule has limits too:
 - After some months the lower use becomes the salon's normal, and it drops off the lists.
 - It trusts the former rate. If a run of early orders made that too high, a salon can look short
   while it has stock.
-- Once tokens are the usual order, a double one is a stock-up, and hides the salon while it lasts.
-  NOTES.md asks about that.
+- A stock-up lasts at the rate of its own day. So if a salon that takes single tubes places one full
+  order, that can keep it off the lists for months.
 
 ## What's proved, and what's tested
 

@@ -32,8 +32,10 @@ pub fn find(kept: Kept, today: Date) -> Cutback? {
       and forecast.usual_order(bought[..count]) returns some(usual)
       and last_full_order(bought, usual) returns some(full)
       and forecast.from_purchases(bought) returns some(now)
-      and forecast.is_stock_up_lasting(bought, today) returns is_stocked {
+      and forecast.stocked_up_since(bought, today) returns stocked_up {
     short = days_short_since(full, before, bought[count..], today)
+    is_stocked = stocked_up is some(began)
+      and any purchase in bought { purchase.date >= began and 2 * purchase.amount > usual }
     is_cutting_back = was_steady(bought[..count], before, today)
       and short > 45
       and count < bought.size
@@ -74,7 +76,11 @@ pub fn find(kept: Kept, today: Date) -> Cutback? {
 
   now = forecast.from_purchases(kept.purchases) else panic("the former purchases are enough alone")
   if now.stage(today) == :lapsed { return none }
-  if forecast.is_stock_up_lasting(kept.purchases, today) { return none }
+
+  // Once single tubes are the usual order, two are a stock-up. So it takes a full order as well.
+  if forecast.stocked_up_since(kept.purchases, today) is some(began) and began <= full_order {
+    return none
+  }
 
   former_monthly_sales = before.rate.per_month() * kept.unit_price_of_first(count)
   Cutback { days_short, last_full_order: full_order, former_monthly_sales }

@@ -87,11 +87,21 @@ test "a salon that's living off a stock-up isn't cutting back, whatever its form
   expect short_on(497, stocked) == 60
 }
 
-// NOTES.md asks the owner about this.
-test "a stock-up counts even if it's smaller than a full order" {
+test "a stock-up that's smaller than a full order doesn't count" {
   weekly = steady + repeated(280, 16, 1, gap: 7)
-  expect short_on(392, weekly + [(392, 1)]) == 52
-  expect short_on(392, weekly + [(392, 2)]) is none
+  expect short_on(392, weekly + [(392, each(1, 2, 6))]) == 52
+}
+
+test "a stock-up counts with a full order on or after the day that it began, but not before" {
+  sparse = steady + repeated(280, 10, 1, gap: 14)
+  later = [(480, 1), (500, 1)]
+  expect short_on(500, sparse + [(420, 7)] + later) is none
+  expect short_on(500, sparse + [(420, 2), (427, 7)] + later) is none
+  expect short_on(500, sparse + [(420, 6)] + later) == 73
+  expect short_on(500, sparse + [(420, 2), (427, 6)] + later) == 68
+
+  // The full order began a stock-up that ran out on day 518.
+  expect short_on(520, sparse + [(420, 7), (519, each(1, 2))]) == 81
 }
 
 test "a salon that stocked up is only short once that has run out" {
@@ -147,12 +157,14 @@ fn plain_cutback(bought: [Purchase], today: Int) -> (Int, Date)? {
   }
 
   latest = bought[bought.size - 1]
+  is_stocked = forecast.stocked_up_since(bought, day(today)) is some(began)
+    and full_orders.any(order => order.date >= began)
   is_cutting_back = time.days_between(former[0].date, before.last_bought) >= 90
     and before.stage(day(today - 180)) != :lapsed
     and days_short > 45
     and not former.has(latest)
     and not full_orders.has(latest)
-    and not forecast.is_stock_up_lasting(bought, day(today))
+    and not is_stocked
     and forecast.from_purchases(bought)?.stage(day(today)) != :lapsed
   if is_cutting_back { (days_short, last_full_order) } else { none }
 }

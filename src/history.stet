@@ -50,10 +50,15 @@ pub fn usual_order(purchases: [Purchase]) -> Amount? {
   history.usual_order() else history.orders.last_where(order => not order.is_stock_up)?.amount
 }
 
-pub fn is_stock_up_lasting(purchases: [Purchase], today: Date) -> Bool {
-  claim result == (history_of(purchases).stock_up is some(lasting) and has_stock_on(lasting, today))
+// Returns the day that a stock-up began, or none unless one lasts today.
+pub fn stocked_up_since(purchases: [Purchase], today: Date) -> Date? {
+  claim match history_of(purchases).stock_up {
+    some(lasting) if has_stock_on(lasting, today) => result == lasting.began
+    else => result is none
+  }
 
-  history_of(purchases).stock_up?.habit_on(today) is not none
+  lasting = try history_of(purchases).stock_up
+  if lasting.habit_on(today) is none { none } else { lasting.began }
 }
 
 // The orders start with the first purchase, and only a stock-up's top-ups are missing from them.
