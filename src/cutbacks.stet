@@ -70,6 +70,10 @@ pub fn find(kept: Kept, today: Date) -> Cutback? {
   before = try former_forecast(former, today)
   full_order = last_full_order(kept.purchases, usual_order)
     else panic("the usual order is one of the former purchases")
+  prove if is_in_order {
+    every purchase in bought { 2 * purchase.amount <= usual_order or purchase.date <= full_order }
+  }
+
   from = max(today.day_number() - window_days, full_order.day_number())
   days_short = days_without_stock(before, later, from, today.day_number())
   if days_short <= max_days_short { return none }
@@ -121,6 +125,10 @@ fn is_full_order(purchase: Purchase, usual_order: Amount) -> Bool {
 }
 
 fn last_full_order(bought: [Purchase], usual_order: Amount) -> Date? {
+  claim if forecast.are_in_order(bought) and result is some(date) {
+    every purchase in bought { 2 * purchase.amount <= usual_order or purchase.date <= date }
+  }
+
   claim match result {
     some(date) => any at in 0..bought.size {
       bought[at].date == date and is_last_full_order(at, bought, usual_order)
