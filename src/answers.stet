@@ -159,6 +159,23 @@ pub fn is_settled(history: [Answer], supply: Supply, today: Date) -> Bool {
     }
   }
 
+  // No number of tokens undoes `switched`, or any answer while the salon is cutting back.
+  claim every at in 0..history.size {
+    if history[at].outcome is not :no_answer | :call_again
+        and (history[at].outcome == :switched or supply.cutback is not none)
+        and is_about(history[at], supply, today)
+        and not has_run_out(history[at], today)
+        and (every purchase in supply.purchases {
+          purchase.date < history[at].date
+            or cutbacks.is_token(purchase, supply.purchases, history[at].date)
+        })
+        and every later in at + 1..history.size {
+          history[later].outcome == :no_answer or not is_about(history[later], supply, today)
+        } {
+      result
+    }
+  }
+
   // Only an answer that is still running can hide a loss, and only until the salon buys again.
   claim if result {
     any answer in history {

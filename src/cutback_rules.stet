@@ -17,7 +17,7 @@ spec fn is_last_full_order(at: Int, bought: [Purchase], usual_order: Int) -> Boo
 
 // Nothing is a token for an answer unless something was bought 180 or more days before it.
 pub spec fn is_token(purchase: Purchase, bought: [Purchase], answered: Date) -> Bool {
-  opaque
+  opaque  // The proofs about the ranking and the lists get lost inside the usual order.
 
   former = bought.filter(each => answered.day_number() - each.date.day_number() >= 180)
   forecast.usual_order(former) is some(usual) and 2 * purchase.amount <= usual
