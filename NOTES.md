@@ -1,7 +1,11 @@
 # Notes
 
 ## Open questions
-None.
+- **Should two tubes prolong a stock-up that has a full order?** They do, since what counts as a
+  stock-up is unchanged, and that one protects the salon while it lasts. But it strains rule 13.
+  Take a salon that buys one tube every 14 days, and seven on 2026-05-25. It's cutting back again on
+  2026-08-31. If it takes two on 2026-08-17, that's another large order, and it's hidden through
+  September too. Letting only a full order prolong the protection would close the gap.
 
 ## Rules that must always hold
 1. A larger purchase pushes the expected reorder later, and a salon that stocked up with a full
@@ -34,15 +38,17 @@ None.
 - "Per week" means any seven days. So a salon that was listed on a Friday isn't on the next Monday's
   list, unless that is asked for again from Friday on.
 - A salon that still orders on time, but less than before, hasn't lapsed. Any purchase starts the
-  wait again, even a token amount or a free line, and so ends `will-order`, `stocked` or
-  `stopped` for a lapse. So a salon that says one of those while it's cutting back, buys a tube and
-  then lapses is listed.
+  wait again, even a token amount or a free line, and so ends `will-order`, `stocked` or `stopped`
+  for a lapse. So a salon that says one of those while it's cutting back, buys a tube and then
+  lapses is listed.
 - A line stays out of a purchase where joining would bring a stock-up's reorder forward. That goes
   by its day and not its size, or a larger line could be expected sooner than a smaller one.
 - Former purchases are grouped, and have returns taken off, as of today. So a recent return can
   change the former rate, and a purchase whose last line is under 180 days old isn't a former one.
+  The same goes for those that say what's a token for an answer.
 - If the last 12 former orders were all stock-ups, the former usual order is the last ordinary one.
 - `show` adds `answered` by the rule for cutting back only while the family is cutting back.
+  Otherwise it's by the rule for a lapse, even if the family is on track.
 - A family is only forecast after three purchases that span at least 28 days.
 - A faster pace replaces the median rate once it has held for three reorders and two usual gaps.
 - What a family is worth goes by the average price of its last 13 purchases, top-ups included.

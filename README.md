@@ -159,7 +159,8 @@ This rule has limits too:
 - It trusts the former rate. If a run of early orders made that too high, a salon can look short
   while it has stock.
 - A stock-up lasts at the rate of its own day. So if a salon that takes single tubes places one full
-  order, that can keep it off the lists for months.
+  order, that can keep it off the lists for months, and two tubes in that time can prolong it.
+  NOTES.md asks about that.
 
 ## What's proved, and what's tested
 
@@ -232,13 +233,14 @@ given. Those three are only tested, against a plain model.
   A `call-again` for another family doesn't lift it from what the salon had already bought, even if
   that family's products move in. Which products it had bought by then is only tested.
   The last thing that a salon said about a family is honored until it runs out or the salon buys
-  again, which for cutting back takes a full order. No answer is honored after its end, or for a
-  family that it isn't about.
+  again. No answer is honored after its end, or for a family that it isn't about.
+- No number of tokens ends `switched`, or any answer while the family is cutting back. This takes
+  the purchases and their usual order as given.
 
 **The ranking and the lists**
 - The ranking has exactly the salons with a family that has lapsed or is cutting back, and that no
   answer has settled, and names exactly those families. Their likely loss and their order are only
-  tested.
+  tested, and so is that an answer which has ended leaves the loss as it would have been.
 - Only such a salon is added to a call list, and a list's reasons to call it are exactly those
   families. When its representative's list is made, it's passed over only if that's full, or it's on
   another list within seven days.
@@ -254,5 +256,5 @@ Checked at run time: the book's checksum, and that its lists and answers keep th
 when it's read.
 
 One test plants lapses and cutbacks among 4,000 made-up salons with 1.5 million order lines, and
-expects exactly those to be found. At that size a command takes up to about two seconds and 600 MB.
+expects exactly those to be found. At that size a command takes up to about two seconds and 650 MB.
 The rules haven't been tried on a real wholesaler's orders.

@@ -104,6 +104,13 @@ test "a stock-up counts with a full order on or after the day that it began, but
   expect short_on(520, sparse + [(420, 7), (519, each(1, 2))]) == 81
 }
 
+// NOTES.md asks the owner about this.
+test "a double token prolongs a stock-up that has a full order" {
+  stocked = steady + repeated(280, 10, 1, gap: 14) + [(420, 7)] + repeated(434, 5, 1, gap: 14)
+  expect short_on(525, stocked + [(504, 1), (518, 1)]) is not none
+  expect short_on(525, stocked + [(504, 2), (518, 1)]) is none
+}
+
 test "a salon that stocked up is only short once that has run out" {
   topped_up = steady + [(280, 36)] + repeated(308, 9, 1)
   expect every today in 280..=424 { short_on(today, topped_up) is none }
