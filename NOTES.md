@@ -1,11 +1,12 @@
 # Notes
 
 ## Open questions
-- **Should two tubes prolong a stock-up that has a full order?** They do, since what counts as a
-  stock-up is unchanged, and that one protects the salon while it lasts. But it strains rule 13.
-  Take a salon that buys one tube every 14 days, and seven on 2026-05-25. It's cutting back again on
-  2026-08-31. If it takes two on 2026-08-17, that's another large order, and it's hidden through
-  September too. Letting only a full order prolong the protection would close the gap.
+- **Should a return that's swapped for free goods still come off a purchase?** It does, since a
+  return is never a sample, and the free goods are one unless something is paid for that day. Take a
+  salon that buys 12 tubes every 28 days, last on 2026-03-30, and swaps them for 12 free ones on
+  2026-04-06. It's listed from 2026-04-14, though it has stock until 2026-04-27. That's so for
+  another shade and for a replacement alike, so it strains rule 2. Sending a sample back takes from
+  a paid purchase too. For now, export a swap at its price, and cancel a sample that comes back.
 
 ## Rules that must always hold
 1. A larger purchase pushes the expected reorder later, and a salon that stocked up with a full
@@ -27,20 +28,26 @@
 12. A salon that keeps itself supplied by us at its former rate is never cutting back, whether it
     buys in bulk, in small orders, in other packs or as a replacement product.
 13. Purchases that are smaller than a full order never hide a salon that's cutting back by passing
-    for a stock-up.
+    for a stock-up. The one exception is that they may prolong a stock-up that has a full order.
 14. Cutting back never takes the place of a lapse, or changes its likely loss.
 15. Tokens never get a salon listed while its `switched` stands, nor for cutting back while any
     answer stands.
 16. Once its answer has run out, a salon that has lapsed or is cutting back is listed, with the same
     likely loss as if it had never answered.
+17. Samples never keep a salon that has stopped buying off the ranking, and never end an answer.
+18. Whether a line is a sample never depends on the order in which lines were imported.
 
 ## Other rules
 - "Per week" means any seven days. So a salon that was listed on a Friday isn't on the next Monday's
   list, unless that is asked for again from Friday on.
 - A salon that still orders on time, but less than before, hasn't lapsed. Any purchase starts the
-  wait again, even a token amount or a free line, and so ends `will-order`, `stocked` or `stopped`
-  for a lapse. So a salon that says one of those while it's cutting back, buys a tube and then
-  lapses is listed.
+  wait again, even a token amount, and so ends `will-order`, `stocked` or `stopped` for a lapse. So
+  a salon that says one of those while it's cutting back, buys a tube and then lapses is listed.
+- A bonus goes by the family that its product counts toward today. So a free replacement beside a
+  paid line of the old range is one, and an import of products can turn a bonus into a sample, or
+  back.
+- A bonus stays one if its paid line is sent back, but not if that's canceled or amended to 0.
+- `answer --family` is refused for a family of which the salon has only had samples.
 - A line stays out of a purchase where joining would bring a stock-up's reorder forward. That goes
   by its day and not its size, or a larger line could be expected sooner than a smaller one.
 - Former purchases are grouped, and have returns taken off, as of today. So a recent return can
