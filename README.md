@@ -160,7 +160,6 @@ This rule has limits too:
   while it has stock.
 - A stock-up lasts at the rate of its own day. So if a salon that takes single tubes places one full
   order, that can keep it off the lists for months, and two tubes in that time can prolong it.
-  NOTES.md asks about that.
 
 ## What's proved, and what's tested
 
