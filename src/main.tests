@@ -996,3 +996,69 @@ test "two tubes don't hide a salon as a stock-up, but a full order protects one"
       """
   })
 }
+
+// All of them bought 12 tubes every 28 days, up to 2025-12-08. Since then only S3 has paid for any.
+fn with_samples(scene: fn()) {
+  usual = ["S1", "S2", "S3", "S4"].flat_map(salon => tubes(salon, repeated(-112, 4, 12)))
+  later: List<Text> = [
+    "201,1,2026-01-19,S1,SH,2,9.00",
+    "201,2,2026-01-19,S1,TUBE,1,0.00",
+    "202,1,2026-02-02,S2,TUBE,2,0",
+    "203,1,2026-01-05,S3,TUBE,12,0",
+    "204,1,2026-01-05,S3,TUBE,12,6.50",
+    "204,2,2026-01-05,S3,SH,1,0",
+    "205,1,2025-12-10,S4,TUBE,24,0",
+    "206,1,2026-03-16,S4,TUBE,1,0",
+  ]
+
+  rows = usual + later
+  with_tool(() => {
+    write_products("new.csv", ["TUBE,color,60,ml,", "SH,shampoo,1000,ml,"])
+    write_orders("orders.csv", rows.map(row => row[..]))
+    expect output_of("products new.csv") == "Read 2 products. The catalog has 2.\n"
+    expect output_of("orders orders.csv")
+      == "orders.csv: 24 new lines, 0 already known, 0 amended.\n"
+    expect output_of("answer S2 stopped --today 2026-01-26")
+      == "Recorded for S2: 2026-01-26 stopped\n"
+    scene()
+  })
+}
+
+// The newest order is a sample each time, and there's no warning.
+test "a sample doesn't hide a lapse or end an answer, until it's given a price" with scenarios {
+  with_samples(() => {
+    expect output_of("lapsed --today 2026-02-02") == """
+      #  Loss a month  Salon  Name  Rep         Stopped buying
+      1         41.79  S1           unassigned  color
+      2         41.79  S4           unassigned  color
+
+      """
+    expect output_of("lapsed --today 2026-03-23") == """
+      #  Loss a month  Salon  Name  Rep         Stopped buying
+      1         61.29  S1           unassigned  color
+      2         61.29  S4           unassigned  color
+
+      """
+    write_orders("priced.csv", ["206,1,2026-03-16,S4,TUBE,1,6.50"])
+    expect output_of("orders priced.csv --amend")
+      == "priced.csv: 0 new lines, 0 already known, 1 amended.\n"
+    expect output_of("lapsed --today 2026-03-23") == """
+      #  Loss a month  Salon  Name  Rep         Stopped buying
+      1         61.29  S1           unassigned  color
+
+      """
+  })
+}
+
+test "a bonus counts, and a family that was only sampled is left out" with scenarios {
+  with_samples(() => {
+    expect output_of("show S3 --today 2026-02-02") == """
+      S3, rep: unassigned
+      Family  Uses a month  Worth  Usual gap  Last bought  Expected    Status
+      color       771.4 ml  69.64    28 days  2026-01-05   2026-03-02  stocked up
+
+      """
+    expect run_command("answer S3 stopped --family shampoo --today 2026-02-02")
+      == refused("salon S3 hasn't bought the family shampoo")
+  })
+}

@@ -121,8 +121,9 @@ fn of_salon(catalog: Catalog, replacements: Set<Text>, lines: [Line], today: Dat
     }
 
     family = tracked else continue
-    prove identical(family_lines, lines_in(catalog, family, lines))
-    found.push(of_family(catalog, replacements, family, family_lines, today) else continue)
+    counted = without_samples(family_lines)
+    prove identical(counted, lines_in(catalog, family, lines))
+    found.push(of_family(catalog, replacements, family, counted, today) else continue)
   }
 
   found.sorted_by(supply => supply.family[..])
@@ -130,6 +131,16 @@ fn of_salon(catalog: Catalog, replacements: Set<Text>, lines: [Line], today: Dat
 
 spec fn lines_in(catalog: Catalog, family: Str, lines: [Line]) -> [Line] {
   lines.filter(line => catalog.family_of(line.sku) == family)
+}
+
+// Takes one salon's lines for one family. Free goods are a sample, unless they're a bonus on a day
+// with a paid line.
+fn without_samples(lines: [Line]) -> List<Line> {
+  paid_days = Set.of(lines.filter_map(line => {
+    if line.quantity > 0 and line.price > 0 { line.date } else { none }
+  }))
+
+  lines.filter(line => line.quantity <= 0 or line.price > 0 or paid_days.has(line.date))
 }
 
 // Returns none if the salon kept nothing.
