@@ -271,3 +271,24 @@ test "exactly half of a small usual order is a token" {
   tell(edit book, outcome, story.answered_on)
   expect losses_on(book, today).is_empty()
 }
+
+test "samples never change a salon's losses, or end its answer" (
+  story: Story,
+  samples: [(Silence, Usual); 12],
+) {
+  paid = story.sales()
+  var sales = copy paid, sent_on = 200
+  for (wait, quantity) in samples {
+    sent_on += wait
+
+    // On the day of a paid line it would be a bonus. The next day never has one.
+    if paid.any(sale => sale.day == sent_on) { sent_on += 1 }
+    sales.push(Sale { day: sent_on, sku: "TUBE", quantity, price: 0, salon: "A" })
+  }
+
+  var sampled = book_of(sales), plain = book_of(paid)
+  outcome = each(answers.Outcome.all)
+  tell(edit sampled, outcome, story.answered_on)
+  tell(edit plain, outcome, story.answered_on)
+  for today in 240..840 by 30 { expect losses_on(sampled, today) == losses_on(plain, today) }
+}

@@ -1062,3 +1062,15 @@ test "a bonus counts, and a family that was only sampled is left out" with scena
       == refused("salon S3 hasn't bought the family shampoo")
   })
 }
+
+test "free goods are a bonus exactly while the book has their paid line" with scenarios {
+  with_samples(() => {
+    write_orders("paid.csv", ["207,1,2025-12-10,S4,TUBE,1,0.0001"])
+    _ = output_of("orders paid.csv")
+    expect statuses("S4", "2026-02-02") == ["stocked up"]
+    unpaid = each("0,6.50", "1,0")
+    write_orders("unpaid.csv", ["207,1,2025-12-10,S4,TUBE,{unpaid}"])
+    _ = output_of("orders unpaid.csv --amend")
+    expect statuses("S4", "2026-02-02") == ["lapsed, 28 days late"]
+  })
+}

@@ -110,6 +110,11 @@ fn price_in(cell: Str, separator: Str) -> Text {
   "{lines.values()[0].price}"
 }
 
+test "a price of 0 is 0, however it's written" {
+  cell = each("0.0", "0.00", "0.000", "0.00000", "00", ".00", "0.", "-0.00", "+0", " 0 ", "0E-8")
+  expect price_in(cell, each(",", ";")) == price_in("0", ",")
+}
+
 type Whole = Int where -20 <= it <= 1200
 type Digit = Int where 0 <= it <= 9
 

@@ -289,3 +289,90 @@ test "a full order that's sent back doesn't hide a cutback" {
   expect supplies_on(460, ordered)[0].cutback is none
   expect supplies_on(460, ordered + [kilos_of(:nova, -9, 460)])[0].cutback?.days_short == 78
 }
+
+const free_tubes = Sale { day: 120, sku: "TUBE", quantity: 6, price: 0 }
+
+test "free goods are a sample, unless the same salon pays for their family on the same date" {
+  paid = Sale { ..free_tubes, price: 5 }
+  beside = each(
+    Sale { ..paid, day: 119 },
+    Sale { ..paid, day: 121 },
+    Sale { ..paid, sku: "NOVA" },
+    Sale { ..paid, sku: "FREIGHT" },
+    Sale { ..paid, salon: "S2" },
+    Sale { ..paid, quantity: 0 },
+    Sale { ..paid, quantity: -1 },
+  )
+
+  expect supplies_on(200, tubes + [free_tubes, beside]) == supplies_on(200, tubes + [beside])
+}
+
+test "a bonus may be another product of the family, or its replacement" {
+  expect expected_reorders(tubes + [free_tubes, Sale { day: 120, sku: "BOX" }])
+    == [("color", day(210))]
+  bleach = List.filled_by(5, month => kilos_of(:classic, 1, month * 30))
+  expect expected_reorders(bleach + [Sale { day: 120, sku: "NOVA", price: 0 }])
+    == [("bleach", day(180))]
+}
+
+test "a bonus stays one if its paid line is sent back" {
+  paid = Sale { ..free_tubes, price: 5 }
+  expect expected_reorders(tubes + [free_tubes, paid, Sale { ..paid, day: 125, quantity: -6 }])
+    == [("color", day(150))]
+}
+
+test "a return with a price of 0 is still a return" {
+  expect expected_reorders(tubes + [Sale { ..free_tubes, quantity: -6 }]) == [("color", day(90))]
+}
+
+// NOTES.md asks the owner about this.
+test "a swap for free goods leaves only its return, whichever product they are" {
+  bought = List.filled_by(4, at => kilos_of(:classic, 6, at * 28))
+  swap = [kilos_of(:classic, -6, 91), Sale { ..kilos_of(each(Bleach.all), 6, 91), price: 0 }]
+  book = book_of(bought + swap)
+  expect (book.leads(day(98)).size, book.leads(day(99)).size) == (0, 1)
+}
+
+table Item | sku: Str  | family: Str {
+  tube     | "TUBE"    | "color"
+  box      | "BOX"     | "color"
+  classic  | "CLASSIC" | "bleach"
+  nova     | "NOVA"    | "bleach"
+}
+
+type NearDay = Int where 100 <= it <= 104
+type Few = Int where -1 <= it <= 3
+
+// These are crowded into a few days, so that free and paid lines often meet.
+data Deal { day: NearDay, item: Item, quantity: Few, is_free: Bool }
+
+fn Deal.sale(self) -> Sale {
+  Sale { day: @day, sku: @item.sku, quantity: @quantity, price: if @is_free { 0 } else { 5 } }
+}
+
+fn Deal.is_sample(self, deals: [Deal]) -> Bool {
+  @quantity > 0 and @is_free and not deals.any(other => {
+    other.quantity > 0
+      and not other.is_free
+      and other.day == @day
+      and other.item.family == @item.family
+  })
+}
+
+test "a sample is like a canceled line, in whatever order the lines are imported" (
+  placed: [(Deal, u8); 10],
+) {
+  deals = placed.map(each => each.0)
+  canceled =
+    deals.map(deal => if deal.is_sample(deals) { Deal { ..deal, quantity: 0 } } else { deal })
+  shuffled = placed.sorted_by(each => each.1).map(each => each.0)
+  expect supplies_on(200, tubes + shuffled.map(deal => deal.sale()))
+    == supplies_on(200, tubes + canceled.map(deal => deal.sale()))
+}
+
+test "every other line gives the stock that it would at any price" (deals: [Deal; 10]) {
+  priced =
+    deals.filter(deal => not deal.is_sample(deals)).map(deal => Deal { ..deal, is_free: false })
+  expect supplies_on(200, tubes + deals.map(deal => deal.sale())).map(supply => supply.purchases)
+    == supplies_on(200, tubes + priced.map(deal => deal.sale())).map(supply => supply.purchases)
+}
