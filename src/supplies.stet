@@ -70,7 +70,7 @@ spec fn lines_of(lines: [Line], salon: Str, today: Date) -> [Line] {
 }
 
 fn of_salon(catalog: Catalog, replacements: Set<Text>, lines: [Line], today: Date) -> List<Supply> {
-  // Each supply comes from all the lines that count toward its family, and no family is left out.
+  // Each supply comes from all of its family's lines apart from samples, and no family is left out.
   claim every supply in result {
     if of_family(
       catalog,
@@ -96,6 +96,9 @@ fn of_salon(catalog: Catalog, replacements: Set<Text>, lines: [Line], today: Dat
     }
   }
 
+  // Free goods alone never pass for a purchase, which could hide a lapse or end an answer.
+  claim every supply in result { is_paid_for(supply, catalog, lines) }
+
   var found = List<Supply>()
   groups = lines.group_by(line => catalog.family_of(line.sku))
   for tracked, family_lines in groups {
@@ -112,10 +115,17 @@ fn of_salon(catalog: Catalog, replacements: Set<Text>, lines: [Line], today: Dat
       }
     }
 
-    invariant every key, group in groups {
+    invariant every supply in found { is_paid_for(supply, catalog, lines) }
+    invariant every key, _ in groups {
       if not _rest.has(key)
           and key is some(done)
-          and of_family(catalog, replacements, done, group, today) returns some(_) {
+          and of_family(
+            catalog,
+            replacements,
+            done,
+            lines_in(catalog, done, lines),
+            today,
+          ) returns some(_) {
         any supply in found { supply.family == done }
       }
     }
@@ -130,17 +140,42 @@ fn of_salon(catalog: Catalog, replacements: Set<Text>, lines: [Line], today: Dat
 }
 
 spec fn lines_in(catalog: Catalog, family: Str, lines: [Line]) -> [Line] {
-  lines.filter(line => catalog.family_of(line.sku) == family)
+  non_samples(lines.filter(line => catalog.family_of(line.sku) == family))
+}
+
+// The salon paid for the family on the day of each purchase, and on the day that its wait began.
+spec fn is_paid_for(supply: Supply, catalog: Catalog, lines: [Line]) -> Bool {
+  of_its_family = lines.filter(line => catalog.family_of(line.sku) == supply.family)
+  has_paid_on(supply.last_bought, of_its_family)
+    and every purchase in supply.purchases { has_paid_on(purchase.date, of_its_family) }
+}
+
+spec fn has_paid_on(date: Date, lines: [Line]) -> Bool {
+  any line in lines { line.date == date and line.quantity > 0 and line.price > 0 }
+}
+
+spec fn non_samples(lines: [Line]) -> [Line] {
+  lines.filter(line => {
+    not (line.quantity > 0 and line.price == 0 and not has_paid_on(line.date, lines))
+  })
 }
 
 // Takes one salon's lines for one family. Free goods are a sample, unless they're a bonus on a day
 // with a paid line.
 fn without_samples(lines: [Line]) -> List<Line> {
+  claim identical(result, non_samples(lines))
+
   paid_days = Set.of(lines.filter_map(line => {
     if line.quantity > 0 and line.price > 0 { line.date } else { none }
   }))
 
   lines.filter(line => line.quantity <= 0 or line.price > 0 or paid_days.has(line.date))
+}
+
+pub proof fn samples_are_the_same_in_any_order(lines: [Line], reordered: [Line]) {
+  require is_permutation(lines, reordered)
+
+  claim is_permutation(non_samples(lines), non_samples(reordered))
 }
 
 // Returns none if the salon kept nothing.
@@ -156,6 +191,9 @@ fn of_family(
       and (every line in lines { line.quantity == 0 or supply.skus.has(line.sku) })
       and (any line in lines { line.quantity > 0 and line.date == supply.last_bought })
       and (supply.forecast is none or supply.forecast?.last_bought == supply.last_bought)
+      and every purchase in supply.purchases {
+        any line in lines { line.quantity > 0 and line.date == purchase.date }
+      }
   }
 
   // The purchases, the forecast and any cutback are the ones for all that was kept.
