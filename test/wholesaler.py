@@ -91,6 +91,11 @@ for code, story in stories.items():
         for days_ago, sku, quantity in purchases(family, story if family == "color" else "steady"):
             day = TODAY - timedelta(days_ago)
             lines.append(f"{len(lines)},1,{day},{code},{sku},{quantity},6.50")
+
+# Half of the salons that stopped have had a sample a month since.
+for code in [code for code, story in stories.items() if story == "stops"][::2]:
+    for days_ago in range(5, 150, 30):
+        lines.append(f"{len(lines)},1,{TODAY - timedelta(days_ago)},{code},color-dark,1,0.00")
 rng.shuffle(lines)
 third = len(lines) // 3
 header = "order,line,date,salon,sku,quantity,price"
