@@ -47,7 +47,9 @@
   paid line of the old range is one, and an import of products can turn a bonus into a sample, or
   back.
 - A bonus stays one if its paid line is sent back, but not if that's canceled or amended to 0.
-- `answer --family` is refused for a family of which the salon has only had samples.
+- `answer --family` is refused for a family of which the salon has only had samples. An
+  answer from an earlier release keeps the products that it was saved with. So it still follows one
+  that was only a sample then into another family, if the salon goes on to buy it.
 - A line stays out of a purchase where joining would bring a stock-up's reorder forward. That goes
   by its day and not its size, or a larger line could be expected sooner than a smaller one.
 - Former purchases are grouped, and have returns taken off, as of today. So a recent return can

@@ -56,6 +56,26 @@ toward none. That doesn't stop you moving one product by changing its own `famil
 history along, so a salon that had switched to it may be listed for the family that it left, and a
 blank family stops its tracking.
 
+## Samples
+
+A **sample** is a line with a positive quantity and a price of 0, written as 0, 0.00 or the like. It
+counts for nothing, like a canceled line. It doesn't start the wait again, add stock, change the
+rate or the worth, or end an answer. `show` leaves out a family of which the salon has only had
+samples.
+
+- Free goods are a **bonus** if the salon has a paid line of the same family on the same date, as in
+  "buy 12, get 12 free". A bonus counts as bought. A paid line has a positive quantity and a price
+  above 0. Paying for another family, or on another date, doesn't make a bonus.
+- A return is never a sample, whatever its price.
+- `orders` stores samples and counts them among its lines, and one can be the newest order for the
+  warning about old exports. If `--amend` gives a sample a price, it's a purchase.
+- A book from an earlier release follows this with no new import.
+
+This has limits:
+- A bonus that's dated even a day after its paid line is a sample.
+- A return comes off what was bought, even if it's a sample that came back, or was swapped for free
+  goods. So that salon can be listed while it has stock. NOTES.md asks about that.
+
 ## Calls and answers
 
 A representative has one list a week, of up to 10 salons or `--size N`. Running `calls` again that
@@ -92,10 +112,10 @@ Tokens have limits:
 
 ## How it decides
 
-- **Purchase.** That's its first line and those up to three days after that one, and it's dated by
-  its latest line. So lines on days 0, 3 and 5 are purchases on days 3 and 5. There's one rare
-  exception. If moving a purchase's day would bring the reorder forward while a stock-up lasts, the
-  later line is a purchase of its own.
+- **Purchase.** That's its first line and those up to three days after that one, apart from samples,
+  and it's dated by its latest line. So lines on days 0, 3 and 5 are purchases on days 3 and 5.
+  There's one rare exception. If moving a purchase's day would bring the reorder forward while a
+  stock-up lasts, the later line is a purchase of its own.
 - **Rate of use.** Packs are converted to the family's unit, and returns are taken off. A replaced
   product counts toward its replacement's family. The rate is the median of the rates between any
   two of the last 13 purchases, so one large order doesn't distort it.
@@ -170,11 +190,19 @@ command line, and printing the results, are only tested.
 - Each line of an accepted export is stored, once for its order and line number. Absorbing it again
   changes nothing, and it never disturbs another line, a list or an answer. Zeros before an
   all-digit number are dropped, however long it is.
-- A family's forecast is made from all of the salon's lines for it up to today, each taken once. A
-  return or a canceled line never passes for a purchase. The amounts that pack sizes and returns
-  come to are only tested, and so is that the order of the lines doesn't matter.
+- A family's forecast is made from all of the salon's lines for it up to today, apart from samples,
+  each taken once. A return or a canceled line never passes for a purchase. The amounts that pack
+  sizes and returns come to are only tested, and so is that the order of the lines doesn't matter.
 - A delivery that's kept is in a purchase that's dated at most three days after it. Which lines
   share a purchase is only tested, and so is that a later delivery never regroups earlier ones.
+
+**Samples**
+- A family's purchases, forecast, worth and cutback are worked out from its lines without exactly
+  the samples. Which lines those are doesn't depend on their order.
+- Every purchase is dated on a day when the salon paid for that family. So free goods on another day
+  never start the wait again, or count as buying again after an answer.
+- That samples still count for `orders` and for the warning is only tested, and so is reading a
+  price of 0.
 
 **Salon codes**
 - Looking up a code never gives another number, or a second spelling of a salon that has lines,
@@ -186,9 +214,9 @@ command line, and printing the results, are only tested.
 - A product and its replacement always count toward the same family.
 - After an import of products, all those with the same family count toward one family, and never
   toward none. That check refuses no other catalog. What a refusal names is only tested.
-- Buying any product of a family starts the wait for a reorder again, if nothing is sent back. If
-  it's a replacement or a current product, sending back other products that have been replaced never
-  takes anything off that purchase.
+- Buying any product of a family starts the wait for a reorder again, if it isn't a sample and
+  nothing is sent back. If it's a replacement or a current product, sending back other products that
+  have been replaced never takes anything off that purchase.
 - That switching leaves the forecast as it was is only tested, with returns of the newest stock too.
   Older stock that's sent back comes off its own purchases, so it can give another forecast.
 
@@ -254,6 +282,7 @@ given. Those three are only tested, against a plain model.
 Checked at run time: the book's checksum, and that its lists and answers keep their rules of dates
 when it's read.
 
-One test plants lapses and cutbacks among 4,000 made-up salons with 1.5 million order lines, and
-expects exactly those to be found. At that size a command takes up to about two seconds and 650 MB.
-The rules haven't been tried on a real wholesaler's orders.
+One test plants lapses and cutbacks among 4,000 made-up salons with 1.5 million order lines, sends
+samples to some that stopped, and expects exactly those lapses and cutbacks to be found. At that
+size a command takes up to about two seconds and 650 MB. The rules haven't been tried on a real
+wholesaler's orders.
