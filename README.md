@@ -183,101 +183,109 @@ This rule has limits too:
 
 ## What's proved, and what's tested
 
-The proofs cover any run that doesn't crash. They stop at the text: reading the files and the
-command line, and printing the results, are only tested.
+The proofs cover any run that doesn't crash. Four things are only tested, and the proofs take them
+as given:
+- **Text.** Reading the files and the command line, and printing the results.
+- **Purchases.** The amounts that pack sizes come to, what a return takes off, and which lines share
+  a purchase. Also that the order of the lines doesn't matter, and that a later delivery never
+  regroups earlier ones.
+- **What's learned.** The rate, the usual gap and the stock left from earlier orders, except while a
+  stock-up lasts. So it isn't proved in general that a salon which stops is listed in good time, or
+  that one with stock is left alone.
+- **Money.** The worth and the likely loss, and that the largest losses come first on the ranking
+  and get the places on a list.
+
+REVIEWS.md has cases where the program goes wrong outside the proofs. The rules below are proved,
+except where they say otherwise.
 
 **Order lines**
 - Each line of an accepted export is stored, once for its order and line number. Absorbing it again
-  changes nothing, and it never disturbs another line, a list or an answer. Zeros before an
-  all-digit number are dropped, however long it is.
-- A family's forecast is made from all of the salon's lines for it up to today, apart from samples,
-  each taken once. A return or a canceled line never passes for a purchase. The amounts that pack
-  sizes and returns come to are only tested, and so is that the order of the lines doesn't matter.
-- A delivery that's kept is in a purchase that's dated at most three days after it. Which lines
-  share a purchase is only tested, and so is that a later delivery never regroups earlier ones.
+  changes nothing, and it never disturbs another line, a list or an answer.
+- A family's purchases and forecast come from all of the salon's lines for it up to today, each
+  taken once. Only the samples are left out, and which those are doesn't depend on the lines' order.
+- Every purchase is dated on a day when the salon paid for that family. So a sample, a return or a
+  canceled line never starts the wait again, or counts as buying again after an answer. A sample
+  that's sent back is a return, and can still change who is listed.
+- A delivery that's kept is in a purchase that's dated at most three days after it.
+- That samples still count for `orders` and for the warning is only tested.
 
-**Samples**
-- A family's purchases, forecast, worth and cutback are worked out from its lines without exactly
-  the samples. Which lines those are doesn't depend on their order.
-- Every purchase is dated on a day when the salon paid for that family. So free goods on another day
-  never start the wait again, or count as buying again after an answer.
-- That samples still count for `orders` and for the warning is only tested, and so is reading a
-  price of 0.
-
-**Salon codes**
-- Looking up a code never gives another number, or a second spelling of a salon that has lines,
-  details, lists or answers. A code that's in use means itself. One is refused exactly when it
-  matches several in an older book, and none exactly. That every file and command looks its codes up
-  is only tested.
+**Leading zeros.** That every file and command applies these rules is only tested.
+- Zeros before an all-digit number are dropped, however long it is.
+- Looking up a salon's code never gives another number, or adds a second spelling of a known salon.
+- A code that's spelled as in the book means that salon. The lookup refuses any other spelling
+  exactly when it could mean several salons, as it can in an older book.
 
 **Replacements**
 - A product and its replacement always count toward the same family.
 - After an import of products, all those with the same family count toward one family, and never
-  toward none. That check refuses no other catalog. What a refusal names is only tested.
+  toward none. That check refuses only a catalog that would break this rule.
 - Buying any product of a family starts the wait for a reorder again, if it isn't a sample and
-  nothing is sent back. If it's a replacement or a current product, sending back other products that
-  have been replaced never takes anything off that purchase.
+  nothing is sent back. For a replacement or a current product, that holds even if the salon sends
+  back other products that have been replaced.
 - That switching leaves the forecast as it was is only tested, with returns of the newest stock too.
-  Older stock that's sent back comes off its own purchases, so it can give another forecast.
+  Sending back older stock, or swapping for free goods, can change it.
 
-**Forecasts.** These take the learned rate, the usual gap and the stock left from ordinary orders as
-given. Those three are only tested, against a plain model.
-- A family has a forecast exactly when it has three purchases that span 28 days.
-- Making the latest purchase larger never gains or loses a forecast, and never brings the expected
-  reorder forward. Once that's later than the usual gap, each further day's supply puts it off by at
-  least a day. The reorder is never expected before the day that the latest purchase would run out.
-- A forecast is called lapsed exactly when it's as late as described above.
+**Forecasts**
+- A family has a forecast exactly when it has three or more purchases that span at least 28 days.
+- Making the latest purchase larger never brings the expected reorder forward. Once that's later
+  than the usual gap, each further day's supply puts it off by at least a day.
+- The reorder is never expected before the day that the latest purchase would run out.
+- A family has lapsed exactly when its expected reorder is as late as "How it decides" says.
 
 **Stock-ups**
 - A stock-up begins exactly when "How it decides" says. It ends exactly when its stock runs out, or
-  in one of the three early ways. What's learned after it has ended is only tested.
+  in one of the three early ways.
 - While it lasts, the next purchase leaves the rate and the usual gap as they were, and never brings
-  the expected reorder forward. If the stock outlasted the usual gap, it puts the reorder off by at
-  least its own supply. It adds at most a day more than that, unless the usual gap from that
-  purchase ends later. That a line which joins the latest purchase never brings the reorder forward
+  the expected reorder forward. That a line which joins the latest purchase doesn't bring it forward
   either is only tested.
-- One case is proved from start to end. A salon has never doubled an order, and then buys twice its
-  largest, with enough history for a forecast. While that lasts, it only tops up, each time with at
-  most two thirds of its last ordinary order, and in all with less than the stock-up or less than it
-  has used. However often it does so, it's never expected before the stock-up alone would have been.
-  If it then stops, it lapses once its stock and its grace have run out, to within two days.
+- That next purchase puts the reorder off by its own supply, to within a day, unless the stock is so
+  low that the usual gap sets the date.
+- One case is proved from start to end: a salon that has never doubled an order buys twice its
+  largest, with enough history for a forecast, and then only tops up.
+  - Each top-up has to come while there's stock, and be at most two thirds of the last ordinary
+    order. Together they have to stay below the stock-up, or below what has been used since.
+  - However many there are, the salon is never expected sooner than after the stock-up alone.
+  - If it then stops, it lapses at most two days after its stock and its grace have run out. The
+    stock counts as lasting at least the usual gap.
 
-**Cutting back.** These take the purchases and the learned rates as given.
-- Where the former purchases give a forecast and a usual order, a family is cutting back exactly
-  when the rule above says, with the days short that it gives. With no former forecast, it never is.
-  The former worth is only tested, and so is the usual order after 12 stock-ups in a row.
-- A salon isn't cutting back if, counting from its former expected reorder, all that it has bought
-  has never been more than 45 days behind its former rate, whatever the sizes of its orders. That
-  packs and replacements make no difference is only tested.
-- However they're timed, the later purchases take no more off the days short than all of their
-  supply, unless one is a full order.
+**Cutting back**
+- A family is cutting back exactly when the rule above says, with the days short that it gives. The
+  case where the last 12 former orders were all stock-ups is only tested.
+- A salon that has never fallen over 45 days behind its former rate isn't cutting back, whatever the
+  sizes of its orders. That counts from its former expected reorder.
+- However they're timed, purchases that are smaller than a full order take no more off the days
+  short than the days that they supply.
 - A family that has lapsed is never cutting back.
 
-**Answers**
+**Answers.** An answer about one family is saved with a list of products, and follows those into
+other families. These rules take that list as given. It isn't proved to be just what the salon had
+bought, and it can be wrong (REVIEWS.md).
 - An answer is stored with the end that the table or `--until` gives it, and no other is lost.
-- An answer stands exactly when the rules here and in NOTES.md say. So a `do-not-call`, for the
-  salon or for one family, is honored until its end date or a `call-again` that covers the family.
-  A `call-again` for another family doesn't lift it from what the salon had already bought, even if
-  that family's products move in. Which products it had bought by then is only tested.
-  The last thing that a salon said about a family is honored until it runs out or the salon buys
-  again. No answer is honored after its end, or for a family that it isn't about.
-- No number of tokens ends `switched`, or any answer while the family is cutting back. This takes
-  the purchases and their usual order as given.
+- An answer stands exactly when the rules here and in NOTES.md say. None is honored after its end,
+  or for a family that it isn't about.
+- A `do-not-call` is honored until its end date, or a `call-again` that covers the family. A
+  `call-again` for another family doesn't lift it from what the salon had already bought, even if
+  that family's products move in.
+- The last thing that a salon said about a family is honored until it runs out or the salon buys
+  again.
+- No number of tokens ends `switched`, or any answer while the family is cutting back. A token is a
+  whole purchase, so a tube that joins a full order from just before the answer isn't one.
 
 **The ranking and the lists**
 - The ranking has exactly the salons with a family that has lapsed or is cutting back, and that no
-  answer has settled, and names exactly those families. Their likely loss and their order are only
-  tested, and so is that an answer which has ended leaves the loss as it would have been.
-- Only such a salon is added to a call list, and a list's reasons to call it are exactly those
-  families. When its representative's list is made, it's passed over only if that's full, or it's on
-  another list within seven days.
+  answer has settled. It names exactly those families.
+- Only such a salon is added to a call list, and the list gives exactly those families as reasons.
+- When its representative's list is made, such a salon is passed over only if that's full, or if
+  it's on another list within seven days.
 - The saved lists never have a salon twice within seven days, even for different representatives.
-  That importing products or salons keeps the lists and the answers is only tested.
 
 **Saving**
 - A run saves one file at most once, after it has taken the lock and read the book. A command that's
-  refused saves nothing. That a crash, a power cut or two runs at once never lose or half-save
-  anything is only tested, and so is reading a book from an earlier release.
+  refused saves nothing.
+- The rest is only tested:
+  - What a run changed is there for the next, and a book from an earlier release can be read.
+  - Importing products or salons stores them, and keeps the lists and the answers.
+  - A crash, a power cut or two runs at once never lose or half-save anything.
 
 Checked at run time: the book's checksum, and that its lists and answers keep their rules of dates
 when it's read.
