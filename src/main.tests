@@ -1074,3 +1074,45 @@ test "free goods are a bonus exactly while the book has their paid line" with sc
     expect statuses("S4", "2026-02-02") == ["lapsed, 28 days late"]
   })
 }
+
+// Returns a row for each day, product, quantity and price.
+fn billed(salon: Str, lines: [(Int, Str, Int, Str)]) -> List<Text> {
+  List.filled_by(lines.size, at => {
+    (number, sku, quantity, price) = lines[at]
+    "{salon}/{number},{at},{day(number)},{salon},{sku},{quantity},{price}"
+  })
+}
+
+// It takes 12 on each of these days.
+fn dozens(salon: Str, days: [Int], sku: Str = "A", price: Str = "6.50") -> List<Text> {
+  billed(salon, days.map(number => (number, sku, 12, price)))
+}
+
+// Imports the rows. A, B, OLD and NEW are color, and OLD was replaced by NEW.
+fn with_color_orders(rows: [Text], scene: fn()) {
+  with_tool(() => {
+    write_products("color.csv", [
+      "A,color,60,ml,", "B,color,60,ml,", "OLD,color,60,ml,NEW", "NEW,color,60,ml,",
+    ])
+    write_orders("orders.csv", rows.map(row => row[..]))
+    expect output_of("products color.csv") == "Read 4 products. The catalog has 4.\n"
+    expect output_of("orders orders.csv")
+      == "orders.csv: {rows.size} new lines, 0 already known, 0 amended.\n"
+    scene()
+  })
+}
+
+fn twice_as_often() -> List<Text> {
+  dozens("S8", List.filled_by(12, at => at * 28 - 336) + List.filled_by(7, at => at * 14))
+}
+
+test "a salon that orders twice as often, and then stops, isn't stocked up" with scenarios {
+  with_color_orders(twice_as_often(), () => {
+    expect output_of("show S8 --today 2026-05-18") == """
+      S8, rep: unassigned
+      Family  Uses a month   Worth  Usual gap  Last bought  Expected    Status
+      color     1,542.9 ml  167.14    28 days  2026-03-30   2026-04-27  lapsed, 21 days late
+
+      """
+  })
+}
