@@ -403,6 +403,25 @@ test "a salon that only slows down is expected within two of its gaps" (
   expect learned(purchases).days_covered <= 2 * slower_gap
 }
 
+// It buys more, or more often, or both, and uses each order up by the next.
+test "any faster pace is the rate once it has held for three reorders and two usual gaps" (
+  gap: Gap,
+  before: Count,
+  amount: Ordinary,
+  shorter_by: u8,
+) {
+  faster_gap = gap - shorter_by % (gap - 3)
+  for reorders in 3..=12 {
+    found = learned(
+      repeated(0, before + 2, 10, gap)
+        + repeated((before + 2) * gap, reorders + 1, amount, faster_gap)
+    )
+    if reorders * faster_gap < 2 * found.usual_gap { continue }
+    expect found.rate.amount * faster_gap == amount * found.rate.days
+    expect found.days_covered == found.usual_gap
+  }
+}
+
 type Small = Int where 1 <= it <= 30
 
 // The usual order is at least 560, and lasts four gaps.
