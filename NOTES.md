@@ -59,7 +59,6 @@
 - `show` adds `answered` by the rule for cutting back only while the family is cutting back.
   Otherwise it's by the rule for a lapse, even if the family is on track.
 - A family is only forecast after three purchases that span at least 28 days.
-- A faster pace replaces the median rate once it has held for three reorders and two usual gaps.
 - What a family is worth goes by the average price of its last 13 purchases, top-ups included.
 - A return comes off the latest earlier purchases of that product, and then off the rest of its
   family. If the product has been replaced, that's only the other replaced products which replace

@@ -119,6 +119,9 @@ Tokens have limits:
 - **Rate of use.** Packs are converted to the family's unit, and returns are taken off. A replaced
   product counts toward its replacement's family. The rate is the median of the rates between any
   two of the last 13 purchases, so one large order doesn't distort it.
+- **Faster pace.** It's judged over the fewest latest reorders, three or more, that span two usual
+  gaps. If each of those came at more than the median rate, the slowest of them is the rate. The
+  usual gap is still the median of the last 12, so it can take seven reorders to catch up.
 - **Expected reorder.** That's when the last purchase and what was left on the shelf run out, but
   never sooner than the salon's usual gap between purchases. If the salon's rate was over a quarter
   higher when it placed an earlier order, that order runs out at the old rate.

@@ -191,15 +191,20 @@ fn median_rate(cycles: [Cycle]) -> Rate {
   rates[(rates.size - 1) / 2]
 }
 
-// Returns the rate that all of the latest cycles reached, or none if they're too few or too short.
+// Takes the fewest latest cycles that are enough to change the pace, and returns the rate that they
+// all reached. Returns none if even all of the cycles are too few or too short.
 fn sustained_rate(cycles: [Cycle]) -> Rate? {
-  latest = cycles.last_items(reorders_to_change_pace)
-  if latest.size < reorders_to_change_pace { return none }
-  if rate_over(latest).days < gaps_to_change_pace * median_gap(cycles) { return none }
+  min_days = gaps_to_change_pace * median_gap(cycles)
+  for count in reorders_to_change_pace..=cycles.size {
+    latest = cycles.last_items(count)
+    if rate_over(latest).days < min_days { continue }
 
-  var rates = latest.map(cycle => rate_over([cycle]))
-  rates.sort_with(is_slower)
-  rates[0]
+    var rates = latest.map(cycle => rate_over([cycle]))
+    rates.sort_with(is_slower)
+    return rates[0]
+  }
+
+  none
 }
 
 fn rate_over(cycles: [Cycle]) -> Rate {

@@ -189,10 +189,12 @@ fn plain_pace(recent: [(Int, Int)]) -> (Int, Int) {
   }
 
   median = paces.sorted_by(per_day)[(paces.size - 1) / 2]
-  newest = recent.last_items(3)
-  is_faster = newest.size == 3
-    and newest.sum(order => order.1) >= 2 * plain_gap(recent)
-    and newest.all(order => per_day(order) > per_day(median))
+  count = List.filled_by(recent.size + 1, at => at).first_where(size => {
+    size >= 3 and recent.last_items(size).sum(order => order.1) >= 2 * plain_gap(recent)
+  }) else return median
+
+  newest = recent.last_items(count)
+  is_faster = newest.all(order => per_day(order) > per_day(median))
   if is_faster { newest.sorted_by(per_day)[0] } else { median }
 }
 
