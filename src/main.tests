@@ -1116,3 +1116,16 @@ test "a salon that orders twice as often, and then stops, isn't stocked up" with
       """
   })
 }
+
+fn back_after_a_year() -> List<Text> { dozens("S3", [-364, -336, -308, 28, 56, 84]) }
+
+test "a salon that comes back, and then leaves again, is listed in good time" with scenarios {
+  with_color_orders(back_after_a_year(), () => {
+    expect output_of("show S3 --today 2026-05-18") == """
+      S3, rep: unassigned
+      Family  Uses a month  Worth  Usual gap  Last bought  Expected    Status
+      color       771.4 ml  83.57    28 days  2026-03-30   2026-04-27  lapsed, 21 days late
+
+      """
+  })
+}
