@@ -424,6 +424,23 @@ test "any faster pace is the rate once it has held for three reorders and two us
   }
 }
 
+type Rhythm = Int where 4 <= it <= 60
+type DaysAway = Int where 1 <= it <= 1000
+
+test "wherever one absence falls, a steady salon keeps its rate and isn't stocked up" (
+  gap: Rhythm,
+  before: Count,
+  days_away: DaysAway,
+) {
+  count = before + max(2, 28.ceil_div(gap))
+  comes_back = (count - 1) * gap + max(3 * gap, gap + 14) + days_away
+  for after in 1..=26 {
+    found = learned(repeated(0, count, 12, gap) + repeated(comes_back, after, 12, gap))
+    expect found.rate.amount * gap == 12 * found.rate.days
+    expect (found.usual_gap, found.days_covered) == (gap, gap)
+  }
+}
+
 type Small = Int where 1 <= it <= 30
 
 // The usual order is at least 560, and lasts four gaps.
