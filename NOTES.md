@@ -36,6 +36,7 @@
     likely loss as if it had never answered.
 17. Samples never keep a salon that has stopped buying off the ranking, and never end an answer.
 18. Whether a line is a sample never depends on the order in which lines were imported.
+19. One absence never makes a steady salon look stocked up.
 
 ## Other rules
 - "Per week" means any seven days. So a salon that was listed on a Friday isn't on the next Monday's
@@ -59,6 +60,8 @@
 - `show` adds `answered` by the rule for cutting back only while the family is cutting back.
   Otherwise it's by the rule for a lapse, even if the family is on track.
 - A family is only forecast after three purchases that span at least 28 days.
+- Absences are counted among all 13 purchases that a rate is learned from, and not for each pair.
+  The time that a faster pace has held counts a lone absence only up to the expected reorder too.
 - What a family is worth goes by the average price of its last 13 purchases, top-ups included.
 - A return comes off the latest earlier purchases of that product, and then off the rest of its
   family. If the product has been replaced, that's only the other replaced products which replace

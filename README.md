@@ -122,6 +122,10 @@ Tokens have limits:
 - **Faster pace.** It's judged over the fewest latest reorders, three or more, that span two usual
   gaps. If each of those came at more than the median rate, the slowest of them is the rate. The
   usual gap is still the median of the last 12, so it can take seven reorders to catch up.
+- **Absence.** That's a gap between purchases if, by the forecast from its start, the family had
+  lapsed by its end, and it's over three times the wait for the expected reorder. Where a rate is
+  learned from purchases with exactly one absence between them, that gap counts only up to the
+  expected reorder. The usual gap and the shelf still go by real days.
 - **Expected reorder.** That's when the last purchase and what was left on the shelf run out, but
   never sooner than the salon's usual gap between purchases. If the salon's rate was over a quarter
   higher when it placed an earlier order, that order runs out at the old rate.
@@ -135,6 +139,12 @@ Tokens have limits:
   expected to last.
 - **Likely loss.** The family's usual sales in 30 days, times the share of the time since the last
   purchase that the salon has gone without. It's an estimate for ranking, not a probability.
+
+Some time away counts in full, and lowers the rate. So a salon that comes back can still look stocked
+up, and be listed late, if:
+- its last 13 purchases have two or more absences between them, which is taken for a habit,
+- it left before it had a forecast, or
+- the gap was at most three times the wait.
 
 The orders can't always tell a stock-up from an ordinary order, so the rule has limits:
 - A purchase isn't a stock-up if it's under twice the usual order, or comes before there's enough

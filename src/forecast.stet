@@ -16,6 +16,9 @@ const min_grace_days = 14
 const reorders_to_change_pace = 3
 const gaps_to_change_pace = 2
 
+// An absence is a lapse that's over this many times the wait for the expected reorder.
+const waits_in_an_absence = 3
+
 // An amount of a family, in thousandths of its unit.
 pub type Amount = i128 where it > 0
 
@@ -109,11 +112,12 @@ data Habit { rate: Rate, usual_gap: Days, leftover: Stock }
 // What's on the shelf, as an Amount times `rate.days`, so that a day uses `rate.amount` of it.
 type Stock = i128 where it >= 0
 
-// The time from one order to the next, and what was bought at its start.
-data Cycle { amount: Amount, days: Days }
+// The time from one order to the next, and what was bought at its start. If it ends in an absence,
+// `days_away` of its days came after the expected reorder.
+data Cycle { amount: Amount, days: Days, days_away: Int = 0 }
 
-// Returns none if there's too little history to learn from.
-fn learn(orders: [Order], last_bought: Date) -> Habit? {
+// Returns none if there's too little history to learn from. `days_away` is for the last cycle.
+fn learn(orders: [Order], last_bought: Date, days_away: Int) -> Habit? {
   claim (result is not none) == can_learn(orders, last_bought)
 
   earlier = orders.last_items(cycles_remembered)
@@ -121,7 +125,7 @@ fn learn(orders: [Order], last_bought: Date) -> Habit? {
   if time.days_between(orders[0].date, last_bought) < min_history_days { return none }
 
   // The older half is only for the pace at which the newer half was bought.
-  cycles = cycles_of(orders.last_items(2 * cycles_remembered), last_bought)
+  cycles = cycles_of(orders.last_items(2 * cycles_remembered), last_bought, days_away)
   first = cycles.size - earlier.size
   rate = usage_rate(cycles[first..])
   var leftover: Stock = 0
@@ -133,12 +137,15 @@ fn learn(orders: [Order], last_bought: Date) -> Habit? {
   Habit { rate, usual_gap: median_gap(cycles[first..]), leftover }
 }
 
-fn cycles_of(orders: [Order], last_bought: Date) -> List<Cycle> {
+fn cycles_of(orders: [Order], last_bought: Date, days_away: Int) -> List<Cycle> {
   var cycles = List<Cycle>()
   for at, order in orders {
-    next = orders.get(at + 1)?.date else last_bought
-    days = time.days_between(order.date, next)
-    cycles.push(Cycle { amount: order.amount + order.top_ups, days })
+    next = orders.get(at + 1)
+    cycles.push(Cycle {
+      amount: order.amount + order.top_ups,
+      days: time.days_between(order.date, next?.date else last_bought),
+      days_away: next?.days_away else days_away,
+    })
   }
 
   cycles
@@ -174,9 +181,17 @@ spec fn can_learn(earlier: [Order], last_bought: Date) -> Bool {
 }
 
 fn usage_rate(cycles: [Cycle]) -> Rate {
-  median = median_rate(cycles)
-  recent = sustained_rate(cycles) else return median
+  counted = without_lone_absence(cycles)
+  median = median_rate(counted)
+  recent = sustained_rate(counted, median_gap(cycles)) else return median
   if is_slower(median, recent) { recent } else { median }
+}
+
+// A salon that was away once wasn't living off its last order all that time. If it has been away
+// twice, that's how it buys.
+fn without_lone_absence(cycles: [Cycle]) -> List<Cycle> {
+  if cycles.count(cycle => cycle.days_away > 0) != 1 { return cycles }
+  cycles.map(cycle => Cycle { amount: cycle.amount, days: cycle.days - cycle.days_away })
 }
 
 // Takes the median over every stretch of cycles. A mean would be thrown by one large purchase or
@@ -193,11 +208,10 @@ fn median_rate(cycles: [Cycle]) -> Rate {
 
 // Takes the fewest latest cycles that are enough to change the pace, and returns the rate that they
 // all reached. Returns none if even all of the cycles are too few or too short.
-fn sustained_rate(cycles: [Cycle]) -> Rate? {
-  min_days = gaps_to_change_pace * median_gap(cycles)
+fn sustained_rate(cycles: [Cycle], usual_gap: Days) -> Rate? {
   for count in reorders_to_change_pace..=cycles.size {
     latest = cycles.last_items(count)
-    if rate_over(latest).days < min_days { continue }
+    if rate_over(latest).days < gaps_to_change_pace * usual_gap { continue }
 
     var rates = latest.map(cycle => rate_over([cycle]))
     rates.sort_with(is_slower)
@@ -252,6 +266,13 @@ pub fn Forecast.stage(self, today: Date) -> Stage {
   if days_late > max(@days_covered / 2, min_grace_days) { return :lapsed }
   if days_late >= 0 { return :due }
   if 2 * @days_covered >= 3 * @usual_gap { :stocked_up } else { :on_track }
+}
+
+// Returns how late a purchase on this date is if it ends an absence, and otherwise 0.
+fn Forecast.days_away(self, date: Date) -> Int {
+  is_absence = time.days_between(@last_bought, date) > waits_in_an_absence * @days_covered
+    and @stage(date) == :lapsed
+  if is_absence { Int(@days_late(date)) } else { 0 }
 }
 
 // A lapse is being late by over two weeks, and by over half of the time that the stock covered.

@@ -134,29 +134,44 @@ test "a salon is shown as stocked up from one and a half usual gaps" {
 type Ordinary = Int where 10 <= it <= 19
 type Lasts = Int where 14 <= it <= 45
 
-// A plain version of the rules in README.md and NOTES.md. A pace is an amount and its days.
+// Each break is the place of an order, and the days that are added to the gap after it.
 test "ordinary orders give the forecast that a plain model does" (
   first: [(Ordinary, Lasts); 2],
   more: List<(Ordinary, Lasts)>,
   last: Ordinary,
+  breaks: [(u8, u8)?; 3],
 ) {
-  orders = ((copy first[..]) + more).map(order => (Int(order.0), Int(order.1)))
-  var purchases = List<(Int, Int)>(), today = 0
-  for (amount, days) in orders {
+  var drawn = ((copy first[..]) + more).map(order => (Int(order.0), Int(order.1)))
+  for (place, days) in breaks.filter_map(each => each) { drawn[place % drawn.size].1 += days }
+
+  var orders = List<(Int, Int, Int)>(), purchases = List<(Int, Int)>(), today = 0
+  for (amount, days) in drawn {
+    wait = if orders.size >= 2 { plain_wait(orders, amount) } else { days }
+    is_absence = days > wait + 14 and days > 3 * wait
+    orders.push((amount, days, if is_absence { wait } else { days }))
     purchases.push((today, amount))
     today += days
   }
 
+  found = learned(purchases + [(today, last)])
+  (used, parts) = plain_pace(orders.last_items(12))
+  expect found.rate.amount * parts == used * found.rate.days
+  expect found.usual_gap == plain_gap(orders.last_items(12))
+  expect found.expected_reorder() == day(today + plain_wait(orders, last))
+}
+
+// A plain version of the rules in README.md and NOTES.md. An order is an amount, its days, and
+// those days apart from any absence. A pace is an amount and its days.
+fn plain_wait(orders: [(Int, Int, Int)], last: Int) -> Int {
   recent = orders.last_items(12)
-  gap = plain_gap(recent)
 
   // The shelf is followed a day at a time, in parts of a unit that a day uses a whole number of.
   (used, parts) = plain_pace(recent)
   var shelf = 0, days_of_stock = 0
   for at in orders.size - recent.size..orders.size {
-    (amount, days) = orders[at]
+    (amount, days, _) = orders[at]
     (used_then, parts_then) = if at < 2 {
-      orders[..2].sorted_by(per_day)[0]
+      orders[..2].map(order => (order.0, order.1)).sorted_by(per_day)[0]
     } else {
       plain_pace(orders[..at].last_items(12))
     }
@@ -172,15 +187,16 @@ test "ordinary orders give the forecast that a plain model does" (
     days_of_stock += 1
   }
 
-  found = learned(purchases + [(today, last)])
-  expect found.rate.amount * parts == used * found.rate.days
-  expect found.usual_gap == gap
-  expect found.expected_reorder() == day(today + max(days_of_stock, gap))
+  max(days_of_stock, plain_gap(recent))
 }
 
-fn plain_gap(recent: [(Int, Int)]) -> Int { recent.map(order => order.1).sorted()[recent.size / 2] }
+fn plain_gap(recent: [(Int, Int, Int)]) -> Int {
+  recent.map(order => order.1).sorted()[recent.size / 2]
+}
 
-fn plain_pace(recent: [(Int, Int)]) -> (Int, Int) {
+fn plain_pace(orders: [(Int, Int, Int)]) -> (Int, Int) {
+  is_a_habit = orders.count(order => order.2 < order.1) >= 2
+  recent = orders.map(order => (order.0, if is_a_habit { order.1 } else { order.2 }))
   var paces = List<(Int, Int)>()
   for from in 0..recent.size {
     for end in from + 1..=recent.size {
@@ -190,7 +206,7 @@ fn plain_pace(recent: [(Int, Int)]) -> (Int, Int) {
 
   median = paces.sorted_by(per_day)[(paces.size - 1) / 2]
   count = List.filled_by(recent.size + 1, at => at).first_where(size => {
-    size >= 3 and recent.last_items(size).sum(order => order.1) >= 2 * plain_gap(recent)
+    size >= 3 and recent.last_items(size).sum(order => order.1) >= 2 * plain_gap(orders)
   }) else return median
 
   newest = recent.last_items(count)
@@ -439,6 +455,30 @@ test "wherever one absence falls, a steady salon keeps its rate and isn't stocke
     expect found.rate.amount * gap == 12 * found.rate.days
     expect (found.usual_gap, found.days_covered) == (gap, gap)
   }
+}
+
+test "an absence is a lapse that's over three times the wait" {
+  expect [84, 85].map(gap => outlook(repeated(0, 3, 12) + [(56 + gap, 12)]).0) == [7, 12]
+
+  // Over three times four days isn't yet a lapse.
+  often = repeated(0, 1, 72) + repeated(24, 3, 12, gap: 4)
+  expect [18, 19].map(gap => outlook(often + repeated(32 + gap, 2, 12, gap: 4)).0) == [62, 84]
+}
+
+test "a gap isn't an absence unless there was a forecast at its start" {
+  expect outlook(repeated(0, 2, 12) + repeated(364, 3, 12)).0 == 2
+}
+
+test "two absences count in full, until the first is forgotten" {
+  seasons = repeated(0, 3, 12) + repeated(364, 3, 12)
+  expect outlook(seasons + repeated(728, 3, 12)).0 == 2
+  expect outlook(seasons + repeated(448, 9, 12) + repeated(1000, 3, 12)) == (12, 28, 1084)
+}
+
+test "an absence after a stock-up goes by the forecast from its last top-up" {
+  stocked = repeated(112, 2, 12) + [(168, 72), (175, 6)]
+  expect outlook(stocked) == (12, 28, 350)
+  expect [525, 526].map(gap => outlook(stocked + [(175 + gap, 12)]).0) == [4, 12]
 }
 
 type Small = Int where 1 <= it <= 30

@@ -9,9 +9,19 @@ const usual_order_days = 91
 const promotion_days = 42
 
 // A purchase, with any top-ups that followed it while a stock-up lasted.
-data Order { date: Date, amount: Amount, is_stock_up: Bool, top_ups: i128 = 0 }
+data Order {
+  date: Date,
+  amount: Amount,
+  is_stock_up: Bool,
+  days_away: Int,  // how late it was, if it ended an absence
+  top_ups: i128 = 0,
+}
 
-pub type History { orders: List<Order> = [], stock_up: StockUp? = none }
+pub type History {
+  orders: List<Order> = [],
+  stock_up: StockUp? = none,
+  stocked_forecast: Forecast? = none,  // the latest purchase's, if it came during a stock-up
+}
 
 pub fn History.new() -> History { History {} }
 
@@ -76,7 +86,21 @@ spec fn History.covers(self, purchases: [Purchase]) -> Bool {
 
 // It goes by the next purchase's date and not its size, so a larger one is never expected sooner.
 fn History.habit_on(self, date: Date) -> Habit? {
-  @stock_up?.habit_on(date) else learn(@orders, date)
+  @stock_up?.habit_on(date) else learn(@orders, date, @days_away(date))
+}
+
+// Returns how late the next purchase is if it ends an absence, and otherwise 0.
+fn History.days_away(self, date: Date) -> Int {
+  if @stocked_forecast is some(stocked) { return stocked.days_away(date) }
+  if @orders.size < min_purchases { return 0 }
+  (earlier, latest) = (@orders[..@orders.size - 1], @orders[@orders.size - 1])
+
+  // This rules out most gaps quickly, since the wait is at least the usual gap.
+  recent = cycles_of(earlier.last_items(cycles_remembered), latest.date, latest.days_away)
+  if time.days_between(latest.date, date) <= waits_in_an_absence * median_gap(recent) { return 0 }
+
+  habit = learn(earlier, latest.date, latest.days_away) else return 0
+  habit.after_buying(Purchase { date: latest.date, amount: latest.amount }).days_away(date)
 }
 
 // The orders that the next purchase's habit is learned from.
@@ -110,9 +134,11 @@ pub fn History.add(edit self, purchase: Purchase) {
     @orders[@orders.size - 1].top_ups += purchase.amount
   } else {
     is_stock_up = next is some(stocked) and is_large(purchase, stocked.usual_order)
-    @orders.push(Order { date: purchase.date, amount: purchase.amount, is_stock_up })
+    days_away = @days_away(purchase.date)
+    @orders.push(Order { date: purchase.date, amount: purchase.amount, is_stock_up, days_away })
   }
 
+  @stocked_forecast = @stock_up?.habit_on(purchase.date)?.after_buying(purchase)
   @stock_up = next
 }
 
@@ -154,7 +180,7 @@ fn History.stock_up_begun_by(self, purchase: Purchase) -> StockUp? {
   usual_order = try @usual_order()
   if not is_large(purchase, usual_order) { return none }
 
-  habit = try learn(@orders, purchase.date)
+  habit = try learn(@orders, purchase.date, @days_away(purchase.date))
   StockUp {
     latest: purchase,
     habit,
