@@ -1,6 +1,7 @@
 // Learns how fast one salon uses one product family, and says when it should reorder.
 part history, stock_up_rules, stock_up_proofs
 
+import sorted
 import time { Date }
 
 // Only this many purchases are learned from, so that old habits fade. Top-ups don't count.
@@ -130,8 +131,16 @@ fn learn(orders: [Order], last_bought: Date, days_away: Int) -> Habit? {
   rate = usage_rate(cycles[first..])
   var leftover: Stock = 0
   for at in first..cycles.size {
+    used = rate.amount * cycles[at].days
+
+    // An old pace is slow to work out, and can only make an order run out sooner.
+    if leftover + cycles[at].amount * rate.days <= used {
+      leftover = 0
+      continue
+    }
+
     bought = supply_of(cycles[at].amount, pace_before(cycles, at), rate)
-    leftover = max(leftover + bought - rate.amount * cycles[at].days, 0)
+    leftover = max(leftover + bought - used, 0)
   }
 
   Habit { rate, usual_gap: median_gap(cycles[first..]), leftover }
@@ -202,8 +211,9 @@ fn median_rate(cycles: [Cycle]) -> Rate {
     for end in first + 1..=cycles.size { rates.push(rate_over(cycles[first..end])) }
   }
 
-  rates.sort_with(is_slower)
-  rates[(rates.size - 1) / 2]
+  middle = (rates.size - 1) / 2
+  sorted.select_nth(edit rates, middle, is_slower)
+  rates[middle]
 }
 
 // Takes the fewest latest cycles that are enough to change the pace, and returns the rate that they
