@@ -1129,3 +1129,20 @@ test "a salon that comes back, and then leaves again, is listed in good time" wi
       """
   })
 }
+
+// The last of its four orders is billed wrongly, and is credited and billed again two days later.
+fn corrected(salon: Str, wrong: Str, right: Str) -> List<Text> {
+  dozens(salon, [0, 28, 56], price: right)
+    + billed(salon, [(84, "A", 12, wrong), (86, "A", -12, "{wrong}.00"), (86, "A", 12, right)])
+}
+
+test "a corrected invoice loses its wrong price" with scenarios {
+  with_color_orders(corrected("S6", "650", "6.50"), () => {
+    expect output_of("show S6 --today 2026-04-20") == """
+      S6, rep: unassigned
+      Family  Uses a month  Worth  Usual gap  Last bought  Expected    Status
+      color       753.5 ml  81.63    28 days  2026-04-01   2026-04-29  on track
+
+      """
+  })
+}
