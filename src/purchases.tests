@@ -118,3 +118,24 @@ test "a later delivery adds to the last purchase or is a new one, and regroups n
       or after == (copy before[..last]) + [(today, before[last].1 + added)]
   }
 }
+
+type AnyDay = Int where 0 <= it <= 120
+type CreditDelay = Int where 0 <= it <= 90
+
+test "a line that's credited at its own price leaves no trace, whatever else is bought" (
+  others: List<(AnyDay, Product, u8, u8)>,
+  billed_on: Day,
+  product: Product,
+  amount: u8,
+  delay: CreditDelay,
+) {
+  bought = others.map(line => moved(line.0, line.1.name, line.2, F64(line.3) + 1.0))
+    + [moved(billed_on + delay, product.name, amount, 6.5)]
+  wrong_price = each(0.0, 0.5, 650.0)
+  mistake = [
+    moved(billed_on, product.name, amount, wrong_price),
+    moved(billed_on + delay, product.name, -Int(amount), wrong_price),
+  ]
+
+  expect kept(bought + mistake) == kept(bought)
+}
