@@ -63,10 +63,10 @@
 - Absences are counted among all 13 purchases that a rate is learned from, and not for each pair.
   The time that a faster pace has held counts a lone absence only up to the expected reorder too.
 - What a family is worth goes by the average price of its last 13 purchases, top-ups included.
-- A return comes off the latest earlier purchases of that product, and then off the rest of its
-  family. If the product has been replaced, that's only the other replaced products which replace
-  nothing themselves. What can't be matched is ignored. Among one day's lines of a product, it comes
-  off the dearest first.
+- What a return doesn't find at its own price comes off the latest earlier purchases of that
+  product, and then off the rest of its family. If the product has been replaced, that's only the
+  other replaced products which replace nothing themselves. What can't be matched is ignored. Among
+  one day's lines of a product, it comes off the dearest first.
 - The catalog doesn't say which box a single came out of. So once a range has been replaced twice, a
   return of the middle range's singles doesn't come off its boxes. Nor does a replaced single's come
   off a box that's still sold. Such a salon looks stocked for too long.

@@ -76,6 +76,16 @@ This has limits:
 - A return comes off what was bought, even if it's a sample that came back, or was swapped for free
   goods. So that salon can be listed while it has stock. NOTES.md asks about that.
 
+## Returns and corrected invoices
+
+A return comes first off lines of its product at its own price, dated that day or up to 90 days
+before, newest first. The rest comes off the latest purchases, as NOTES.md says. So an invoice that's
+credited and billed again loses its wrong price.
+
+This has limits:
+- The corrected order counts as bought on the day of the new invoice.
+- A credit at another price, or over 90 days late, can come off the new invoice and leave the old.
+
 ## Calls and answers
 
 A representative has one list a week, of up to 10 salons or `--size N`. Running `calls` again that

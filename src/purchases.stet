@@ -5,6 +5,9 @@ import ./forecast { History, Purchase }
 // Lines this soon after a purchase's first are part of it, such as the shade that an order forgot.
 const same_purchase_days = 3
 
+// A return can be the credit for a line at its own price that's up to this much older.
+const credit_days = 90
+
 // An order line in its family's unit, so that packs of any size can be added up.
 pub data Movement {
   date: Date,
@@ -157,7 +160,12 @@ fn net_of_returns(movements: [Movement]) -> List<Movement> {
       continue
     }
 
-    unmatched = take_back(edit lots, -movement.amount, lot => lot.sku == movement.sku)
+    recent = lots.partition_point(lot => time.days_between(lot.date, movement.date) > credit_days)
+    uncredited = take_back(edit lots[recent..], -movement.amount, lot => {
+      lot.unit_price == movement.unit_price and lot.sku == movement.sku
+    })
+
+    unmatched = take_back(edit lots, uncredited, lot => lot.sku == movement.sku)
 
     // The rest may be singles out of a box. But old stock that's sent back only comes off other old
     // stock, and never off a replacement, or the switch would look like a lapse.
@@ -170,7 +178,7 @@ fn net_of_returns(movements: [Movement]) -> List<Movement> {
 }
 
 // Takes the amount off the matching lots, newest first, and returns what they couldn't cover.
-fn take_back(edit lots: List<Movement>, amount: i128, matches: fn(Movement) -> Bool) -> i128 {
+fn take_back(edit lots: [Movement], amount: i128, matches: fn(Movement) -> Bool) -> i128 {
   proved require amount >= 0 and every lot in lots { lot.amount >= 0 }
   claim result >= 0 and lots.size == (old lots).size
   claim every at in 0..lots.size {

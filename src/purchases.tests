@@ -36,6 +36,12 @@ test "a return comes off the latest purchases of that product" {
   expect kept_days(bought + [moved(70, "a", -14)]) == [(0, 6), (60, 10)]
 }
 
+test "a return comes first off the last 90 days' lines at its own price, newest first" {
+  bought = [moved(0, "a", 10, 2.0), moved(30, "a", 10, 2.0), moved(60, "a", 10)]
+  expect kept_days(bought + [moved(90, "a", -14, 2.0)]) == [(0, 6), (60, 10)]
+  expect kept_days(bought + [moved(91, "a", -14, 2.0)]) == [(0, 10), (60, 6)]
+}
+
 test "a return of singles comes off the box" {
   expect kept_days([moved(0, "box", 12), moved(9, "single", -5)]) == [(0, 7)]
 }
@@ -66,24 +72,26 @@ test "the price forgets old purchases" {
 type Product = old | old_box | next | new | other
 type Day = Int where 0 <= it <= 20
 type Quantity = Int where -5 <= it <= 5
+type Price = Int where 1 <= it <= 3
 
+// The days come in two spells, so that some lines are about 90 days apart.
 test "what's kept matches a model that follows each single item" (
-  lines: List<(Day, Product, Quantity)>,
+  drawn: List<(Day, Product, Quantity, Price, Bool)>,
 ) {
-  var shelf = List<(Int, Product)>()
-  for today in 0..=20 {
-    for product in Product.all.sorted_by(each => each.name) {
-      for (number, bought, quantity) in lines {
-        if number == today and bought == product {
-          shelf.grow_by(max(quantity, 0), (today, bought))
-        }
-      }
+  lines = drawn.map(line => (line.0 + if line.4 { 90 } else { 0 }, line.1, line.2, line.3))
+  in_order = lines.sorted_by(line => (line.1.name, line.3))
+  var shelf = List<(Int, Product, Price)>()
+  for today in 0..=110 {
+    for (number, product, quantity, price) in in_order {
+      if number == today { shelf.grow_by(max(quantity, 0), (today, product, price)) }
     }
 
-    for product in Product.all.sorted_by(each => each.name) {
-      returns = lines.filter(line => line.0 == today and line.1 == product and line.2 < 0)
-      for _ in 0..returns.sum(line => -line.2) {
-        at = shelf.find_last_where(item => item.1 == product)
+    for (_, product, quantity, price) in in_order.filter(line => line.0 == today and line.2 < 0) {
+      for _ in 0..-quantity {
+        at = shelf.find_last_where(
+          item => item.1 == product and item.2 == price and item.0 >= today - 90
+        )
+          else shelf.find_last_where(item => item.1 == product)
           else shelf.find_last_where(item => product is :new | :other or item.1 is :old | :old_box)
           else break
         _ = shelf.remove(at)
@@ -98,7 +106,7 @@ test "what's kept matches a model that follows each single item" (
     shelf.retain(item => item.0 > first + 3)
   }
 
-  expect kept_days(lines.map(line => moved(line.0, line.1.name, line.2))) == expected
+  expect kept_days(lines.map(line => moved(line.0, line.1.name, line.2, F64(line.3)))) == expected
 }
 
 type Wait = Int where 0 <= it <= 6
