@@ -1146,3 +1146,35 @@ test "a corrected invoice loses its wrong price" with scenarios {
       """
   })
 }
+
+const regular_days: List<Int> = [0, 28, 56, 84]
+
+fn returned_samples() -> List<Text> {
+  dozens("S4", regular_days, price: "5.50")
+    + billed("S4", [(91, "B", 12, "0"), (95, "B", -12, "0")])
+}
+
+fn swapped_for_the_replacement() -> List<Text> {
+  dozens("S5", regular_days, "OLD", "5.00")
+    + billed("S5", [(91, "OLD", -12, "0"), (98, "NEW", 12, "0.00")])
+}
+
+test "a swap, a returned sample or a credit at 0 doesn't cancel a paid order" with scenarios {
+  rows = returned_samples() + swapped_for_the_replacement() + corrected("S7", "0", "8.00")
+  with_color_orders(rows, () => {
+    expect output_of("lapsed --today 2026-04-20") == "No salon needs a call.\n"
+    expect output_of("show S5 --today 2026-04-20") == """
+      S5, rep: unassigned
+      Family  Uses a month  Worth  Usual gap  Last bought  Expected    Status
+      color       771.4 ml  64.29    28 days  2026-03-30   2026-04-27  on track
+
+      """
+  })
+}
+
+test "a returned sample doesn't hide a salon that has lapsed" with scenarios {
+  rows = dozens("S1", [0, 28, 56]) + billed("S1", [(100, "B", 12, "0"), (107, "B", -12, "0")])
+  with_color_orders(rows, () => {
+    expect statuses("S1", "2026-05-18") == ["lapsed, 49 days late"]
+  })
+}
