@@ -376,3 +376,26 @@ test "every other line gives the stock that it would at any price" (deals: [Deal
   expect supplies_on(200, tubes + deals.map(deal => deal.sale())).map(supply => supply.purchases)
     == supplies_on(200, tubes + priced.map(deal => deal.sale())).map(supply => supply.purchases)
 }
+
+type SwapDelay = Int where -90 <= it <= 90
+data Swap { day: u8, kilos: Kilos, given: Bleach, returned: Bleach, delay: SwapDelay }
+
+fn free_kilos_of(bleach: Bleach, kilos: Int, number: Int) -> Sale {
+  Sale { ..kilos_of(bleach, kilos, number), price: 0 }
+}
+
+// Priced lines are on even days and free goods on odd ones, so there's no bonus.
+test "free goods and as much sent back at 0 change nothing, whichever products they are" (
+  priced: List<(u8, Bleach, Packs)>,
+  swaps: List<Swap>,
+) {
+  sales = priced.map(((number, bleach, kilos)) => kilos_of(bleach, kilos, 2 * Int(number)))
+  var swapped = copy sales
+  for swap in swaps {
+    given_on = 2 * Int(swap.day) + 1
+    swapped.push(free_kilos_of(swap.given, swap.kilos, given_on))
+    swapped.push(free_kilos_of(swap.returned, -swap.kilos, given_on + swap.delay))
+  }
+
+  expect supplies_on(700, swapped) == supplies_on(700, sales)
+}
