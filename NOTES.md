@@ -1,18 +1,13 @@
 # Notes
 
 ## Open questions
-- **Should a return that's swapped for free goods still come off a purchase?** It does, since a
-  return is never a sample, and the free goods are one unless something is paid for that day. Take a
-  salon that buys 12 tubes every 28 days, last on 2026-03-30, and swaps them for 12 free ones on
-  2026-04-06. It's listed from 2026-04-14, though it has stock until 2026-04-27. That's so for
-  another shade and for a replacement alike, so it strains rule 2. Sending a sample back takes from
-  a paid purchase too. For now, export a swap at its price, and cancel a sample that comes back.
+None.
 
 ## Rules that must always hold
 1. A larger purchase pushes the expected reorder later, and a salon that stocked up with a full
    order isn't chased.
-2. Switching to a replacement product never counts as a lapse, and marking a product as replaced
-   never stops it being tracked.
+2. Switching to a replacement product never counts as a lapse, whether it's paid for or swapped.
+   Marking a product as replaced never stops it being tracked.
 3. An order line counts once, however many exports it's in.
 4. A salon is on at most one call list a week.
 5. What a salon told us is respected: it isn't listed for something while its answer stands.
@@ -48,7 +43,8 @@
   paid line of the old range is one, and an import of products can turn a bonus into a sample, or
   back.
 - A bonus stays one if its paid line is sent back, but not if that's canceled or amended to 0.
-- `answer --family` is refused for a family of which the salon has only had samples. An
+- Among one day's free goods, or its returns at 0, a swap takes them in the order of their `sku`.
+- `answer --family` is refused for a family of which the salon has only had samples or swaps. An
   answer from an earlier release keeps the products that it was saved with. So it still follows one
   that was only a sample then into another family, if the salon goes on to buy it.
 - A line stays out of a purchase where joining would bring a stock-up's reorder forward. That goes

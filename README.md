@@ -56,31 +56,36 @@ toward none. That doesn't stop you moving one product by changing its own `famil
 history along, so a salon that had switched to it may be listed for the family that it left, and a
 blank family stops its tracking.
 
-## Samples
+## Free goods
 
-A **sample** is a line with a positive quantity and a price of 0, written as 0, 0.00 or the like. It
-counts for nothing, like a canceled line. It doesn't start the wait again, add stock, change the
-rate or the worth, or end an answer. `show` leaves out a family of which the salon has only had
-samples.
+**Free goods** are a line with a positive quantity and a price of 0, written as 0, 0.00 or the like.
+Unless they're a bonus or swapped, they're a **sample**. A sample counts for nothing, like a canceled
+line. It doesn't start the wait again, add stock, change the rate or the worth, or end an answer.
+`show` leaves out a family of which the salon has only had samples.
 
 - Free goods are a **bonus** if the salon has a paid line of the same family on the same date, as in
   "buy 12, get 12 free". A bonus counts as bought. A paid line has a positive quantity and a price
   above 0. Paying for another family, or on another date, doesn't make a bonus.
+- A return priced 0 first cancels what it can of that family's free goods, other than bonuses, dated
+  up to 90 days before or after it. That goes by the family's unit, and takes both oldest first.
+  What's canceled is **swapped**, and counts for nothing on either side. Only the rest of the return
+  comes off a purchase.
 - A return is never a sample, whatever its price.
 - `orders` stores samples and counts them among its lines, and one can be the newest order for the
   warning about old exports. If `--amend` gives a sample a price, it's a purchase.
 - A book from an earlier release follows this with no new import.
 
 This has limits:
-- A bonus that's dated even a day after its paid line is a sample.
-- A return comes off what was bought, even if it's a sample that came back, or was swapped for free
-  goods. So that salon can be listed while it has stock. NOTES.md asks about that.
+- Free goods that are dated even a day after their paid line aren't a bonus.
+- A sample that comes back with a price, or after over 90 days, comes off a purchase. So the salon
+  can be listed while it has stock, or be left with too little history.
+- Until the day of its free goods, a swap's return comes off a purchase too.
 
 ## Returns and corrected invoices
 
-A return comes first off lines of its product at its own price, dated that day or up to 90 days
-before, newest first. The rest comes off the latest purchases, as NOTES.md says. So an invoice that's
-credited and billed again loses its wrong price.
+After any swap, a return comes first off lines of its product at its own price, dated that day or up
+to 90 days before, newest first. The rest comes off the latest purchases, as NOTES.md says. So an
+invoice that's credited and billed again loses its wrong price.
 
 This has limits:
 - The corrected order counts as bought on the day of the new invoice.

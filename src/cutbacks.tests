@@ -11,6 +11,7 @@ fn kept_of(deliveries: [(Int, Int)], price_on: fn(Int) -> F64) -> Kept {
       is_replacement: false,
       amount,
       unit_price: price_on(number),
+      is_free: false,
     }
   })
 

@@ -510,6 +510,7 @@ fn as_purchases(deliveries: [(Int, Int)]) -> List<Purchase> {
       is_replacement: false,
       amount,
       unit_price: 1.0,
+      is_free: false,
     }
   })
 

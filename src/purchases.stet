@@ -16,6 +16,7 @@ pub data Movement {
   is_replacement: Bool,
   amount: i128,     // It's negative for a return.
   unit_price: F64,  // The price of an `amount` of 1.
+  is_free: Bool,
 }
 
 pub data Kept {
@@ -119,6 +120,14 @@ fn average_price(lots: [Movement], purchases: [Purchase]) -> F64 {
   spent / amount_priced
 }
 
+// Every tie is settled, so that it doesn't matter which line was imported first. No price is
+// negative, so prices sort as their bits do, and the proof needn't rule out a NaN.
+pub fn oldest_first(movements: [Movement]) -> List<Movement> {
+  movements.sorted_by(each => {
+    (each.date, each.amount < 0, each.sku[..], each.unit_price.bits(), each.amount)
+  })
+}
+
 // Returns what's left of each delivery, oldest first, as if what was returned had never been
 // bought.
 fn net_of_returns(movements: [Movement]) -> List<Movement> {
@@ -130,12 +139,7 @@ fn net_of_returns(movements: [Movement]) -> List<Movement> {
     }
   }
 
-  // Every tie is settled, so that it doesn't matter which line was imported first. No price is
-  // negative, so prices sort as their bits do, and the proof needn't rule out a NaN.
-  in_order = movements.sorted_by(each => {
-    (each.date, each.amount < 0, each.sku[..], each.unit_price.bits(), each.amount)
-  })
-
+  in_order = oldest_first(movements)
   var lots = List<Movement>()
   for at, movement in in_order {
     invariant is_oldest_first(lots)

@@ -9,6 +9,7 @@ fn moved(number: Int, sku: Str, amount: Int, unit_price: F64 = 1.0) -> Movement 
     is_replacement: sku is "next" | "new",
     amount,
     unit_price,
+    is_free: unit_price == 0.0,
   }
 }
 

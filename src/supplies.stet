@@ -3,6 +3,7 @@ import time { Date }
 import ./catalog { Catalog, Product }
 import ./cutbacks { Cutback }
 import ./forecast { Forecast, Purchase }
+import ./free_goods
 import ./orders { Line, Orders }
 import ./purchases { Movement }
 
@@ -70,7 +71,7 @@ spec fn lines_of(lines: [Line], salon: Str, today: Date) -> [Line] {
 }
 
 fn of_salon(catalog: Catalog, replacements: Set<Text>, lines: [Line], today: Date) -> List<Supply> {
-  // Each supply comes from all of its family's lines apart from samples, and no family is left out.
+  // Each supply comes from all of its family's lines, and no family is left out.
   claim every supply in result {
     if of_family(
       catalog,
@@ -131,16 +132,15 @@ fn of_salon(catalog: Catalog, replacements: Set<Text>, lines: [Line], today: Dat
     }
 
     family = tracked else continue
-    counted = without_samples(family_lines)
-    prove identical(counted, lines_in(catalog, family, lines))
-    found.push(of_family(catalog, replacements, family, counted, today) else continue)
+    prove identical(family_lines, lines_in(catalog, family, lines))
+    found.push(of_family(catalog, replacements, family, family_lines, today) else continue)
   }
 
   found.sorted_by(supply => supply.family[..])
 }
 
 spec fn lines_in(catalog: Catalog, family: Str, lines: [Line]) -> [Line] {
-  non_samples(lines.filter(line => catalog.family_of(line.sku) == family))
+  lines.filter(line => catalog.family_of(line.sku) == family)
 }
 
 // The salon paid for the family on the day of each purchase, and on the day that its wait began.
@@ -154,30 +154,6 @@ spec fn has_paid_on(date: Date, lines: [Line]) -> Bool {
   any line in lines { line.date == date and line.quantity > 0 and line.price > 0 }
 }
 
-spec fn non_samples(lines: [Line]) -> [Line] {
-  lines.filter(line => {
-    not (line.quantity > 0 and line.price == 0 and not has_paid_on(line.date, lines))
-  })
-}
-
-// Takes one salon's lines for one family. Free goods are a sample, unless they're a bonus on a day
-// with a paid line.
-fn without_samples(lines: [Line]) -> List<Line> {
-  claim identical(result, non_samples(lines))
-
-  paid_days = Set.of(lines.filter_map(line => {
-    if line.quantity > 0 and line.price > 0 { line.date } else { none }
-  }))
-
-  lines.filter(line => line.quantity <= 0 or line.price > 0 or paid_days.has(line.date))
-}
-
-pub proof fn samples_are_the_same_in_any_order(lines: [Line], reordered: [Line]) {
-  require is_permutation(lines, reordered)
-
-  claim is_permutation(non_samples(lines), non_samples(reordered))
-}
-
 // Returns none if the salon kept nothing.
 fn of_family(
   catalog: Catalog,
@@ -188,17 +164,17 @@ fn of_family(
 ) -> Supply? {
   claim if result is some(supply) {
     supply.family == family
-      and (every line in lines { line.quantity == 0 or supply.skus.has(line.sku) })
-      and (any line in lines { line.quantity > 0 and line.date == supply.last_bought })
+      and has_paid_on(supply.last_bought, lines)
       and (supply.forecast is none or supply.forecast?.last_bought == supply.last_bought)
-      and every purchase in supply.purchases {
-        any line in lines { line.quantity > 0 and line.date == purchase.date }
-      }
+      and every purchase in supply.purchases { has_paid_on(purchase.date, lines) }
   }
 
   // The purchases, the forecast and any cutback are the ones for all that was kept.
-  claim if purchases.kept(lines.map(line => movement(catalog, replacements, line))) is some(kept) {
+  claim if free_goods.counted(
+    lines.map(line => movement(catalog, replacements, line))
+  ) returns counted and purchases.kept(counted) is some(kept) {
     result is some(supply)
+      and (every each in counted { each.amount == 0 or supply.skus.has(each.sku) })
       and supply.purchases == kept.purchases
       and supply.forecast == forecast.from_purchases(kept.purchases)
       and identical(supply.cutback, cutbacks.find(kept, today))
@@ -233,7 +209,8 @@ fn of_family(
     }
   }
 
-  kept = try purchases.kept(movements)
+  counted = free_goods.counted(movements)
+  kept = try purchases.kept(counted)
   prove every at in 0..kept.purchases.size {
     kept.purchases[at].date.day_number()
       <= kept.purchases[kept.purchases.size - 1].date.day_number()
@@ -241,7 +218,7 @@ fn of_family(
 
   Supply {
     family,
-    skus: first_purchases(lines.filter(line => line.quantity != 0)),
+    skus: first_purchases(counted.filter(each => each.amount != 0)),
     unit: product(catalog, lines[0]).unit,
     purchases: kept.purchases,
     last_bought: kept.purchases[kept.purchases.size - 1].date,
@@ -251,7 +228,7 @@ fn of_family(
   }
 }
 
-fn first_purchases(lines: [Line]) -> Map<Text, Date> {
+fn first_purchases(lines: [Movement]) -> Map<Text, Date> {
   claim every line in lines { result.get(line.sku) is some(first) and first <= line.date }
 
   var firsts = Map<Text, Date>()
@@ -273,7 +250,7 @@ spec fn outlasts_returns(
   catalog: Catalog,
   replacements: Set<Text>,
 ) -> Bool {
-  bought.quantity > 0 and every other in lines {
+  bought.quantity > 0 and has_paid_on(bought.date, lines) and every other in lines {
     other.quantity >= 0
       or other.date.day_number() < bought.date.day_number()
       or (other.sku != bought.sku
@@ -295,6 +272,7 @@ fn movement(catalog: Catalog, replacements: Set<Text>, line: Line) -> Movement {
     is_replacement: replacements.has(line.sku),
     amount: line.quantity * bought.pack_size.units,
     unit_price: F64(line.price) / F64(bought.pack_size.units),
+    is_free: line.price == 0,
   }
 }
 

@@ -325,8 +325,7 @@ test "a return with a price of 0 is still a return" {
   expect expected_reorders(tubes + [Sale { ..free_tubes, quantity: -6 }]) == [("color", day(90))]
 }
 
-// NOTES.md asks the owner about this.
-test "a swap for free goods leaves only its return, whichever product they are" {
+test "a return with a price isn't swapped for free goods, whichever product they are" {
   bought = List.filled_by(4, at => kilos_of(:classic, 6, at * 28))
   swap = [kilos_of(:classic, -6, 91), Sale { ..kilos_of(each(Bleach.all), 6, 91), price: 0 }]
   book = book_of(bought + swap)
@@ -350,12 +349,12 @@ fn Deal.sale(self) -> Sale {
   Sale { day: @day, sku: @item.sku, quantity: @quantity, price: if @is_free { 0 } else { 5 } }
 }
 
+// Free goods that may have been swapped are left to the model in free_goods.tests.
 fn Deal.is_sample(self, deals: [Deal]) -> Bool {
   @quantity > 0 and @is_free and not deals.any(other => {
-    other.quantity > 0
-      and not other.is_free
-      and other.day == @day
-      and other.item.family == @item.family
+    is_paid_that_day = other.quantity > 0 and not other.is_free and other.day == @day
+    is_returned_at_0 = other.quantity < 0 and other.is_free
+    other.item.family == @item.family and (is_paid_that_day or is_returned_at_0)
   })
 }
 
@@ -370,11 +369,22 @@ test "a sample is like a canceled line, in whatever order the lines are imported
     == supplies_on(200, tubes + canceled.map(deal => deal.sale()))
 }
 
-test "every other line gives the stock that it would at any price" (deals: [Deal; 10]) {
+// A return's price can choose what it comes off, so here it's one that no delivery has.
+fn stock_after(deals: [Deal]) -> List<List<Purchase>> {
+  sales = deals.map(deal => if deal.quantity < 0 {
+    Sale { ..deal.sale(), price: 4 }
+  } else {
+    deal.sale()
+  })
+
+  supplies_on(200, tubes + sales).map(supply => supply.purchases)
+}
+
+test "every other delivery gives the stock that it would at any price" (drawn: [Deal; 10]) {
+  deals = drawn.map(deal => Deal { ..deal, is_free: deal.is_free and deal.quantity >= 0 })
   priced =
     deals.filter(deal => not deal.is_sample(deals)).map(deal => Deal { ..deal, is_free: false })
-  expect supplies_on(200, tubes + deals.map(deal => deal.sale())).map(supply => supply.purchases)
-    == supplies_on(200, tubes + priced.map(deal => deal.sale())).map(supply => supply.purchases)
+  expect stock_after(deals) == stock_after(priced)
 }
 
 type SwapDelay = Int where -90 <= it <= 90
