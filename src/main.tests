@@ -1178,3 +1178,18 @@ test "a returned sample doesn't hide a salon that has lapsed" with scenarios {
     expect statuses("S1", "2026-05-18") == ["lapsed, 49 days late"]
   })
 }
+
+fn free_switch() -> List<Text> {
+  dozens("S1", regular_days, "OLD") + dozens("S1", [112], "NEW", "0")
+}
+
+test "a free switch to a replacement isn't a lapse" with scenarios {
+  with_color_orders(free_switch(), () => {
+    expect output_of("show S1 --today 2026-05-18") == """
+      S1, rep: unassigned
+      Family  Uses a month  Worth  Usual gap  Last bought  Expected    Status
+      color       771.4 ml  66.86    28 days  2026-04-27   2026-05-25  on track
+
+      """
+  })
+}
