@@ -409,3 +409,25 @@ test "free goods and as much sent back at 0 change nothing, whichever products t
 
   expect supplies_on(700, swapped) == supplies_on(700, sales)
 }
+
+// It's expected on day 120, and has lapsed from day 136.
+const on_the_old_range = monthly(kilos_of(:classic, 4, 0))
+
+type SwitchDay = Int where 91 <= it <= 135
+type FullOrder = Int where 3 <= it <= 30
+
+test "a full order of the replacement gives the same forecast, whether it's paid for or free" (
+  switched_on: SwitchDay,
+  kilos: FullOrder,
+  returns: List<(u8, Kilos)>,
+  reorders: List<(u8, Kilos)>,
+) {
+  bleach = each(Bleach.vivid, Bleach.nova)
+  sales = on_the_old_range
+    + returns.map(((wait, back)) => kilos_of(:classic, -back, switched_on + wait))
+    + reorders.map(((wait, more)) => kilos_of(bleach, more, switched_on + wait))
+  free = supplies_on(400, sales + [free_kilos_of(bleach, kilos, switched_on)])
+  paid = supplies_on(400, sales + [kilos_of(bleach, kilos, switched_on)])
+  expect free.map(supply => (supply.purchases, supply.forecast, supply.skus))
+    == paid.map(supply => (supply.purchases, supply.forecast, supply.skus))
+}
