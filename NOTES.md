@@ -6,8 +6,8 @@ None.
 ## Rules that must always hold
 1. A larger purchase pushes the expected reorder later, and a salon that stocked up with a full
    order isn't chased.
-2. Switching to a replacement product never counts as a lapse, whether it's paid for or swapped.
-   Marking a product as replaced never stops it being tracked.
+2. Switching to a replacement product never counts as a lapse, whether it's paid for, swapped or a
+   starter kit. Marking a product as replaced never stops it being tracked.
 3. An order line counts once, however many exports it's in.
 4. A salon is on at most one call list a week.
 5. What a salon told us is respected: it isn't listed for something while its answer stands.
@@ -44,6 +44,10 @@ None.
   back.
 - A bonus stays one if its paid line is sent back, but not if that's canceled or amended to 0.
 - Among one day's free goods, or its returns at 0, a swap takes them in the order of their `sku`.
+- A starter kit is judged by the lines before its day, less any swaps. So a return with a price on
+  that day or later doesn't stop it being one. The replaced product may be any of the family's, and
+  needn't be the one that the kit replaces. An import of products can turn a sample into a kit, or
+  back.
 - `answer --family` is refused for a family of which the salon has only had samples or swaps. An
   answer from an earlier release keeps the products that it was saved with. So it still follows one
   that was only a sample then into another family, if the salon goes on to buy it.

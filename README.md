@@ -32,7 +32,7 @@ salon, or see the whole ranking:
 In real use, leave out `--today`, and run `orders` on the latest export and then `calls` each week.
 Everything is kept in the folder `overdue-data`, or the one that `--data` names. The exit code is 1
 if a command is refused or fails, 2 for a wrong command line, and 3 if the output was lost, or 141 if
-that was to a closed pipe.
+that was to a closed pipe. A book from an earlier release follows the rules below with no new import.
 
 ## The files
 
@@ -59,9 +59,9 @@ blank family stops its tracking.
 ## Free goods
 
 **Free goods** are a line with a positive quantity and a price of 0, written as 0, 0.00 or the like.
-Unless they're a bonus or swapped, they're a **sample**. A sample counts for nothing, like a canceled
-line. It doesn't start the wait again, add stock, change the rate or the worth, or end an answer.
-`show` leaves out a family of which the salon has only had samples.
+Unless they're a bonus, swapped or a starter kit, they're a **sample**. A sample counts for nothing,
+like a canceled line. It doesn't start the wait again, add stock, change the rate or the worth, or
+end an answer. `show` leaves out a family of which the salon has only had samples or swaps.
 
 - Free goods are a **bonus** if the salon has a paid line of the same family on the same date, as in
   "buy 12, get 12 free". A bonus counts as bought. A paid line has a positive quantity and a price
@@ -70,16 +70,27 @@ line. It doesn't start the wait again, add stock, change the rate or the worth, 
   up to 90 days before or after it. That goes by the family's unit, and takes both oldest first.
   What's canceled is **swapped**, and counts for nothing on either side. Only the rest of the return
   comes off a purchase.
+- Free goods that replace another product, and aren't a bonus or swapped, may be a **starter kit**,
+  which counts as bought. They are if, by the earlier purchases without kits:
+  - that day's total of them is over half the usual order,
+  - the latest purchase included a replaced product, and
+  - the family has a forecast, and hasn't lapsed on that day.
 - A return is never a sample, whatever its price.
 - `orders` stores samples and counts them among its lines, and one can be the newest order for the
   warning about old exports. If `--amend` gives a sample a price, it's a purchase.
-- A book from an earlier release follows this with no new import.
 
 This has limits:
 - Free goods that are dated even a day after their paid line aren't a bonus.
 - A sample that comes back with a price, or after over 90 days, comes off a purchase. So the salon
   can be listed while it has stock, or be left with too little history.
 - Until the day of its free goods, a swap's return comes off a purchase too.
+- A free replacement is a sample if it comes in small deliveries on different days, after the family
+  has lapsed, or after a purchase with no replaced product. That salon can be listed while it has
+  stock.
+- Old stock that's sent back at 0 is swapped against a kit, and what's left may be too small to be
+  one.
+- A large gift of a replacement can't be told from a switch. So it puts off the listing of a salon
+  that has just left, can end an answer as a purchase would, and lowers the worth.
 
 ## Returns and corrected invoices
 

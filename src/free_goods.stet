@@ -1,5 +1,6 @@
 // Says what a salon's free goods count for. README.md gives the rules.
 import time { Date }
+import ./forecast
 import ./purchases { Movement }
 
 // A return at 0 cancels free goods that are dated up to this long before or after it.
@@ -11,7 +12,8 @@ pub data Parted { gifts: List<Movement>, others: List<Movement> }
 // Takes one salon's movements for one family, and leaves out the samples and what was swapped.
 pub fn counted(take movements: List<Movement>) -> List<Movement> {
   if not movements.any(each => each.is_free) { return movements }
-  after_swaps(movements).others
+  parted = after_swaps(movements)
+  parted.others + starter_kits(parted)
 }
 
 // Both lists are oldest first. What was swapped in full has an amount of 0.
@@ -48,4 +50,25 @@ fn cancel_swaps(edit gifts: [Movement], edit others: [Movement]) {
       returned.amount += swapped
     }
   }
+}
+
+fn starter_kits(parted: Parted) -> List<Movement> {
+  var kits = List<Movement>()
+  replacements = parted.gifts.filter(gift => gift.is_replacement and gift.amount > 0)
+  for date, given in replacements.group_by(gift => gift.date) {
+    if is_starter_kit(given.sum(gift => gift.amount), date, parted.others) { kits.extend(given) }
+  }
+
+  kits
+}
+
+// It goes by the lines before its day, so sending old stock back never undoes a kit. Those lines
+// have no kits among them, or one kit after another could hide a salon that has stopped.
+fn is_starter_kit(total: i128, date: Date, others: [Movement]) -> Bool {
+  earlier = purchases.kept(others.filter(each => each.date < date)) else return false
+  if not earlier.latest_lots().any(lot => lot.is_replaced) { return false }
+  usual_order = forecast.usual_order(earlier.purchases) else panic("something was kept")
+  2 * total > usual_order
+    and forecast.from_purchases(earlier.purchases) is some(learned)
+    and learned.stage(date) != :lapsed
 }

@@ -44,6 +44,36 @@ test "both sides of a swap are taken oldest first" {
   expect counted_at_0(gifts + [free(51, "a", -3), free(140, "a", -3)]) == []
 }
 
+// It's expected on day 112, and has lapsed from day 127.
+const regular = List.filled_by(4, at => paid(at * 28, "old", 12))
+
+test "a starter kit is a day's free replacements that come to over half of the usual order" {
+  expect counted_at_0(regular + [free(112, "next", 3), free(112, "new", 4), free(112, "a", 5)])
+    == [(112, 4), (112, 3)]
+  beside = each(free(112, "a", 12), free(112, "old", 12), free(113, "new", 6))
+  expect counted_at_0(regular + [free(112, "new", 6), beside]) == []
+}
+
+test "only what a swap leaves can be a kit" {
+  given = regular + [free(112, "new", 12)]
+  expect counted_at_0(given + [free(120, "old", -5)]) == [(112, 7)]
+  expect counted_at_0(given + [free(120, "old", -6)]) == []
+}
+
+test "a kit needs a replaced product in the latest purchase" {
+  given = regular + [free(112, "new", 12)]
+  expect counted_at_0(given + [paid(87, "a", 1)]) == [(112, 12)]
+  expect counted_at_0(given + [paid(88, "a", 1)]) == []
+  expect counted_at_0(given + [paid(88, "a", 1), paid(111, "a", -1)]) == [(112, 12)]
+  expect counted_at_0(given + [paid(84, "a", 12), paid(111, "old", -12)]) == []
+}
+
+test "a kit needs a forecast that hasn't lapsed, whatever kits came before it" {
+  expect counted_at_0(regular[2..] + [free(112, "new", 12)]) == []
+  expect counted_at_0(regular + [112, 126, 127].map(number => free(number, "next", 12)))
+    == [(112, 12), (126, 12)]
+}
+
 type Product = old | next | new | other
 type Ninth = Int where 0 <= it <= 20
 type Quantity = Int where -8 <= it <= 14
@@ -76,10 +106,20 @@ fn plainly_counted(movements: [Movement]) -> List<Movement> {
     }
   }
 
-  lines.filter(line => not is_plain_gift(line, movements))
+  bought = lines.filter(line => not is_plain_gift(line, movements))
+  offered = lines.filter(line => is_plain_gift(line, movements) and line.is_replacement)
+  bought + offered.filter(line => {
+    earlier = purchases.kept(bought.filter(each => each.date < line.date)) else return false
+    learned = forecast.from_purchases(earlier.purchases) else return false
+    usual = forecast.usual_order(earlier.purchases) else return false
+    previous = earlier.purchases[earlier.purchases.size - 2]
+    2 * offered.filter(each => each.date == line.date).sum(each => each.amount) > usual
+      and earlier.lots.any(lot => lot.is_replaced and lot.date > previous.date)
+      and learned.stage(line.date) != :lapsed
+  })
 }
 
 test "what counts matches a plain model" (rows: List<Row>) {
-  movements = rows.map(row => row.movement())
+  movements = regular.first_items(each(0, 4)) + rows.map(row => row.movement())
   expect tidied(counted(movements)) == tidied(plainly_counted(movements))
 }

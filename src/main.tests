@@ -1193,3 +1193,31 @@ test "a free switch to a replacement isn't a lapse" with scenarios {
       """
   })
 }
+
+// S2's first free tubes are too few for a kit, and its next come on the day that it lapses.
+test "comebacks, swaps, corrections and samples are all ranked, and a starter kit isn't"
+    with scenarios {
+  only_samples = dozens("S2", regular_days, "OLD", "7.00")
+    + billed("S2", [(112, "NEW", 6, "0"), (127, "NEW", 12, "0")])
+  rows = free_switch()
+    + only_samples
+    + back_after_a_year()
+    + returned_samples()
+    + swapped_for_the_replacement()
+    + corrected("S6", "650", "6.50")
+    + corrected("S7", "0", "8.00")
+    + twice_as_often()
+  with_color_orders(rows, () => {
+    expect output_of("lapsed --today 2026-05-18") == """
+      #  Loss a month  Salon  Name  Rep         Stopped buying
+      1         71.63  S8           unassigned  color
+      2         40.61  S7           unassigned  color
+      3         38.57  S2           unassigned  color
+      4         35.82  S3           unassigned  color
+      5         33.00  S6           unassigned  color
+      6         30.31  S4           unassigned  color
+      7         27.55  S5           unassigned  color
+
+      """
+  })
+}

@@ -31,6 +31,12 @@ pub fn Kept.unit_price_of_first(self, count: Int) -> F64 {
   average_price(@lots[..@lots.partition_point(lot => lot.date <= last.date)], @purchases[..count])
 }
 
+// The lots that make up the latest purchase.
+pub fn Kept.latest_lots(self) -> [Movement] {
+  previous = @purchases.get(@purchases.size - 2) else return @lots
+  @lots[@lots.partition_point(lot => lot.date <= previous.date)..]
+}
+
 // Returns none if the salon kept nothing. The movements may be in any order.
 pub fn kept(movements: [Movement]) -> Kept? {
   claim if result is some(found) { forecast.are_in_order(found.purchases) }

@@ -325,11 +325,12 @@ test "a return with a price of 0 is still a return" {
   expect expected_reorders(tubes + [Sale { ..free_tubes, quantity: -6 }]) == [("color", day(90))]
 }
 
-test "a return with a price isn't swapped for free goods, whichever product they are" {
+test "a return with a price isn't swapped, so the free goods beside it only count as a kit" {
   bought = List.filled_by(4, at => kilos_of(:classic, 6, at * 28))
-  swap = [kilos_of(:classic, -6, 91), Sale { ..kilos_of(each(Bleach.all), 6, 91), price: 0 }]
-  book = book_of(bought + swap)
-  expect (book.leads(day(98)).size, book.leads(day(99)).size) == (0, 1)
+  given = each(Bleach.all)
+  book = book_of(bought + [kilos_of(:classic, -6, 91), free_kilos_of(given, 6, 91)])
+  lapses = if given == :classic { 99 } else { 137 }
+  expect (book.leads(day(lapses - 1)).size, book.leads(day(lapses)).size) == (0, 1)
 }
 
 table Item | sku: Str  | family: Str {
@@ -430,4 +431,16 @@ test "a full order of the replacement gives the same forecast, whether it's paid
   paid = supplies_on(400, sales + [kilos_of(bleach, kilos, switched_on)])
   expect free.map(supply => (supply.purchases, supply.forecast, supply.skus))
     == paid.map(supply => (supply.purchases, supply.forecast, supply.skus))
+}
+
+test "once a salon has stopped paying and would have lapsed, no free goods keep it unlisted" (
+  gifts: List<(u8, Bleach, Kilos)>,
+) {
+  given = gifts.map(((wait, bleach, kilos)) => free_kilos_of(bleach, kilos, 91 + Int(wait)))
+  in_time = given.filter(sale => sale.day < 136)
+  expect supplies_on(400, on_the_old_range + given) == supplies_on(400, on_the_old_range + in_time)
+
+  // A kilo is taken to last under ten days, and the grace is half as long again.
+  kilos_in_time = gifts.filter(gift => gift.0 < 45).sum(gift => Int(gift.2))
+  expect book_of(on_the_old_range + given).leads(day(200 + 15 * kilos_in_time)).size == 1
 }
