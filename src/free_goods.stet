@@ -1,7 +1,7 @@
 // Says what a salon's free goods count for. README.md gives the rules.
 import time { Date }
 import ./forecast
-import ./purchases { Movement }
+import ./purchases { Kept, Ledger, Movement }
 
 // A return at 0 cancels free goods that are dated up to this long before or after it.
 const swap_days = 90
@@ -52,20 +52,26 @@ fn cancel_swaps(edit gifts: [Movement], edit others: [Movement]) {
   }
 }
 
-fn starter_kits(parted: Parted) -> List<Movement> {
-  var kits = List<Movement>()
+// A day's gifts are judged by the lines before that day, so sending old stock back never undoes a
+// kit. Those lines have no kits among them, or one kit after another could hide a lapse.
+pub fn starter_kits(parted: Parted) -> List<Movement> {
   replacements = parted.gifts.filter(gift => gift.is_replacement and gift.amount > 0)
-  for date, given in replacements.group_by(gift => gift.date) {
-    if is_starter_kit(given.sum(gift => gift.amount), date, parted.others) { kits.extend(given) }
+  var kits = List<Movement>(), ledger = Ledger.new(), recorded = 0
+  for given in replacements.chunks_by(gift => gift.date) {
+    date = given[0].date
+    while recorded < parted.others.size and parted.others[recorded].date < date {
+      ledger.record(parted.others[recorded])
+      recorded += 1
+    }
+
+    earlier = ledger.kept() else continue
+    if is_starter_kit(given.sum(gift => gift.amount), date, earlier) { kits.extend(given) }
   }
 
   kits
 }
 
-// It goes by the lines before its day, so sending old stock back never undoes a kit. Those lines
-// have no kits among them, or one kit after another could hide a salon that has stopped.
-fn is_starter_kit(total: i128, date: Date, others: [Movement]) -> Bool {
-  earlier = purchases.kept(others.filter(each => each.date < date)) else return false
+fn is_starter_kit(total: i128, date: Date, earlier: Kept) -> Bool {
   if not earlier.latest_lots().any(lot => lot.is_replaced) { return false }
   usual_order = forecast.usual_order(earlier.purchases) else panic("something was kept")
   2 * total > usual_order

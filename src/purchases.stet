@@ -53,7 +53,18 @@ pub fn kept(movements: [Movement]) -> Kept? {
     every purchase in found.purchases { is_delivery_day(purchase.date, movements) }
   }
 
-  lots = net_of_returns(movements)
+  Ledger.of(oldest_first(movements)).kept()
+}
+
+// What's left of each delivery so far, as if what was returned had never been bought.
+pub type Ledger { lots: List<Movement> = [] }
+  claim is_oldest_first(@lots) and every lot in @lots { lot.amount >= 0 }
+
+pub fn Ledger.new() -> Ledger { Ledger {} }
+
+// Returns none if nothing is left.
+pub fn Ledger.kept(self) -> Kept? {
+  lots = @lots.filter(lot => lot.amount > 0)
   if lots.is_empty() { return none }
   purchases = grouped(lots)
   Kept { purchases, unit_price: average_price(lots, purchases), lots }
@@ -134,57 +145,50 @@ pub fn oldest_first(movements: [Movement]) -> List<Movement> {
   })
 }
 
-// Returns what's left of each delivery, oldest first, as if what was returned had never been
-// bought.
-fn net_of_returns(movements: [Movement]) -> List<Movement> {
-  claim is_oldest_first(result)
-  claim every lot in result { lot.amount > 0 and is_delivery_day(lot.date, movements) }
+// The movements have to be oldest first.
+pub fn Ledger.of(movements: [Movement]) -> Ledger {
+  claim every lot in result.lots { lot.amount == 0 or is_delivery_day(lot.date, movements) }
   claim every delivery in movements {
-    if is_kept_whole(delivery, movements) {
-      any lot in result { is_all_of(lot, delivery) }
+    if is_oldest_first(movements) and is_kept_whole(delivery, movements) {
+      any lot in result.lots { is_all_of(lot, delivery) }
     }
   }
 
-  in_order = oldest_first(movements)
-  var lots = List<Movement>()
-  for at, movement in in_order {
-    invariant is_oldest_first(lots)
-    invariant every lot in lots {
-      every later in at..in_order.size {
-        lot.date.day_number() <= in_order[later].date.day_number()
-      }
-    }
-
-    invariant every lot in lots {
-      lot.amount == 0 or (lot.amount > 0 and is_delivery_day(lot.date, movements))
-    }
-
+  var ledger = Ledger.new()
+  for at, movement in movements {
+    invariant every lot in ledger.lots { lot.amount == 0 or is_delivery_day(lot.date, movements) }
     invariant every done in 0..at {
-      if is_kept_whole(in_order[done], movements) {
-        any lot in lots { is_all_of(lot, in_order[done]) }
+      if is_oldest_first(movements) and is_kept_whole(movements[done], movements) {
+        any lot in ledger.lots { is_all_of(lot, movements[done]) }
       }
     }
 
-    if movement.amount >= 0 {
-      lots.push(movement)
-      continue
-    }
-
-    recent = lots.partition_point(lot => time.days_between(lot.date, movement.date) > credit_days)
-    uncredited = take_back(edit lots[recent..], -movement.amount, lot => {
-      lot.unit_price == movement.unit_price and lot.sku == movement.sku
-    })
-
-    unmatched = take_back(edit lots, uncredited, lot => lot.sku == movement.sku)
-
-    // The rest may be singles out of a box. But old stock that's sent back only comes off other old
-    // stock, and never off a replacement, or the switch would look like a lapse.
-    _ = take_back(edit lots, unmatched, lot => {
-      not movement.is_replaced or (lot.is_replaced and not lot.is_replacement)
-    })
+    ledger.record(movement)
   }
 
-  lots.filter(lot => lot.amount > 0)
+  ledger
+}
+
+pub fn Ledger.record(edit self, movement: Movement) {
+  require @lots.is_empty() or @lots[@lots.size - 1].date <= movement.date
+
+  if movement.amount >= 0 {
+    @lots.push(movement)
+    return
+  }
+
+  recent = @lots.partition_point(lot => time.days_between(lot.date, movement.date) > credit_days)
+  uncredited = take_back(edit @lots[recent..], -movement.amount, lot => {
+    lot.unit_price == movement.unit_price and lot.sku == movement.sku
+  })
+
+  unmatched = take_back(edit @lots, uncredited, lot => lot.sku == movement.sku)
+
+  // The rest may be singles out of a box. But old stock that's sent back only comes off other old
+  // stock, and never off a replacement, or the switch would look like a lapse.
+  _ = take_back(edit @lots, unmatched, lot => {
+    not movement.is_replaced or (lot.is_replaced and not lot.is_replacement)
+  })
 }
 
 // Takes the amount off the matching lots, newest first, and returns what they couldn't cover.
