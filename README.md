@@ -225,26 +225,30 @@ This rule has limits too:
 The proofs cover any run that doesn't crash. Four things are only tested, and the proofs take them
 as given:
 - **Text.** Reading the files and the command line, and printing the results.
-- **Purchases.** The amounts that pack sizes come to, what a return takes off, and which lines share
-  a purchase. Also that the order of the lines doesn't matter, and that a later delivery never
-  regroups earlier ones.
-- **What's learned.** The rate, the usual gap and the stock left from earlier orders, except while a
-  stock-up lasts. So it isn't proved in general that a salon which stops is listed in good time, or
-  that one with stock is left alone.
+- **Purchases.** The amounts that pack sizes come to, what a return takes off or is swapped for, and
+  which lines share a purchase. Also that the order of the lines doesn't matter, and that a later
+  delivery never regroups earlier ones.
+- **What's learned.** The rate, with absences and a faster pace, the usual gap and the stock left
+  from earlier orders, except while a stock-up lasts. So it isn't proved in general that a salon
+  which stops is listed in good time, or that one with stock is left alone.
 - **Money.** The worth and the likely loss, and that the largest losses come first on the ranking
   and get the places on a list.
 
-REVIEWS.md has cases where the program goes wrong outside the proofs. The rules below are proved,
-except where they say otherwise.
+REVIEWS.md has cases where the program goes wrong outside the proofs, and says which are fixed. The
+rules below are proved, except where they say otherwise.
 
 **Order lines**
 - Each line of an accepted export is stored, once for its order and line number. Absorbing it again
   changes nothing, and it never disturbs another line, a list or an answer.
-- A family's purchases and forecast come from all of the salon's lines for it up to today, each
-  taken once. Only the samples are left out, and which those are doesn't depend on the lines' order.
-- Every purchase is dated on a day when the salon paid for that family. So a sample, a return or a
-  canceled line never starts the wait again, or counts as buying again after an answer. A sample
-  that's sent back is a return, and can still change who is listed.
+- A family's purchases and forecast come from the salon's lines for it up to today. Each line with a
+  price is taken once, and no bonus or starter kit is left out. That the rest of a return at 0 is
+  taken is only tested.
+- Which free goods are samples, and which are kits, doesn't depend on the lines' order.
+- A swap takes as much off the free goods as off the returns at 0. It never touches a bonus, a line
+  with a price, or free goods that have no such return within 90 days.
+- Every purchase is dated on a day when the salon paid for that family or got a starter kit. So a
+  sample, a swap, a return or a canceled line never starts the wait again, or counts as buying again
+  after an answer.
 - A delivery that's kept is in a purchase that's dated at most three days after it.
 - That samples still count for `orders` and for the warning is only tested.
 
@@ -258,11 +262,12 @@ except where they say otherwise.
 - A product and its replacement always count toward the same family.
 - After an import of products, all those with the same family count toward one family, and never
   toward none. That check refuses only a catalog that would break this rule.
-- Buying any product of a family starts the wait for a reorder again, if it isn't a sample and
-  nothing is sent back. For a replacement or a current product, that holds even if the salon sends
-  back other products that have been replaced.
-- That switching leaves the forecast as it was is only tested, with returns of the newest stock too.
-  Sending back older stock, or swapping for free goods, can change it.
+- The free goods that swaps leave are a starter kit exactly when "Free goods" says.
+- A paid line, a bonus or a starter kit starts the wait for a reorder again, if nothing is sent back
+  from that day on. For a replacement or a current product, that holds even if the salon sends back
+  other products that have been replaced, so long as a swap leaves enough of a kit to be one.
+- That switching leaves the forecast as it was is only tested, with swaps and returns of the newest
+  stock too. Sending back older stock can change it.
 
 **Forecasts**
 - A family has a forecast exactly when it has three or more purchases that span at least 28 days.

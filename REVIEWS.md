@@ -1,5 +1,8 @@
 # Reviews
 
+Bugs 1, 6 and 7 have since been fixed, and so have the owner's items 1 and 2 and bug 3, where the
+return is swapped for free goods. The other findings stand.
+
 ## 2027-01-07, of commit 24c1f1f
 
 Five bugs, all seen in the built program. Unless it says otherwise, an *order* below is 12 tubes of A

@@ -1,4 +1,6 @@
 // Says what a salon's free goods count for. README.md gives the rules.
+part free_goods_rules
+
 import time { Date }
 import ./forecast
 import ./purchases { Kept, Ledger, Movement }
@@ -7,25 +9,77 @@ import ./purchases { Kept, Ledger, Movement }
 const swap_days = 90
 
 // A gift is free goods other than a bonus.
-pub data Parted { gifts: List<Movement>, others: List<Movement> }
+data Parted { gifts: List<Movement>, others: List<Movement> }
 
 // Takes one salon's movements for one family, and leaves out the samples and what was swapped.
-pub fn counted(take movements: List<Movement>) -> List<Movement> {
-  if not movements.any(each => each.is_free) { return movements }
+pub fn counted(movements: [Movement]) -> List<Movement> {
+  claim has_all_that_was_bought(result, movements)
+  claim are_left_of(result, movements)
+
+  // Other free goods count exactly when they're a starter kit.
+  claim identical(result.filter(each => is_unpaid(each, movements)), kits_among(movements))
+
   parted = after_swaps(movements)
-  parted.others + starter_kits(parted)
+  kits = starter_kits(parted)
+  prove identical(kits, kits_among(movements))
+  prove every kit in kits { kit.is_free and is_unpaid(kit, movements) }
+  prove are_left_of(kits, movements)
+  proof adding_kits(parted.others, kits, movements)
+  parted.others + kits
 }
 
-// Both lists are oldest first. What was swapped in full has an amount of 0.
-pub fn after_swaps(movements: [Movement]) -> Parted {
-  paid_days = Set.of(movements.filter_map(each => {
+// What was swapped in full is left with an amount of 0.
+fn after_swaps(movements: [Movement]) -> Parted {
+  claim result.gifts.is_empty() or purchases.is_oldest_first(result.others)
+  claim has_all_that_was_bought(result.others, movements)
+  claim are_left_of(result.others, movements)
+  claim are_left_of(result.gifts, movements)
+  claim every each in result.others { not is_unpaid(each, movements) }
+  claim every gift in result.gifts { gift.is_free and not has_paid_on(gift.date, movements) }
+
+  // Only a return at 0 within 90 days takes anything off a gift.
+  claim every line in movements {
+    if is_unpaid(line, movements) and not can_be_swapped(line.date, movements) {
+      any gift in result.gifts { identical(gift, line) }
+    }
+  }
+
+  if not movements.any(each => each.is_free) { return Parted { gifts: [], others: movements } }
+
+  in_order = purchases.oldest_first(movements)
+  prove every line in movements {
+    any each in in_order { identical(each, line) }
+  }
+
+  prove every each in in_order {
+    any line in movements { identical(each, line) }
+  }
+
+  paid_days = Set.of(in_order.filter_map(each => {
     if each.amount > 0 and not each.is_free { each.date } else { none }
   }))
 
-  in_order = purchases.oldest_first(movements)
   var gifts = in_order.filter(each => is_gift(each, paid_days))
   var others = in_order.filter(each => not is_gift(each, paid_days))
+  prove every date: Date { has_paid_on(date, in_order) == has_paid_on(date, movements) }
+  prove every date: Date { paid_days.has(date) == has_paid_on(date, in_order) }
+  prove every each in in_order { is_gift(each, paid_days) == is_unpaid(each, movements) }
+  prove has_all_that_was_bought(others, movements)
+  prove every gift in gifts {
+    can_be_swapped(gift.date, movements) or not can_be_swapped(gift.date, others)
+  }
+
+  spec unswapped = others
   cancel_swaps(edit gifts, edit others)
+  prove identical(
+    others.filter(each => not each.is_free),
+    unswapped.filter(each => not each.is_free),
+  )
+  prove every at in 0..others.size {
+    any line in movements { identical(unswapped[at], line) }
+      and is_left_of(others[at], unswapped[at])
+  }
+
   Parted { gifts, others }
 }
 
@@ -34,9 +88,21 @@ fn is_gift(movement: Movement, paid_days: Set<Date>) -> Bool {
 }
 
 fn cancel_swaps(edit gifts: [Movement], edit others: [Movement]) {
+  proved require every gift in gifts { gift.amount >= 0 }
+
+  // A swap takes as much off one side as off the other.
+  claim gifts.sum(each => each.amount) + others.sum(each => each.amount)
+    == (old gifts).sum(each => each.amount) + (old others).sum(each => each.amount)
+  claim are_swapped_from(gifts, others, old gifts, old others)
+
   var oldest = 0
-  for edit returned in others {
-    while returned.is_free and returned.amount < 0 and oldest < gifts.size {
+  for at in 0..others.size {
+    invariant are_swapped_from(gifts, others, old gifts, old others)
+
+    while others[at].is_free and others[at].amount < 0 and oldest < gifts.size {
+      invariant are_swapped_from(gifts, others, old gifts, old others)
+
+      edit returned = others[at]
       edit gift = gifts[oldest]
       days_later = time.days_between(returned.date, gift.date)
       if days_later > swap_days { break }
@@ -54,27 +120,59 @@ fn cancel_swaps(edit gifts: [Movement], edit others: [Movement]) {
 
 // A day's gifts are judged by the lines before that day, so sending old stock back never undoes a
 // kit. Those lines have no kits among them, or one kit after another could hide a lapse.
-pub fn starter_kits(parted: Parted) -> List<Movement> {
+fn starter_kits(parted: Parted) -> List<Movement> {
+  proved require parted.gifts.is_empty() or purchases.is_oldest_first(parted.others)
+  claim identical(result, parted.gifts.filter(gift => is_kit(gift, parted)))
+
   replacements = parted.gifts.filter(gift => gift.is_replacement and gift.amount > 0)
-  var kits = List<Movement>(), ledger = Ledger.new(), recorded = 0
-  for given in replacements.chunks_by(gift => gift.date) {
-    date = given[0].date
+  var kit_days = Set<Date>(), ledger = Ledger.new(), recorded = 0
+  by_day = replacements.group_by(gift => gift.date)
+  days = by_day.keys().sorted()
+  for at, date in days {
+    invariant 0 <= recorded <= parted.others.size
+      and identical(ledger, Ledger.of.given(parted.others).after(recorded).ledger)
+    invariant every each in 0..recorded { at > 0 and parted.others[each].date < days[at - 1] }
+    invariant every day: Date {
+      kit_days.has(day) == (days[..at].has(day) and is_kit_day(day, parted))
+    }
+
     while recorded < parted.others.size and parted.others[recorded].date < date {
+      invariant 0 <= recorded <= parted.others.size
+        and identical(ledger, Ledger.of.given(parted.others).after(recorded).ledger)
+      invariant every each in 0..recorded { parted.others[each].date < date }
+
       ledger.record(parted.others[recorded])
       recorded += 1
     }
 
+    proof earlier_ones_come_first(parted.others, recorded, date)
+    proof ledger_stops_early(parted.others, recorded)
     earlier = ledger.kept() else continue
-    if is_starter_kit(given.sum(gift => gift.amount), date, earlier) { kits.extend(given) }
+    if is_starter_kit(by_day[date].sum(gift => gift.amount), date, earlier) { kit_days.add(date) }
   }
 
-  kits
+  prove every gift in replacements { days.has(gift.date) }
+  prove every gift in parted.gifts {
+    is_kit(gift, parted) == (gift.is_replacement and gift.amount > 0 and kit_days.has(gift.date))
+  }
+
+  proof filtering_twice(
+    parted.gifts,
+    gift => gift.is_replacement and gift.amount > 0,
+    gift => kit_days.has(gift.date),
+    gift => is_kit(gift, parted),
+  )
+  replacements.filter(gift => kit_days.has(gift.date))
 }
 
 fn is_starter_kit(total: i128, date: Date, earlier: Kept) -> Bool {
-  if not earlier.latest_lots().any(lot => lot.is_replaced) { return false }
-  usual_order = forecast.usual_order(earlier.purchases) else panic("something was kept")
-  2 * total > usual_order
+  proved require forecast.are_in_order(earlier.purchases)
+  claim result == makes_a_kit(total, date, earlier)
+
+  previous = earlier.purchases.get(earlier.purchases.size - 2) else return false
+  earlier.lots.any(lot => lot.is_replaced and lot.date > previous.date)
+    and forecast.usual_order(earlier.purchases) is some(usual_order)
+    and 2 * total > usual_order
     and forecast.from_purchases(earlier.purchases) is some(learned)
     and learned.stage(date) != :lapsed
 }

@@ -31,12 +31,6 @@ pub fn Kept.unit_price_of_first(self, count: Int) -> F64 {
   average_price(@lots[..@lots.partition_point(lot => lot.date <= last.date)], @purchases[..count])
 }
 
-// The lots that make up the latest purchase.
-pub fn Kept.latest_lots(self) -> [Movement] {
-  previous = @purchases.get(@purchases.size - 2) else return @lots
-  @lots[@lots.partition_point(lot => lot.date <= previous.date)..]
-}
-
 // Returns none if the salon kept nothing. The movements may be in any order.
 pub fn kept(movements: [Movement]) -> Kept? {
   claim if result is some(found) { forecast.are_in_order(found.purchases) }
@@ -64,6 +58,8 @@ pub fn Ledger.new() -> Ledger { Ledger {} }
 
 // Returns none if nothing is left.
 pub fn Ledger.kept(self) -> Kept? {
+  claim if result is some(found) { forecast.are_in_order(found.purchases) }
+
   lots = @lots.filter(lot => lot.amount > 0)
   if lots.is_empty() { return none }
   purchases = grouped(lots)
@@ -140,8 +136,11 @@ fn average_price(lots: [Movement], purchases: [Purchase]) -> F64 {
 // Every tie is settled, so that it doesn't matter which line was imported first. No price is
 // negative, so prices sort as their bits do, and the proof needn't rule out a NaN.
 pub fn oldest_first(movements: [Movement]) -> List<Movement> {
+  claim is_oldest_first(result) and is_permutation(result, movements)
+
   movements.sorted_by(each => {
-    (each.date, each.amount < 0, each.sku[..], each.unit_price.bits(), each.amount)
+    flags = (each.is_free, each.is_replaced, each.is_replacement)
+    (each.date, each.amount < 0, each.sku[..], each.unit_price.bits(), each.amount, flags)
   })
 }
 
@@ -245,10 +244,16 @@ spec fn is_delivery_day(date: Date, movements: [Movement]) -> Bool {
   any movement in movements { movement.date == date and movement.amount > 0 }
 }
 
-spec fn is_oldest_first(movements: [Movement]) -> Bool {
+pub spec fn is_oldest_first(movements: [Movement]) -> Bool {
   every later in 0..movements.size {
     every earlier in 0..later {
       movements[earlier].date.day_number() <= movements[later].date.day_number()
     }
   }
+}
+
+pub proof fn there_is_one_order(movements: [Movement], reordered: [Movement]) {
+  require is_permutation(movements, reordered)
+
+  claim identical(oldest_first(movements), oldest_first(reordered))
 }

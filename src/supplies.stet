@@ -97,8 +97,10 @@ fn of_salon(catalog: Catalog, replacements: Set<Text>, lines: [Line], today: Dat
     }
   }
 
-  // Free goods alone never pass for a purchase, which could hide a lapse or end an answer.
-  claim every supply in result { is_paid_for(supply, catalog, lines) }
+  // Samples never pass for a purchase, which could hide a lapse or end an answer.
+  claim every supply in result {
+    was_bought(supply, catalog, replacements, lines_in(catalog, supply.family, lines))
+  }
 
   var found = List<Supply>()
   groups = lines.group_by(line => catalog.family_of(line.sku))
@@ -116,7 +118,10 @@ fn of_salon(catalog: Catalog, replacements: Set<Text>, lines: [Line], today: Dat
       }
     }
 
-    invariant every supply in found { is_paid_for(supply, catalog, lines) }
+    invariant every supply in found {
+      was_bought(supply, catalog, replacements, lines_in(catalog, supply.family, lines))
+    }
+
     invariant every key, _ in groups {
       if not _rest.has(key)
           and key is some(done)
@@ -143,11 +148,22 @@ spec fn lines_in(catalog: Catalog, family: Str, lines: [Line]) -> [Line] {
   lines.filter(line => catalog.family_of(line.sku) == family)
 }
 
-// The salon paid for the family on the day of each purchase, and on the day that its wait began.
-spec fn is_paid_for(supply: Supply, catalog: Catalog, lines: [Line]) -> Bool {
-  of_its_family = lines.filter(line => catalog.family_of(line.sku) == supply.family)
-  has_paid_on(supply.last_bought, of_its_family)
-    and every purchase in supply.purchases { has_paid_on(purchase.date, of_its_family) }
+// The salon paid or got a starter kit on the day of each purchase, and the day that its wait began.
+spec fn was_bought(
+  supply: Supply,
+  catalog: Catalog,
+  replacements: Set<Text>,
+  lines: [Line],
+) -> Bool {
+  opaque
+  movements_of(catalog, replacements, lines) returns _
+    and supply.purchases.last()?.date == supply.last_bought
+    and every purchase in supply.purchases {
+      has_paid_on(purchase.date, lines)
+        or any kit in free_goods.kits_among(movements_of(catalog, replacements, lines)) {
+          kit.date == purchase.date
+        }
+    }
 }
 
 spec fn has_paid_on(date: Date, lines: [Line]) -> Bool {
@@ -164,15 +180,13 @@ fn of_family(
 ) -> Supply? {
   claim if result is some(supply) {
     supply.family == family
-      and has_paid_on(supply.last_bought, lines)
       and (supply.forecast is none or supply.forecast?.last_bought == supply.last_bought)
-      and every purchase in supply.purchases { has_paid_on(purchase.date, lines) }
+      and was_bought(supply, catalog, replacements, lines)
   }
 
   // The purchases, the forecast and any cutback are the ones for all that was kept.
-  claim if free_goods.counted(
-    lines.map(line => movement(catalog, replacements, line))
-  ) returns counted and purchases.kept(counted) is some(kept) {
+  claim if free_goods.counted(movements_of(catalog, replacements, lines)) returns counted
+      and purchases.kept(counted) is some(kept) {
     result is some(supply)
       and (every each in counted { each.amount == 0 or supply.skus.has(each.sku) })
       and supply.purchases == kept.purchases
@@ -193,27 +207,49 @@ fn of_family(
     }
   }
 
-  movements = lines.map(line => movement(catalog, replacements, line))
-  prove every at in 0..lines.size {
-    movements[at].date == lines[at].date
-      and movements[at].sku == lines[at].sku
-      and (movements[at].amount > 0) == (lines[at].quantity > 0)
-      and (movements[at].amount < 0) == (lines[at].quantity < 0)
-      and movements[at].is_replaced == (catalog.get(lines[at].sku)?.replaced_by is not none)
-      and movements[at].is_replacement == replacements.has(lines[at].sku)
+  // That goes for a starter kit too.
+  claim every kit in free_goods.kits_among(movements_of(catalog, replacements, lines)) {
+    if purchases.is_kept_whole(kit, movements_of(catalog, replacements, lines)) {
+      result is some(supply) and kit.date.day_number() <= supply.last_bought.day_number()
+    }
+  }
+
+  movements = movements_of(catalog, replacements, lines)
+  counted = free_goods.counted(movements)
+  spec kits = free_goods.kits_among(movements)
+  prove every kit in kits {
+    any each in counted { identical(each, kit) }
+  }
+
+  prove every each in counted {
+    each.amount <= 0 or has_paid_on(each.date, lines) or any kit in kits { kit.date == each.date }
+  }
+
+  prove every each in counted {
+    if purchases.is_kept_whole(each, movements) { purchases.is_kept_whole(each, counted) }
   }
 
   prove every at in 0..lines.size {
     if outlasts_returns(lines[at], lines, catalog, replacements) {
       purchases.is_kept_whole(movements[at], movements)
+        and free_goods.has_paid_on(movements[at].date, movements)
     }
   }
 
-  counted = free_goods.counted(movements)
   kept = try purchases.kept(counted)
   prove every at in 0..kept.purchases.size {
     kept.purchases[at].date.day_number()
       <= kept.purchases[kept.purchases.size - 1].date.day_number()
+  }
+
+  prove every each in counted {
+    if purchases.is_kept_whole(each, movements) {
+      each.date.day_number() <= kept.purchases[kept.purchases.size - 1].date.day_number()
+    }
+  }
+
+  prove every purchase in kept.purchases {
+    has_paid_on(purchase.date, lines) or any kit in kits { kit.date == purchase.date }
   }
 
   Supply {
@@ -261,6 +297,20 @@ spec fn outlasts_returns(
 
 fn product(catalog: Catalog, line: Line) -> read Product {
   catalog.get(line.sku) else panic("an import refuses products that aren't in the catalog")
+}
+
+fn movements_of(catalog: Catalog, replacements: Set<Text>, lines: [Line]) -> List<Movement> {
+  claim result.size == lines.size and every at in 0..lines.size {
+    result[at].date == lines[at].date
+      and result[at].sku == lines[at].sku
+      and (result[at].amount > 0) == (lines[at].quantity > 0)
+      and (result[at].amount < 0) == (lines[at].quantity < 0)
+      and result[at].is_free == (lines[at].price == 0)
+      and result[at].is_replaced == (catalog.get(lines[at].sku)?.replaced_by is not none)
+      and result[at].is_replacement == replacements.has(lines[at].sku)
+  }
+
+  lines.map(line => movement(catalog, replacements, line))
 }
 
 fn movement(catalog: Catalog, replacements: Set<Text>, line: Line) -> Movement {
