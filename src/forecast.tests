@@ -481,6 +481,22 @@ test "an absence after a stock-up goes by the forecast from its last top-up" {
   expect [525, 526].map(gap => outlook(stocked + [(175 + gap, 12)]).0) == [4, 12]
 }
 
+// The history works that forecast out for itself, and skips it for a short gap.
+test "whatever was bought, an absence goes by the forecast that the salon had" (
+  bought: List<(Wait, u8)>,
+) {
+  var purchases = repeated(0, 3, 30), today = 56
+  for (wait, amount) in bought {
+    today += wait
+    purchases.push((today, Int(amount) + 1))
+    covered = Int(learned(purchases).days_covered)
+    longest = max(3 * covered, covered + 14)
+    so_far = history_of(history(purchases))
+    expect so_far.days_away(day(today + longest)) == 0
+    expect so_far.days_away(day(today + longest + 1)) == longest + 1 - covered
+  }
+}
+
 type Small = Int where 1 <= it <= 30
 
 // The usual order is at least 560, and lasts four gaps.

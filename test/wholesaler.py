@@ -15,9 +15,13 @@ SALONS = 4000
 REPS = 20
 FAMILIES = ["color", "bleach", "shampoo", "developer"]
 HISTORY_DAYS = 3 * 365
+PRICE = "6.50"
 TODAY = date(2027, 1, 4)
-LOYAL_STORIES = ["steady", "stocks up", "tops up", "switches", "returns", "orders little and often"]
-LAPSING_STORIES = ["stops", "returns everything"]
+LOYAL_STORIES = [
+    "steady", "stocks up", "tops up", "switches", "returns", "orders little and often", "swaps",
+    "gets a starter kit",
+]
+LAPSING_STORIES = ["stops", "returns everything", "comes back and stops"]
 STORIES = LOYAL_STORIES + LAPSING_STORIES + ["keeps one shade"]
 
 rng = random.Random(1)
@@ -37,36 +41,44 @@ def write_csv(name, header, rows):
 
 
 def purchases(family, story):
-    """Yields the days before today, the product and the quantity of each line."""
+    """Yields the days before today, the product, the quantity and the price of each line."""
     gap = rng.choice([14, 21, 28, 42])
     days_ago = HISTORY_DAYS - rng.randrange(gap)
     while days_ago >= 0:
         is_recent = days_ago < 150
-        if is_recent and story == "stops":
+        if is_recent and story in ("stops", "comes back and stops"):
+            return
+        if story == "comes back and stops" and 150 + 3 * gap < days_ago < 700:
+            days_ago = 150 + 3 * gap
+        if is_recent and story == "gets a starter kit":
+            yield days_ago, f"{family}-new", 480, 0
             return
         if is_recent and story in ("stocks up", "tops up", "returns everything"):
-            yield days_ago, f"{family}-box", 20
+            yield days_ago, f"{family}-box", 20, PRICE
             if story == "tops up":
                 for week in range(1, rng.randint(3, 9)):
-                    yield days_ago - 7 * week, f"{family}-dark", rng.randint(1, 2)
+                    yield days_ago - 7 * week, f"{family}-dark", rng.randint(1, 2), PRICE
             if story == "returns everything":
-                yield days_ago - 10, f"{family}-box", -20
+                yield days_ago - 10, f"{family}-box", -20, PRICE
             return
 
         packs = rng.randint(10, 14)
         if is_recent and story == "switches":
-            yield days_ago, f"{family}-new", packs * 2
+            yield days_ago, f"{family}-new", packs * 2, PRICE
         elif is_recent and story == "keeps one shade":
-            yield days_ago, f"{family}-dark", 1
+            yield days_ago, f"{family}-dark", 1, PRICE
         elif is_recent and story == "orders little and often":
             packs = 4
-            yield days_ago, f"{family}-light", packs
+            yield days_ago, f"{family}-light", packs, PRICE
         else:
-            yield days_ago, f"{family}-light", packs // 2
-            yield days_ago, f"{family}-dark", packs - packs // 2
+            yield days_ago, f"{family}-light", packs // 2, PRICE
+            yield days_ago, f"{family}-dark", packs - packs // 2, PRICE
         if story == "returns" and days_ago > 5 and rng.random() < 0.3:
-            yield days_ago - 5, f"{family}-dark", -2
+            yield days_ago - 5, f"{family}-dark", -2, PRICE
             packs -= 2
+        if story == "swaps" and days_ago > 5:
+            yield days_ago - 5, f"{family}-dark", -packs, 0
+            yield days_ago - 5, f"{family}-new", packs * 2, 0
         days_ago -= round(gap * packs / 12 * rng.uniform(0.85, 1.15))
 
 
@@ -88,9 +100,10 @@ write_csv("salons.csv", "salon,name,rep,phone", salons)
 lines = []
 for code, story in stories.items():
     for family in FAMILIES:
-        for days_ago, sku, quantity in purchases(family, story if family == "color" else "steady"):
+        bought = purchases(family, story if family == "color" else "steady")
+        for days_ago, sku, quantity, price in bought:
             day = TODAY - timedelta(days_ago)
-            lines.append(f"{len(lines)},1,{day},{code},{sku},{quantity},6.50")
+            lines.append(f"{len(lines)},1,{day},{code},{sku},{quantity},{price}")
 
 # Half of the salons that stopped have had a sample a month since.
 for code in [code for code, story in stories.items() if story == "stops"][::2]:
