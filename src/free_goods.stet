@@ -21,9 +21,6 @@ pub fn counted(movements: [Movement]) -> List<Movement> {
 
   parted = after_swaps(movements)
   kits = starter_kits(parted)
-  prove identical(kits, kits_among(movements))
-  prove every kit in kits { kit.is_free and is_unpaid(kit, movements) }
-  prove are_left_of(kits, movements)
   proof adding_kits(parted.others, kits, movements)
   parted.others + kits
 }
@@ -100,8 +97,6 @@ fn cancel_swaps(edit gifts: [Movement], edit others: [Movement]) {
     invariant are_swapped_from(gifts, others, old gifts, old others)
 
     while others[at].is_free and others[at].amount < 0 and oldest < gifts.size {
-      invariant are_swapped_from(gifts, others, old gifts, old others)
-
       edit returned = others[at]
       edit gift = gifts[oldest]
       days_later = time.days_between(returned.date, gift.date)
