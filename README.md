@@ -32,7 +32,8 @@ salon, or see the whole ranking:
 In real use, leave out `--today`, and run `orders` on the latest export and then `calls` each week.
 Everything is kept in the folder `overdue-data`, or the one that `--data` names. The exit code is 1
 if a command is refused or fails, 2 for a wrong command line, and 3 if the output was lost, or 141 if
-that was to a closed pipe. A book from an earlier release follows the rules below with no new import.
+that was to a closed pipe. A book from an earlier release follows the rules below with no new
+import.
 
 ## The files
 
@@ -166,8 +167,8 @@ Tokens have limits:
 - **Likely loss.** The family's usual sales in 30 days, times the share of the time since the last
   purchase that the salon has gone without. It's an estimate for ranking, not a probability.
 
-Some time away counts in full, and lowers the rate. So a salon that comes back can still look stocked
-up, and be listed late, if:
+Some time away counts in full, and lowers the rate. So a salon that comes back can still look
+stocked up, and be listed late, if:
 - its last 13 purchases have two or more absences between them, which is taken for a habit,
 - it left before it had a forecast, or
 - the gap was at most three times the wait.
@@ -336,5 +337,10 @@ when it's read.
 
 One test plants lapses and cutbacks among 4,000 made-up salons with 1.5 million order lines, sends
 samples to some that stopped, and expects exactly those lapses and cutbacks to be found. At that
-size a command takes up to about two seconds and 650 MB. The rules haven't been tried on a real
+size a command takes two to four seconds and 650 MB. The rules haven't been tried on a real
 wholesaler's orders.
+
+Long gaps and free replacements take longer, since each is judged by the purchases before it. That
+size takes five or six seconds if every salon orders at random times, or gets a sample of a
+replacement after every order of one family. One account with a million lines, and free replacements
+on 547 days, takes about 15.
