@@ -4,34 +4,31 @@
 None.
 
 ## Rules that must always hold
+README.md explains the terms, and gives the limits of these rules.
+
 1. A larger purchase pushes the expected reorder later, and a salon that stocked up with a full
-   order isn't chased.
+   order isn't chased. While the stock-up lasts, no top-up brings the reorder forward, however
+   closely it follows the deliveries. As an exception, a salon whose stock-up is an early third
+   purchase can be listed while it has stock.
 2. Switching to a replacement product never counts as a lapse, whether it's paid for, swapped or a
    starter kit. Marking a product as replaced never stops it being tracked.
-3. An order line counts once, however many exports it's in.
-4. A salon is on at most one call list a week.
-5. What a salon told us is respected: it isn't listed for something while its answer stands.
-6. A salon that has really stopped is noticed.
+3. A line with the same order and line number counts once, however many exports it's in. Whether
+   it's a sample never depends on the order in which lines were imported.
+4. A salon is on at most one call list a week. Leading zeros never get it onto a second, split it in
+   two or lose its answers.
+5. A salon isn't listed for something while its answer stands. Tokens never end `switched`, nor any
+   answer while the family is cutting back. Once the answer has run out, the salon is listed just as
+   if it had never answered.
+6. A salon that has really stopped is noticed. If it had stocked up and topped up, that's once its
+   stock and its grace have run out. One absence never makes a steady salon look stocked up.
 7. A run that's refused or interrupted loses nothing, and never saves half of its work.
-8. A top-up that's bought while a stock-up would still last never brings the expected reorder
-   forward, however closely it follows the deliveries. README.md says what counts as a stock-up, and
-   when it ends.
-9. A salon that stocks up, tops up and then really stops is still listed, once its stock and its
-   grace have run out.
-10. Leading zeros never split a salon, lose its answers, or get it onto two lists in a week.
-11. A later delivery never regroups earlier ones.
-12. A salon that keeps itself supplied by us at its former rate is never cutting back, whether it
-    buys in bulk, in small orders, in other packs or as a replacement product.
-13. Purchases that are smaller than a full order never hide a salon that's cutting back by passing
+8. A later delivery never regroups earlier ones.
+9. A salon that keeps itself supplied by us at its former rate is never cutting back, whether it
+   buys in bulk, in small orders, in other packs or as a replacement product. As an exception, a
+   back-ordered tube can make a loyal bulk buyer look as if it's cutting back.
+10. Purchases that are smaller than a full order never hide a salon that's cutting back by passing
     for a stock-up. The one exception is that they may prolong a stock-up that has a full order.
-14. Cutting back never takes the place of a lapse, or changes its likely loss.
-15. Tokens never get a salon listed while its `switched` stands, nor for cutting back while any
-    answer stands.
-16. Once its answer has run out, a salon that has lapsed or is cutting back is listed, with the same
-    likely loss as if it had never answered.
-17. Samples never keep a salon that has stopped buying off the ranking, and never end an answer.
-18. Whether a line is a sample never depends on the order in which lines were imported.
-19. One absence never makes a steady salon look stocked up.
+11. Samples never keep a salon that has stopped buying off the ranking, and never end an answer.
 
 ## Other rules
 - "Per week" means any seven days. So a salon that was listed on a Friday isn't on the next Monday's

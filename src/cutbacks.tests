@@ -105,7 +105,7 @@ test "a stock-up counts with a full order on or after the day that it began, but
   expect short_on(520, sparse + [(420, 7), (519, each(1, 2))]) == 81
 }
 
-// The owner accepts this, as the one exception to rule 13 in NOTES.md.
+// The owner accepts this, as the one exception to rule 10 in NOTES.md.
 test "a double token prolongs a stock-up that has a full order" {
   stocked = steady + repeated(280, 10, 1, gap: 14) + [(420, 7)] + repeated(434, 5, 1, gap: 14)
   expect short_on(525, stocked + [(504, 1), (518, 1)]) is not none
