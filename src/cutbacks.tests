@@ -1,25 +1,7 @@
-import ./helpers { day, repeated }
-import ./purchases { Movement }
-
-// Each delivery is a day and an amount.
-fn kept_of(deliveries: [(Int, Int)], price_on: fn(Int) -> F64) -> Kept {
-  movements = deliveries.map(((number, amount)) => {
-    Movement {
-      date: day(number),
-      sku: "tube",
-      is_replaced: false,
-      is_replacement: false,
-      amount,
-      unit_price: price_on(number),
-      is_free: false,
-    }
-  })
-
-  purchases.kept(movements) else panic("something was kept")
-}
+import ./helpers { day, kept_of, moved, number_of, repeated }
 
 fn found_on(today: Int, deliveries: [(Int, Int)]) -> Cutback? {
-  find(kept_of(deliveries.filter(each => each.0 <= today), _ => 1.0), day(today))
+  find(kept_of(deliveries.filter(each => each.0 <= today)), day(today))
 }
 
 fn short_on(today: Int, deliveries: [(Int, Int)]) -> Int? {
@@ -126,10 +108,12 @@ test "after twelve stock-ups in a row, the usual order is still the last ordinar
 }
 
 test "the former worth goes by the prices of the last 13 former purchases" {
-  kept = kept_of(repeated(-196, 17, 28) + tokens[..4], number => {
-    if number == -168 { 15.0 } else if -168 < number <= 168 { 2.0 } else { 50.0 }
+  movements = (repeated(-196, 17, 28) + tokens[..4]).map(((number, amount)) => {
+    price = if number == -168 { 15.0 } else if -168 < number <= 168 { 2.0 } else { 50.0 }
+    moved(number, "tube", amount, price)
   })
 
+  kept = purchases.kept(movements) else panic("something was delivered")
   expect find(kept, day(370))?.former_monthly_sales == 30.0 * 3.0
 }
 
@@ -148,7 +132,7 @@ fn plain_cutback(bought: [Purchase], today: Int) -> (Int, Date)? {
   last_full_order = full_orders[full_orders.size - 1].date
 
   var days_of_stock = before.days_covered, days_short = 0
-  for number in time.days_between(day(0), before.last_bought)..today {
+  for number in number_of(before.last_bought)..today {
     for purchase in bought[former.size..].filter(each => each.date == day(number)) {
       var left = purchase.amount * before.rate.days
       while left > 0 {
@@ -191,7 +175,7 @@ test "whatever a salon goes on to buy, it's cutting back when a plain model says
 ) {
   var deliveries = repeated(0, count, 12, gap), today = (count - 1) * gap
   for (wait, order) in later {
-    kept = kept_of(deliveries, _ => 1.0)
+    kept = kept_of(deliveries)
     for number in today..today + wait by 9 {
       expect find(kept, day(number)).map(found => (found.days_short, found.last_full_order))
         == plain_cutback(kept.purchases, number)

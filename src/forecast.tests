@@ -1,5 +1,4 @@
-import ./helpers { day, repeated }
-import ./purchases as buying
+import ./helpers { day, kept_of, number_of, repeated }
 
 // Each purchase is a day and an amount.
 fn history(purchases: [(Int, Int)]) -> List<Purchase> {
@@ -336,7 +335,7 @@ fn Story.until_stock_up(self) -> List<(Int, Int)> {
 // the purchase before it, up to half of an ordinary order.
 fn Story.while_stocked(self) -> List<(Int, Int)> {
   stocked = learned(@until_stock_up())
-  start = time.days_between(day(0), stocked.last_bought)
+  start = number_of(stocked.last_bought)
   var purchases = List<(Int, Int)>(), waited = 0, added = 0
   while not @top_ups.is_empty() {
     (wait, share) = @top_ups[purchases.size % @top_ups.size]
@@ -378,7 +377,7 @@ test "a salon can go back to ordinary orders at any time after a stock-up" (
   days_early: u8,
 ) {
   stocked = learned(story.until_stock_up())
-  start = time.days_between(day(0), stocked.last_bought)
+  start = number_of(stocked.last_bought)
   top_ups = story.while_stocked()
   runs_out = start + stocked.days_covered + stocked.days_in(top_ups.sum(each => each.1))
   var today = max(Int(runs_out) - days_early, start + 1)
@@ -517,29 +516,13 @@ test "small orders never make the usual order before them last twice as long" (
 }
 
 // Each delivery is a day and an amount.
-fn as_purchases(deliveries: [(Int, Int)]) -> List<Purchase> {
-  movements = deliveries.map(((number, amount)) => {
-    buying.Movement {
-      date: day(number),
-      sku: "tube",
-      is_replaced: false,
-      is_replacement: false,
-      amount,
-      unit_price: 1.0,
-      is_free: false,
-    }
-  })
-
-  buying.kept(movements)?.purchases else []
-}
-
 fn learned_from(deliveries: [(Int, Int)]) -> Forecast {
-  from_purchases(as_purchases(deliveries)) else panic("there's enough history")
+  from_purchases(kept_of(deliveries).purchases) else panic("there's enough history")
 }
 
 // Adds the delivery, and checks the reorder if a stock-up lasts until then.
 fn deliver(edit deliveries: List<(Int, Int)>, number: Int, amount: Int) {
-  is_stocked = history_of(as_purchases(deliveries)).stock_up?.habit_on(day(number)) is not none
+  is_stocked = history_of(kept_of(deliveries).purchases).stock_up?.habit_on(day(number)) is not none
   days_late = learned_from(deliveries).days_late(day(number))
   deliveries.push((number, amount))
   if is_stocked {

@@ -1,21 +1,6 @@
-import ./helpers { day }
+import ./helpers { moved, number_of }
 
-// "old" was replaced by "next", and that by "new".
-fn paid(number: Int, sku: Str, amount: Int) -> Movement {
-  Movement {
-    date: day(number),
-    sku,
-    is_replaced: sku is "old" | "next",
-    is_replacement: sku is "next" | "new",
-    amount,
-    unit_price: 1.0,
-    is_free: false,
-  }
-}
-
-fn free(number: Int, sku: Str, amount: Int) -> Movement {
-  Movement { ..paid(number, sku, amount), unit_price: 0.0, is_free: true }
-}
+fn free(number: Int, sku: Str, amount: Int) -> Movement { moved(number, sku, amount, 0.0) }
 
 fn tidied(movements: [Movement]) -> List<Movement> {
   purchases.oldest_first(movements.filter(each => each.amount != 0))
@@ -25,7 +10,7 @@ fn tidied(movements: [Movement]) -> List<Movement> {
 fn counted_at_0(movements: [Movement]) -> List<(Int, Int)> {
   tidied(counted(movements))
     .filter(each => each.is_free)
-    .map(each => (time.days_between(day(0), each.date), Int(each.amount)))
+    .map(each => (number_of(each.date), Int(each.amount)))
 }
 
 test "a return at 0 cancels free goods up to 90 days either side of it" {
@@ -34,8 +19,8 @@ test "a return at 0 cancels free goods up to 90 days either side of it" {
 }
 
 test "neither a bonus nor a return with a price is swapped" {
-  expect counted_at_0([paid(0, "a", 1), free(0, "b", 3), free(5, "b", -3)]) == [(0, 3), (5, -3)]
-  expect counted([free(0, "a", 3), paid(5, "a", -3)]) == [paid(5, "a", -3)]
+  expect counted_at_0([moved(0, "a", 1), free(0, "b", 3), free(5, "b", -3)]) == [(0, 3), (5, -3)]
+  expect counted([free(0, "a", 3), moved(5, "a", -3)]) == [moved(5, "a", -3)]
 }
 
 test "both sides of a swap are taken oldest first" {
@@ -45,7 +30,7 @@ test "both sides of a swap are taken oldest first" {
 }
 
 // It's expected on day 112, and has lapsed from day 127.
-const regular = List.filled_by(4, at => paid(at * 28, "old", 12))
+const regular = List.filled_by(4, at => moved(at * 28, "old", 12))
 
 test "a starter kit is a day's free replacements that come to over half of the usual order" {
   expect counted_at_0(regular + [free(112, "next", 3), free(112, "new", 4), free(112, "a", 5)])
@@ -62,10 +47,10 @@ test "only what a swap leaves can be a kit" {
 
 test "a kit needs a replaced product in the latest purchase" {
   given = regular + [free(112, "new", 12)]
-  expect counted_at_0(given + [paid(87, "a", 1)]) == [(112, 12)]
-  expect counted_at_0(given + [paid(88, "a", 1)]) == []
-  expect counted_at_0(given + [paid(88, "a", 1), paid(111, "a", -1)]) == [(112, 12)]
-  expect counted_at_0(given + [paid(84, "a", 12), paid(111, "old", -12)]) == []
+  expect counted_at_0(given + [moved(87, "a", 1)]) == [(112, 12)]
+  expect counted_at_0(given + [moved(88, "a", 1)]) == []
+  expect counted_at_0(given + [moved(88, "a", 1), moved(111, "a", -1)]) == [(112, 12)]
+  expect counted_at_0(given + [moved(84, "a", 12), moved(111, "old", -12)]) == []
 }
 
 test "a kit needs a forecast that hasn't lapsed, whatever kits came before it" {
@@ -83,7 +68,7 @@ data Row { ninth: Ninth, product: Product, quantity: Quantity, is_free: Bool }
 
 fn Row.movement(self) -> Movement {
   (number, sku) = (9 * @ninth, @product.name)
-  if @is_free { free(number, sku, @quantity) } else { paid(number, sku, @quantity) }
+  if @is_free { free(number, sku, @quantity) } else { moved(number, sku, @quantity) }
 }
 
 fn is_plain_gift(line: Movement, lines: [Movement]) -> Bool {

@@ -1,6 +1,7 @@
 import time { Date }
 import ./book { Book }
 import ./orders { Line, LineId }
+import ./purchases { Kept, Movement }
 import ./salon_codes { SalonCodes }
 import ./sheets
 
@@ -8,6 +9,8 @@ import ./sheets
 pub fn day(number: Int) -> Date {
   Date.of(2026, 1, 5)?.plus_days(number) else panic("the day is in the calendar")
 }
+
+pub fn number_of(date: Date) -> Int { time.days_between(day(0), date) }
 
 // TUBE and BOX are color. CLASSIC was replaced by VIVID, and that by NOVA, each in a new family.
 pub const products_file = """
@@ -52,4 +55,23 @@ pub fn book_of(sales: [Sale]) -> Book {
   made.catalog.update(sheets.products(products_file))
   _ = made.absorb(read_export(orders_file(sales)), may_amend: false)
   made
+}
+
+// "old" and "old_box" were replaced by "next", and that by "new".
+pub fn moved(number: Int, sku: Str, amount: Int, unit_price: F64 = 1.0) -> Movement {
+  Movement {
+    date: day(number),
+    sku,
+    is_replaced: sku is "old" | "old_box" | "next",
+    is_replacement: sku is "next" | "new",
+    amount,
+    unit_price,
+    is_free: unit_price == 0.0,
+  }
+}
+
+// Each delivery is a day and an amount.
+pub fn kept_of(deliveries: [(Int, Int)]) -> Kept {
+  purchases.kept(deliveries.map(((number, amount)) => moved(number, "tube", amount)))
+    else panic("something was delivered")
 }

@@ -1,22 +1,9 @@
-import ./helpers { day }
-
-// "old" was replaced by "next", and that by "new". So was "old_box".
-fn moved(number: Int, sku: Str, amount: Int, unit_price: F64 = 1.0) -> Movement {
-  Movement {
-    date: day(number),
-    sku,
-    is_replaced: sku is "old" | "old_box" | "next",
-    is_replacement: sku is "next" | "new",
-    amount,
-    unit_price,
-    is_free: unit_price == 0.0,
-  }
-}
+import ./helpers { moved, number_of }
 
 // Returns each purchase's day and amount.
 fn kept_days(movements: [Movement]) -> List<(Int, Int)> {
   found = kept(movements) else return []
-  found.purchases.map(each => (time.days_between(day(0), each.date), Int(each.amount)))
+  found.purchases.map(each => (number_of(each.date), Int(each.amount)))
 }
 
 test "lines within three days are one purchase, in whatever order they come" {
