@@ -23,7 +23,26 @@ pub const products_file = """
   FREIGHT,,1,each,
   """
 
-pub data Sale { day: Int, sku: Text, quantity: Int = 1, price: Int = 60, salon: Text = "S1" }
+// A row of an export. Every test writes its orders as these, unless it's about reading the text.
+pub data Sale {
+  day: Int,
+  sku: Text,
+  quantity: Int = 1,
+  price: Text = "60",  // as the export spells it
+  salon: Text = "S1",
+  order: Text? = none,  // If it's none, the order is numbered by its place in the file.
+  line: Int = 1,
+}
+
+// One sale for each day and quantity.
+pub fn sales_to(
+  salon: Str,
+  bought: [(Int, Int)],
+  sku: Str = "TUBE",
+  price: Str = "6.50",
+) -> List<Sale> {
+  bought.map(((number, quantity)) => Sale { day: number, sku, quantity, price, salon })
+}
 
 // One sale every 30 days, from day 0 to day 90.
 pub fn monthly(sale: Sale) -> List<Sale> {
@@ -38,7 +57,8 @@ pub fn repeated(first_day: Int, count: Int, amount: Int, gap: Int = 28) -> List<
 pub fn orders_file(sales: [Sale]) -> Text {
   var text = "order,line,date,salon,sku,quantity,price\n"
   for at, sale in sales {
-    text.add("{at},1,{day(sale.day)},{sale.salon},{sale.sku},{sale.quantity},{sale.price}\n")
+    id = "{sale.order else "{at}"},{sale.line}"
+    text.add("{id},{day(sale.day)},{sale.salon},{sale.sku},{sale.quantity},{sale.price}\n")
   }
 
   text

@@ -10,7 +10,7 @@ fn ranking(number: Int, sales: [Sale]) -> List<Text> {
 }
 
 fn boxes(salon: Str, price: Int, first_day: Int = 0) -> List<Sale> {
-  monthly(Sale { day: first_day, sku: "BOX", price, salon })
+  monthly(Sale { day: first_day, sku: "BOX", price: "{price}", salon })
 }
 
 test "the larger loss comes first, and a tie goes by the salon's code" {
@@ -23,7 +23,7 @@ test "a longer silence makes the loss likelier" {
 }
 
 test "a salon's lapses add up, and it's listed once" {
-  bleach = monthly(Sale { day: 0, sku: "NOVA", price: 60, salon: "B" })
+  bleach = monthly(Sale { day: 0, sku: "NOVA", price: "60", salon: "B" })
   expect ranking(150, boxes("A", 100) + boxes("B", 60) + bleach) == ["B 60", "A 50"]
 }
 
@@ -48,8 +48,8 @@ test "buying another family doesn't hide a lapse" {
 
 // It buys a box every 30 days, runs out on day 270, and takes a tube then and every 30 days after.
 fn cutting_back(salon: Str, price: Int) -> List<Sale> {
-  List.filled_by(9, month => Sale { day: month * 30, sku: "BOX", price, salon })
-    + List.filled_by(12, month => Sale { day: 270 + month * 30, sku: "TUBE", price: 1, salon })
+  List.filled_by(9, month => Sale { day: month * 30, sku: "BOX", price: "{price}", salon })
+    + List.filled_by(12, month => Sale { day: 270 + month * 30, sku: "TUBE", price: "1", salon })
 }
 
 test "cutting back loses its share of the former worth, and a tie goes by that worth" {
@@ -121,8 +121,8 @@ test "a family that a salon has settled stays settled, whatever products join it
 }
 
 test "a free line beside a paid one gives the same loss, whichever was exported first" {
-  paid = Sale { day: 120, sku: "BOX", price: 100, salon: "A" }
-  both = each([paid, Sale { ..paid, price: 0 }], [Sale { ..paid, price: 0 }, paid])
+  paid = Sale { day: 120, sku: "BOX", price: "100", salon: "A" }
+  both = each([paid, Sale { ..paid, price: "0" }], [Sale { ..paid, price: "0" }, paid])
   sent_back = Sale { ..paid, day: 125, quantity: -1 }
   expect ranking(180, boxes("A", 100) + both + [sent_back]) == ["A 40"]
 }
@@ -283,7 +283,7 @@ test "samples never change a salon's losses, or end its answer" (
 
     // On the day of a paid line it would be a bonus. The next day never has one.
     if paid.any(sale => sale.day == sent_on) { sent_on += 1 }
-    sales.push(Sale { day: sent_on, sku: "TUBE", quantity, price: 0, salon: "A" })
+    sales.push(Sale { day: sent_on, sku: "TUBE", quantity, price: "0", salon: "A" })
   }
 
   var sampled = book_of(sales), plain = book_of(paid)

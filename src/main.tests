@@ -3,7 +3,7 @@ import server/scenarios {
   CommandResult, check_all_or_nothing, check_concurrent, read_file, read_file_bytes, run_command,
   start_command, write_file,
 }
-import ./helpers { Sale, day, monthly, orders_file, products_file, repeated }
+import ./helpers { Sale, day, monthly, number_of, orders_file, products_file, repeated, sales_to }
 
 fn with_tool(scene: fn()) {
   scenarios.run(main, autostart: false, files: [("products.csv", products_file)], scene)
@@ -84,7 +84,7 @@ test "a salon that goes from shade to shade, and on to their replacement, isn't 
     write_products("rest.csv", ["A,Classic,60,ml,N", "B,Classic,60,ml,N", "C,Nova,60,ml,"])
     skus = ["B", "A", "N"]
     sales = List.filled_by(9, at => Sale { day: at * 28, sku: skus[at / 3], quantity: 12 })
-    write_file("orders.csv", orders_file(sales))
+    write_orders("orders.csv", sales)
     _ = output_of("products shades.csv")
     _ = output_of("orders orders.csv")
     expect run_command("products part.csv").exit_code == 1
@@ -100,7 +100,7 @@ const split_family_book: [u8] = embed "golden/split_family.book"
 test "an older book's split family works as before, until products are imported" with scenarios {
   with_tool(() => {
     write_file("overdue-data/book", split_family_book)
-    write_orders("a.csv", ["4,1,2026-03-02,S1,N,12,6.50"])
+    write_orders("a.csv", [Sale { day: 56, sku: "N", quantity: 12, price: "6.50", order: "4" }])
     _ = output_of("orders a.csv")
     expect output_of("show S1 --today 2026-03-02") == """
       S1, rep: unassigned
@@ -117,15 +117,16 @@ test "an older book's split family works as before, until products are imported"
   })
 }
 
-fn write_orders(name: Str, rows: [Str]) {
-  write_file(name, "order,line,date,salon,sku,quantity,price\n{rows.join("\n")}\n")
-}
+fn write_orders(name: Str, sales: [Sale]) { write_file(name, orders_file(sales)) }
+
+const first_line = Sale { day: 0, sku: "TUBE", quantity: 5, price: "6", order: "1" }
 
 test "overlapping exports count each line once" with scenarios {
   with_tool(() => {
     _ = output_of("products products.csv")
-    write_orders("a.csv", ["1,1,2026-01-05,S1,TUBE,5,6", "1,2,2026-01-05,S1,TUBE,5,6"])
-    write_orders("b.csv", ["1,2,2026-01-05,S1,TUBE,5,6", "2,1,2026-01-12,S1,BOX,1,60"])
+    second_line = Sale { ..first_line, line: 2 }
+    write_orders("a.csv", [first_line, second_line])
+    write_orders("b.csv", [second_line, Sale { day: 7, sku: "BOX", order: "2" }])
     expect output_of("orders a.csv b.csv") == """
       a.csv: 2 new lines, 0 already known, 0 amended.
       b.csv: 1 new line, 1 already known, 0 amended.
@@ -138,8 +139,11 @@ test "overlapping exports count each line once" with scenarios {
 test "a line that has changed needs --amend, and a refused import saves nothing" with scenarios {
   with_tool(() => {
     _ = output_of("products products.csv")
-    write_orders("a.csv", ["1,1,2026-01-05,S1,TUBE,5,6"])
-    write_orders("b.csv", ["2,1,2026-01-05,S1,BOX,1,60", "1,1,2026-01-05,S1,TUBE,4,6"])
+    write_orders("a.csv", [first_line])
+    write_orders("b.csv", [
+      Sale { day: 0, sku: "BOX", order: "2" },
+      Sale { ..first_line, quantity: 4 },
+    ])
     expect run_command("orders a.csv b.csv") == refused(
       "b.csv: order 1 line 1 differs from an earlier export. If the new one is right, use --amend"
     )
@@ -153,7 +157,10 @@ test "a line that has changed needs --amend, and a refused import saves nothing"
 
 test "an export with products that aren't in the catalog is refused" with scenarios {
   with_tool(() => {
-    write_orders("a.csv", ["1,1,2026-01-05,S1,Z,5,6", "1,2,2026-01-05,S1,Y,5,6"])
+    write_orders("a.csv", [
+      Sale { ..first_line, sku: "Z" },
+      Sale { ..first_line, sku: "Y", line: 2 },
+    ])
     expect run_command("orders a.csv")
       == refused(`a.csv: add these products to the catalog first: "Y, Z"`)
   })
@@ -170,7 +177,7 @@ const salons_file = """
 fn with_sales(sales: [Sale], scene: fn()) {
   with_tool(() => {
     write_file("salons.csv", salons_file)
-    write_file("orders.csv", orders_file(sales))
+    write_orders("orders.csv", sales)
     _ = output_of("products products.csv")
     expect output_of("salons salons.csv") == "Read 3 salons. The directory has 3.\n"
     _ = output_of("orders orders.csv")
@@ -206,9 +213,9 @@ test "show gives a salon's habits" with scenarios {
 // S1, S2 and S3 stop buying color after 2026-04-05. A freight line each week keeps the orders
 // fresh.
 fn three_lapses() -> List<Sale> {
-  monthly(Sale { day: 0, sku: "BOX", price: 100, salon: "S1" })
-    + monthly(Sale { day: 0, sku: "BOX", price: 300, salon: "S2" })
-    + monthly(Sale { day: 0, sku: "BOX", price: 200, salon: "S3" })
+  monthly(Sale { day: 0, sku: "BOX", price: "100", salon: "S1" })
+    + monthly(Sale { day: 0, sku: "BOX", price: "300", salon: "S2" })
+    + monthly(Sale { day: 0, sku: "BOX", price: "200", salon: "S3" })
     + List.filled_by(40, week => Sale { day: week * 7, sku: "FREIGHT" })
 }
 
@@ -255,23 +262,18 @@ test "each representative gets a list" with scenarios {
 
 // All four buy 12 tubes every 28 days. S4 then stops, and the others take 72 on 2026-06-22 and
 // top up. S2 is a newer customer, and S3 tops up every week.
-fn three_stock_ups_and_a_lapse() -> List<Text> {
-  usual: List<(Int, Int)> = List.filled_by(6, at => (at * 28, 12))
-  tubes("S1", usual + [(168, 72), (182, 1), (196, 2), (210, 1), (224, 2)])
-    + tubes("S2", [(112, 12), (140, 12), (168, 72), (175, 1), (182, 2)])
-    + tubes("S3", usual + [(168, 72)] + List.filled_by(15, week => (175 + week * 7, 1)))
-    + tubes("S4", usual)
-}
-
-// Returns an export's row for each purchase, which is a day and a quantity.
-fn tubes(salon: Str, bought: [(Int, Int)]) -> List<Text> {
-  bought.map(((number, quantity)) => "{salon},{number},{day(number)},{salon},TUBE,{quantity},6.50")
+fn three_stock_ups_and_a_lapse() -> List<Sale> {
+  usual = repeated(0, 6, 12)
+  sales_to("S1", usual + [(168, 72), (182, 1), (196, 2), (210, 1), (224, 2)])
+    + sales_to("S2", [(112, 12), (140, 12), (168, 72), (175, 1), (182, 2)])
+    + sales_to("S3", usual + [(168, 72)] + repeated(175, 15, 1, gap: 7))
+    + sales_to("S4", usual)
 }
 
 test "a salon that stocked up and tops up isn't chased until its stock has run out" with scenarios {
   with_tool(() => {
-    rows = three_stock_ups_and_a_lapse()
-    write_orders("orders.csv", rows.map(row => row[..]))
+    sales = three_stock_ups_and_a_lapse()
+    write_orders("orders.csv", sales)
     _ = output_of("products products.csv")
     expect output_of("orders orders.csv")
       == "orders.csv: 44 new lines, 0 already known, 0 amended.\n"
@@ -326,7 +328,7 @@ test "a list stays the same all week, even if its salons move or reorder" with s
     expect listed("--today 2026-06-02 --rep ben") == "S3"
     expect listed("--today 2026-06-02 --rep ana") == "S2 S1"
 
-    write_orders("new.csv", ["N1,1,2026-06-03,S1,BOX,1,100"])
+    write_orders("new.csv", [Sale { day: 149, sku: "BOX", price: "100", order: "N1" }])
     _ = output_of("orders new.csv")
     expect output_of("calls --today 2026-06-04 --rep ana")
       .ends_with("2. Bella Hair (S1), 555-0101\n   No call is needed now.\n")
@@ -516,8 +518,10 @@ fn with_files_for_runs(scene: fn()) {
   with_sales(three_lapses(), () => {
     write_file("new-products.csv", "sku,family,pack_size,unit,replaced_by\nBOX,Color,900,ml,\n")
     write_file("moved.csv", "salon,name,rep,phone\nS2,Curl Up,Ben,\n")
-    write_orders("new.csv", ["N1,1,2026-05-29,S1,BOX,1,100"])
-    write_orders("newer.csv", ["N2,1,2026-05-30,S2,BOX,1,300"])
+    write_orders("new.csv", [Sale { day: 144, sku: "BOX", price: "100", order: "N1" }])
+    write_orders("newer.csv", [
+      Sale { day: 145, sku: "BOX", price: "300", salon: "S2", order: "N2" },
+    ])
     scene()
   })
 }
@@ -579,11 +583,15 @@ test "the largest amounts over the whole calendar don't overflow" with scenarios
       "sku,family,pack_size,unit,replaced_by\nBIG,A,1000000,g,\nTINY,A,0.001,g,\n",
     )
     _ = output_of("products sizes.csv")
-    (usual, last) = each(("BIG,1000000", "TINY,1"), ("TINY,1", "BIG,1000000"))
+    big = Sale { day: 0, sku: "BIG", quantity: 1_000_000, price: "1000000000", salon: "S" }
+    tiny = Sale { ..big, sku: "TINY", quantity: 1 }
+    (usual, last) = each((big, tiny), (tiny, big))
+    first_day = number_of(Date.of(0, 1, 1) else panic("it's in the calendar"))
+    last_day = number_of(Date.of(9999, 12, 31) else panic("it's in the calendar"))
     write_orders("a.csv", [
-      "1,1,0000-01-01,S,{usual},1000000000",
-      "2,1,0000-02-01,S,{usual},1000000000",
-      "3,1,{each("0000-03-01", "9999-12-31")},S,{last},1000000000",
+      Sale { ..usual, day: first_day },
+      Sale { ..usual, day: first_day + 31 },
+      Sale { ..last, day: each(first_day + 60, last_day) },
     ])
 
     _ = output_of("orders a.csv")
@@ -620,10 +628,12 @@ test "a reader that goes away ends the tool with 141" with scenarios {
 // Salon 0042 buys 12 tubes every 28 days, and its later orders have lost their zeros.
 test "a salon whose code loses its zeros is still one salon" with scenarios {
   with_tool(() => {
-    rows = List.filled_by(9, at => "{at},1,{day(at * 28)},0042,TUBE,12,6.50")
-    dropped = rows.map(row => row.replace("0042", "42"))
-    write_orders("first.csv", rows[..6].map(row => row[..]))
-    write_orders("later.csv", dropped[5..].map(row => row[..]))
+    sales = List.filled_by(9, at => {
+      Sale { day: at * 28, sku: "TUBE", quantity: 12, price: "6.50", salon: "0042", order: "{at}" }
+    })
+
+    write_orders("first.csv", sales[..6])
+    write_orders("later.csv", sales[5..].map(sale => Sale { ..sale, salon: "42" }))
     _ = output_of("products products.csv")
     _ = output_of("orders first.csv")
     expect output_of("orders later.csv") == "later.csv: 3 new lines, 1 already known, 0 amended.\n"
@@ -664,14 +674,12 @@ type Step =
 fn Step.run(self, folder: Str, code: fn(Spelling) -> Text) -> CommandResult {
   arguments = match self {
     :orders(first, again, last_month) => {
-      rows = [first, again].flat_map(salon => {
-        List.filled_by(
-          last_month + 1,
-          at => "{salon.stem},{at},{day(at * 30)},{code(salon)},BOX,1,60",
-        )
+      sales = [first, again].flat_map(salon => {
+        box = Sale { day: 0, sku: "BOX", salon: code(salon), order: "{salon.stem}" }
+        List.filled_by(last_month + 1, month => Sale { ..box, day: month * 30, line: month })
       })
 
-      write_orders("step.csv", rows.map(row => row[..]))
+      write_orders("step.csv", sales)
       "orders step.csv"
     }
     :details(first, again, rep) => {
@@ -730,7 +738,7 @@ test "a salon whose lines are amended away keeps its code, with its lists and an
   with_sales(sales, () => {
     expect run_command("{command} --today 2026-06-01").exit_code == 0
     for salon in ["S1", "42"] {
-      write_file("amended.csv", orders_file(sales.map(sale => Sale { ..sale, salon })))
+      write_orders("amended.csv", sales.map(sale => Sale { ..sale, salon }))
       _ = output_of("orders amended.csv --amend")
     }
 
@@ -746,7 +754,10 @@ const two_spellings_book: [u8] = embed "golden/two_spellings.book"
 test "an older book's two spellings stay two salons, and a third is refused" with scenarios {
   with_tool(() => {
     write_file("overdue-data/book", two_spellings_book)
-    write_orders("a.csv", ["5,1,2026-03-02,0042,TUBE,1,6", "6,1,2026-03-09,42,TUBE,1,6"])
+    write_orders("a.csv", [
+      Sale { day: 56, sku: "TUBE", price: "6", salon: "0042", order: "5" },
+      Sale { day: 63, sku: "TUBE", price: "6", salon: "42", order: "6" },
+    ])
     write_file("b.csv", "salon,name,rep,phone\n42,Curl Up,,\n0042,Bella Hair,,\n")
     _ = output_of("orders a.csv")
     expect output_of("salons b.csv") == "Read 2 salons. The directory has 3.\n"
@@ -759,11 +770,13 @@ test "an older book's two spellings stay two salons, and a third is refused" wit
       expect shown.starts_with("{name}, ") and shown.contains(last_bought)
     }
 
-    write_orders("a.csv", ["1,1,2026-01-05,42,TUBE,12,6.50"])
+    write_orders("a.csv", [
+      Sale { day: 0, sku: "TUBE", quantity: 12, price: "6.50", salon: "42", order: "1" },
+    ])
     expect run_command("orders a.csv").stderr.contains("differs from an earlier export")
 
     third = "the code 042 could mean salon 0042 or 42, so write it exactly"
-    write_orders("a.csv", ["7,1,2026-03-02,042,TUBE,1,6"])
+    write_orders("a.csv", [Sale { day: 56, sku: "TUBE", price: "6", salon: "042", order: "7" }])
     write_file("b.csv", "salon,name,rep,phone\n042,,,\n")
     expect run_command("orders a.csv --amend") == refused("a.csv: {third}")
     expect run_command("salons b.csv") == refused("b.csv: {third}")
@@ -776,10 +789,10 @@ test "an older book's two spellings stay two salons, and a third is refused" wit
 
 test "a top-up doesn't undo a stock-up that came in two deliveries" with scenarios {
   with_tool(() => {
-    usual: List<(Int, Int)> = List.filled_by(6, at => (at * 28, 12))
-    top_ups: List<(Int, Int)> = List.filled_by(6, week => (174 + week * 7, 1))
-    rows = tubes("S1", usual + [(168, 22), (171, 22)] + top_ups)
-    write_orders("orders.csv", rows.map(row => row[..]))
+    usual = repeated(0, 6, 12)
+    top_ups = repeated(174, 6, 1, gap: 7)
+    sales = sales_to("S1", usual + [(168, 22), (171, 22)] + top_ups)
+    write_orders("orders.csv", sales)
     _ = output_of("products products.csv")
     _ = output_of("orders orders.csv")
     expect output_of("show S1 --today 2026-06-27").ends_with("2026-10-05  stocked up\n")
@@ -813,18 +826,18 @@ test "between semicolons, 1.125 is refused with a way to settle it" with scenari
 // buying shampoo. S3 gets the same in smaller orders of a replacement, and S4 stocked up. S5 and S6
 // took one last tube, S6 with a day's more stock. S7 is like S1, but is a newer customer.
 fn with_cutbacks(scene: fn()) {
-  rows = tubes("S1", repeated(-56, 9, 12) + repeated(196, 5, 1))
-    + tubes("S2", repeated(-56, 7, 12) + repeated(140, 5, 4) + [(280, 7)])
-    + List.filled_by(4, at => "SH,{at},{day(84 + at * 28)},S2,SH,2,14.00")
-    + tubes("S3", repeated(-56, 8, 12))
-    + List.filled_by(11, at => "N,{at},{day(168 + at * 14)},S3,N,3,13.00")
-    + tubes("S4", repeated(-56, 7, 12) + [(140, 72)] + repeated(168, 5, 1))
-    + tubes("S5", repeated(-56, 10, 12) + [(245, 1)])
-    + tubes("S6", repeated(-55, 10, 12) + [(245, 1)])
-    + tubes("S7", repeated(28, 6, 12) + repeated(196, 5, 1))
+  sales = sales_to("S1", repeated(-56, 9, 12) + repeated(196, 5, 1))
+    + sales_to("S2", repeated(-56, 7, 12) + repeated(140, 5, 4) + [(280, 7)])
+    + sales_to("S2", repeated(84, 4, 2), "SH", "14.00")
+    + sales_to("S3", repeated(-56, 8, 12))
+    + sales_to("S3", repeated(168, 11, 3, gap: 14), "N", "13.00")
+    + sales_to("S4", repeated(-56, 7, 12) + [(140, 72)] + repeated(168, 5, 1))
+    + sales_to("S5", repeated(-56, 10, 12) + [(245, 1)])
+    + sales_to("S6", repeated(-55, 10, 12) + [(245, 1)])
+    + sales_to("S7", repeated(28, 6, 12) + repeated(196, 5, 1))
   with_tool(() => {
     write_products("new.csv", ["TUBE,Color,60,ml,N", "N,Color,120,ml,", "SH,Shampoo,1000,ml,"])
-    write_orders("orders.csv", rows.map(row => row[..]))
+    write_orders("orders.csv", sales)
     expect output_of("products new.csv") == "Read 3 products. The catalog has 3.\n"
     expect output_of("orders orders.csv")
       == "orders.csv: 96 new lines, 0 already known, 0 amended.\n"
@@ -911,21 +924,17 @@ test "salons that are cutting back are ranked and listed with the lapses" with s
 // Since then S1 has taken one tube, and the others one every 14 days, but once a few more.
 fn with_tokens(scene: fn()) {
   usual = repeated(-364, 13, 12)
-  var rows = tubes("S1", usual + [(70, 1)])
+  var sales = sales_to("S1", usual + [(70, 1)])
+    + sales_to("S1", usual + [(70, 7)], "SH", "14.00")
+    + sales_to("S2", usual + [(77, 1)], "SH", "14.00")
   for (salon, larger) in [("S2", (84, 2)), ("S3", (140, 2)), ("S4", (140, 7)), ("S5", (140, 6))] {
     later = repeated(0, 20, 1, gap: 14).map(each => if each.0 == larger.0 { larger } else { each })
-    rows.append(tubes(salon, usual + later))
-  }
-
-  for (salon, last) in [("S1", (70, 7)), ("S2", (77, 1))] {
-    for (number, bottles) in usual + [last] {
-      rows.push("SH{salon},{number},{day(number)},{salon},SH,{bottles},14.00")
-    }
+    sales.append(sales_to(salon, usual + later))
   }
 
   with_tool(() => {
     write_products("new.csv", ["TUBE,Color,60,ml,", "SH,Shampoo,1000,ml,"])
-    write_orders("orders.csv", rows.map(row => row[..]))
+    write_orders("orders.csv", sales)
     expect output_of("products new.csv") == "Read 2 products. The catalog has 2.\n"
     expect output_of("orders orders.csv")
       == "orders.csv: 174 new lines, 0 already known, 0 amended.\n"
@@ -997,24 +1006,23 @@ test "two tubes don't hide a salon as a stock-up, but a full order protects one"
   })
 }
 
+const last_sample = Sale { day: 70, sku: "TUBE", price: "0", salon: "S4", order: "206" }
+
 // All of them bought 12 tubes every 28 days, up to 2025-12-08. Since then only S3 has paid for any.
 fn with_samples(scene: fn()) {
-  usual = ["S1", "S2", "S3", "S4"].flat_map(salon => tubes(salon, repeated(-112, 4, 12)))
-  later: List<Text> = [
-    "201,1,2026-01-19,S1,SH,2,9.00",
-    "201,2,2026-01-19,S1,TUBE,1,0.00",
-    "202,1,2026-02-02,S2,TUBE,2,0",
-    "203,1,2026-01-05,S3,TUBE,12,0",
-    "204,1,2026-01-05,S3,TUBE,12,6.50",
-    "204,2,2026-01-05,S3,SH,1,0",
-    "205,1,2025-12-10,S4,TUBE,24,0",
-    "206,1,2026-03-16,S4,TUBE,1,0",
-  ]
-
-  rows = usual + later
+  usual = ["S1", "S2", "S3", "S4"].flat_map(salon => sales_to(salon, repeated(-112, 4, 12)))
+  sales = usual
+    + sales_to("S1", [(14, 2)], "SH", "9.00")
+    + sales_to("S1", [(14, 1)], price: "0.00")
+    + sales_to("S2", [(28, 2)], price: "0")
+    + sales_to("S3", [(0, 12)], price: "0")
+    + sales_to("S3", [(0, 12)])
+    + sales_to("S3", [(0, 1)], "SH", "0")
+    + sales_to("S4", [(-26, 24)], price: "0")
+    + [last_sample]
   with_tool(() => {
     write_products("new.csv", ["TUBE,color,60,ml,", "SH,shampoo,1000,ml,"])
-    write_orders("orders.csv", rows.map(row => row[..]))
+    write_orders("orders.csv", sales)
     expect output_of("products new.csv") == "Read 2 products. The catalog has 2.\n"
     expect output_of("orders orders.csv")
       == "orders.csv: 24 new lines, 0 already known, 0 amended.\n"
@@ -1039,7 +1047,7 @@ test "a sample doesn't hide a lapse or end an answer, until it's given a price" 
       2         61.29  S4           unassigned  color
 
       """
-    write_orders("priced.csv", ["206,1,2026-03-16,S4,TUBE,1,6.50"])
+    write_orders("priced.csv", [Sale { ..last_sample, price: "6.50" }])
     expect output_of("orders priced.csv --amend")
       == "priced.csv: 0 new lines, 0 already known, 1 amended.\n"
     expect output_of("lapsed --today 2026-03-23") == """
@@ -1065,45 +1073,33 @@ test "a bonus counts, and a family that was only sampled is left out" with scena
 
 test "free goods are a bonus exactly while the book has their paid line" with scenarios {
   with_samples(() => {
-    write_orders("paid.csv", ["207,1,2025-12-10,S4,TUBE,1,0.0001"])
+    paid = Sale { day: -26, sku: "TUBE", price: "0.0001", salon: "S4", order: "207" }
+    write_orders("paid.csv", [paid])
     _ = output_of("orders paid.csv")
     expect statuses("S4", "2026-02-02") == ["stocked up"]
-    unpaid = each("0,6.50", "1,0")
-    write_orders("unpaid.csv", ["207,1,2025-12-10,S4,TUBE,{unpaid}"])
+    unpaid = each(Sale { ..paid, quantity: 0, price: "6.50" }, Sale { ..paid, price: "0" })
+    write_orders("unpaid.csv", [unpaid])
     _ = output_of("orders unpaid.csv --amend")
     expect statuses("S4", "2026-02-02") == ["lapsed, 28 days late"]
   })
 }
 
-// Returns a row for each day, product, quantity and price.
-fn billed(salon: Str, lines: [(Int, Str, Int, Str)]) -> List<Text> {
-  List.filled_by(lines.size, at => {
-    (number, sku, quantity, price) = lines[at]
-    "{salon}/{number},{at},{day(number)},{salon},{sku},{quantity},{price}"
-  })
-}
-
-// It takes 12 on each of these days.
-fn dozens(salon: Str, days: [Int], sku: Str = "A", price: Str = "6.50") -> List<Text> {
-  billed(salon, days.map(number => (number, sku, 12, price)))
-}
-
-// Imports the rows. A, B, OLD and NEW are color, and OLD was replaced by NEW.
-fn with_color_orders(rows: [Text], scene: fn()) {
+// Imports the sales. TUBE, B, OLD and NEW are color, and OLD was replaced by NEW.
+fn with_color_orders(sales: [Sale], scene: fn()) {
   with_tool(() => {
     write_products("color.csv", [
-      "A,color,60,ml,", "B,color,60,ml,", "OLD,color,60,ml,NEW", "NEW,color,60,ml,",
+      "TUBE,color,60,ml,", "B,color,60,ml,", "OLD,color,60,ml,NEW", "NEW,color,60,ml,",
     ])
-    write_orders("orders.csv", rows.map(row => row[..]))
+    write_orders("orders.csv", sales)
     expect output_of("products color.csv") == "Read 4 products. The catalog has 4.\n"
     expect output_of("orders orders.csv")
-      == "orders.csv: {rows.size} new lines, 0 already known, 0 amended.\n"
+      == "orders.csv: {sales.size} new lines, 0 already known, 0 amended.\n"
     scene()
   })
 }
 
-fn twice_as_often() -> List<Text> {
-  dozens("S8", List.filled_by(12, at => at * 28 - 336) + List.filled_by(7, at => at * 14))
+fn twice_as_often() -> List<Sale> {
+  sales_to("S8", repeated(-336, 12, 12) + repeated(0, 7, 12, gap: 14))
 }
 
 test "a salon that orders twice as often, and then stops, isn't stocked up" with scenarios {
@@ -1117,7 +1113,7 @@ test "a salon that orders twice as often, and then stops, isn't stocked up" with
   })
 }
 
-fn back_after_a_year() -> List<Text> { dozens("S3", [-364, -336, -308, 28, 56, 84]) }
+fn back_after_a_year() -> List<Sale> { sales_to("S3", repeated(-364, 3, 12) + repeated(28, 3, 12)) }
 
 test "a salon that comes back, and then leaves again, is listed in good time" with scenarios {
   with_color_orders(back_after_a_year(), () => {
@@ -1131,9 +1127,11 @@ test "a salon that comes back, and then leaves again, is listed in good time" wi
 }
 
 // The last of its four orders is billed wrongly, and is credited and billed again two days later.
-fn corrected(salon: Str, wrong: Str, right: Str) -> List<Text> {
-  dozens(salon, [0, 28, 56], price: right)
-    + billed(salon, [(84, "A", 12, wrong), (86, "A", -12, "{wrong}.00"), (86, "A", 12, right)])
+fn corrected(salon: Str, wrong: Str, right: Str) -> List<Sale> {
+  sales_to(salon, repeated(0, 3, 12), price: right)
+    + sales_to(salon, [(84, 12)], price: wrong)
+    + sales_to(salon, [(86, -12)], price: "{wrong}.00")
+    + sales_to(salon, [(86, 12)], price: right)
 }
 
 test "a corrected invoice loses its wrong price" with scenarios {
@@ -1147,21 +1145,21 @@ test "a corrected invoice loses its wrong price" with scenarios {
   })
 }
 
-const regular_days: List<Int> = [0, 28, 56, 84]
+const four_orders = repeated(0, 4, 12)
 
-fn returned_samples() -> List<Text> {
-  dozens("S4", regular_days, price: "5.50")
-    + billed("S4", [(91, "B", 12, "0"), (95, "B", -12, "0")])
+fn returned_samples() -> List<Sale> {
+  sales_to("S4", four_orders, price: "5.50") + sales_to("S4", [(91, 12), (95, -12)], "B", "0")
 }
 
-fn swapped_for_the_replacement() -> List<Text> {
-  dozens("S5", regular_days, "OLD", "5.00")
-    + billed("S5", [(91, "OLD", -12, "0"), (98, "NEW", 12, "0.00")])
+fn swapped_for_the_replacement() -> List<Sale> {
+  sales_to("S5", four_orders, "OLD", "5.00")
+    + sales_to("S5", [(91, -12)], "OLD", "0")
+    + sales_to("S5", [(98, 12)], "NEW", "0.00")
 }
 
 test "a swap, a returned sample or a credit at 0 doesn't cancel a paid order" with scenarios {
-  rows = returned_samples() + swapped_for_the_replacement() + corrected("S7", "0", "8.00")
-  with_color_orders(rows, () => {
+  sales = returned_samples() + swapped_for_the_replacement() + corrected("S7", "0", "8.00")
+  with_color_orders(sales, () => {
     expect output_of("lapsed --today 2026-04-20") == "No salon needs a call.\n"
     expect output_of("show S5 --today 2026-04-20") == """
       S5, rep: unassigned
@@ -1173,14 +1171,14 @@ test "a swap, a returned sample or a credit at 0 doesn't cancel a paid order" wi
 }
 
 test "a returned sample doesn't hide a salon that has lapsed" with scenarios {
-  rows = dozens("S1", [0, 28, 56]) + billed("S1", [(100, "B", 12, "0"), (107, "B", -12, "0")])
-  with_color_orders(rows, () => {
+  sales = sales_to("S1", four_orders[..3]) + sales_to("S1", [(100, 12), (107, -12)], "B", "0")
+  with_color_orders(sales, () => {
     expect statuses("S1", "2026-05-18") == ["lapsed, 49 days late"]
   })
 }
 
-fn free_switch() -> List<Text> {
-  dozens("S1", regular_days, "OLD") + dozens("S1", [112], "NEW", "0")
+fn free_switch() -> List<Sale> {
+  sales_to("S1", four_orders, "OLD") + sales_to("S1", [(112, 12)], "NEW", "0")
 }
 
 test "a free switch to a replacement isn't a lapse" with scenarios {
@@ -1197,9 +1195,9 @@ test "a free switch to a replacement isn't a lapse" with scenarios {
 // S2's first free tubes are too few for a kit, and its next come on the day that it lapses.
 test "comebacks, swaps, corrections and samples are all ranked, and a starter kit isn't"
     with scenarios {
-  only_samples = dozens("S2", regular_days, "OLD", "7.00")
-    + billed("S2", [(112, "NEW", 6, "0"), (127, "NEW", 12, "0")])
-  rows = free_switch()
+  only_samples =
+    sales_to("S2", four_orders, "OLD", "7.00") + sales_to("S2", [(112, 6), (127, 12)], "NEW", "0")
+  sales = free_switch()
     + only_samples
     + back_after_a_year()
     + returned_samples()
@@ -1207,7 +1205,7 @@ test "comebacks, swaps, corrections and samples are all ranked, and a starter ki
     + corrected("S6", "650", "6.50")
     + corrected("S7", "0", "8.00")
     + twice_as_often()
-  with_color_orders(rows, () => {
+  with_color_orders(sales, () => {
     expect output_of("lapsed --today 2026-05-18") == """
       #  Loss a month  Salon  Name  Rep         Stopped buying
       1         71.63  S8           unassigned  color

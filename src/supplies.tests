@@ -10,7 +10,7 @@ fn expected_reorders(sales: [Sale]) -> List<(Text, Date?)> {
   supplies_on(1000, sales).map(supply => (supply.family, supply.forecast?.expected_reorder()))
 }
 
-const tubes = monthly(Sale { day: 0, sku: "TUBE", quantity: 6, price: 5 })
+const tubes = monthly(Sale { day: 0, sku: "TUBE", quantity: 6, price: "5" })
 
 test "a box of twelve lasts as long as twelve tubes" {
   expect expected_reorders(tubes + [Sale { day: 120, sku: "BOX" }]) == [("color", day(180))]
@@ -216,7 +216,7 @@ type Week = Int where 0 <= it <= 5
 data Row { week: Week, pack: Pack, quantity: Packs, price: u8 }
 
 fn Row.sale(self) -> Sale {
-  Sale { day: 7 * @week, sku: @pack.name.upper_ascii(), quantity: @quantity, price: @price }
+  Sale { day: 7 * @week, sku: @pack.name.upper_ascii(), quantity: @quantity, price: "{@price}" }
 }
 
 // Each row has its place in another import of the same lines.
@@ -290,10 +290,10 @@ test "a full order that's sent back doesn't hide a cutback" {
   expect supplies_on(460, ordered + [kilos_of(:nova, -9, 460)])[0].cutback?.days_short == 78
 }
 
-const free_tubes = Sale { day: 120, sku: "TUBE", quantity: 6, price: 0 }
+const free_tubes = Sale { day: 120, sku: "TUBE", quantity: 6, price: "0" }
 
 test "free goods are a sample, unless the same salon pays for their family on the same date" {
-  paid = Sale { ..free_tubes, price: 5 }
+  paid = Sale { ..free_tubes, price: "5" }
   beside = each(
     Sale { ..paid, day: 119 },
     Sale { ..paid, day: 121 },
@@ -311,12 +311,12 @@ test "a bonus may be another product of the family, or its replacement" {
   expect expected_reorders(tubes + [free_tubes, Sale { day: 120, sku: "BOX" }])
     == [("color", day(210))]
   bleach = List.filled_by(5, month => kilos_of(:classic, 1, month * 30))
-  expect expected_reorders(bleach + [Sale { day: 120, sku: "NOVA", price: 0 }])
+  expect expected_reorders(bleach + [Sale { day: 120, sku: "NOVA", price: "0" }])
     == [("bleach", day(180))]
 }
 
 test "a bonus stays one if its paid line is sent back" {
-  paid = Sale { ..free_tubes, price: 5 }
+  paid = Sale { ..free_tubes, price: "5" }
   expect expected_reorders(tubes + [free_tubes, paid, Sale { ..paid, day: 125, quantity: -6 }])
     == [("color", day(150))]
 }
@@ -347,7 +347,7 @@ type Few = Int where -1 <= it <= 3
 data Deal { day: NearDay, item: Item, quantity: Few, is_free: Bool }
 
 fn Deal.sale(self) -> Sale {
-  Sale { day: @day, sku: @item.sku, quantity: @quantity, price: if @is_free { 0 } else { 5 } }
+  Sale { day: @day, sku: @item.sku, quantity: @quantity, price: if @is_free { "0" } else { "5" } }
 }
 
 // Free goods that may have been swapped are left to the model in free_goods.tests.
@@ -373,7 +373,7 @@ test "a sample is like a canceled line, in whatever order the lines are imported
 // A return's price can choose what it comes off, so here it's one that no delivery has.
 fn stock_after(deals: [Deal]) -> List<List<Purchase>> {
   sales = deals.map(deal => if deal.quantity < 0 {
-    Sale { ..deal.sale(), price: 4 }
+    Sale { ..deal.sale(), price: "4" }
   } else {
     deal.sale()
   })
@@ -392,7 +392,7 @@ type SwapDelay = Int where -90 <= it <= 90
 data Swap { day: u8, kilos: Kilos, given: Bleach, returned: Bleach, delay: SwapDelay }
 
 fn free_kilos_of(bleach: Bleach, kilos: Int, number: Int) -> Sale {
-  Sale { ..kilos_of(bleach, kilos, number), price: 0 }
+  Sale { ..kilos_of(bleach, kilos, number), price: "0" }
 }
 
 // Priced lines are on even days and free goods on odd ones, so there's no bonus.
