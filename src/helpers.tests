@@ -13,15 +13,18 @@ pub fn day(number: Int) -> Date {
 pub fn number_of(date: Date) -> Int { time.days_between(day(0), date) }
 
 // TUBE and BOX are color. CLASSIC was replaced by VIVID, and that by NOVA, each in a new family.
-pub const products_file = """
-  sku,family,pack_size,unit,replaced_by
-  TUBE,Color,60,ml,
-  BOX,Color,720,ml,
-  CLASSIC,Classic bleach,500,g,VIVID
-  VIVID,Vivid bleach,250,g,NOVA
-  NOVA,Bleach,1000,g,
-  FREIGHT,,1,each,
-  """
+pub const usual_products: List<Text> = [
+  "TUBE,Color,60,ml,",
+  "BOX,Color,720,ml,",
+  "CLASSIC,Classic bleach,500,g,VIVID",
+  "VIVID,Vivid bleach,250,g,NOVA",
+  "NOVA,Bleach,1000,g,",
+  "FREIGHT,,1,each,",
+]
+
+pub fn products_file(rows: [Text]) -> Text {
+  "sku,family,pack_size,unit,replaced_by\n{rows.join("\n")}\n"
+}
 
 // A row of an export. Every test writes its orders as these, unless it's about reading the text.
 pub data Sale {
@@ -72,7 +75,7 @@ pub fn read_export(text: Str) -> Map<LineId, Line> {
 
 pub fn book_of(sales: [Sale]) -> Book {
   var made = Book {}
-  made.catalog.update(sheets.products(products_file))
+  made.catalog.update(sheets.products(products_file(usual_products)))
   _ = made.absorb(read_export(orders_file(sales)), may_amend: false)
   made
 }

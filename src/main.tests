@@ -3,10 +3,13 @@ import server/scenarios {
   CommandResult, check_all_or_nothing, check_concurrent, read_file, read_file_bytes, run_command,
   start_command, write_file,
 }
-import ./helpers { Sale, day, monthly, number_of, orders_file, products_file, repeated, sales_to }
+import ./helpers {
+  Sale, day, monthly, number_of, orders_file, products_file, repeated, sales_to, usual_products,
+}
 
 fn with_tool(scene: fn()) {
-  scenarios.run(main, autostart: false, files: [("products.csv", products_file)], scene)
+  products = products_file(usual_products)
+  scenarios.run(main, autostart: false, files: [("products.csv", products)], scene)
 }
 
 // Runs a command that has to succeed, and returns what it prints.
@@ -20,9 +23,46 @@ fn refused(message: Str) -> CommandResult {
   CommandResult { exit_code: 1, stderr: "overdue: {message}\n" }
 }
 
+fn write_products(name: Str, rows: [Text]) { write_file(name, products_file(rows)) }
+
+fn write_salons(name: Str, rows: [Text]) {
+  write_file(name, "salon,name,rep,phone\n{rows.join("\n")}\n")
+}
+
+fn write_orders(name: Str, sales: [Sale]) { write_file(name, orders_file(sales)) }
+
+// What's in the book when a test begins.
+data Setup {
+  products: List<Text> = usual_products,
+  salons: List<Text> = [],
+  sales: List<Sale> = [],
+  answers: List<(Text, Text)> = [],  // each one's arguments, and what it has to print
+}
+
+// Runs the scene once the commands have put all of that in the book.
+fn with_book(setup: Setup, scene: fn()) {
+  Setup { products, salons, sales, .. } = setup
+  with_tool(() => {
+    write_products("products.csv", products)
+    expect output_of("products products.csv")
+      == "Read {products.size} products. The catalog has {products.size}.\n"
+    if not salons.is_empty() {
+      write_salons("salons.csv", salons)
+      expect output_of("salons salons.csv")
+        == "Read {salons.size} salons. The directory has {salons.size}.\n"
+    }
+
+    write_orders("orders.csv", sales)
+    expect output_of("orders orders.csv")
+      == "orders.csv: {sales.size} new lines, 0 already known, 0 amended.\n"
+    for (arguments, printed) in setup.answers { expect output_of("answer {arguments}") == printed }
+    scene()
+  })
+}
+
 test "products are remembered, in the folder that was asked for" with scenarios {
   with_tool(() => {
-    write_file("more.csv", "sku,family,pack_size,unit,replaced_by\nFOIL,Foil,100,m,\n")
+    write_products("more.csv", ["FOIL,Foil,100,m,"])
     expect output_of("products products.csv") == "Read 6 products. The catalog has 6.\n"
     expect output_of("products more.csv") == "Read 1 product. The catalog has 7.\n"
     expect output_of("products more.csv --data other") == "Read 1 product. The catalog has 1.\n"
@@ -32,20 +72,16 @@ test "products are remembered, in the folder that was asked for" with scenarios 
 test "a bad products file is refused with the reason" with scenarios {
   with_tool(() => {
     expect run_command("products x.csv") == refused(`"x.csv": no such file or folder`)
-    write_file("x.csv", "sku,family,pack_size,unit,replaced_by\nA,Color,0,ml,\n")
+    write_products("x.csv", ["A,Color,0,ml,"])
     expect run_command("products x.csv")
       == refused("x.csv: pack_size: must be above 0, and at most 1,000,000, on line 2")
-    write_file("x.csv", "sku,family,pack_size,unit,replaced_by\nA,Color,1,ml,B\n")
+    write_products("x.csv", ["A,Color,1,ml,B"])
     expect run_command("products x.csv")
       == refused("product A is replaced by B, which isn't in the catalog")
   })
 }
 
-fn write_products(name: Str, rows: [Str]) {
-  write_file(name, "sku,family,pack_size,unit,replaced_by\n{rows.join("\n")}\n")
-}
-
-const shades: List<Str> = [
+const shades: List<Text> = [
   "A,Classic,60,ml,", "B,Classic,60,ml,", "C,Classic,60,ml,", "N,Nova,60,ml,",
 ]
 
@@ -78,15 +114,11 @@ test "a tracked product can't be replaced by one with no family" with scenarios 
 
 test "a salon that goes from shade to shade, and on to their replacement, isn't listed"
     with scenarios {
-  with_tool(() => {
-    write_products("shades.csv", shades)
+  skus = ["B", "A", "N"]
+  sales = List.filled_by(9, at => Sale { day: at * 28, sku: skus[at / 3], quantity: 12 })
+  with_book(Setup { products: shades, sales }, () => {
     write_products("part.csv", ["A,Classic,60,ml,N"])
     write_products("rest.csv", ["A,Classic,60,ml,N", "B,Classic,60,ml,N", "C,Nova,60,ml,"])
-    skus = ["B", "A", "N"]
-    sales = List.filled_by(9, at => Sale { day: at * 28, sku: skus[at / 3], quantity: 12 })
-    write_orders("orders.csv", sales)
-    _ = output_of("products shades.csv")
-    _ = output_of("orders orders.csv")
     expect run_command("products part.csv").exit_code == 1
     _ = output_of("products rest.csv")
     expect output_of("lapsed --today 2026-08-23") == "No salon needs a call.\n"
@@ -116,8 +148,6 @@ test "an older book's split family works as before, until products are imported"
     expect output_of("products all.csv") == "Read 2 products. The catalog has 5.\n"
   })
 }
-
-fn write_orders(name: Str, sales: [Sale]) { write_file(name, orders_file(sales)) }
 
 const first_line = Sale { day: 0, sku: "TUBE", quantity: 5, price: "6", order: "1" }
 
@@ -166,30 +196,18 @@ test "an export with products that aren't in the catalog is refused" with scenar
   })
 }
 
-const salons_file = """
-  salon,name,rep,phone
-  S1,Bella Hair,Ana,555-0101
-  S2,Curl Up,ana,
-  S3,The Fringe,Ben,555-0103
-  """
-
-// Runs the scene once the products, the salons and these sales have been imported.
-fn with_sales(sales: [Sale], scene: fn()) {
-  with_tool(() => {
-    write_file("salons.csv", salons_file)
-    write_orders("orders.csv", sales)
-    _ = output_of("products products.csv")
-    expect output_of("salons salons.csv") == "Read 3 salons. The directory has 3.\n"
-    _ = output_of("orders orders.csv")
-    scene()
-  })
+fn three_salons(sales: [Sale]) -> Setup {
+  Setup {
+    salons: ["S1,Bella Hair,Ana,555-0101", "S2,Curl Up,ana,", "S3,The Fringe,Ben,555-0103"],
+    sales,
+  }
 }
 
 test "show gives a salon's habits" with scenarios {
   sales = monthly(Sale { day: 0, sku: "BOX", quantity: 2 })
     + monthly(Sale { day: 0, sku: "CLASSIC" })
     + [Sale { day: 120, sku: "NOVA", quantity: 2 }, Sale { day: 9, sku: "TUBE", salon: "S9" }]
-  with_sales(sales, () => {
+  with_book(three_salons(sales), () => {
     expect output_of("show S1 --today 2026-06-01") == """
       Bella Hair (S1), 555-0101, rep: Ana
       Family  Uses a month   Worth  Usual gap  Last bought  Expected    Status
@@ -212,15 +230,18 @@ test "show gives a salon's habits" with scenarios {
 
 // S1, S2 and S3 stop buying color after 2026-04-05. A freight line each week keeps the orders
 // fresh.
-fn three_lapses() -> List<Sale> {
-  monthly(Sale { day: 0, sku: "BOX", price: "100", salon: "S1" })
-    + monthly(Sale { day: 0, sku: "BOX", price: "300", salon: "S2" })
-    + monthly(Sale { day: 0, sku: "BOX", price: "200", salon: "S3" })
-    + List.filled_by(40, week => Sale { day: week * 7, sku: "FREIGHT" })
+fn three_lapses(other_sales: [Sale] = []) -> Setup {
+  three_salons(
+    monthly(Sale { day: 0, sku: "BOX", price: "100", salon: "S1" })
+      + monthly(Sale { day: 0, sku: "BOX", price: "300", salon: "S2" })
+      + monthly(Sale { day: 0, sku: "BOX", price: "200", salon: "S3" })
+      + List.filled_by(40, week => Sale { day: week * 7, sku: "FREIGHT" })
+      + other_sales
+  )
 }
 
 test "lapsed ranks the salons, and warns if the orders are out of date" with scenarios {
-  with_sales(three_lapses(), () => {
+  with_book(three_lapses(), () => {
     expect output_of("lapsed --today 2026-05-20") == "No salon needs a call.\n"
     expect output_of("lapsed --today 2026-06-04") == """
       #  Loss a month  Salon  Name        Rep  Stopped buying
@@ -236,7 +257,7 @@ test "lapsed ranks the salons, and warns if the orders are out of date" with sce
 }
 
 test "each representative gets a list" with scenarios {
-  with_sales(three_lapses() + monthly(Sale { day: 0, sku: "NOVA", salon: "S9" }), () => {
+  with_book(three_lapses(monthly(Sale { day: 0, sku: "NOVA", salon: "S9" })), () => {
     expect output_of("calls --today 2026-06-04") == """
       Calls for Ana, week of 2026-06-01
       1. Curl Up (S2)
@@ -271,12 +292,7 @@ fn three_stock_ups_and_a_lapse() -> List<Sale> {
 }
 
 test "a salon that stocked up and tops up isn't chased until its stock has run out" with scenarios {
-  with_tool(() => {
-    sales = three_stock_ups_and_a_lapse()
-    write_orders("orders.csv", sales)
-    _ = output_of("products products.csv")
-    expect output_of("orders orders.csv")
-      == "orders.csv: 44 new lines, 0 already known, 0 amended.\n"
+  with_book(Setup { sales: three_stock_ups_and_a_lapse() }, () => {
     for (salon, last_bought, expected) in [
       ("S1", "2026-08-17", "2026-12-21"),
       ("S2", "2026-07-06", "2026-12-14"),
@@ -321,9 +337,9 @@ fn listed(options: Str) -> Text {
 }
 
 test "a list stays the same all week, even if its salons move or reorder" with scenarios {
-  with_sales(three_lapses(), () => {
+  with_book(three_lapses(), () => {
     expect listed("--today 2026-06-01 --rep ANA --size 1") == "S2"
-    write_file("moved.csv", "salon,name,rep,phone\nS2,Curl Up,Ben,\n")
+    write_salons("moved.csv", ["S2,Curl Up,Ben,"])
     _ = output_of("salons moved.csv")
     expect listed("--today 2026-06-02 --rep ben") == "S3"
     expect listed("--today 2026-06-02 --rep ana") == "S2 S1"
@@ -339,7 +355,7 @@ test "a list stays the same all week, even if its salons move or reorder" with s
 }
 
 test "calls refuses a mistyped representative, folder or size" with scenarios {
-  with_sales(three_lapses(), () => {
+  with_book(three_lapses(), () => {
     expect run_command("calls --rep Anna") == refused("no salon has the representative Anna")
     expect run_command("calls --data typo") == refused("nothing has been imported into typo yet")
     expect run_command("calls --size 0").exit_code == 2
@@ -347,7 +363,7 @@ test "calls refuses a mistyped representative, folder or size" with scenarios {
 }
 
 test "an answer keeps a salon off the lists until it ends, and is shown then" with scenarios {
-  with_sales(three_lapses(), () => {
+  with_book(three_lapses(), () => {
     expect listed("--today 2026-06-01 --rep ana --size 1") == "S2"
     expect output_of("answer S2 will-order --note 'ask for Jo' --today 2026-06-01")
       == "Recorded for Curl Up (S2): 2026-06-01 will-order, quiet until 2026-06-15, \"ask for Jo\"\n"
@@ -364,7 +380,7 @@ test "an answer keeps a salon off the lists until it ends, and is shown then" wi
 }
 
 test "an answer about one family leaves the others to call about" with scenarios {
-  with_sales(three_lapses() + monthly(Sale { day: 0, sku: "NOVA", salon: "S3" }), () => {
+  with_book(three_lapses(monthly(Sale { day: 0, sku: "NOVA", salon: "S3" })), () => {
     _ = output_of("calls --today 2026-06-01")
     _ = output_of("answer S3 switched --family Color --until 2026-09-01 --today 2026-06-02")
     expect output_of("lapsed --today 2026-06-04")
@@ -380,7 +396,7 @@ test "an answer about one family leaves the others to call about" with scenarios
 
 test "a salon that says do-not-call keeps its place that week, with no reason to call"
     with scenarios {
-  with_sales(three_lapses(), () => {
+  with_book(three_lapses(), () => {
     expect listed("--today 2026-06-01 --rep ben") == "S3"
     _ = output_of("answer S3 do-not-call --family color --until 2026-06-16 --today 2026-06-01")
     expect output_of("calls --today 2026-06-02 --rep ben") == """
@@ -396,17 +412,11 @@ test "a salon that says do-not-call keeps its place that week, with no reason to
 }
 
 test "an answer about a family still stands once its products are replaced" with scenarios {
-  with_sales(three_lapses(), () => {
+  with_book(three_lapses(), () => {
     _ = output_of("answer S2 do-not-call --family color --today 2026-06-01")
-    write_file(
-      "new.csv",
-      """
-        sku,family,pack_size,unit,replaced_by
-        BOX,Color,720,ml,GLOSS
-        TUBE,Color,60,ml,GLOSS
-        GLOSS,Gloss,100,ml,
-        """,
-    )
+    write_products("new.csv", [
+      "BOX,Color,720,ml,GLOSS", "TUBE,Color,60,ml,GLOSS", "GLOSS,Gloss,100,ml,",
+    ])
     _ = output_of("products new.csv")
     expect output_of("lapsed --today 2026-06-04") == """
       #  Loss a month  Salon  Name        Rep  Stopped buying
@@ -419,11 +429,11 @@ test "an answer about a family still stands once its products are replaced" with
 
 test "a product that changes family doesn't lift a do-not-call for the one that it joins"
     with scenarios {
-  with_sales(three_lapses() + monthly(Sale { day: 0, sku: "NOVA", salon: "S3" }), () => {
+  with_book(three_lapses(monthly(Sale { day: 0, sku: "NOVA", salon: "S3" })), () => {
     _ = output_of("answer S3 do-not-call {each("--family bleach ", "")}--today 2026-06-01")
     _ = output_of("answer S3 call-again --family color --today 2026-06-02")
     expect output_of("lapsed --today 2026-06-04").contains("The Fringe  Ben  color\n")
-    write_file("new.csv", "sku,family,pack_size,unit,replaced_by\nBOX,Bleach,720,g,\n")
+    write_products("new.csv", ["BOX,Bleach,720,g,"])
     _ = output_of("products new.csv")
     expect listed("--today 2026-06-04 --rep ben") == ""
   })
@@ -431,19 +441,16 @@ test "a product that changes family doesn't lift a do-not-call for the one that 
 
 test "a canceled line doesn't carry an answer into another family" with scenarios {
   canceled = Sale { day: 0, sku: "TUBE", quantity: 0, salon: "S3" }
-  with_sales(
-    three_lapses() + monthly(Sale { day: 0, sku: "NOVA", salon: "S3" }) + [canceled],
-    () => {
-      _ = output_of("answer S3 do-not-call --family color --today 2026-06-01")
-      write_file("new.csv", "sku,family,pack_size,unit,replaced_by\nTUBE,Bleach,60,g,\n")
-      _ = output_of("products new.csv")
-      expect output_of("lapsed --today 2026-06-04").contains("The Fringe  Ben  bleach\n")
-    },
-  )
+  with_book(three_lapses(monthly(Sale { day: 0, sku: "NOVA", salon: "S3" }) + [canceled]), () => {
+    _ = output_of("answer S3 do-not-call --family color --today 2026-06-01")
+    write_products("new.csv", ["TUBE,Bleach,60,g,"])
+    _ = output_of("products new.csv")
+    expect output_of("lapsed --today 2026-06-04").contains("The Fringe  Ben  bleach\n")
+  })
 }
 
 test "each lapse is printed, the costliest first, with the last call up to today" with scenarios {
-  with_sales(three_lapses() + monthly(Sale { day: 0, sku: "NOVA", salon: "S3" }), () => {
+  with_book(three_lapses(monthly(Sale { day: 0, sku: "NOVA", salon: "S3" })), () => {
     for date in ["2026-05-28", "2026-06-02", "2026-06-05"] {
       _ = output_of("answer S3 no-answer --today {date}")
     }
@@ -462,16 +469,16 @@ test "each lapse is printed, the costliest first, with the last call up to today
 }
 
 test "a list is still printed after its representative's last salon has moved" with scenarios {
-  with_sales(three_lapses(), () => {
+  with_book(three_lapses(), () => {
     expect listed("--today 2026-06-01 --rep ben") == "S3"
-    write_file("moved.csv", "salon,name,rep,phone\nS3,The Fringe,Ana,\n")
+    write_salons("moved.csv", ["S3,The Fringe,Ana,"])
     _ = output_of("salons moved.csv")
     expect listed("--today 2026-06-02") == "S2 S1 S3"
   })
 }
 
 test "calls warns of old orders, even if a line is dated in the future" with scenarios {
-  with_sales(three_lapses() + [Sale { day: 9000, sku: "FREIGHT" }], () => {
+  with_book(three_lapses([Sale { day: 9000, sku: "FREIGHT" }]), () => {
     expect run_command("calls --today 2026-10-13").stderr
       == "overdue: warning: the newest order is from 2026-10-05, so is an export missing?\n"
   })
@@ -479,13 +486,13 @@ test "calls warns of old orders, even if a line is dated in the future" with sce
 
 // The simulated clock starts on this day.
 test "without --today, it's the clock's day" with scenarios {
-  with_sales([], () => {
+  with_book(three_salons([]), () => {
     expect output_of("answer S2 no-answer") == "Recorded for Curl Up (S2): 2027-03-01 no-answer\n"
   })
 }
 
 test "a mistyped answer is refused" with scenarios {
-  with_sales(three_lapses(), () => {
+  with_book(three_lapses(), () => {
     expect run_command("answer S4 stopped") == refused("no salon has the code S4")
     expect run_command("answer S1 stopped --family foil --today 2026-06-01")
       == refused("salon S1 hasn't bought the family foil")
@@ -496,7 +503,7 @@ test "a mistyped answer is refused" with scenarios {
 }
 
 test "a note can't control the terminal" with scenarios {
-  with_sales([], () => {
+  with_book(three_salons([]), () => {
     expect output_of("answer S1 no-answer --note 'a\u{1b}[2J\nb'")
       .ends_with("\"a\u{fffd}[2J\u{fffd}b\"\n")
   })
@@ -515,9 +522,9 @@ table Run         | arguments: Str {
 const state_reports: List<Text> = ["show S1 --today 2026-06-01", "show S2 --today 2026-06-01"]
 
 fn with_files_for_runs(scene: fn()) {
-  with_sales(three_lapses(), () => {
-    write_file("new-products.csv", "sku,family,pack_size,unit,replaced_by\nBOX,Color,900,ml,\n")
-    write_file("moved.csv", "salon,name,rep,phone\nS2,Curl Up,Ben,\n")
+  with_book(three_lapses(), () => {
+    write_products("new-products.csv", ["BOX,Color,900,ml,"])
+    write_salons("moved.csv", ["S2,Curl Up,Ben,"])
     write_orders("new.csv", [Sale { day: 144, sku: "BOX", price: "100", order: "N1" }])
     write_orders("newer.csv", [
       Sale { day: 145, sku: "BOX", price: "300", salon: "S2", order: "N2" },
@@ -532,7 +539,7 @@ test "no command forgets a salon's orders, lists or answers" with scenarios {
     _ = output_of("answer S3 do-not-call --today 2026-05-25")
     before = output_of("show S3 --today 2026-06-01")
     expect before.ends_with("Listed: 2026-05-25 for Ben\nCall: 2026-05-25 do-not-call\n")
-    write_file("new-products.csv", "sku,family,pack_size,unit,replaced_by\nFOIL,Foil,100,m,\n")
+    write_products("new-products.csv", ["FOIL,Foil,100,m,"])
     _ = output_of(each(Run.all).arguments)
     expect output_of("show S3 --today 2026-06-01") == before
   })
@@ -578,10 +585,7 @@ test "a damaged export is absorbed or refused, and never crashes the tool" (
 
 test "the largest amounts over the whole calendar don't overflow" with scenarios {
   with_tool(() => {
-    write_file(
-      "sizes.csv",
-      "sku,family,pack_size,unit,replaced_by\nBIG,A,1000000,g,\nTINY,A,0.001,g,\n",
-    )
+    write_products("sizes.csv", ["BIG,A,1000000,g,", "TINY,A,0.001,g,"])
     _ = output_of("products sizes.csv")
     big = Sale { day: 0, sku: "BIG", quantity: 1_000_000, price: "1000000000", salon: "S" }
     tiny = Sale { ..big, sku: "TINY", quantity: 1 }
@@ -683,7 +687,7 @@ fn Step.run(self, folder: Str, code: fn(Spelling) -> Text) -> CommandResult {
       "orders step.csv"
     }
     :details(first, again, rep) => {
-      write_file("step.csv", "salon,name,rep,phone\n{code(first)},,{rep},\n{code(again)},,{rep},\n")
+      write_salons("step.csv", ["{code(first)},,{rep},", "{code(again)},,{rep},"])
       "salons step.csv"
     }
     :answer(salon) => "answer {code(salon)} do-not-call --today 2026-06-01"
@@ -715,13 +719,10 @@ test "however its zeros vary, a salon is treated as if it were always written as
 
 test "only the zeros before an all-digit code are ignored" with scenarios {
   with_tool(() => {
-    write_file(
-      "a.csv",
-      "salon,name,rep,phone\nS042,,,\nS42,,,\n042A,,,\n42A,,,\n042,,,\n42,,,\n420,,,\n",
-    )
+    write_salons("a.csv", ["S042,,,", "S42,,,", "042A,,,", "42A,,,", "042,,,", "42,,,", "420,,,"])
     expect output_of("salons a.csv") == "Read 6 salons. The directory has 6.\n"
     expect run_command("show 0S42") == refused("no salon has the code 0S42")
-    write_file("b.csv", "salon,name,rep,phone\n42,Bella Hair,,\n0042,Curl Up,,\n")
+    write_salons("b.csv", ["42,Bella Hair,,", "0042,Curl Up,,"])
     expect run_command("salons b.csv")
       == refused("b.csv: code 042 is repeated with other details, on line 3")
   })
@@ -735,7 +736,7 @@ test "a salon whose lines are amended away keeps its code, with its lists and an
   )
 
   sales = monthly(Sale { day: 0, sku: "BOX", salon: "0042" })
-  with_sales(sales, () => {
+  with_book(three_salons(sales), () => {
     expect run_command("{command} --today 2026-06-01").exit_code == 0
     for salon in ["S1", "42"] {
       write_orders("amended.csv", sales.map(sale => Sale { ..sale, salon }))
@@ -758,7 +759,7 @@ test "an older book's two spellings stay two salons, and a third is refused" wit
       Sale { day: 56, sku: "TUBE", price: "6", salon: "0042", order: "5" },
       Sale { day: 63, sku: "TUBE", price: "6", salon: "42", order: "6" },
     ])
-    write_file("b.csv", "salon,name,rep,phone\n42,Curl Up,,\n0042,Bella Hair,,\n")
+    write_salons("b.csv", ["42,Curl Up,,", "0042,Bella Hair,,"])
     _ = output_of("orders a.csv")
     expect output_of("salons b.csv") == "Read 2 salons. The directory has 3.\n"
     for (code, name, last_bought) in [
@@ -777,7 +778,7 @@ test "an older book's two spellings stay two salons, and a third is refused" wit
 
     third = "the code 042 could mean salon 0042 or 42, so write it exactly"
     write_orders("a.csv", [Sale { day: 56, sku: "TUBE", price: "6", salon: "042", order: "7" }])
-    write_file("b.csv", "salon,name,rep,phone\n042,,,\n")
+    write_salons("b.csv", ["042,,,"])
     expect run_command("orders a.csv --amend") == refused("a.csv: {third}")
     expect run_command("salons b.csv") == refused("b.csv: {third}")
     expect run_command("show 042") == refused(third)
@@ -788,13 +789,8 @@ test "an older book's two spellings stay two salons, and a third is refused" wit
 }
 
 test "a top-up doesn't undo a stock-up that came in two deliveries" with scenarios {
-  with_tool(() => {
-    usual = repeated(0, 6, 12)
-    top_ups = repeated(174, 6, 1, gap: 7)
-    sales = sales_to("S1", usual + [(168, 22), (171, 22)] + top_ups)
-    write_orders("orders.csv", sales)
-    _ = output_of("products products.csv")
-    _ = output_of("orders orders.csv")
+  bought = repeated(0, 6, 12) + [(168, 22), (171, 22)] + repeated(174, 6, 1, gap: 7)
+  with_book(Setup { sales: sales_to("S1", bought) }, () => {
     expect output_of("show S1 --today 2026-06-27").ends_with("2026-10-05  stocked up\n")
     expect output_of("show S1 --today 2026-10-02") == """
       S1, rep: unassigned
@@ -825,7 +821,7 @@ test "between semicolons, 1.125 is refused with a way to settle it" with scenari
 // All of them used to buy 12 tubes every 28 days. S1 now takes one, and S2 four, and S2 has stopped
 // buying shampoo. S3 gets the same in smaller orders of a replacement, and S4 stocked up. S5 and S6
 // took one last tube, S6 with a day's more stock. S7 is like S1, but is a newer customer.
-fn with_cutbacks(scene: fn()) {
+fn smaller_orders() -> Setup {
   sales = sales_to("S1", repeated(-56, 9, 12) + repeated(196, 5, 1))
     + sales_to("S2", repeated(-56, 7, 12) + repeated(140, 5, 4) + [(280, 7)])
     + sales_to("S2", repeated(84, 4, 2), "SH", "14.00")
@@ -835,18 +831,11 @@ fn with_cutbacks(scene: fn()) {
     + sales_to("S5", repeated(-56, 10, 12) + [(245, 1)])
     + sales_to("S6", repeated(-55, 10, 12) + [(245, 1)])
     + sales_to("S7", repeated(28, 6, 12) + repeated(196, 5, 1))
-  with_tool(() => {
-    write_products("new.csv", ["TUBE,Color,60,ml,N", "N,Color,120,ml,", "SH,Shampoo,1000,ml,"])
-    write_orders("orders.csv", sales)
-    expect output_of("products new.csv") == "Read 3 products. The catalog has 3.\n"
-    expect output_of("orders orders.csv")
-      == "orders.csv: 96 new lines, 0 already known, 0 amended.\n"
-    scene()
-  })
+  Setup { products: ["TUBE,Color,60,ml,N", "N,Color,120,ml,", "SH,Shampoo,1000,ml,"], sales }
 }
 
 test "show says that a salon is cutting back, beside what it uses now" with scenarios {
-  with_cutbacks(() => {
+  with_book(smaller_orders(), () => {
     expect output_of("show S1 --today 2026-10-05") == """
       S1, rep: unassigned
       Family  Uses a month  Worth  Usual gap  Last bought  Expected    Status
@@ -862,7 +851,7 @@ test "show says that a salon is cutting back, beside what it uses now" with scen
 }
 
 test "a tube doesn't end stopped for cutting back, but it does for a lapse" with scenarios {
-  with_cutbacks(() => {
+  with_book(smaller_orders(), () => {
     _ = output_of("answer S1 stopped --today 2026-10-05")
     expect output_of("show S1 --today 2026-12-21").contains(" days short, answered\n")
     expect output_of("show S1 --today 2026-12-22").contains("lapsed, 15 days late\n")
@@ -870,7 +859,7 @@ test "a tube doesn't end stopped for cutting back, but it does for a lapse" with
 }
 
 test "a tube doesn't end switched, for cutting back or for the lapse that follows" with scenarios {
-  with_cutbacks(() => {
+  with_book(smaller_orders(), () => {
     _ = output_of("answer S1 switched --today 2026-10-05")
     expect output_of("show S1 --today 2026-12-21").contains(" days short, answered\n")
     expect output_of("show S1 --today 2026-12-22").contains("lapsed, 15 days late, answered\n")
@@ -878,7 +867,7 @@ test "a tube doesn't end switched, for cutting back or for the lapse that follow
 }
 
 test "salons that are cutting back are ranked and listed with the lapses" with scenarios {
-  with_cutbacks(() => {
+  with_book(smaller_orders(), () => {
     expect output_of("lapsed --today 2026-10-05") == """
       #  Loss a month  Salon  Name  Rep         Stopped buying
       1         77.71  S2           unassigned  color (cutting back), shampoo
@@ -922,7 +911,7 @@ test "salons that are cutting back are ranked and listed with the lapses" with s
 
 // All of them bought 12 tubes every 28 days in 2025, and S1 and S2 as many bottles of shampoo.
 // Since then S1 has taken one tube, and the others one every 14 days, but once a few more.
-fn with_tokens(scene: fn()) {
+fn token_orders() -> Setup {
   usual = repeated(-364, 13, 12)
   var sales = sales_to("S1", usual + [(70, 1)])
     + sales_to("S1", usual + [(70, 7)], "SH", "14.00")
@@ -932,18 +921,17 @@ fn with_tokens(scene: fn()) {
     sales.append(sales_to(salon, usual + later))
   }
 
-  with_tool(() => {
-    write_products("new.csv", ["TUBE,Color,60,ml,", "SH,Shampoo,1000,ml,"])
-    write_orders("orders.csv", sales)
-    expect output_of("products new.csv") == "Read 2 products. The catalog has 2.\n"
-    expect output_of("orders orders.csv")
-      == "orders.csv: 174 new lines, 0 already known, 0 amended.\n"
-    expect output_of("answer S1 switched --today 2026-01-26")
-      == "Recorded for S1: 2026-01-26 switched, quiet until 2026-07-25\n"
-    expect output_of("answer S2 stopped --today 2026-03-16")
-      == "Recorded for S2: 2026-03-16 stopped\n"
-    scene()
-  })
+  Setup {
+    products: ["TUBE,Color,60,ml,", "SH,Shampoo,1000,ml,"],
+    sales,
+    answers: [
+      (
+        "S1 switched --today 2026-01-26",
+        "Recorded for S1: 2026-01-26 switched, quiet until 2026-07-25\n",
+      ),
+      ("S2 stopped --today 2026-03-16", "Recorded for S2: 2026-03-16 stopped\n"),
+    ],
+  }
 }
 
 // The last column of what `show` gives for each family.
@@ -954,7 +942,7 @@ fn statuses(salon: Str, today: Str) -> List<Text> {
 }
 
 test "one tube doesn't end switched for a lapse, but seven bottles do" with scenarios {
-  with_tokens(() => {
+  with_book(token_orders(), () => {
     expect output_of("lapsed --today 2026-05-04") == """
       #  Loss a month  Salon  Name  Rep         Stopped buying
       1         77.14  S1           unassigned  shampoo
@@ -971,7 +959,7 @@ test "one tube doesn't end switched for a lapse, but seven bottles do" with scen
 
 test "two tubes don't end stopped for cutting back, but one bottle does for a lapse"
     with scenarios {
-  with_tokens(() => {
+  with_book(token_orders(), () => {
     expect output_of("lapsed --today 2026-10-05") == """
       #  Loss a month  Salon  Name  Rep         Stopped buying
       1        227.22  S1           unassigned  shampoo, color
@@ -985,7 +973,7 @@ test "two tubes don't end stopped for cutting back, but one bottle does for a la
 
 // S4 took seven tubes, and S5 six.
 test "two tubes don't hide a salon as a stock-up, but a full order protects one" with scenarios {
-  with_tokens(() => {
+  with_book(token_orders(), () => {
     expect output_of("lapsed --today 2026-06-15") == """
       #  Loss a month  Salon  Name  Rep         Stopped buying
       1        124.62  S1           unassigned  shampoo
@@ -1009,7 +997,7 @@ test "two tubes don't hide a salon as a stock-up, but a full order protects one"
 const last_sample = Sale { day: 70, sku: "TUBE", price: "0", salon: "S4", order: "206" }
 
 // All of them bought 12 tubes every 28 days, up to 2025-12-08. Since then only S3 has paid for any.
-fn with_samples(scene: fn()) {
+fn samples_and_a_bonus() -> Setup {
   usual = ["S1", "S2", "S3", "S4"].flat_map(salon => sales_to(salon, repeated(-112, 4, 12)))
   sales = usual
     + sales_to("S1", [(14, 2)], "SH", "9.00")
@@ -1020,21 +1008,16 @@ fn with_samples(scene: fn()) {
     + sales_to("S3", [(0, 1)], "SH", "0")
     + sales_to("S4", [(-26, 24)], price: "0")
     + [last_sample]
-  with_tool(() => {
-    write_products("new.csv", ["TUBE,color,60,ml,", "SH,shampoo,1000,ml,"])
-    write_orders("orders.csv", sales)
-    expect output_of("products new.csv") == "Read 2 products. The catalog has 2.\n"
-    expect output_of("orders orders.csv")
-      == "orders.csv: 24 new lines, 0 already known, 0 amended.\n"
-    expect output_of("answer S2 stopped --today 2026-01-26")
-      == "Recorded for S2: 2026-01-26 stopped\n"
-    scene()
-  })
+  Setup {
+    products: ["TUBE,color,60,ml,", "SH,shampoo,1000,ml,"],
+    sales,
+    answers: [("S2 stopped --today 2026-01-26", "Recorded for S2: 2026-01-26 stopped\n")],
+  }
 }
 
 // The newest order is a sample each time, and there's no warning.
 test "a sample doesn't hide a lapse or end an answer, until it's given a price" with scenarios {
-  with_samples(() => {
+  with_book(samples_and_a_bonus(), () => {
     expect output_of("lapsed --today 2026-02-02") == """
       #  Loss a month  Salon  Name  Rep         Stopped buying
       1         41.79  S1           unassigned  color
@@ -1059,7 +1042,7 @@ test "a sample doesn't hide a lapse or end an answer, until it's given a price" 
 }
 
 test "a bonus counts, and a family that was only sampled is left out" with scenarios {
-  with_samples(() => {
+  with_book(samples_and_a_bonus(), () => {
     expect output_of("show S3 --today 2026-02-02") == """
       S3, rep: unassigned
       Family  Uses a month  Worth  Usual gap  Last bought  Expected    Status
@@ -1072,7 +1055,7 @@ test "a bonus counts, and a family that was only sampled is left out" with scena
 }
 
 test "free goods are a bonus exactly while the book has their paid line" with scenarios {
-  with_samples(() => {
+  with_book(samples_and_a_bonus(), () => {
     paid = Sale { day: -26, sku: "TUBE", price: "0.0001", salon: "S4", order: "207" }
     write_orders("paid.csv", [paid])
     _ = output_of("orders paid.csv")
@@ -1084,18 +1067,12 @@ test "free goods are a bonus exactly while the book has their paid line" with sc
   })
 }
 
-// Imports the sales. TUBE, B, OLD and NEW are color, and OLD was replaced by NEW.
-fn with_color_orders(sales: [Sale], scene: fn()) {
-  with_tool(() => {
-    write_products("color.csv", [
-      "TUBE,color,60,ml,", "B,color,60,ml,", "OLD,color,60,ml,NEW", "NEW,color,60,ml,",
-    ])
-    write_orders("orders.csv", sales)
-    expect output_of("products color.csv") == "Read 4 products. The catalog has 4.\n"
-    expect output_of("orders orders.csv")
-      == "orders.csv: {sales.size} new lines, 0 already known, 0 amended.\n"
-    scene()
-  })
+// TUBE, B, OLD and NEW are all color, and OLD was replaced by NEW.
+fn color_range(sales: [Sale]) -> Setup {
+  Setup {
+    products: ["TUBE,color,60,ml,", "B,color,60,ml,", "OLD,color,60,ml,NEW", "NEW,color,60,ml,"],
+    sales,
+  }
 }
 
 fn twice_as_often() -> List<Sale> {
@@ -1103,7 +1080,7 @@ fn twice_as_often() -> List<Sale> {
 }
 
 test "a salon that orders twice as often, and then stops, isn't stocked up" with scenarios {
-  with_color_orders(twice_as_often(), () => {
+  with_book(color_range(twice_as_often()), () => {
     expect output_of("show S8 --today 2026-05-18") == """
       S8, rep: unassigned
       Family  Uses a month   Worth  Usual gap  Last bought  Expected    Status
@@ -1116,7 +1093,7 @@ test "a salon that orders twice as often, and then stops, isn't stocked up" with
 fn back_after_a_year() -> List<Sale> { sales_to("S3", repeated(-364, 3, 12) + repeated(28, 3, 12)) }
 
 test "a salon that comes back, and then leaves again, is listed in good time" with scenarios {
-  with_color_orders(back_after_a_year(), () => {
+  with_book(color_range(back_after_a_year()), () => {
     expect output_of("show S3 --today 2026-05-18") == """
       S3, rep: unassigned
       Family  Uses a month  Worth  Usual gap  Last bought  Expected    Status
@@ -1135,7 +1112,7 @@ fn corrected(salon: Str, wrong: Str, right: Str) -> List<Sale> {
 }
 
 test "a corrected invoice loses its wrong price" with scenarios {
-  with_color_orders(corrected("S6", "650", "6.50"), () => {
+  with_book(color_range(corrected("S6", "650", "6.50")), () => {
     expect output_of("show S6 --today 2026-04-20") == """
       S6, rep: unassigned
       Family  Uses a month  Worth  Usual gap  Last bought  Expected    Status
@@ -1159,7 +1136,7 @@ fn swapped_for_the_replacement() -> List<Sale> {
 
 test "a swap, a returned sample or a credit at 0 doesn't cancel a paid order" with scenarios {
   sales = returned_samples() + swapped_for_the_replacement() + corrected("S7", "0", "8.00")
-  with_color_orders(sales, () => {
+  with_book(color_range(sales), () => {
     expect output_of("lapsed --today 2026-04-20") == "No salon needs a call.\n"
     expect output_of("show S5 --today 2026-04-20") == """
       S5, rep: unassigned
@@ -1172,7 +1149,7 @@ test "a swap, a returned sample or a credit at 0 doesn't cancel a paid order" wi
 
 test "a returned sample doesn't hide a salon that has lapsed" with scenarios {
   sales = sales_to("S1", four_orders[..3]) + sales_to("S1", [(100, 12), (107, -12)], "B", "0")
-  with_color_orders(sales, () => {
+  with_book(color_range(sales), () => {
     expect statuses("S1", "2026-05-18") == ["lapsed, 49 days late"]
   })
 }
@@ -1182,7 +1159,7 @@ fn free_switch() -> List<Sale> {
 }
 
 test "a free switch to a replacement isn't a lapse" with scenarios {
-  with_color_orders(free_switch(), () => {
+  with_book(color_range(free_switch()), () => {
     expect output_of("show S1 --today 2026-05-18") == """
       S1, rep: unassigned
       Family  Uses a month  Worth  Usual gap  Last bought  Expected    Status
@@ -1205,7 +1182,7 @@ test "comebacks, swaps, corrections and samples are all ranked, and a starter ki
     + corrected("S6", "650", "6.50")
     + corrected("S7", "0", "8.00")
     + twice_as_often()
-  with_color_orders(sales, () => {
+  with_book(color_range(sales), () => {
     expect output_of("lapsed --today 2026-05-18") == """
       #  Loss a month  Salon  Name  Rep         Stopped buying
       1         71.63  S8           unassigned  color
