@@ -17,7 +17,7 @@ test "a salon is cutting back once it's over 45 days short" {
   expect short_on(332, steady + tokens) == 46
 }
 
-test "only the 90 days before today count" {
+test "days short are counted only among the 90 before today" {
   expect [372, 373, 374].map(today => short_on(today, steady + tokens)) == [80, 81, 81]
 }
 
@@ -70,12 +70,12 @@ test "a salon that's living off a stock-up isn't cutting back, whatever its form
   expect short_on(497, stocked) == 60
 }
 
-test "a stock-up that's smaller than a full order doesn't count" {
+test "a stock-up that's smaller than a full order doesn't hide cutting back" {
   weekly = steady + repeated(280, 16, 1, gap: 7)
   expect short_on(392, weekly + [(392, each(1, 2, 6))]) == 52
 }
 
-test "a stock-up counts with a full order on or after the day that it began, but not before" {
+test "a stock-up rules out cutting back only with a full order on or after the day that it began" {
   sparse = steady + repeated(280, 10, 1, gap: 14)
   later = [(480, 1), (500, 1)]
   expect short_on(500, sparse + [(420, 7)] + later) is none
@@ -117,7 +117,7 @@ test "the former worth goes by the prices of the last 13 former purchases" {
   expect find(kept, day(370))?.former_monthly_sales == 30.0 * 3.0
 }
 
-test "in time the lower use is the salon's normal" {
+test "a salon is no longer cutting back once the lower use has become its normal" {
   lower = steady + repeated(280, 30, 4)
   expect short_on(500, lower) is not none
   expect short_on(700, lower) is none
@@ -214,7 +214,7 @@ test "a salon that buys as it runs out is never cutting back, in bulk or in smal
 }
 
 // After 160 days an uneven order may be a former one, and the former rate is no longer 10 a day.
-test "nor is one that keeps up with its former rate, but orders early or late" (
+test "a salon that keeps up with its former rate isn't cutting back, though it's early or late" (
   gap: Gap,
   count: Count,
   later: [(Lateness, Supplied); 10],
@@ -252,7 +252,7 @@ test "however token purchases are timed, they don't hide a salon that's cutting 
 type Token = Int where 1 <= it <= 6
 
 // It used 10 a day. Its tokens become its usual order, so a larger one can be a stock-up.
-test "nor do tokens of mixed sizes, for as long as its former purchases are the old orders" (
+test "tokens of mixed sizes don't hide cutting back while the former purchases are the old orders" (
   gap: Gap,
   count: Count,
   later: [(Soon, Token); 25],

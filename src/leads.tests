@@ -239,7 +239,7 @@ test "a lapse is listed as if never answered, once the answer has run out or a p
 }
 
 // It goes on for long enough that the later purchases become the former ones.
-test "cutting back is too, but the purchase has to be a full order and more than a token" (
+test "cutting back is listed again once the answer runs out, or a full order over a token ends it" (
   story: Story,
 ) {
   (outcome, quiet_days) = each(quiet_times)

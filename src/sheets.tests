@@ -33,7 +33,7 @@ test "zeros before an order's number don't make it another order" {
   expect lines.keys() == [LineId { order: "12", line: "1" }]
 }
 
-test "nor do zeros before a number of any length, but those before other codes do" {
+test "zeros are dropped before an order number of any length, and kept before other codes" {
   (written, stored) = each(
     ("0020270107000000000001", "20270107000000000001"),
     ("000", "0"),

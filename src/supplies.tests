@@ -70,7 +70,7 @@ type Pause = Int where 1 <= it <= 60
 type Dealing = buy(Kilos, Bleach) | send_back(Kilos)
 
 // The salon sends back its newest stock, as whichever products that was bought.
-test "with returns too, switching gives the forecast that staying would have" (
+test "switching to a replacement and returning stock gives the forecast that staying would have" (
   dealings: List<(Pause, Dealing)>,
 ) {
   var stayed = monthly(Sale { day: -90, sku: "CLASSIC", quantity: 8 })
@@ -381,7 +381,9 @@ fn stock_after(deals: [Deal]) -> List<List<Purchase>> {
   supplies_on(200, tubes + sales).map(supply => supply.purchases)
 }
 
-test "every other delivery gives the stock that it would at any price" (drawn: [Deal; 10]) {
+test "a delivery that isn't a sample gives the stock that it would at any price" (
+  drawn: [Deal; 10],
+) {
   deals = drawn.map(deal => Deal { ..deal, is_free: deal.is_free and deal.quantity >= 0 })
   priced =
     deals.filter(deal => not deal.is_sample(deals)).map(deal => Deal { ..deal, is_free: false })
