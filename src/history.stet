@@ -8,6 +8,9 @@ const usual_order_days = 91
 // A promotion's deliveries come within this long, and within one and a half usual gaps.
 const promotion_days = 42
 
+// It takes this many large orders, counting the stock-up itself, to show that a salon has grown.
+const large_orders_in_growth = 3
+
 // A purchase, with any top-ups that followed it while a stock-up lasted.
 data Order {
   date: Date,
@@ -224,7 +227,7 @@ fn StockUp.after(self, purchase: Purchase, habit: Habit) -> StockUp? {
 
   // Large orders that keep coming are growth. But several in quick succession are one promotion,
   // and one that comes when little is left is just the next stock-up.
-  is_growth = @large_orders + 1 >= reorders_to_change_pace
+  is_growth = @large_orders + 1 >= large_orders_in_growth
     and time.days_between(@began, purchase.date) >= min(3 * habit.usual_gap / 2, promotion_days)
     and 2 * habit.leftover >= bought
   if is_growth { return none }
