@@ -1,5 +1,5 @@
 // Learns how fast one salon uses one product family, and says when it should reorder.
-part history, stock_up_rules, stock_up_proofs
+part history, absences, stock_up_rules, stock_up_proofs
 
 import sorted
 import time { Date }
@@ -7,6 +7,9 @@ import time { Date }
 // Only this many purchases are learned from, so that old habits fade. Top-ups don't count.
 pub const purchases_remembered = 13
 const cycles_remembered = purchases_remembered - 1
+
+// The older half of these is only for the pace at which the newer half was bought.
+const cycles_read = 2 * cycles_remembered
 
 const min_purchases = 3
 const min_history_days = 28
@@ -16,9 +19,6 @@ const min_grace_days = 14
 // and this many usual gaps.
 const reorders_to_change_pace = 3
 const gaps_to_change_pace = 2
-
-// An absence is a lapse that's over this many times the wait for the expected reorder.
-const waits_in_an_absence = 3
 
 // An amount of a family, in thousandths of its unit.
 pub type Amount = i128 where it > 0
@@ -52,8 +52,9 @@ pub fn from_purchases(purchases: [Purchase]) -> Forecast? {
       and found.days_covered >= bought.amount * found.rate.days / found.rate.amount
   }
 
-  last = try purchases.last()
-  from_latest(purchases[..purchases.size - 1], last)
+  history = history_of(purchases)
+  proof if purchases.size > 0 { history_grows(purchases) }
+  history.forecast()
 }
 
 pub spec fn are_in_order(purchases: [Purchase]) -> Bool {
@@ -63,10 +64,6 @@ pub spec fn are_in_order(purchases: [Purchase]) -> Bool {
 pub spec fn has_enough_history(purchases: [Purchase]) -> Bool {
   purchases.size >= 3
     and purchases[purchases.size - 1].date.day_number() - purchases[0].date.day_number() >= 28
-}
-
-fn from_latest(earlier: [Purchase], last: Purchase) -> Forecast? {
-  history_of(earlier).habit_on(last.date)?.after_buying(last)
 }
 
 // Buying more never gains or loses a forecast, and never brings the reorder forward. Once a
@@ -86,8 +83,10 @@ pub proof fn buying_more_postpones_the_reorder(less: [Purchase], more: [Purchase
     }
   }
 
-  if history_of(less[..last]).habit_on(less[last].date) is some(habit) {
-    buying_more_of(habit, less[last], more[last])
+  if history_of(less) returns history and history_of(more) returns _ {
+    history_grows(less)
+    history_grows(more)
+    if history.habit() returns some(habit) { buying_more_of(habit, less[last], more[last]) }
   }
 }
 
@@ -117,17 +116,14 @@ type Stock = i128 where it >= 0
 // `days_away` of its days came after the expected reorder.
 data Cycle { amount: Amount, days: Days, days_away: Int = 0 }
 
-// Returns none if there's too little history to learn from. `days_away` is for the last cycle.
-fn learn(orders: [Order], last_bought: Date, days_away: Int) -> Habit? {
-  claim (result is not none) == can_learn(orders, last_bought)
+// Returns none if there's too little history to learn from. `days_known` is the time from the
+// salon's very first order to the end of these cycles.
+fn learn(cycles: [Cycle], days_known: Int) -> Habit? {
+  claim (result is not none) == (cycles.size >= 2 and days_known >= 28)
 
-  earlier = orders.last_items(cycles_remembered)
-  if earlier.size + 1 < min_purchases { return none }
-  if time.days_between(orders[0].date, last_bought) < min_history_days { return none }
+  if cycles.size + 1 < min_purchases or days_known < min_history_days { return none }
 
-  // The older half is only for the pace at which the newer half was bought.
-  cycles = cycles_of(orders.last_items(2 * cycles_remembered), last_bought, days_away)
-  first = cycles.size - earlier.size
+  first = max(cycles.size - cycles_remembered, 0)
   rate = usage_rate(cycles[first..])
   var leftover: Stock = 0
   for at in first..cycles.size {
@@ -144,20 +140,6 @@ fn learn(orders: [Order], last_bought: Date, days_away: Int) -> Habit? {
   }
 
   Habit { rate, usual_gap: median_gap(cycles[first..]), leftover }
-}
-
-fn cycles_of(orders: [Order], last_bought: Date, days_away: Int) -> List<Cycle> {
-  var cycles = List<Cycle>()
-  for at, order in orders {
-    next = orders.get(at + 1)
-    cycles.push(Cycle {
-      amount: order.amount + order.top_ups,
-      days: time.days_between(order.date, next?.date else last_bought),
-      days_away: next?.days_away else days_away,
-    })
-  }
-
-  cycles
 }
 
 // The rate that the salon had when a cycle began. The first two have no history, so it's the slower
@@ -194,13 +176,6 @@ fn usage_rate(cycles: [Cycle]) -> Rate {
   median = median_rate(counted)
   recent = sustained_rate(counted, median_gap(cycles)) else return median
   if is_slower(median, recent) { recent } else { median }
-}
-
-// A salon that was away once wasn't living off its last order all that time. If it has been away
-// twice, that's how it buys.
-fn without_lone_absence(cycles: [Cycle]) -> List<Cycle> {
-  if cycles.count(cycle => cycle.days_away > 0) != 1 { return cycles }
-  cycles.map(cycle => Cycle { amount: cycle.amount, days: cycle.days - cycle.days_away })
 }
 
 // Takes the median over every stretch of cycles. A mean would be thrown by one large purchase or
@@ -276,13 +251,6 @@ pub fn Forecast.stage(self, today: Date) -> Stage {
   if days_late > max(@days_covered / 2, min_grace_days) { return :lapsed }
   if days_late >= 0 { return :due }
   if 2 * @days_covered >= 3 * @usual_gap { :stocked_up } else { :on_track }
-}
-
-// Returns how late a purchase on this date is if it ends an absence, and otherwise 0.
-fn Forecast.days_away(self, date: Date) -> Int {
-  is_absence = time.days_between(@last_bought, date) > waits_in_an_absence * @days_covered
-    and @stage(date) == :lapsed
-  if is_absence { Int(@days_late(date)) } else { 0 }
 }
 
 // A lapse is being late by over two weeks, and by over half of the time that the stock covered.

@@ -480,7 +480,7 @@ test "an absence after a stock-up goes by the forecast from its last top-up" {
   expect [525, 526].map(gap => outlook(stocked + [(175 + gap, 12)]).0) == [4, 12]
 }
 
-// The history works that forecast out for itself, and skips it for a short gap.
+// The history skips that forecast for a short gap, which must never lose an absence.
 test "whatever was bought, an absence goes by the forecast that the salon had" (
   bought: List<(Wait, u8)>,
 ) {
@@ -491,8 +491,8 @@ test "whatever was bought, an absence goes by the forecast that the salon had" (
     covered = Int(learned(purchases).days_covered)
     longest = max(3 * covered, covered + 14)
     so_far = history_of(history(purchases))
-    expect so_far.days_away(day(today + longest)) == 0
-    expect so_far.days_away(day(today + longest + 1)) == longest + 1 - covered
+    expect so_far.cycle_until(day(today + longest))?.days_away == 0
+    expect so_far.cycle_until(day(today + longest + 1))?.days_away == longest + 1 - covered
   }
 }
 

@@ -12,19 +12,16 @@ const promotion_days = 42
 const large_orders_in_growth = 3
 
 // A purchase, with any top-ups that followed it while a stock-up lasted.
-data Order {
-  date: Date,
-  amount: Amount,
-  is_stock_up: Bool,
-  days_away: Int,  // how late it was, if it ended an absence
-  top_ups: i128 = 0,
-}
+data Order { date: Date, amount: Amount, is_stock_up: Bool, top_ups: i128 = 0 }
 
 pub type History {
   orders: List<Order> = [],
+  cycles: List<Cycle> = [],  // from each order to the next
   stock_up: StockUp? = none,
-  stocked_forecast: Forecast? = none,  // the latest purchase's, if it came during a stock-up
+  latest: Purchase? = none,
+  stocked_habit: Habit? = none,  // just before `latest`, if that began a stock-up or came in one
 }
+  claim @cycles.size == max(@orders.size - 1, 0)
 
 pub fn History.new() -> History { History {} }
 
@@ -87,23 +84,34 @@ spec fn History.covers(self, purchases: [Purchase]) -> Bool {
     }
 }
 
-// It goes by the next purchase's date and not its size, so a larger one is never expected sooner.
-fn History.habit_on(self, date: Date) -> Habit? {
-  @stock_up?.habit_on(date) else learn(@orders, date, @days_away(date))
+// The forecast from the latest purchase. Returns none if there's too little history to learn from.
+fn History.forecast(self) -> Forecast? { @habit()?.after_buying(try @latest) }
+
+// What was known just before the latest purchase. Learning is slow, so `add` leaves it until here.
+fn History.habit(self) -> Habit? {
+  latest = try @latest
+  @stocked_habit else learn(@cycles.last_items(cycles_read), @days_known(latest.date))
 }
 
-// Returns how late the next purchase is if it ends an absence, and otherwise 0.
-fn History.days_away(self, date: Date) -> Int {
-  if @stocked_forecast is some(stocked) { return stocked.days_away(date) }
-  if @orders.size < min_purchases { return 0 }
-  (earlier, latest) = (@orders[..@orders.size - 1], @orders[@orders.size - 1])
+// What `habit` will be if the next purchase has this date. It doesn't go by that purchase's size,
+// so a larger one is never expected sooner.
+fn History.habit_on(self, date: Date) -> Habit? { @stock_up?.habit_on(date) else @learned_on(date) }
 
-  // This rules out most gaps quickly, since the wait is at least the usual gap.
-  recent = cycles_of(earlier.last_items(cycles_remembered), latest.date, latest.days_away)
-  if time.days_between(latest.date, date) <= waits_in_an_absence * median_gap(recent) { return 0 }
+fn History.learned_on(self, date: Date) -> Habit? {
+  claim (result is not none) == can_learn(@orders, date)
 
-  habit = learn(earlier, latest.date, latest.days_away) else return 0
-  habit.after_buying(Purchase { date: latest.date, amount: latest.amount }).days_away(date)
+  last = try @cycle_until(date)
+  learn(@cycles.last_items(cycles_read - 1) + [last], @days_known(date))
+}
+
+fn History.days_known(self, date: Date) -> Int { time.days_between(@orders[0].date, date) }
+
+// The cycle that an order on this date would end. Returns none if that would be the first order.
+fn History.cycle_until(self, date: Date) -> Cycle? {
+  order = try @orders.last()
+  days = time.days_between(order.date, date)
+  before = if @may_be_absence(days) { @forecast() } else { none }
+  Cycle { amount: order.amount + order.top_ups, days, days_away: before?.days_away(date) else 0 }
 }
 
 // The orders that the next purchase's habit is learned from.
@@ -118,6 +126,11 @@ fn StockUp.habit_on(self, date: Date) -> Habit? {
 }
 
 pub fn History.add(edit self, purchase: Purchase) {
+  claim @latest == purchase
+  claim if @habit() returns found {
+    (old self).habit_on(purchase.date) returns _ and (old self).habit_on(purchase.date) == found
+  }
+
   // A stock-up carries on from the very forecast that the purchase was given.
   claim if @stock_up is some(lasting) {
     lasting.latest == purchase and (old self).habit_on(purchase.date) == lasting.habit
@@ -137,12 +150,14 @@ pub fn History.add(edit self, purchase: Purchase) {
     @orders[@orders.size - 1].top_ups += purchase.amount
   } else {
     is_stock_up = next is some(stocked) and is_large(purchase, stocked.usual_order)
-    days_away = @days_away(purchase.date)
-    @orders.push(Order { date: purchase.date, amount: purchase.amount, is_stock_up, days_away })
+    if @cycle_until(purchase.date) is some(cycle) { @cycles.push(cycle) }
+    @orders.push(Order { date: purchase.date, amount: purchase.amount, is_stock_up })
   }
 
-  @stocked_forecast = @stock_up?.habit_on(purchase.date)?.after_buying(purchase)
+  // A purchase that ends a stock-up early still has that stock-up's habit.
+  @stocked_habit = next?.habit else @stock_up?.habit_on(purchase.date)
   @stock_up = next
+  @latest = purchase
 }
 
 // The stock-up that the salon is living off once it has made its next purchase.
@@ -183,7 +198,7 @@ fn History.stock_up_begun_by(self, purchase: Purchase) -> StockUp? {
   usual_order = try @usual_order()
   if not is_large(purchase, usual_order) { return none }
 
-  habit = try learn(@orders, purchase.date, @days_away(purchase.date))
+  habit = try @learned_on(purchase.date)
   StockUp {
     latest: purchase,
     habit,

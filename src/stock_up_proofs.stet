@@ -18,6 +18,7 @@ pub proof fn top_ups_only_postpone_the_reorder(purchases: [Purchase]) {
       and is_topped_up(sooner, later, purchases[last].amount)
   }
 
+  if history_of(purchases) returns _ { history_grows(purchases) }
   if history_of(purchases[..last]) returns history {
     history_grows(purchases[..last])
     if history.stock_up is some(lasting) and lasts_until(lasting, purchases[last].date) {
@@ -75,6 +76,12 @@ proof fn history_grows(purchases: [Purchase]) {
 
   claim history_of(purchases[..last]) returns _
   claim follows_the_rules(history_of(purchases[..last]), purchases[last], history_of(purchases))
+  claim history_of(purchases).latest == purchases[last]
+  claim if history_of(purchases).habit() returns found {
+    history_of(purchases[..last]).habit_on(purchases[last].date) returns _
+      and history_of(purchases[..last]).habit_on(purchases[last].date) == found
+  }
+
   claim if history_of(purchases).stock_up is some(lasting) {
     lasting.latest == purchases[last]
       and history_of(purchases[..last]).habit_on(purchases[last].date) == lasting.habit
@@ -113,6 +120,7 @@ pub proof fn a_stock_up_outlasts_its_top_ups_and_then_lapses(purchases: [Purchas
   }
 
   spec last = purchases.size - 1
+  if history_of(purchases) returns _ { history_grows(purchases) }
   if last > at and history_of(purchases[..last]) returns history {
     prefix_returns(purchases[..last], at + 1)
     first_stock_up_is_found(purchases, at)

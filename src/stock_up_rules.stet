@@ -118,6 +118,5 @@ spec fn is_followed_by(
   is_stock_up: Bool,
   after: [Order],
 ) -> Bool {
-  days_away = after.last()?.days_away else return false
-  after == before + [Order { date: purchase.date, amount: purchase.amount, is_stock_up, days_away }]
+  after == before + [Order { date: purchase.date, amount: purchase.amount, is_stock_up }]
 }
