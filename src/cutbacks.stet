@@ -1,5 +1,5 @@
 // Tells when a salon still buys a family, but too little to keep it supplied at its former rate.
-part cutback_rules
+part cutback_rules, cutback_proofs
 
 import time { Date }
 import ./forecast { Amount, Forecast, Purchase }

@@ -1,5 +1,5 @@
 // Says what a salon's free goods count for. README.md gives the rules.
-part free_goods_rules
+part free_goods_rules, free_goods_proofs
 
 import time { Date }
 import ./forecast
