@@ -9,14 +9,12 @@ pub proof fn samples_are_the_same_in_any_order(movements: [Movement], reordered:
   claim identical(after_swaps(movements).gifts, after_swaps(reordered).gifts)
   claim identical(kits_among(movements), kits_among(reordered))
 
-  prove movements.any(each => each.is_free) == reordered.any(each => each.is_free)
+  purchases.there_is_one_order(movements, reordered)
+  prove identical(after_swaps(movements), after_swaps(reordered))
+}
 
-  if movements.any(each => each.is_free) {
-    purchases.there_is_one_order(movements, reordered)
-    prove identical(after_swaps(movements), after_swaps(reordered))
-  } else {
-    prove after_swaps(movements).gifts.is_empty() and after_swaps(reordered).gifts.is_empty()
-  }
+proof fn kits_are_free(movements: [Movement]) {
+  claim kits_among(movements).is_empty() or any each in movements { each.is_free }
 }
 
 proof fn filtering_twice(
@@ -30,15 +28,15 @@ proof fn filtering_twice(
   claim identical(movements.filter(first).filter(second), movements.filter(both))
 }
 
-proof fn adding_kits(others: [Movement], kits: [Movement], movements: [Movement]) {
-  require has_all_that_was_bought(others, movements)
-  require are_left_of(others, movements), are_left_of(kits, movements)
-  require every each in others { not is_unpaid(each, movements) }
-  require every kit in kits { kit.is_free and is_unpaid(kit, movements) }
+proof fn adding_kits(trades: [Movement], kits: [Movement], movements: [Movement]) {
+  require has_all_that_was_bought(trades, movements)
+  require are_left_of(trades, movements), are_left_of(kits, movements)
+  require every each in trades { not is_gift_among(each, movements) }
+  require every kit in kits { kit.is_free and is_gift_among(kit, movements) }
 
-  claim has_all_that_was_bought(others + kits, movements)
-  claim are_left_of(others + kits, movements)
-  claim identical((others + kits).filter(each => is_unpaid(each, movements)), kits)
+  claim has_all_that_was_bought(trades + kits, movements)
+  claim are_left_of(trades + kits, movements)
+  claim identical((trades + kits).filter(each => is_gift_among(each, movements)), kits)
 }
 
 proof fn earlier_ones_come_first(movements: [Movement], count: Int, date: Date) {

@@ -7,7 +7,7 @@ pub spec fn has_paid_on(date: Date, movements: [Movement]) -> Bool {
 }
 
 // These are free goods, and not a bonus.
-spec fn is_unpaid(movement: Movement, movements: [Movement]) -> Bool {
+spec fn is_gift_among(movement: Movement, movements: [Movement]) -> Bool {
   movement.amount > 0 and not has_paid_on(movement.date, movements)
 }
 
@@ -41,19 +41,19 @@ spec fn can_be_swapped(given_on: Date, movements: [Movement]) -> Bool {
 
 spec fn are_swapped_from(
   gifts: [Movement],
-  others: [Movement],
+  trades: [Movement],
   given: [Movement],
   unswapped: [Movement],
 ) -> Bool {
   gifts.size == given.size
-    and others.size == unswapped.size
+    and trades.size == unswapped.size
     and (every at in 0..gifts.size {
       is_left_of(gifts[at], given[at])
         and (gifts[at].amount == given[at].amount or can_be_swapped(given[at].date, unswapped))
     })
-    and every at in 0..others.size {
-      is_left_of(others[at], unswapped[at])
-        and (others[at].amount == unswapped[at].amount
+    and every at in 0..trades.size {
+      is_left_of(trades[at], unswapped[at])
+        and (trades[at].amount == unswapped[at].amount
           or (unswapped[at].is_free and unswapped[at].amount < 0))
     }
 }
@@ -73,7 +73,7 @@ spec fn is_kit_day(date: Date, parted: Parted) -> Bool {
   opaque
   replacements = parted.gifts.filter(gift => gift.is_replacement and gift.amount > 0)
   total = replacements.filter(gift => gift.date == date).sum(gift => gift.amount)
-  before = parted.others.filter(each => each.date < date)
+  before = parted.trades.filter(each => each.date < date)
   Ledger.of(before) returns _
     and Ledger.of(before).kept() is some(earlier)
     and makes_a_kit(total, date, earlier)
