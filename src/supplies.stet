@@ -1,11 +1,13 @@
 // Brings the orders and the catalog together, to say where each salon stands with each family.
+part supply_rules, supply_proofs
+
 import time { Date }
 import ./catalog { Catalog, Product }
 import ./cutbacks { Cutback }
 import ./forecast { Forecast, Purchase }
 import ./free_goods
 import ./orders { Line, Orders }
-import ./purchases { Movement }
+import ./purchases { Kept, Movement }
 
 // One family that a salon buys.
 pub data Supply {
@@ -64,10 +66,6 @@ pub fn by_salon(
   Map.of_pairs(
     lines_by_salon.map((salon, lines) => (salon, of_salon(catalog, replacements, lines, today)))
   )
-}
-
-spec fn lines_of(lines: [Line], salon: Str, today: Date) -> [Line] {
-  lines.filter(line => line.salon == salon and line.date <= today)
 }
 
 fn of_salon(catalog: Catalog, replacements: Set<Text>, lines: [Line], today: Date) -> List<Supply> {
@@ -144,32 +142,6 @@ fn of_salon(catalog: Catalog, replacements: Set<Text>, lines: [Line], today: Dat
   found.sorted_by(supply => supply.family[..])
 }
 
-spec fn lines_in(catalog: Catalog, family: Str, lines: [Line]) -> [Line] {
-  lines.filter(line => catalog.family_of(line.sku) == family)
-}
-
-// The salon paid or got a starter kit on the day of each purchase, and the day that its wait began.
-spec fn was_bought(
-  supply: Supply,
-  catalog: Catalog,
-  replacements: Set<Text>,
-  lines: [Line],
-) -> Bool {
-  opaque
-  movements_of(catalog, replacements, lines) returns _
-    and supply.purchases.last()?.date == supply.last_bought
-    and every purchase in supply.purchases {
-      has_paid_on(purchase.date, lines)
-        or any kit in free_goods.kits_among(movements_of(catalog, replacements, lines)) {
-          kit.date == purchase.date
-        }
-    }
-}
-
-spec fn has_paid_on(date: Date, lines: [Line]) -> Bool {
-  any line in lines { line.date == date and line.quantity > 0 and line.price > 0 }
-}
-
 // Returns none if the salon kept nothing.
 fn of_family(
   catalog: Catalog,
@@ -178,6 +150,8 @@ fn of_family(
   lines: [Line],
   today: Date,
 ) -> Supply? {
+  spec movements = movements_of(catalog, replacements, lines)
+
   claim if result is some(supply) {
     supply.family == family
       and (supply.forecast is none or supply.forecast?.last_bought == supply.last_bought)
@@ -185,8 +159,7 @@ fn of_family(
   }
 
   // The purchases, the forecast and any cutback are the ones for all that was kept.
-  claim if free_goods.counted(movements_of(catalog, replacements, lines)) returns counted
-      and purchases.kept(counted) is some(kept) {
+  claim if free_goods.counted(movements) returns counted and purchases.kept(counted) is some(kept) {
     result is some(supply)
       and (every each in counted { each.amount == 0 or supply.skus.has(each.sku) })
       and supply.purchases == kept.purchases
@@ -208,50 +181,16 @@ fn of_family(
   }
 
   // That goes for a starter kit too.
-  claim every kit in free_goods.kits_among(movements_of(catalog, replacements, lines)) {
-    if purchases.is_kept_whole(kit, movements_of(catalog, replacements, lines)) {
+  claim every kit in free_goods.kits_among(movements) {
+    if purchases.is_kept_whole(kit, movements) {
       result is some(supply) and kit.date.day_number() <= supply.last_bought.day_number()
     }
   }
 
-  movements = movements_of(catalog, replacements, lines)
-  counted = free_goods.counted(movements)
-  spec kits = free_goods.kits_among(movements)
-  prove every kit in kits {
-    any each in counted { identical(each, kit) }
-  }
-
-  prove every each in counted {
-    each.amount <= 0 or has_paid_on(each.date, lines) or any kit in kits { kit.date == each.date }
-  }
-
-  prove every each in counted {
-    if purchases.is_kept_whole(each, movements) { purchases.is_kept_whole(each, counted) }
-  }
-
-  prove every at in 0..lines.size {
-    if outlasts_returns(lines[at], lines, catalog, replacements) {
-      purchases.is_kept_whole(movements[at], movements)
-        and free_goods.has_paid_on(movements[at].date, movements)
-    }
-  }
-
+  counted = free_goods.counted(movements_of(catalog, replacements, lines))
+  proof whole_deliveries_restart_the_wait(catalog, replacements, lines)
   kept = try purchases.kept(counted)
-  prove every at in 0..kept.purchases.size {
-    kept.purchases[at].date.day_number()
-      <= kept.purchases[kept.purchases.size - 1].date.day_number()
-  }
-
-  prove every each in counted {
-    if purchases.is_kept_whole(each, movements) {
-      each.date.day_number() <= kept.purchases[kept.purchases.size - 1].date.day_number()
-    }
-  }
-
-  prove every purchase in kept.purchases {
-    has_paid_on(purchase.date, lines) or any kit in kits { kit.date == purchase.date }
-  }
-
+  proof purchases_are_paid_for_or_kits(catalog, replacements, lines)
   Supply {
     family,
     skus: first_purchases(counted.filter(each => each.amount != 0)),
@@ -278,21 +217,6 @@ fn first_purchases(lines: [Movement]) -> Map<Text, Date> {
   }
 
   firsts
-}
-
-spec fn outlasts_returns(
-  bought: Line,
-  lines: [Line],
-  catalog: Catalog,
-  replacements: Set<Text>,
-) -> Bool {
-  bought.quantity > 0 and has_paid_on(bought.date, lines) and every other in lines {
-    other.quantity >= 0
-      or other.date.day_number() < bought.date.day_number()
-      or (other.sku != bought.sku
-        and catalog.get(other.sku)?.replaced_by is not none
-        and (replacements.has(bought.sku) or catalog.get(bought.sku)?.replaced_by is none))
-  }
 }
 
 fn product(catalog: Catalog, line: Line) -> read Product {
