@@ -128,10 +128,10 @@ pub fn is_settled(history: [Answer], supply: Supply, today: Date) -> Bool {
   }
 
   // Agreeing to calls about other families never lifts that, wherever their products move to.
-  claim every sku, first_bought in supply.skus {
+  claim every sku, first_date in supply.skus {
     every at in 0..history.size {
       if history[at].outcome == :do_not_call
-          and first_bought <= history[at].date <= today
+          and first_date <= history[at].date <= today
           and (history[at].topic is none or history[at].topic is some(own) and own.skus.has(sku))
           and not has_run_out(history[at], today)
           and every later in at + 1..history.size {
@@ -232,8 +232,8 @@ fn Answer.overrides(self, earlier: Answer, supply: Supply) -> Bool {
 // Products that move can bring two families' answers together. So this one has to be about all of
 // the supply that the earlier one is, apart from products that the salon has taken up since.
 fn Answer.covers(self, earlier: Answer, supply: Supply) -> Bool {
-  supply.skus.all((sku, first_bought) => {
-    first_bought > @date or @includes(sku, supply) or not earlier.includes(sku, supply)
+  supply.skus.all((sku, first_date) => {
+    first_date > @date or @includes(sku, supply) or not earlier.includes(sku, supply)
   })
 }
 

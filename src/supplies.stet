@@ -12,7 +12,9 @@ import ./purchases { Kept, Movement }
 // One family that a salon buys.
 pub data Supply {
   family: Text,
-  skus: Map<Text, Date>,  // the products of it that the salon has bought, and when it first did
+  // Each product that the salon has bought or returned, even if it kept none, and when it first did
+  // either. Samples, swaps and canceled lines are left out.
+  skus: Map<Text, Date>,
   unit: Text,
   purchases: List<Purchase>,
   last_bought: Date,
@@ -193,7 +195,7 @@ fn of_family(
   proof purchases_are_paid_for_or_kits(catalog, replacements, lines)
   Supply {
     family,
-    skus: first_purchases(counted.filter(each => each.amount != 0)),
+    skus: first_dates(counted.filter(each => each.amount != 0)),
     unit: product(catalog, lines[0]).unit,
     purchases: kept.purchases,
     last_bought: kept.purchases[kept.purchases.size - 1].date,
@@ -203,17 +205,17 @@ fn of_family(
   }
 }
 
-fn first_purchases(lines: [Movement]) -> Map<Text, Date> {
-  claim every line in lines { result.get(line.sku) is some(first) and first <= line.date }
+fn first_dates(movements: [Movement]) -> Map<Text, Date> {
+  claim every each in movements { result.get(each.sku) is some(first) and first <= each.date }
 
   var firsts = Map<Text, Date>()
-  for at, line in lines {
+  for at, each in movements {
     invariant every seen in 0..at {
-      firsts.get(lines[seen].sku) is some(first) and first <= lines[seen].date
+      firsts.get(movements[seen].sku) is some(first) and first <= movements[seen].date
     }
 
-    edit first = firsts.get_or_insert(line.sku, line.date)
-    if line.date < first { first = line.date }
+    edit first = firsts.get_or_insert(each.sku, each.date)
+    if each.date < first { first = each.date }
   }
 
   firsts

@@ -32,10 +32,13 @@ test "untracked products and later lines are left out" {
   expect found.map(supply => (supply.family, supply.last_bought)) == [("color", day(60))]
 }
 
-test "a supply says when each of its products was first bought" {
+test "a supply says when each of its products was first bought or returned" {
   sales = [Sale { day: 50, sku: "BOX" }, Sale { day: 40, sku: "BOX" }] + tubes
   skus = supplies_on(100, sales)[0].skus
   expect (skus.size, skus["BOX"], skus["TUBE"]) == (2, day(40), day(0))
+
+  returned = Sale { day: 35, sku: "BOX", quantity: -1 }
+  expect supplies_on(100, sales + [returned])[0].skus["BOX"] == day(35)
 }
 
 test "trying a small pack of the replacement, and returning the old stock, isn't a lapse" {
