@@ -12,9 +12,18 @@ const old_lapse_days = 365
 pub data Loss {
   family: Text,
   forecast: Forecast,
-  cutback: Cutback?,   // It's none for a lapse.
-  monthly_sales: F64,  // For cutting back, these are the former ones.
-  likely_loss: F64,    // a month
+  kind: Kind,
+  likely_loss: F64,  // a month
+}
+
+pub type Kind = lapse(monthly_sales: F64) | cutting_back(Cutback)
+
+// The monthly sales that the likely loss is a share of. They settle a tie.
+fn Loss.sales_at_stake(self) -> F64 {
+  match @kind {
+    :lapse(monthly_sales) => monthly_sales
+    :cutting_back(cutback) => cutback.former_monthly_sales
+  }
 }
 
 // A salon that's worth a call, with its costliest loss first.
@@ -22,7 +31,7 @@ pub data Lead { salon: Text, losses: List<Loss> }
 
 pub fn Lead.likely_loss(self) -> F64 { @losses.sum(each => each.likely_loss) }
 
-fn Lead.monthly_sales(self) -> F64 { @losses.sum(each => each.monthly_sales) }
+fn Lead.sales_at_stake(self) -> F64 { @losses.sum(each => each.sales_at_stake()) }
 
 // Returns the salons that have a loss which no answer has settled, with the largest likely loss
 // first.
@@ -31,7 +40,7 @@ pub fn ranked(by_salon: Map<Text, List<Supply>>, recorded: Answers, today: Date)
 
   var found =
     by_salon.filter_map((salon, bought) => lead(salon, bought, recorded.of_salon(salon), today))
-  found.sort_by(each => (-each.likely_loss(), -each.monthly_sales(), each.salon[..]))
+  found.sort_by(each => (-each.likely_loss(), -each.sales_at_stake(), each.salon[..]))
   found
 }
 
@@ -43,7 +52,7 @@ fn lead(salon: Str, bought: [Supply], history: [Answer], today: Date) -> Lead? {
 
   var losses = bought.filter_map(supply => loss(supply, history, today))
   if losses.is_empty() { return none }
-  losses.sort_by(each => (-each.likely_loss, -each.monthly_sales))
+  losses.sort_by(each => (-each.likely_loss, -each.sales_at_stake()))
   Lead { salon, losses }
 }
 
@@ -51,17 +60,20 @@ fn loss(supply: Supply, history: [Answer], today: Date) -> Loss? {
   claim (result is not none) == needs_call(supply, history, today)
   claim if result is some(found) { is_loss_of(found, supply) }
 
-  if not supply.is_lapsed(today) and supply.cutback is none { return none }
+  kind = try kind_of_loss(supply, today)
   if answers.is_settled(history, supply, today) { return none }
   learned = try supply.forecast
-  monthly_sales = supply.cutback?.former_monthly_sales else supply.monthly_sales()
-  Loss {
-    family: supply.family,
-    forecast: learned,
-    cutback: supply.cutback,
-    monthly_sales,
-    likely_loss: supply.cutback?.likely_loss() else monthly_sales * weight(learned, today),
+  likely_loss = match kind {
+    :lapse(monthly_sales) => monthly_sales * weight(learned, today)
+    :cutting_back(cutback) => cutback.likely_loss()
   }
+
+  Loss { family: supply.family, forecast: learned, kind, likely_loss }
+}
+
+fn kind_of_loss(supply: Supply, today: Date) -> Kind? {
+  if supply.cutback is some(cutback) { return :cutting_back(cutback) }
+  if supply.is_lapsed(today) { :lapse(supply.monthly_sales()) } else { none }
 }
 
 // The longer a salon has gone without, for its own rhythm, the likelier it's buying elsewhere. So
@@ -128,7 +140,8 @@ pub spec fn needs_call(supply: Supply, history: [Answer], today: Date) -> Bool {
 }
 
 spec fn is_loss_of(found: Loss, supply: Supply) -> Bool {
-  found.family == supply.family
-    and found.forecast == supply.forecast
-    and identical(found.cutback, supply.cutback)
+  found.family == supply.family and found.forecast == supply.forecast and match found.kind {
+    :lapse(_) => supply.cutback is none
+    :cutting_back(cutback) => identical(supply.cutback, some(cutback))
+  }
 }

@@ -128,7 +128,7 @@ test "a free line beside a paid one gives the same loss, whichever was exported 
 }
 
 fn is_listed_as_cutting_back(book: Book, number: Int) -> Bool {
-  book.leads(day(number)).any(each => each.losses.any(loss => loss.cutback is not none))
+  book.leads(day(number)).any(each => each.losses.any(loss => loss.kind is :cutting_back(_)))
 }
 
 fn tell(edit book: Book, outcome: answers.Outcome, number: Int) {
@@ -230,7 +230,7 @@ test "a lapse is listed as if never answered, once the answer has run out or a p
   tell(edit book, outcome, story.answered_on)
   for today in story.answered_on..story.answered_on + 220 by 10 {
     losses = losses_on(unanswered, today)
-    if losses.any(loss => loss.cutback is not none) { continue }
+    if losses.any(loss => loss.kind is :cutting_back(_)) { continue }
     came_back = story.bought_since_answering(today)
       .any(tubes => outcome != :switched or 2 * tubes > story.usual)
     has_ended = came_back or today >= story.answered_on + quiet_days
@@ -248,7 +248,7 @@ test "cutting back is listed again once the answer runs out, or a full order ove
   tell(edit book, outcome, story.answered_on)
   for today in story.answered_on..story.answered_on + 600 by 20 {
     losses = losses_on(unanswered, today)
-    if losses.all(loss => loss.cutback is none) { continue }
+    if losses.all(loss => loss.kind is :lapse(_)) { continue }
     former = story.sales()
       .filter(sale => sale.day <= today - 180)
       .map(sale => Purchase { date: day(sale.day), amount: sale.quantity })

@@ -37,13 +37,14 @@ fn entry_details(entry: Entry, today: Date) -> List<Text> {
 
 fn reason(loss: Loss, today: Date) -> Text {
   learned = loss.forecast
-  if loss.cutback is some(cutback) {
-    return "{loss.family}: {cutting_back(cutback)}, last bought {learned.last_bought}, "
-      + "was worth {money(loss.monthly_sales)} a month"
+  match loss.kind {
+    :lapse(monthly_sales) =>
+      "{loss.family}: {learned.days_late(today)} days late, last bought {learned.last_bought}, "
+        + "usually every {learned.usual_gap} days, worth {money(monthly_sales)} a month"
+    :cutting_back(cutback) =>
+      "{loss.family}: {cutting_back(cutback)}, last bought {learned.last_bought}, "
+        + "was worth {money(cutback.former_monthly_sales)} a month"
   }
-
-  "{loss.family}: {learned.days_late(today)} days late, last bought {learned.last_bought}, "
-    + "usually every {learned.usual_gap} days, worth {money(loss.monthly_sales)} a month"
 }
 
 pub fn recorded(book: Book, code: Str, answer: Answer) -> Text {
@@ -78,7 +79,10 @@ pub fn ranking(book: Book, ranked: [Lead]) -> Text {
 }
 
 fn family_label(loss: Loss) -> Text {
-  if loss.cutback is none { loss.family } else { "{loss.family} (cutting back)" }
+  match loss.kind {
+    :lapse(_) => loss.family
+    :cutting_back(_) => "{loss.family} (cutting back)"
+  }
 }
 
 // Everything that's known about one salon.

@@ -121,7 +121,7 @@ test "a salon that switches and returns old stock only lapses if it stops" (
   for number in 0..=last_day + 40 by 5 {
     // Going from four kilos to two or fewer can be cutting back, whichever product that is.
     losses = book.leads(day(number)).flat_map(lead => lead.losses)
-    expect losses.all(loss => new_kilos <= 2 and loss.cutback is not none)
+    expect losses.all(loss => new_kilos <= 2 and loss.kind is :cutting_back(_))
   }
 
   expect book.leads(day(last_day + 365)).map(lead => lead.losses[0].family) == ["bleach"]
