@@ -1,6 +1,7 @@
 // Every order line that has been imported, each held once.
 import bytes { Bytes }
 import time { Date }
+import ./padding { without_padding }
 
 pub type Money = Decimal(4)
 pub type Price = Money where 0 <= it <= 1_000_000_000, "must be from 0 to 1,000,000,000"
@@ -11,20 +12,6 @@ pub data LineId { order: Text, line: Text }
 
 pub fn LineId.of(order: Str, line: Str) -> LineId {
   LineId { order: without_padding(order), line: without_padding(line) }
-}
-
-// A spreadsheet saves 000123 as 123, and that mustn't make it another order. The number may be too
-// long for an Int.
-pub fn without_padding(code: Str) -> Str {
-  claim code.ends_with(result) and every at in 0..code.size - result.size { code[at] == '0' }
-  claim if every byte in code.bytes { '0' <= byte <= '9' } {
-    result.size == min(code.size, 1) or (result.size > 1 and result[0] != '0')
-  } else {
-    result == code
-  }
-
-  if not code.starts_with("0") or not code.bytes.all(byte => byte.is_digit()) { return code }
-  code[min(code.skip(0, "0"), code.size - 1)..]
 }
 
 pub data Line {

@@ -1,7 +1,7 @@
 // Says which salon a code means. A spreadsheet saves 0042 as 42, and that mustn't make it another
 // salon.
 import system
-import ./orders { without_padding }
+import ./padding { without_padding }
 
 // The codes that are in use, by what's left of them without their zeros. Only a book from an
 // earlier release has two that come to the same, and those stay two salons.
