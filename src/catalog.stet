@@ -180,11 +180,16 @@ proof fn replacements_stay_ended(catalog: Catalog, sku: Str, steps: Int) {
 }
 
 // A product and its replacement always count toward the same family.
-pub fn replacement_continues_the_family(catalog: Catalog, sku: Str) -> Bool {
-  claim result
+pub proof fn replacement_continues_the_family(catalog: Catalog, sku: Str, replacement: Str) {
+  require catalog.get(sku)?.replaced_by == replacement
 
-  replacement = catalog.get(sku)?.replaced_by else return true
-  family = catalog.family_of(sku)
-  proof replacements_stay_ended(catalog, replacement, catalog.products.size - 1)
-  family == catalog.family_of(replacement)
+  claim if catalog.family_of(sku) returns family
+      and catalog.family_of(replacement) returns continued {
+    family == continued
+  }
+
+  spec steps = catalog.products.size - 1
+  if catalog.is_current(catalog.after(replacement, steps)) {
+    replacements_stay_ended(catalog, replacement, steps)
+  }
 }
