@@ -51,10 +51,7 @@ proof fn days_add_up(shelf: Int, bought: Int, waited: Int, daily: Int) {
 }
 
 spec fn lasts_until(lasting: StockUp, date: Date) -> Bool {
-  waited = date.day_number() - lasting.latest.date.day_number()
-  habit = lasting.habit
-  waited > 0
-    and waited * habit.rate.amount < habit.leftover + lasting.latest.amount * habit.rate.days
+  date.day_number() > lasting.latest.date.day_number() and has_stock_on(lasting, date)
 }
 
 spec fn is_topped_up(sooner: Forecast, later: Forecast, amount: Int) -> Bool {
