@@ -145,7 +145,7 @@ Tokens have limits:
   stock-up lasts, the later line is a purchase of its own.
 - **Rate of use.** Packs are converted to the family's unit, and returns are taken off. A replaced
   product counts toward its replacement's family. The rate is the median of the rates between any
-  two of the last 13 purchases, so one large order doesn't distort it.
+  two of the last 13 purchases.
 - **Faster pace.** It's judged over the fewest latest reorders, three or more, that span two usual
   gaps. If each of those came at more than the median rate, the slowest of them is the rate. The
   usual gap is still the median of the last 12, so it can take seven reorders to catch up.
@@ -221,6 +221,20 @@ This rule has limits too:
 - A stock-up lasts at the rate of its own day. So if a salon that takes single tubes places one full
   order, that can keep it off the lists for months, and two tubes in that time can prolong it.
 
+## Other limits
+
+- An answer about a family follows only the products that had been imported by then, including paid
+  ones that were sent back.
+- One large order can move the rate for a while, even half a year later.
+- A repeated header in a salons file becomes a salon.
+- A salon whose stock-up is an early third purchase can be listed while it has stock.
+- A back-ordered tube can make a loyal bulk buyer look as if it's cutting back.
+- Small trial orders can hide a new customer's lapse for years.
+- Salons that never pick up keep their places on the lists.
+- Running `calls` before `orders` can use up the week's list.
+- An older products file undoes a replacement.
+- Only the last `--family` counts.
+
 ## What's proved, and what's tested
 
 The proofs cover any run that doesn't crash. Four things are only tested, and the proofs take them
@@ -235,8 +249,7 @@ as given:
 - **Money.** The worth and the likely loss, and that the largest losses come first on the ranking
   and get the places on a list.
 
-REVIEWS.md has cases where the program goes wrong outside the proofs, and says which are fixed. The
-rules below are proved, except where they say otherwise.
+The rules below are proved, except where they say otherwise.
 
 **Order lines**
 - Each line of an accepted export is stored, once for its order and line number. Absorbing it again
@@ -304,7 +317,7 @@ rules below are proved, except where they say otherwise.
 
 **Answers.** An answer about one family is saved with a list of products, and follows those into
 other families. These rules take that list as given. It isn't proved to be just what the salon had
-bought, and it can be wrong (REVIEWS.md).
+bought, and it can be wrong.
 - An answer is stored with the end that the table or `--until` gives it, and no other is lost.
 - An answer stands exactly when the rules here and in NOTES.md say. None is honored after its end,
   or for a family that it isn't about.
