@@ -56,18 +56,8 @@ README.md explains the terms, and gives the limits of these rules.
 - If the last 12 former orders were all stock-ups, the former usual order is the last ordinary one.
 - `show` adds `answered` by the rule for cutting back only while the family is cutting back.
   Otherwise it's by the rule for a lapse, even if the family is on track.
-- A family is only forecast after three purchases that span at least 28 days.
 - Absences are counted among all 13 purchases that a rate is learned from, and not for each pair.
   The time that a faster pace has held counts a lone absence only up to the expected reorder too.
-- What a family is worth goes by the average price of its last 13 purchases, top-ups included.
-- What a return doesn't find at its own price comes off the latest earlier purchases of that
-  product, and then off the rest of its family. If the product has been replaced, that's only the
-  other replaced products which replace nothing themselves. What can't be matched is ignored. Among
-  one day's lines of a product, it comes off the dearest first.
-- The catalog doesn't say which box a single came out of. So once a range has been replaced twice, a
-  return of the middle range's singles doesn't come off its boxes. Nor does a replaced single's come
-  off a box that's still sold. Such a salon looks stocked for too long.
-- A line with a quantity of 0 counts for nothing, so `--amend` with 0 cancels a line.
 - A lapse that's over 365 days late adds nothing to the likely loss, so such salons come last.
 - Order lines and answers that are dated after today don't count until that day.
 - `calls` and `lapsed` warn if the newest order is over seven days old, and still go on.

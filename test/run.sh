@@ -18,24 +18,18 @@ expect_text() {
   grep -qF -- "$2" "$1" || { echo "expected '$2' in $1, but got: $(cat "$1")"; exit 1; }
 }
 
-# These are the examples in README.md.
-samples=$(dirname "$0")/../samples
-for kind in products salons orders; do
-  expect_exit 0 "$PROGRAM" $kind "$samples/$kind.csv"
-done
-
-expect_exit 0 "$PROGRAM" calls --rep Ana --today 2027-01-04
-sed -n '/^```text$/,/^```$/p' "$samples/../README.md" | grep -v '^```' | diff - out
-
-expect_exit 0 "$PROGRAM" answer S1 switched --family color --note "cheaper elsewhere" --today 2027-01-04
-expect_text out 'quiet until 2027-07-03'
-
-expect_exit 0 "$PROGRAM" show S2 --today 2027-01-04
-expect_text out 'stocked up'
-
-# Bella Hair has answered, and The Fringe only switched to a replacement.
-expect_exit 0 "$PROGRAM" lapsed --today 2027-01-04
-[ "$(grep -o 'S[0-9]' out | tr '\n' ' ')" = 'S4 S2 ' ]
+# Runs the example in README.md as it's written, and expects just what it shows.
+project=$(dirname "$0")/..
+mkdir -p tmp samples
+ln -s "$PROGRAM" tmp/overdue
+cp "$project"/samples/*.csv samples
+sed -n '/^```console$/,/^```$/p' "$project/README.md" | grep -v '^```' > shown
+sed -n 's/^\$ //p' shown > commands
+while read -r command; do
+  expect_exit 0 sh -c "$command" < /dev/null
+  echo "\$ $command" | cat - err out >> printed
+done < commands
+diff shown printed
 
 expect_exit 1 "$PROGRAM" products missing
 expect_text err 'no such file or folder'
