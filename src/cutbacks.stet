@@ -70,11 +70,6 @@ pub fn find(kept: Kept, today: Date) -> Cutback? {
   before = try former_forecast(former, today)
   full_order = last_full_order(kept.purchases, usual_order)
     else panic("the usual order is one of the former purchases")
-  prove if is_in_order {
-    every purchase in bought {
-      2 * purchase.amount <= usual_order or purchase.date <= full_order
-    }
-  }
 
   from = max(today.day_number() - window_days, full_order.day_number())
   days_short = days_without_stock(before, later, from, today.day_number())

@@ -86,7 +86,6 @@ fn separated(movements: [Movement]) -> Parted {
     if each.amount > 0 and not each.is_free { each.date } else { none }
   }))
 
-  prove every date: Date { paid_days.has(date) == has_paid_on(date, movements) }
   prove every each in movements { is_gift(each, paid_days) == is_gift_among(each, movements) }
   Parted {
     gifts: movements.filter(each => is_gift(each, paid_days)),

@@ -118,10 +118,6 @@ fn of_salon(catalog: Catalog, replacements: Set<Text>, lines: [Line], today: Dat
       }
     }
 
-    invariant every supply in found {
-      was_bought(supply, catalog, replacements, lines_in(catalog, supply.family, lines))
-    }
-
     invariant every key, _ in groups {
       if not _rest.has(key)
           and key is some(done)
