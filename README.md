@@ -76,7 +76,7 @@ claims, and many finer ones.
 - While a salon is taken to be living off a large purchase, its next purchase doesn't bring the
   reorder forward either.
 - A product and its replacement count toward the same family. Paying for the replacement starts the
-  wait for a reorder again, even if the salon sends its old stock back.
+  wait for a reorder again, so long as the salon sends back nothing but its old, replaced stock.
 - A free sample or a return never counts as a purchase.
 - Given what was learned about each salon, the ranking has exactly those that have stopped or are
   cutting back by the rules below, unless an answer stands. No other salon is added to a call list.
