@@ -13,7 +13,7 @@ fn Forecast.days_away(self, date: Date) -> Int {
 
 // This rules out most gaps without a forecast, since the wait is at least the usual gap.
 fn History.may_be_absence(self, days: Int) -> Bool {
-  if @cycles.is_empty() { return false }
+  if @orders.size < min_purchases { return false }
   usual_gap = @stocked_habit?.usual_gap else median_gap(@cycles.last_items(cycles_remembered))
   days > waits_in_an_absence * usual_gap
 }

@@ -114,7 +114,7 @@ fn History.cycle_until(self, date: Date) -> Cycle? {
   Cycle { amount: order.amount + order.top_ups, days, days_away: before?.days_away(date) else 0 }
 }
 
-// The orders that the next purchase's habit is learned from.
+// The orders that the next purchase is compared with.
 fn History.remembered(self) -> [Order] { @orders.last_items(cycles_remembered) }
 
 // Returns none once the stock has run out. Until then, the time between purchases says nothing
@@ -126,6 +126,7 @@ fn StockUp.habit_on(self, date: Date) -> Habit? {
 }
 
 pub fn History.add(edit self, purchase: Purchase) {
+  // The purchase gets the habit that `habit_on` foresaw for its date.
   claim @latest == purchase
   claim if @habit() returns found {
     (old self).habit_on(purchase.date) returns _ and (old self).habit_on(purchase.date) == found
