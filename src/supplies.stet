@@ -191,7 +191,7 @@ fn of_family(
   proof purchases_are_paid_for_or_kits(catalog, replacements, lines)
   Supply {
     family,
-    skus: first_dates(counted.filter(each => each.amount != 0)),
+    skus: first_dates(counted),
     unit: product(catalog, lines[0]).unit,
     purchases: kept.purchases,
     last_bought: kept.purchases[kept.purchases.size - 1].date,
@@ -201,15 +201,20 @@ fn of_family(
   }
 }
 
+// Leaves out the movements that were canceled, or swapped in full.
 fn first_dates(movements: [Movement]) -> Map<Text, Date> {
-  claim every each in movements { result.get(each.sku) is some(first) and first <= each.date }
+  claim every each in movements {
+    each.amount == 0 or (result.get(each.sku) is some(first) and first <= each.date)
+  }
 
   var firsts = Map<Text, Date>()
   for at, each in movements {
     invariant every seen in 0..at {
-      firsts.get(movements[seen].sku) is some(first) and first <= movements[seen].date
+      movements[seen].amount == 0
+        or (firsts.get(movements[seen].sku) is some(first) and first <= movements[seen].date)
     }
 
+    if each.amount == 0 { continue }
     edit first = firsts.get_or_insert(each.sku, each.date)
     if each.date < first { first = each.date }
   }
